@@ -1,0 +1,185 @@
+// A Beat is one row during one tick: what it did, and what it was left holding.
+//
+// Operations can change a Beat only through the methods here. So the rules below hold for every
+// operation, including any that's added later.
+import ./event { Drop, Event, EventId, Reason, Side }
+
+// An event that a step has in hand. One that `is_used` has been sent, and is only remembered.
+pub data Held { event: Event, side: Side, is_used: Bool = false }
+
+pub data Timer { owner: EventId, start: Size, due: Size }
+
+// Something that a step has to handle.
+pub type Cue = timer(Timer) | arrival(Side, Event)
+
+// A line in the record of a tick.
+pub type Entry = handled(Cue) | sent(EventId) | dropped(Drop) | finished
+
+// `cause` is the event that made the stream finish, if it didn't just run out.
+pub data Ending { tick: Size, cause: EventId? = none }
+
+pub type Beat {
+  pub readonly row: Size,
+  pub readonly tick: Size = 0,
+  pub readonly sent: List<Event> = [],
+  pub readonly dropped: List<Drop> = [],
+  pub readonly journal: List<Entry> = [],
+  pub readonly held: List<Held> = [],
+  pub readonly timers: List<Timer> = [],
+  pub readonly ending: Ending? = none,
+  // This counts from the first tick.
+  pub readonly sent_count: Size = 0,
+  pub readonly timer_count: Size = 0,
+}
+  // A finished stream holds nothing, and sends nothing in any later tick.
+  claim if @ending is some(ending) {
+    @held.is_empty() and ending.tick <= @tick and (ending.tick == @tick or @sent.is_empty())
+  }
+  // Every drop names this row, and every event is named after its place.
+  claim every drop in @dropped { drop.row == @row and drop.tick == @tick }
+  claim every turn, event in @sent { event.id == EventId { row: @row, tick: @tick, turn } }
+  claim every method { loses_nothing(old self, self) }
+  claim every method except [begin] { adds_no_cue(old self, self) }
+
+pub fn Beat.is_finished(self) -> Bool { @ending is not none }
+
+pub fn Beat.is_waiting(self, id: EventId) -> Bool {
+  @held.any(held => held.event.id == id and not held.is_used)
+}
+
+pub fn Beat.has_used(self, id: EventId) -> Bool { @sent.any(event => event.causes.has(id)) }
+
+pub fn Beat.has_dropped(self, id: EventId) -> Bool { @dropped.any(drop => drop.event == id) }
+
+pub fn Beat.holds(self, id: EventId) -> Bool { @held.any(held => held.event.id == id) }
+
+pub spec fn Beat.accounts_for(self, id: EventId) -> Bool {
+  @is_waiting(id) or @has_used(id) or @has_dropped(id)
+}
+
+pub spec fn Beat.mentions(self, id: EventId) -> Bool {
+  @holds(id) or @has_used(id) or @has_dropped(id)
+}
+
+// The cues that have been handled so far, in order.
+pub spec fn Beat.cues(self) -> [Entry] { @journal.filter(entry => entry is :handled(_)) }
+
+// No event is lost track of, and an ending is never taken back.
+pub spec fn loses_nothing(before: Beat, after: Beat) -> Bool {
+  after.row == before.row
+    and after.tick == before.tick
+    and (before.ending is none or after.ending == before.ending)
+    and every id: EventId {
+      if before.accounts_for(id) { after.accounts_for(id) }
+    }
+}
+
+// No event is made up, and no cue is handled.
+pub spec fn adds_no_cue(before: Beat, after: Beat) -> Bool {
+  after.cues() == before.cues() and every id: EventId {
+    if after.mentions(id) { before.mentions(id) }
+  }
+}
+
+// A step, as its first tick begins.
+pub fn Beat.new(row: Size) -> Beat { Beat { row } }
+
+// The same step as the next tick begins.
+pub fn Beat.next(self) -> Beat {
+  Beat {
+    row: @row,
+    tick: @tick + 1,
+    held: @held,
+    timers: @timers,
+    ending: @ending,
+    sent_count: @sent_count,
+    timer_count: @timer_count,
+  }
+}
+
+// One tick of an input track, which ends at the tick `end` if it has one.
+pub fn Beat.of_track(row: Size, tick: Size, values: [Text], end: Size?) -> Beat {
+  ending: Ending? = if end is some(last) and last <= tick { Ending { tick: last } } else { none }
+  if end is some(last) and last < tick { return Beat { row, tick, ending } }
+
+  sent = List.filled_by(values.size, turn => {
+    Event { id: EventId { row, tick, turn }, value: values[turn] }
+  })
+
+  Beat { row, tick, sent, ending }
+}
+
+// Starts on a cue. An event that arrives is held until an operation sends it or drops it.
+pub fn Beat.begin(edit self, cue: Cue) {
+  claim @cues() == old @cues() + [Entry.handled(cue)]
+  claim if cue is :arrival(_, event) { @accounts_for(event.id) }
+  claim if cue is :arrival(_, event) { @is_finished() or @holds(event.id) }
+  claim every id: EventId {
+    if @mentions(id) {
+      old @mentions(id) or (cue is :arrival(_, event) and event.id == id)
+    }
+  }
+
+  @journal.push(:handled(cue))
+  match cue {
+    :timer(timer) => @timers.retain(other => other != timer)
+    :arrival(side, event) => {
+      if @ending is some(ending) {
+        drop = Drop {
+          event: event.id,
+          row: @row,
+          tick: @tick,
+          reason: :too_late,
+          culprit: ending.cause,
+        }
+
+        @dropped.push(drop)
+        @journal.push(:dropped(drop))
+      } else {
+        @held.push(Held { event, side })
+      }
+    }
+  }
+}
+
+// Sends an event that's made from some held ones, and goes on remembering those.
+pub fn Beat.send(edit self, value: Str, causes: [EventId]) {
+  require not causes.is_empty() and causes.all(id => @holds(id))
+
+  id = EventId { row: @row, tick: @tick, turn: @sent.size }
+  @sent.push(Event { id, value, causes })
+  @sent_count += 1
+  @journal.push(:sent(id))
+  @held = @held.map(held => Held { ..held, is_used: held.is_used or causes.has(held.event.id) })
+}
+
+pub fn Beat.forget_used(edit self) { @held.retain(held => not held.is_used) }
+
+// Lets go of these events. Each one that was never sent is recorded as dropped.
+pub fn Beat.drop(edit self, ids: [EventId], reason: Reason, culprit: EventId? = none) {
+  drops = @held
+    .filter(held => ids.has(held.event.id) and not held.is_used)
+    .map(held => Drop { event: held.event.id, row: @row, tick: @tick, reason, culprit })
+
+  @dropped.extend(drops)
+  @journal.extend(drops.map(drop => Entry.dropped(drop)))
+  @held.retain(held => not ids.has(held.event.id))
+}
+
+pub fn Beat.start_timer(edit self, owner: EventId, ticks: Size) {
+  @timers.push(Timer { owner, start: @tick, due: @tick + ticks })
+  @timer_count += 1
+}
+
+pub fn Beat.cancel_timers(edit self) { @timers.clear() }
+
+// Finishes the stream, and drops whatever was still waiting.
+pub fn Beat.finish(edit self, cause: EventId? = none) {
+  claim @is_finished()
+
+  if @is_finished() { return }
+  @drop(@held.map(held => held.event.id), :left_over, culprit: cause)
+  @timers.clear()
+  @ending = Ending { tick: @tick, cause }
+  @journal.push(:finished)
+}
