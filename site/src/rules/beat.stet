@@ -27,7 +27,7 @@ pub type Beat {
   pub readonly held: List<Held> = [],
   pub readonly timers: List<Timer> = [],
   pub readonly ending: Ending? = none,
-  // This counts from the first tick.
+  // These count from the first tick.
   pub readonly sent_count: Size = 0,
   pub readonly timer_count: Size = 0,
 }
@@ -39,7 +39,7 @@ pub type Beat {
   claim every drop in @dropped { drop.row == @row and drop.tick == @tick }
   claim every turn, event in @sent { event.id == EventId { row: @row, tick: @tick, turn } }
   claim every method { loses_nothing(old self, self) }
-  claim every method except [begin] { adds_no_cue(old self, self) }
+  claim every method except [begin] { invents_nothing(old self, self) }
 
 pub fn Beat.is_finished(self) -> Bool { @ending is not none }
 
@@ -62,7 +62,9 @@ pub spec fn Beat.mentions(self, id: EventId) -> Bool {
 }
 
 // The cues that have been handled so far, in order.
-pub spec fn Beat.cues(self) -> [Entry] { @journal.filter(entry => entry is :handled(_)) }
+pub spec fn Beat.cues(self) -> [Cue] {
+  @journal.filter_map(entry => if entry is :handled(cue) { some(cue) } else { none })
+}
 
 // No event is lost track of, and an ending is never taken back.
 pub spec fn loses_nothing(before: Beat, after: Beat) -> Bool {
@@ -74,8 +76,8 @@ pub spec fn loses_nothing(before: Beat, after: Beat) -> Bool {
     }
 }
 
-// No event is made up, and no cue is handled.
-pub spec fn adds_no_cue(before: Beat, after: Beat) -> Bool {
+// No event or cue is made up.
+pub spec fn invents_nothing(before: Beat, after: Beat) -> Bool {
   after.cues() == before.cues() and every id: EventId {
     if after.mentions(id) { before.mentions(id) }
   }
@@ -111,9 +113,9 @@ pub fn Beat.of_track(row: Size, tick: Size, values: [Text], end: Size?) -> Beat 
 
 // Starts on a cue. An event that arrives is held until an operation sends it or drops it.
 pub fn Beat.begin(edit self, cue: Cue) {
-  claim @cues() == old @cues() + [Entry.handled(cue)]
+  claim @cues() == old @cues() + [cue]
   claim if cue is :arrival(_, event) { @accounts_for(event.id) }
-  claim if cue is :arrival(_, event) { @is_finished() or @holds(event.id) }
+  claim if cue is :arrival(_, event) { @is_finished() or @is_waiting(event.id) }
   claim every id: EventId {
     if @mentions(id) {
       old @mentions(id) or (cue is :arrival(_, event) and event.id == id)
@@ -144,7 +146,7 @@ pub fn Beat.begin(edit self, cue: Cue) {
 
 // Sends an event that's made from some held ones, and goes on remembering those.
 pub fn Beat.send(edit self, value: Str, causes: [EventId]) {
-  require not causes.is_empty() and causes.all(id => @holds(id))
+  proved require not causes.is_empty() and every cause in causes { @holds(cause) }
 
   id = EventId { row: @row, tick: @tick, turn: @sent.size }
   @sent.push(Event { id, value, causes })

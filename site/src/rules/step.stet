@@ -1,0 +1,43 @@
+// The operations that can be stacked under the tracks, and their settings.
+
+pub const max_amount = 30
+
+pub type Amount = Int where 1 <= it <= max_amount
+
+pub type Family = timing | requests | filtering | combining
+
+// What an operation's amounts stand for. Requests take two lengths of time by turns, so that a
+// quick reply can overtake a slow one.
+pub type Setting = nothing | ticks | count | latencies
+
+pub table Operation | family: Family | setting: Setting | label: Str {
+  debounce          | :timing        | :ticks           | "Wait for quiet"
+  throttle          | :timing        | :ticks           | "Limit the rate"
+  throttle_last     | :timing        | :ticks           | "Limit, but keep the last"
+  delay             | :timing        | :ticks           | "Delay"
+  batch             | :timing        | :ticks           | "Collect until quiet"
+  switch            | :requests      | :latencies       | "Abandon the earlier request"
+  exhaust           | :requests      | :latencies       | "Ignore while busy"
+  queue             | :requests      | :latencies       | "Queue the requests"
+  overlap           | :requests      | :latencies       | "Let requests overlap"
+  distinct          | :filtering     | :nothing         | "Skip repeats"
+  limit             | :filtering     | :count           | "Take the first few"
+  merge             | :combining     | :nothing         | "Merge"
+  combine           | :combining     | :nothing         | "Combine the latest"
+  zip               | :combining     | :nothing         | "Pair in order"
+  sample            | :combining     | :nothing         | "Sample on a signal"
+  until             | :combining     | :nothing         | "Stop on a signal"
+}
+
+pub fn Operation.reads_two(self) -> Bool { @family == :combining }
+
+// `first` and `second` are the rows that the step reads.
+pub data Step {
+  operation: Operation,
+  first: Size,
+  second: Size? = none,
+  amount: Amount = 4,
+  other_amount: Amount = 4,
+}
+
+pub fn Step.reads(self, row: Size) -> Bool { @first == row or @second == row }

@@ -1,0 +1,80 @@
+// Takes one step through one tick, in the bench's one order.
+import ./beat { Beat, Cue }
+import ./event { Event, EventId }
+import ./operations
+import ./step { Step }
+
+// All that a step is shown of a source, which is what that did in the current tick.
+pub data Feed { events: List<Event> = [], is_finished: Bool = false }
+
+pub fn Feed.has(self, id: EventId) -> Bool { @events.any(event => event.id == id) }
+
+pub fn play_tick(step: Step, start: Beat, first: Feed, second: Feed) -> Beat {
+  // The stated order: the timers that are due, in the order that they were set, then the first
+  // source's events, and then the second's.
+  claim result.cues()
+    == start.cues()
+      + start.timers.filter(timer => timer.due == start.tick).map(timer => Cue.timer(timer))
+      + first.events.map(event => Cue.arrival(:first, event))
+      + second.events.map(event => Cue.arrival(:second, event))
+
+  // Whatever was waiting or has arrived is now sent, dropped or still waiting.
+  claim beat.loses_nothing(start, result)
+  claim every id: EventId {
+    if first.has(id) or second.has(id) { result.accounts_for(id) }
+  }
+
+  // Nothing comes from nowhere.
+  claim every id: EventId {
+    if result.mentions(id) { start.mentions(id) or first.has(id) or second.has(id) }
+  }
+
+  var now = copy start
+  handle_all(edit now, step, agenda(start, first, second))
+  if operations.has_run_out(now, step, first.is_finished, second.is_finished) { now.finish() }
+  now
+}
+
+fn agenda(start: Beat, first: Feed, second: Feed) -> List<Cue> {
+  claim every id: EventId { brings(result, id) == (first.has(id) or second.has(id)) }
+
+  start.timers.filter(timer => timer.due == start.tick).map(timer => Cue.timer(timer))
+    + first.events.map(event => Cue.arrival(:first, event))
+    + second.events.map(event => Cue.arrival(:second, event))
+}
+
+spec fn brings(cues: [Cue], id: EventId) -> Bool {
+  any cue in cues { cue is :arrival(_, event) and event.id == id }
+}
+
+fn handle_all(edit now: Beat, step: Step, cues: [Cue]) {
+  claim has_handled(old now, now, cues)
+
+  for done, cue in cues {
+    invariant has_handled(old now, now, cues[..done])
+
+    handle(edit now, step, cue)
+  }
+}
+
+fn handle(edit now: Beat, step: Step, cue: Cue) {
+  claim has_handled(old now, now, [cue])
+
+  now.begin(cue)
+  if now.is_finished() { return }
+  match cue {
+    :timer(timer) => operations.on_timer(edit now, step, timer)
+    :arrival(side, event) => operations.on_arrival(edit now, step, side, event)
+  }
+}
+
+spec fn has_handled(before: Beat, after: Beat, cues: [Cue]) -> Bool {
+  after.cues() == before.cues() + cues
+    and beat.loses_nothing(before, after)
+    and (every id: EventId {
+      if brings(cues, id) { after.accounts_for(id) }
+    })
+    and (every id: EventId {
+      if after.mentions(id) { before.mentions(id) or brings(cues, id) }
+    })
+}
