@@ -61,16 +61,21 @@ pub spec fn Beat.mentions(self, id: EventId) -> Bool {
   @holds(id) or @has_used(id) or @has_dropped(id)
 }
 
+pub spec fn Beat.is_traceable(self) -> Bool {
+  every event in @sent { not event.causes.is_empty() }
+}
+
 // The cues that have been handled so far, in order.
 pub spec fn Beat.cues(self) -> [Cue] {
   @journal.filter_map(entry => if entry is :handled(cue) { some(cue) } else { none })
 }
 
-// No event is lost track of, and an ending is never taken back.
+// No event is lost track of or sent without its causes, and an ending is never taken back.
 pub spec fn loses_nothing(before: Beat, after: Beat) -> Bool {
   after.row == before.row
     and after.tick == before.tick
     and (before.ending is none or after.ending == before.ending)
+    and (after.is_traceable() or not before.is_traceable())
     and every id: EventId {
       if before.accounts_for(id) { after.accounts_for(id) }
     }

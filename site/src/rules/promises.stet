@@ -1,0 +1,72 @@
+// The bench's rules, stated for whole runs. Nothing here is run. It's all proved, for every bench.
+import ./bench { Bench, Body }
+import ./event { EventId }
+import ./run { Run, values_at }
+import ./step { Step }
+
+// Whether two benches have the same steps, and their tracks do the same up to and including `now`.
+spec fn agree_until(a: Bench, b: Bench, now: Size) -> Bool {
+  a.rows.size == b.rows.size
+    and now <= a.length
+    and now <= b.length
+    and every row in 0..a.rows.size { bodies_agree(a.rows[row].body, b.rows[row].body, now) }
+}
+
+spec fn bodies_agree(a: Body, b: Body, now: Size) -> Bool {
+  if a is :track(one) and b is :track(other) {
+    (one.end == other.end or ((one.end else now + 1) > now and (other.end else now + 1) > now))
+      and every tick in 0..=now { values_at(one, tick) == values_at(other, tick) }
+  } else {
+    a == b
+  }
+}
+
+// No output depends on an event that comes later. Whatever is added, moved or removed after `now`,
+// every row sends, drops and holds just the same until then.
+pub proof fn later_events_change_nothing(a: Run, b: Run, now: Size, row: Size, tick: Size) {
+  require agree_until(a.bench, b.bench, now) and row < a.lanes.size and tick <= now
+  decreases row + tick
+  claim a.lanes[row][tick] == b.lanes[row][tick]
+
+  if a.bench.rows[row].body is :step(step) {
+    if tick > 0 { later_events_change_nothing(a, b, now, row, tick - 1) }
+    later_events_change_nothing(a, b, now, step.first, tick)
+    if step.second is some(second) { later_events_change_nothing(a, b, now, second, tick) }
+  }
+}
+
+// A finished stream never emits again.
+pub proof fn finished_stays_silent(run: Run, row: Size, end: Size, tick: Size) {
+  require row < run.lanes.size and end < tick <= run.bench.length
+  require run.lanes[row][end].is_finished()
+  decreases tick
+  claim run.lanes[row][tick].is_finished() and run.lanes[row][tick].sent.is_empty()
+
+  if tick > end + 1 { finished_stays_silent(run, row, end, tick - 1) }
+}
+
+// Every output is traceable. It has a cause, and each cause is an event that one of the step's
+// sources really sent, no later than it. Those are higher up, so the trail ends at the tracks.
+pub proof fn causes_are_real(run: Run, row: Size, step: Step, tick: Size) {
+  require run.bench.step(row) == step and tick <= run.bench.length
+  claim every event in run.lanes[row][tick].sent {
+    not event.causes.is_empty()
+      and every cause in event.causes { was_offered(run, step, cause, tick) }
+  }
+
+  mentions_are_real(run, row, step, tick)
+}
+
+spec fn was_offered(run: Run, step: Step, id: EventId, tick: Size) -> Bool {
+  step.reads(id.row) and id.tick <= tick and id.turn < run.lanes[id.row][id.tick].sent.size
+}
+
+proof fn mentions_are_real(run: Run, row: Size, step: Step, tick: Size) {
+  require run.bench.step(row) == step and tick <= run.bench.length
+  decreases tick
+  claim every id: EventId {
+    if run.lanes[row][tick].mentions(id) { was_offered(run, step, id, tick) }
+  }
+
+  if tick > 0 { mentions_are_real(run, row, step, tick - 1) }
+}

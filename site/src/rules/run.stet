@@ -1,0 +1,71 @@
+// Plays a whole bench, and keeps every row's Beat for every tick.
+import ./beat { Beat }
+import ./bench { Bench, Body, Track }
+import ./event { Event, EventId }
+import ./tick { Feed, play_tick }
+
+// A row's Beats, from tick 0 on.
+pub type Lane = List<Beat>
+
+pub type Run { pub readonly bench: Bench, pub readonly lanes: List<Lane> }
+  claim @lanes.size == @bench.rows.size
+  claim every row, lane in @lanes {
+    lane.size == @bench.length + 1 and is_played(@bench.rows[row].body, row, @lanes[..row], lane)
+  }
+
+spec fn is_played(body: Body, row: Size, above: [Lane], lane: [Beat]) -> Bool {
+  every tick, beat in lane {
+    beat.row == row
+      and beat.tick == tick
+      and next_beat(body, row, above, lane[..tick]) returns _
+      and beat == next_beat(body, row, above, lane[..tick])
+  }
+}
+
+pub fn Run.new(take bench: Bench) -> Run {
+  claim result.bench == bench
+
+  var lanes = List<Lane>()
+  for row in 0..bench.rows.size {
+    lanes.push(play_row(bench.rows[row].body, row, lanes, bench.length))
+  }
+
+  Run { bench, lanes }
+}
+
+pub fn Run.event(self, id: EventId) -> Event? {
+  (try (try @lanes.get(id.row)).get(id.tick)).sent.get(id.turn)
+}
+
+// Everything that a row sent, in order.
+pub fn Run.events(self, row: Size) -> List<Event> { @lanes[row].flat_map(beat => beat.sent) }
+
+fn play_row(body: Body, row: Size, above: [Lane], length: Size) -> Lane {
+  claim result.size == length + 1 and is_played(body, row, above, result)
+
+  var lane = List<Beat>()
+  for _ in 0..length + 1 { lane.push(next_beat(body, row, above, lane)) }
+  lane
+}
+
+// The Beat that follows a row's `past`. A step sees only its own last Beat, and what its sources do
+// in this same tick.
+fn next_beat(body: Body, row: Size, above: [Lane], past: [Beat]) -> Beat {
+  tick = past.size
+  match body {
+    :track(track) => Beat.of_track(row, tick, values_at(track, tick), track.end)
+    :step(step) => {
+      start = if past.last() is some(last) { last.next() } else { Beat(row) }
+      play_tick(step, start, feed(above, step.first, tick), feed(above, step.second, tick))
+    }
+  }
+}
+
+pub fn values_at(track: Track, tick: Size) -> List<Text> {
+  track.marks.filter(mark => mark.tick == tick).map(mark => mark.value)
+}
+
+fn feed(lanes: [Lane], source: Size?, tick: Size) -> Feed {
+  row = source else return Feed {}
+  Feed { events: lanes[row][tick].sent, is_finished: lanes[row][tick].is_finished() }
+}
