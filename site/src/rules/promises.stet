@@ -1,8 +1,8 @@
 // The bench's rules, stated for whole runs. Nothing here is run. It's all proved, for every bench.
+// The order within a tick is claimed in tick.stet, and the fate of every event in trace.stet.
 import ./bench { Bench, Body }
 import ./event { EventId }
 import ./run { Run, values_at }
-import ./step { Step }
 
 // Whether two benches have the same steps, and their tracks do the same up to and including `now`.
 spec fn agree_until(a: Bench, b: Bench, now: Size) -> Bool {
@@ -47,26 +47,32 @@ pub proof fn finished_stays_silent(run: Run, row: Size, end: Size, tick: Size) {
 
 // Every output is traceable. It has a cause, and each cause is an event that one of the step's
 // sources really sent, no later than it. Those are higher up, so the trail ends at the tracks.
-pub proof fn causes_are_real(run: Run, row: Size, step: Step, tick: Size) {
-  require run.bench.step(row) == step and tick <= run.bench.length
+pub proof fn causes_are_real(run: Run, row: Size, tick: Size) {
+  require run.bench.step(row) is not none and tick <= run.bench.length
   claim every event in run.lanes[row][tick].sent {
     not event.causes.is_empty()
-      and every cause in event.causes { was_offered(run, step, cause, tick) }
+      and every cause in event.causes { run.is_offered(cause, row) and cause.tick <= tick }
   }
 
-  mentions_are_real(run, row, step, tick)
+  mentions_are_real(run, row, tick)
 }
 
-spec fn was_offered(run: Run, step: Step, id: EventId, tick: Size) -> Bool {
-  step.reads(id.row) and id.tick <= tick and id.turn < run.lanes[id.row][id.tick].sent.size
-}
-
-proof fn mentions_are_real(run: Run, row: Size, step: Step, tick: Size) {
-  require run.bench.step(row) == step and tick <= run.bench.length
+proof fn mentions_are_real(run: Run, row: Size, tick: Size) {
+  require run.bench.step(row) is not none and tick <= run.bench.length
   decreases tick
   claim every id: EventId {
-    if run.lanes[row][tick].mentions(id) { was_offered(run, step, id, tick) }
+    if run.lanes[row][tick].mentions(id) { run.is_offered(id, row) and id.tick <= tick }
   }
 
-  if tick > 0 { mentions_are_real(run, row, step, tick - 1) }
+  if tick > 0 { mentions_are_real(run, row, tick - 1) }
+}
+
+// In the tick that an event reaches a step, and in each that it has waited for, it's used, dropped
+// or kept waiting.
+pub proof fn is_accounted_for(run: Run, row: Size, id: EventId, tick: Size) {
+  require run.is_offered(id, row) and id.tick <= tick <= run.bench.length
+  require tick == id.tick or run.lanes[row][tick - 1].is_waiting(id)
+  claim run.lanes[row][tick].accounts_for(id)
+
+  prove run.lanes[id.row][id.tick].sent[id.turn].id == id
 }

@@ -37,6 +37,11 @@ pub fn Run.event(self, id: EventId) -> Event? {
   (try (try @lanes.get(id.row)).get(id.tick)).sent.get(id.turn)
 }
 
+// Whether this is an event that the step in `row` reads.
+pub fn Run.is_offered(self, id: EventId, row: Size) -> Bool {
+  @bench.step(row) is some(step) and step.reads(id.row) and @event(id) is not none
+}
+
 // Everything that a row sent, in order.
 pub fn Run.events(self, row: Size) -> List<Event> { @lanes[row].flat_map(beat => beat.sent) }
 

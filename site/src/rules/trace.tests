@@ -1,0 +1,58 @@
+import ./helpers { Sketch, run_of }
+
+const forked = """
+  length 20
+  keys: a@1 b@2 c@9 d@19
+  mode: x@4
+  quiet = debounce(keys, 3)
+  both = combine(quiet, mode)
+  """
+
+fn id_at(row: Size, tick: Size) -> EventId { EventId { row, tick, turn: 0 } }
+
+test "a journey has each step that an event reached, and what that did" {
+  run = run_of(forked)
+  expect journey(run, id_at(0, 2)).map(leg => (leg.row, leg.fate))
+    == [(2, Fate.used(id_at(2, 5))), (3, Fate.used(id_at(3, 5)))]
+  drop = Drop { event: id_at(0, 1), row: 2, tick: 2, reason: :superseded, culprit: id_at(0, 2) }
+  expect journey(run, id_at(0, 1)).map(leg => leg.fate) == [Fate.dropped(drop)]
+  expect journey(run, id_at(0, 19)).map(leg => leg.fate) == [Fate.waiting]
+  expect journey(run, id_at(0, 3)).is_empty()
+}
+
+test "an output leads back to all of its inputs, and an input on to all of its outputs" {
+  run = run_of(forked)
+  expect inputs_behind(run, id_at(3, 12)).map(event => event.value) == ["x", "c"]
+  expect descendants(run, id_at(1, 4)).map(event => event.value) == ["x", "b+x", "c+x"]
+}
+
+test "an event that's still waiting hasn't vanished, and nor has a stop signal" {
+  alive = survivors(run_of(forked))
+  expect [1, 2, 9, 19].map(tick => alive.has(id_at(0, tick))) == [false, true, true, true]
+  expect survivors(run_of("a:\nb: x@3\nc = until(a, b)")).has(id_at(1, 3))
+}
+
+test "a step gives each event exactly one fate, so what it drops is never in its output" (
+  sketch: Sketch,
+) {
+  run = Run(sketch.bench())
+  for row, lane in run.lanes {
+    step = run.bench.step(row) else continue
+    offered = run.events(step.first) + (step.second.map(second => run.events(second)) else [])
+    for event in offered {
+      times_dropped = lane.sum(beat => beat.dropped.count(drop => drop.event == event.id))
+      is_used = lane.any(beat => beat.has_used(event.id))
+      is_waiting = lane[run.bench.length].is_waiting(event.id)
+      expect times_dropped + Int(is_used) + Int(is_waiting) == 1
+    }
+  }
+}
+
+test "every event leads back to an input, and each of those leads on to it" (sketch: Sketch) {
+  run = Run(sketch.bench())
+  for event in run.events(run.lanes.size - 1) {
+    inputs = inputs_behind(run, event.id)
+    expect not inputs.is_empty()
+    expect inputs.all(input => input.id.row < 2 and descendants(run, input.id).has(event))
+  }
+}
