@@ -66,6 +66,10 @@ pub fn Bench.new(title: Str, note: Str, length: Int, take rows: List<Row>) -> Be
   Bench { title: one_line(title), note: one_line(note), length, rows }
 }
 
+pub fn Bench.with_rows(self, take rows: List<Row>) -> Bench fails Problem {
+  Bench(@title, @note, @length, rows)
+}
+
 pub fn Bench.track(self, row: Size) -> Track? {
   if (try @rows.get(row)).body is :track(track) { track } else { none }
 }

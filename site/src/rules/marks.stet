@@ -1,0 +1,73 @@
+// Edits to the events on a track. Each makes a new bench, or fails and leaves the old one alone.
+import ./bench { Bench, Mark, Problem, Track }
+import ./event { EventId }
+
+// A placed event, by its track and its place in that track's list. Unlike an EventId, this stays
+// the same while the event is moved.
+pub data MarkId { row: Size, index: Size }
+
+pub fn get(bench: Bench, id: MarkId) -> Mark? { (try bench.track(id.row)).marks.get(id.index) }
+
+pub fn event_of(bench: Bench, id: MarkId) -> EventId? {
+  track = try bench.track(id.row)
+  tick = (try track.marks.get(id.index)).tick
+  EventId { row: id.row, tick, turn: track.marks[..id.index].count(mark => mark.tick == tick) }
+}
+
+pub fn mark_of(bench: Bench, id: EventId) -> MarkId? {
+  marks = (try bench.track(id.row)).marks
+  together =
+    List.filled_by(marks.size, index => index).filter(index => marks[index].tick == id.tick)
+  MarkId { row: id.row, index: try together.get(id.turn) }
+}
+
+// The latest tick that an event on this track can have.
+pub fn last_tick(bench: Bench, row: Size) -> Size { bench.track(row)?.end else bench.length }
+
+// The earliest tick that this track can finish at.
+pub fn earliest_end(bench: Bench, row: Size) -> Size {
+  track_at(bench, row).marks.map(mark => mark.tick).max() else 0
+}
+
+// The first letter that no track has used, so that a new event is easy to tell apart.
+pub fn fresh_value(bench: Bench) -> Text {
+  used = bench.row_numbers()
+    .filter_map(row => bench.track(row))
+    .flat_map(track => track.marks.map(mark => mark.value))
+  letters = List.filled_by(26, at => "{Char(u8('a' + at))}")
+  letters.first_where(letter => not used.has(letter)) else "{used.size + 1}"
+}
+
+pub fn add(bench: Bench, row: Size, mark: Mark) -> Bench fails Problem {
+  changed(bench, row, (edit track) => track.marks.push(mark))
+}
+
+pub fn moved(bench: Bench, id: MarkId, tick: Size) -> Bench fails Problem {
+  changed(bench, id.row, (edit track) => track.marks[id.index].tick = tick)
+}
+
+pub fn with_value(bench: Bench, id: MarkId, value: Str) -> Bench fails Problem {
+  changed(bench, id.row, (edit track) => track.marks[id.index].value = value)
+}
+
+pub fn without(bench: Bench, id: MarkId) -> Bench fails Problem {
+  changed(bench, id.row, (edit track) => _ = track.marks.remove(id.index))
+}
+
+pub fn with_end(bench: Bench, row: Size, end: Size?) -> Bench fails Problem {
+  changed(bench, row, (edit track) => track.end = end)
+}
+
+// Takes away the track's events and its end.
+pub fn cleared(bench: Bench, row: Size) -> Bench fails Problem {
+  changed(bench, row, (edit track) => track = Track {})
+}
+
+fn track_at(bench: Bench, row: Size) -> Track { bench.track(row) else panic("that row is a step") }
+
+fn changed(bench: Bench, row: Size, change: fn(edit Track)) -> Bench fails Problem {
+  var track = track_at(bench, row), rows = copy bench.rows
+  change(edit track)
+  rows[row].body = :track(track)
+  bench.with_rows(rows)
+}

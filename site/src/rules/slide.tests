@@ -1,0 +1,30 @@
+import ./helpers { bench_of }
+
+fn slide_of(text: Str, index: Size) -> Slide {
+  (bench, mark) = (bench_of(text), MarkId { row: 0, index })
+  slide_from(outcomes(bench, mark), marks.get(bench, mark)?.tick else panic("no such mark"))
+}
+
+test "a dropped event can slide until it's no longer dropped, or drops another" {
+  slide = slide_of("keys: a@8 b@10\nquiet = debounce(keys, 4)", 0)
+
+  // At tick 6 its timer fires just in time. At tick 10 it goes first, since it was placed first.
+  expect slide.same == Span { from: 7, to: 10 }
+  expect slide.same_values == slide.same
+}
+
+test "an event that gets through can't slide without changing when the output comes" {
+  slide = slide_of("keys: a@8 b@10 |@20\nquiet = debounce(keys, 4)", 1)
+  expect slide.same == Span { from: 10, to: 10 }
+  expect slide.same_values == Span { from: 8, to: 11 }
+  expect slide.changes[7..13] == [:different, :retimed, :retimed, :same, :retimed, :different]
+  expect slide.changes.size == 21
+}
+
+test "every output counts, and so does the tick that it finishes at" {
+  forked = "keys: a@2 b@3\nslow = throttle(keys, 9)\nfast = throttle(keys, 3)"
+  expect slide_of(forked, 1).same == Span { from: 2, to: 4 }
+  stopped = slide_of("stop: x@5\nkeys:\nshown = until(keys, stop)", 0)
+  expect stopped.same == Span { from: 5, to: 5 }
+  expect stopped.same_values == Span { from: 0, to: 40 }
+}
