@@ -1,0 +1,166 @@
+// Says where everything on the board goes. Across the page that's a tick, and down it, a number of
+// pixels from the top of the first row.
+//
+// An event falls from its row into the step that reads it, runs along above that step's line for as
+// long as it waits, and then either lands on the line or ends in a cross.
+import ./event { Drop, Event, EventId }
+import ./marks
+import ./run { Run }
+import ./stays { Stay, TimerRun, stays_in, timers_in }
+import ./trace
+
+pub const color_count = 8
+
+const marble_pitch = 29
+const wait_pitch = 15
+const max_wait_levels = 6
+const longest_label = 14
+
+pub data Marble { event: Event, label: Text, y: Int, color: Int, has_vanished: Bool }
+
+// The way from an event to one that it caused. With no `effect`, it was dropped or is still
+// waiting.
+pub data Wire { cause: EventId, effect: EventId?, path: Text, color: Int }
+
+pub data Cross { drop: Drop, y: Int }
+
+// A timer, which was to fire at `due` and ran until `to`.
+pub data Bar { owner: EventId, from: Size, to: Size, due: Size, y: Int, color: Int }
+
+pub data RowLayout {
+  top: Int,
+  height: Int,
+  // This is the row's line.
+  axis: Int,
+  marbles: List<Marble>,
+  wires: List<Wire> = [],
+  crosses: List<Cross> = [],
+  bars: List<Bar> = [],
+}
+
+// The timeline is never drawn narrower than this, so marbles that don't touch here never do.
+pub fn least_width(length: Size) -> Int { max(720, length * 12) }
+
+pub fn lay_out(run: Run) -> List<RowLayout> {
+  survivors = trace.survivors(run)
+  var rows = List<RowLayout>(), placed = Map<EventId, Marble>(), top = 0
+  for row in run.bench.row_numbers() {
+    stays = stays_in(run, row)
+    levels = wait_levels(stays)
+    axis = top
+      + if run.bench.step(row) is none { 34 } else { 48 + (levels.max() else 0) * wait_pitch }
+    marbles = place_marbles(run, row, axis, placed, survivors)
+    for marble in marbles { placed[marble.event.id] = marble }
+
+    bottom = max((marbles.map(marble => marble.y).max() else axis) + 28, axis + 36)
+    var layout = RowLayout { top, height: bottom - top, axis, marbles }
+    timers = timers_in(run, row)
+    for at, stay in stays {
+      layout.add_stay(stay, timers, top + 18 + levels[at] * wait_pitch, placed)
+    }
+
+    rows.push(layout)
+    top = bottom
+  }
+
+  rows
+}
+
+// Long values are cut short on the board. The whole value is shown when its event is selected.
+pub fn label_of(value: Str) -> Text {
+  if value.char_count() <= longest_label { return value }
+  var label = ""
+  for char in value.chars {
+    if label.char_count() < longest_label - 1 { label.push_char(char) }
+  }
+
+  "{label}…"
+}
+
+// Marbles that would touch hang one below another, so those at one tick read downward in order.
+fn place_marbles(
+  run: Run,
+  row: Size,
+  axis: Int,
+  placed: Map<EventId, Marble>,
+  survivors: Set<EventId>,
+) -> List<Marble> {
+  var marbles = List<Marble>(), right_edges = List<Int>(), level = 0
+  for event in run.events(row) {
+    label = label_of(event.value)
+    middle = event.id.tick * least_width(run.bench.length) / run.bench.length
+    half_width = max(13, 4 * label.char_count() + 7)
+    level = if event.id.turn == 0 { 0 } else { level + 1 }
+    while right_edges.get(level) is some(edge) and edge > middle - half_width { level += 1 }
+    if level == right_edges.size { right_edges.push(0) }
+    right_edges[level] = middle + half_width
+
+    (y, color) = (axis + level * marble_pitch, color_of(run, event, placed))
+    marbles.push(Marble { event, label, y, color, has_vanished: not survivors.has(event.id) })
+  }
+
+  marbles
+}
+
+// An event has the color of the cause whose value it carries, or else of its latest cause.
+fn color_of(run: Run, event: Event, placed: Map<EventId, Marble>) -> Int {
+  if marks.mark_of(run.bench, event.id) is some(mark) {
+    return (mark.row * 5 + mark.index) % color_count
+  }
+
+  causes = event.causes.map(cause => placed[cause])
+  main = causes.last_where(cause => cause.event.value == event.value)
+    else causes.max_by(cause => cause.event.id.tick)
+    else panic("an event has no cause")
+  main.color
+}
+
+// Stays that overlap go on different levels, as do crosses at one tick, until the levels run out.
+fn wait_levels(stays: [Stay]) -> List<Int> {
+  var levels = List<Int>()
+  for at, stay in stays {
+    var level = 0
+    while (any other in 0..at { levels[other] == level and clash(stays[other], stay) }) {
+      level += 1
+    }
+
+    levels.push(level)
+  }
+
+  levels.map(level => level % max_wait_levels)
+}
+
+fn clash(one: Stay, other: Stay) -> Bool {
+  max(one.event.tick, other.event.tick) < min(one.until, other.until)
+    or (one.drop is not none and other.drop is not none and one.until == other.until)
+}
+
+fn RowLayout.add_stay(
+  edit self,
+  stay: Stay,
+  timers: [TimerRun],
+  y: Int,
+  placed: Map<EventId, Marble>,
+) {
+  (cause, color) = (stay.event, placed[stay.event].color)
+  fall = "M{cause.tick} {placed[cause].y}V{y}"
+  for effect in stay.effects {
+    @wires.push(Wire { cause, effect, color, path: "{fall}H{effect.tick}V{placed[effect].y}" })
+  }
+
+  if stay.effects.is_empty() {
+    @wires.push(Wire { cause, effect: none, color, path: "{fall}H{stay.until}" })
+  }
+
+  if stay.drop is some(drop) { @crosses.push(Cross { drop, y }) }
+  if timers.first_where(ran => ran.timer.owner == cause) is some(ran) {
+    @bars.push(Bar {
+      owner: cause,
+      from: ran.timer.start,
+      to: ran.until,
+      due: ran.timer.due,
+      y,
+      color,
+    })
+  }
+}

@@ -1,0 +1,36 @@
+import ./helpers { Sketch, run_of }
+
+test "a canceled timer stops short, at the cross of the event that it was for" {
+  rows = lay_out(run_of("length 10\nkeys: a@1 b@3 c@9\nquiet = debounce(keys, 4)"))
+  expect rows[1].bars.map(bar => (bar.from, bar.to, bar.due)) == [(1, 3, 5), (3, 7, 7), (9, 10, 13)]
+  expect rows[1].crosses.map(cross => (cross.drop.tick, cross.y)) == [(3, rows[1].bars[0].y)]
+  expect rows[1].wires.map(wire => wire.path) == ["M1 34V88H3", "M3 34V88H7V118", "M9 34V88H10"]
+  expect rows[0].marbles.map(marble => marble.has_vanished) == [true, false, false]
+  expect rows[1].marbles[0].color == rows[0].marbles[1].color
+}
+
+test "marbles that would touch are stacked, and those at one tick go down in order" {
+  rows = lay_out(run_of("keys: longword@1 b@3 c@3 d@8"))
+  expect rows[0].marbles.map(marble => (marble.y - rows[0].axis) / marble_pitch) == [0, 1, 2, 0]
+}
+
+test "waits that overlap get a level each" {
+  rows = lay_out(run_of("keys: a@1 b@2 c@5\nlate = delay(keys, 4)"))
+  expect rows[1].bars.map(bar => (bar.y - rows[1].bars[0].y) / wait_pitch) == [0, 1, 0]
+}
+
+test "every event, cause and drop is drawn, inside its own row" (sketch: Sketch) {
+  run = Run(sketch.bench())
+  rows = lay_out(run)
+  expect rows.flat_map(row => row.crosses).size == trace.drops(run).size
+  for index, row in rows {
+    events = run.events(index)
+    expect row.marbles.map(marble => marble.event) == events
+    expect row.wires.count(wire => wire.effect is not none)
+      == events.sum(event => event.causes.size)
+    expect row.marbles.all(marble => row.axis <= marble.y < row.top + row.height)
+    expect row.crosses.all(cross => row.top < cross.y < row.axis)
+  }
+}
+
+expect label_of("[ééé,bbb,ccc,ddd]") == "[ééé,bbb,ccc,…"
