@@ -1,0 +1,48 @@
+// The board: a ruler, a lane for each row, and the wires that run between the lanes.
+import ../rules/layout
+import ../state/document
+import ./lane { Lane, percent }
+
+pub view Board() {
+  <section class="board" aria-label="Timeline">
+    <div class="sheet" style.--least-width="{layout.least_width(document.bench.length)}px">
+      <Ruler/>
+      <div class="lanes">
+        <div class="overlay"><Wires/></div>
+        for row, drawn in document.rows key row { <Lane row={row} drawn={drawn}/> }
+      </div>
+    </div>
+  </section>
+}
+
+view Ruler() {
+  <div class="ruler">
+    <div class="head"></div>
+    <div class="field">
+      for tick in 0..=document.bench.length {
+        <span class="notch" class.major={tick % 5 == 0} style.left="{percent(tick)}%">
+          if tick % 5 == 0 { "{tick}" }
+        </span>
+      }
+    </div>
+    <div class="tail"></div>
+  </div>
+}
+
+// The drawing is stretched to fit, so that its units are ticks across and pixels down.
+view Wires() {
+  live height = document.rows.sum(row => row.height)
+
+  <svg
+    viewBox="0 0 {document.bench.length} {@height}"
+    preserveAspectRatio="none"
+    aria-hidden="true"
+  >
+    for tick in 0..=document.bench.length by 5 {
+      <path class="gridline" d="M{tick} 0V{@height}"/>
+    }
+    for at, wire in document.rows.flat_map(row => row.wires) key at {
+      <path class="wire color-{wire.color}" d={wire.path}/>
+    }
+  </svg>
+}

@@ -1,0 +1,130 @@
+/* Every row has a head with its label, a field that's the timeline, and a tail. */
+.board {
+  --head: 224px;
+  --tail: 196px;
+  --margin: 30px;
+  height: 100%;
+  overflow: auto;
+  isolation: isolate;
+  border-top: 1px solid var(--border);
+}
+
+.sheet { min-width: calc(var(--head) + var(--least-width) + 2 * var(--margin) + var(--tail)) }
+.lanes { position: relative }
+
+.ruler, .lane {
+  display: grid;
+  grid-template: 100% / var(--head) 1fr var(--tail);
+  box-sizing: border-box;
+}
+
+.lane { box-shadow: inset 0 -1px var(--border) }
+.field { position: relative; margin-inline: var(--margin); user-select: none }
+.field > * { position: absolute }
+
+.head, .tail {
+  z-index: 5;
+  display: flex;
+  flex-direction: column;
+  justify-content: center;
+  min-width: 0;
+  padding: 0 12px;
+  background: var(--sidebar);
+  border-bottom: 1px solid var(--border);
+}
+
+.head { position: sticky; left: 0; border-right: 1px solid var(--border) }
+.tail { border-left: 1px solid var(--border) }
+
+/* The ruler */
+.ruler {
+  position: sticky;
+  top: 0;
+  z-index: 6;
+  height: 44px;
+  background: var(--sidebar);
+  box-shadow: inset 0 -1px var(--border);
+}
+
+.notch {
+  bottom: 0;
+  width: 32px;
+  height: 28px;
+  translate: -50%;
+  text-align: center;
+  font: 11px var(--mono);
+  color: var(--muted-foreground);
+  background: linear-gradient(var(--input) 0 0) bottom / 1px 4px no-repeat;
+}
+
+.notch.major { background-size: 1px 10px }
+
+/* Wires */
+.overlay {
+  position: absolute;
+  inset: 0 calc(var(--tail) + var(--margin)) 0 calc(var(--head) + var(--margin));
+  pointer-events: none;
+}
+
+.overlay svg { display: block; width: 100%; height: 100%; overflow: visible }
+.overlay path { fill: none; vector-effect: non-scaling-stroke; stroke-linejoin: round }
+.gridline { stroke: var(--border); stroke-dasharray: 2 4 }
+.wire { stroke: var(--strong); stroke-width: 1.5; opacity: 0.5 }
+
+/* What's in a lane */
+.line {
+  top: var(--axis);
+  left: 0;
+  height: 2px;
+  translate: 0 -50%;
+  background: var(--input);
+}
+
+.finish {
+  top: var(--axis);
+  width: 3px;
+  height: 36px;
+  translate: -50% -50%;
+  border-radius: 2px;
+  background: var(--foreground);
+}
+
+.bar {
+  height: 9px;
+  translate: 0 -50%;
+  border: 1px solid var(--strong);
+  border-radius: 5px;
+  background: var(--soft);
+}
+
+.cross {
+  z-index: 2;
+  display: grid;
+  place-items: center;
+  width: 17px;
+  height: 17px;
+  translate: -50% -50%;
+  border-radius: 50%;
+  color: var(--background);
+  background: var(--destructive);
+}
+
+.cross svg { width: 11px; height: 11px; stroke-width: 4 }
+
+.marble {
+  z-index: 3;
+  box-sizing: border-box;
+  min-width: 26px;
+  height: 26px;
+  padding: 0 5px;
+  translate: -50% -50%;
+  border: 2px solid var(--strong);
+  border-radius: 13px;
+  font: 600 12px / 22px var(--mono);
+  text-align: center;
+  white-space: nowrap;
+  color: var(--ink);
+  background: var(--soft);
+}
+
+.marble.vanished { border-style: dashed; background: var(--background) }
