@@ -1,0 +1,129 @@
+// Puts an event's fate into words.
+import ./event { Drop, Event, EventId }
+import ./run { Run }
+import ./step { Operation }
+import ./trace { Leg }
+
+pub type Tone = passed | dropped | waiting
+
+// `text` goes on from the name of the step in `row`. `other` is an event that it mentions.
+pub data Line { row: Size, tick: Size, tone: Tone, text: Text, other: EventId? = none }
+
+pub data Story { headline: Text, tone: Tone, lines: List<Line> }
+
+pub fn story_of(run: Run, id: EventId) -> Story {
+  legs = trace.journey(run, id)
+  arrivals = run.bench.outputs()
+    .filter_map(row => trace.descendants(run, id).first_where(event => event.id.row == row)?.id)
+  drops = legs.filter_map(leg => if leg.fate is :dropped(drop) { drop } else { none })
+  stops = drops.filter(drop => drop.reason == :stop_signal)
+  losses = drops.filter(drop => drop.reason != :stop_signal)
+  waits = legs.filter(leg => leg.fate == :waiting)
+
+  headline = [
+    summary(run, "Reaches", arrivals.map(arrival => (arrival.row, arrival.tick))),
+    summary(run, "Stops", stops.map(drop => (drop.row, drop.tick))),
+    summary(run, "Dropped by", losses.map(drop => (drop.row, drop.tick))),
+    summary(run, "Still waiting in", waits.map(leg => (leg.row, run.bench.length))),
+  ]
+    .filter_map(part => part)
+    .join(" ")
+
+  Story {
+    headline: if legs.is_empty() { "An output of {run.bench.name(id.row)}." } else { headline },
+    tone: if not arrivals.is_empty() or not stops.is_empty() {
+      :passed
+    } else if waits.is_empty() {
+      :dropped
+    } else {
+      :waiting
+    },
+    lines: legs.map(leg => line_of(run, leg)),
+  }
+}
+
+// A sentence such as "Dropped by quiet at tick 3.", which names each row once.
+fn summary(run: Run, verb: Str, places: [(Size, Size)]) -> Text? {
+  firsts = run.bench.row_numbers().filter_map(row => places.first_where(place => place.0 == row))
+  if firsts.is_empty() { return none }
+  "{verb} {listed(firsts.map(((row, tick)) => "{run.bench.name(row)} at tick {tick}"))}."
+}
+
+fn line_of(run: Run, leg: Leg) -> Line {
+  row = leg.row
+  match leg.fate {
+    :used(effect) => Line { row, tick: effect.tick, tone: :passed, text: use_of(run, leg, effect) }
+    :dropped(drop) => Line {
+      row,
+      tick: drop.tick,
+      tone: if drop.reason == :stop_signal { :passed } else { :dropped },
+      text: "dropped {quote(run, drop.event)}: {why(run, drop)}.",
+      other: drop.culprit,
+    }
+    :waiting => {
+      timer = run.lanes[row][run.bench.length].timers.first_where(it => it.owner == leg.event.id)
+      due = if timer is some(set) { " Its timer is due at tick {set.due}." } else { "" }
+      text = "is still holding {quote(run, leg.event.id)} when the timeline ends.{due}"
+      Line { row, tick: run.bench.length, tone: :waiting, text }
+    }
+  }
+}
+
+fn use_of(run: Run, leg: Leg, effect: EventId) -> Text {
+  (value, made) = (quote(run, leg.event.id), quote(run, effect))
+  waited = (effect.tick - leg.event.id.tick).with_noun("tick", "ticks")
+  operation = operation_at(run, leg.row)
+  match operation {
+    :batch => "collected {value} into {made}."
+    :zip => "paired {value} into {made}."
+    :combine => {
+      uses = run.events(leg.row).count(event => event.causes.has(leg.event.id))
+      again = if uses > 1 { ", and into {uses - 1} more after that" } else { "" }
+      "combined {value} into {made}{again}."
+    }
+    :sample if run.bench.step(leg.row)?.second == leg.event.id.row => {
+      "took {value} as the signal to send {made}."
+    }
+    :sample => "sent {value} when the signal came."
+    :debounce => "sent {value} after {waited} of quiet."
+    _ if operation.family == :requests => "got the reply to {value} after {waited}."
+    _ if effect.tick == leg.event.id.tick => "passed {value} straight on."
+    else => "held {value} for {waited}, and then sent it."
+  }
+}
+
+// Why an event was dropped, as a clause.
+pub fn why(run: Run, drop: Drop) -> Text {
+  (other, at) = if drop.culprit is some(id) { (quote(run, id), id.tick) } else { ("", 0) }
+  match drop.reason {
+    :superseded => match operation_at(run, drop.row) {
+      :debounce => "{other} arrived before its timer fired"
+      :throttle_last => "{other} took its place while the throttle was shut"
+      :combine => "{other} took its place before the other row had sent anything"
+      else => "{other} took its place before a signal came"
+    }
+    :throttled => "the throttle was still shut, after letting {other} through at tick {at}"
+    :abandoned => "its request was abandoned when {other} arrived"
+    :busy => "the request for {other}, from tick {at}, was still under way"
+    :repeated => "it repeats the value that was sent at tick {at}"
+    :unpaired => "there was nothing new to sample"
+    :stop_signal => "it's the signal to finish, so it isn't passed on"
+    :left_over => "it was still waiting when the stream finished"
+    :too_late if drop.culprit is none => "the stream had already finished"
+    :too_late => "{other} had already finished the stream, at tick {at}"
+  }
+}
+
+pub fn quote(run: Run, id: EventId) -> Text {
+  "“{run.event(id)?.value else panic("there's no such event")}”"
+}
+
+// Joins some words as "a, b and c".
+pub fn listed(words: [Text]) -> Text {
+  if words.size < 2 { return words.join("") }
+  "{words[..words.size - 1].join(", ")} and {words[words.size - 1]}"
+}
+
+fn operation_at(run: Run, row: Size) -> Operation {
+  run.bench.step(row)?.operation else panic("that row is a track")
+}

@@ -1,0 +1,63 @@
+import ./helpers { Sketch, run_of }
+
+// The story of the first event at this place, with `step` beneath two tracks.
+fn told(step: Str, row: Size, tick: Size) -> Text {
+  run = run_of("length 20\none: a@1 b@2 b@9 c@18 |@19\ntwo: x@5 y@6\ns = {step}")
+  story = story_of(run, EventId { row, tick, turn: 0 })
+  "{story.headline} {story.lines.map(line => "{line.tick} {line.text}").join(" ")}"
+}
+
+test "each way of being dropped is explained, with the event that's to blame" {
+  expect told("debounce(one, 3)", 0, 1)
+    == "Dropped by s at tick 2. 2 dropped “a”: “b” arrived before its timer fired."
+  expect told("throttle(one, 3)", 0, 2)
+    .ends_with("still shut, after letting “a” through at tick 1.")
+  expect told("throttle_last(one, 9)", 0, 2)
+    .ends_with("“b” took its place while the throttle was shut.")
+  expect told("switch(one, 3)", 0, 1).ends_with("its request was abandoned when “b” arrived.")
+  expect told("exhaust(one, 3)", 0, 2)
+    .ends_with("the request for “a”, from tick 1, was still under way.")
+  expect told("distinct(one)", 0, 9).ends_with("it repeats the value that was sent at tick 2.")
+  expect told("limit(one, 2)", 0, 9).ends_with("“b” had already finished the stream, at tick 2.")
+  expect told("combine(one, two)", 0, 1).ends_with("before the other row had sent anything.")
+  expect told("sample(one, two)", 0, 1).ends_with("“b” took its place before a signal came.")
+  expect told("sample(one, two)", 1, 6).ends_with("there was nothing new to sample.")
+  expect told("sample(one, two)", 0, 18)
+    .ends_with("19 dropped “c”: it was still waiting when the stream finished.")
+  expect told("until(one, two)", 1, 5).starts_with("Stops s at tick 5.")
+}
+
+test "each way of getting through is explained" {
+  expect told("debounce(one, 3)", 0, 2) == "Reaches s at tick 5. 5 sent “b” after 3 ticks of quiet."
+  expect told("delay(one, 1)", 0, 2).ends_with("3 held “b” for 1 tick, and then sent it.")
+  expect told("queue(one, 3)", 0, 2).ends_with("7 got the reply to “b” after 5 ticks.")
+  expect told("merge(one, two)", 0, 2).ends_with("2 passed “b” straight on.")
+  expect told("batch(one, 3)", 0, 1).ends_with("5 collected “a” into “[a,b]”.")
+  expect told("zip(one, two)", 0, 2).ends_with("6 paired “b” into “b+y”.")
+  expect told("combine(one, two)", 1, 6)
+    .ends_with("6 combined “y” into “b+y”, and into 2 more after that.")
+  expect told("sample(one, two)", 1, 5).ends_with("5 took “x” as the signal to send “b”.")
+  expect told("delay(one, 1)", 2, 2) == "An output of s. "
+}
+
+test "an event that outlasts the timeline is waiting, and not dropped" {
+  expect told("delay(one, 3)", 0, 18)
+    == "Still waiting in s at tick 20. 20 is still holding “c” when the timeline ends. Its timer is due at tick 21."
+}
+
+test "an event that forks has a fate on each branch" {
+  run = run_of("a: p@1 q@2\nb = throttle(a, 5)\nc = delay(a, 1)\nd = delay(a, 2)")
+  story = story_of(run, EventId { row: 0, tick: 2, turn: 0 })
+  expect story.headline == "Reaches c at tick 3 and d at tick 4. Dropped by b at tick 2."
+  expect story.tone == :passed
+}
+
+test "an event is drawn as vanished just when its story says that it was dropped" (sketch: Sketch) {
+  run = Run(sketch.bench())
+  survivors = trace.survivors(run)
+  for event in run.events(0) {
+    story = story_of(run, event.id)
+    expect (story.tone == :dropped) == not survivors.has(event.id)
+    expect story.headline.ends_with(".")
+  }
+}
