@@ -1,7 +1,8 @@
 @import "stet/look";
 @import "./styles/board.css";
+@import "./styles/inspector.css";
 
-@palette { color: #5b4bdb; gray: cool }
+@palette { color: #5b4bdb; gray: neutral }
 
 :root {
   --font-size: 14px;
@@ -37,3 +38,5 @@
 .heading { padding: 12px 20px }
 .heading h1 { margin: 0; font-size: 1.45rem; letter-spacing: -0.015em }
 .heading p { margin: 2px 0 0; color: var(--muted-foreground) }
+
+.workspace { flex: 1; min-height: 0 }

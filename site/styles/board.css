@@ -106,8 +106,12 @@
   translate: -50% -50%;
   border-radius: 50%;
   color: var(--background);
-  background: var(--destructive);
+  padding: 0;
+  min-height: 0;
+  background: var(--strong);
 }
+
+.cross.waited { margin-left: -10px }
 
 .cross svg { width: 11px; height: 11px; stroke-width: 4 }
 
@@ -115,6 +119,7 @@
   z-index: 3;
   box-sizing: border-box;
   min-width: 26px;
+  min-height: 0;
   height: 26px;
   padding: 0 5px;
   translate: -50% -50%;
@@ -128,3 +133,16 @@
 }
 
 .marble.vanished { border-style: dashed; background: var(--background) }
+.marble[aria-pressed="true"] { z-index: 4; box-shadow: 0 0 0 2px var(--background), 0 0 0 4px var(--foreground) }
+
+/* While an event is selected, whatever isn't part of its story fades. Marbles stay opaque, to hide
+   the lines behind them. */
+.tracing .wire { opacity: 0.28 }
+.tracing .wire.lit { opacity: 1; stroke-width: 3 }
+.bar.dimmed { opacity: 0.55 }
+
+.dimmed:not(:hover) {
+  --strong: light-dark(oklch(0.74 0.09 var(--hue)), oklch(0.55 0.08 var(--hue)));
+  --soft: light-dark(oklch(0.95 0.04 var(--hue)), oklch(0.3 0.05 var(--hue)));
+  --ink: light-dark(oklch(0.46 0.06 var(--hue)), oklch(0.8 0.04 var(--hue)));
+}

@@ -22,7 +22,7 @@ pub data Marble { event: Event, label: Text, y: Int, color: Int, has_vanished: B
 // waiting.
 pub data Wire { cause: EventId, effect: EventId?, path: Text, color: Int }
 
-pub data Cross { drop: Drop, y: Int }
+pub data Cross { drop: Drop, y: Int, color: Int }
 
 // A timer, which was to fire at `due` and ran until `to`.
 pub data Bar { owner: EventId, from: Size, to: Size, due: Size, y: Int, color: Int }
@@ -152,7 +152,7 @@ fn RowLayout.add_stay(
     @wires.push(Wire { cause, effect: none, color, path: "{fall}H{stay.until}" })
   }
 
-  if stay.drop is some(drop) { @crosses.push(Cross { drop, y }) }
+  if stay.drop is some(drop) { @crosses.push(Cross { drop, y, color }) }
   if timers.first_where(ran => ran.timer.owner == cause) is some(ran) {
     @bars.push(Bar {
       owner: cause,

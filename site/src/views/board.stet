@@ -1,13 +1,14 @@
 // The board: a ruler, a lane for each row, and the wires that run between the lanes.
 import ../rules/layout
 import ../state/document
+import ../state/selection
 import ./lane { Lane, percent }
 
 pub view Board() {
   <section class="board" aria-label="Timeline">
     <div class="sheet" style.--least-width="{layout.least_width(document.bench.length)}px">
       <Ruler/>
-      <div class="lanes">
+      <div class="lanes" class.tracing={selection.event_id is not none}>
         <div class="overlay"><Wires/></div>
         for row, drawn in document.rows key row { <Lane row={row} drawn={drawn}/> }
       </div>
@@ -42,7 +43,11 @@ view Wires() {
       <path class="gridline" d="M{tick} 0V{@height}"/>
     }
     for at, wire in document.rows.flat_map(row => row.wires) key at {
-      <path class="wire color-{wire.color}" d={wire.path}/>
+      <path
+        class="wire color-{wire.color}"
+        class.lit={selection.is_lit(wire.cause, wire.effect)}
+        d={wire.path}
+      />
     }
   </svg>
 }

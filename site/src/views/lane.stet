@@ -3,6 +3,7 @@ import icons { Icon }
 import ../rules/layout { Bar, Cross, Marble, RowLayout }
 import ../rules/recipe
 import ../state/document
+import ../state/selection
 
 // How far across the timeline a tick is.
 pub fn percent(tick: Int) -> F64 { 100.0 * F64(tick) / F64(document.bench.length) }
@@ -25,7 +26,7 @@ pub view Lane(row: Size, drawn: RowLayout) {
 
 view Label(row: Size) {
   <div class="head">
-    <strong>{document.bench.rows.get(row)?.name else ""}</strong>
+    <strong>{document.name(row)}</strong>
     if document.bench.step(row) is some(step) {
       <small>{recipe.formula(document.bench, step)}</small>
     }
@@ -35,25 +36,45 @@ view Label(row: Size) {
 view TimerBar(bar: Bar, top: Int) {
   <div
     class="bar color-{bar.color}"
+    class.dimmed={selection.is_dimmed(bar.owner)}
     style.left="{percent(bar.from)}%"
     style.width="{percent(bar.to - bar.from)}%"
     style.top="{bar.y - top}px"
   ></div>
 }
 
+// A cross at the end of a wait is nudged back along it, off the wire of the event that ended it.
 view DropCross(cross: Cross, top: Int) {
-  <div class="cross" style.left="{percent(cross.drop.tick)}%" style.top="{cross.y - top}px">
+  drop = cross.drop
+  label = document.marble(drop.event)?.label else return
+
+  <button
+    class="plain cross color-{cross.color}"
+    class.waited={drop.tick > drop.event.tick}
+    class.dimmed={selection.is_dimmed(drop.event)}
+    style.left="{percent(drop.tick)}%"
+    style.top="{cross.y - top}px"
+    aria-label="{label} dropped by {document.name(drop.row)} at tick {drop.tick}"
+    data-tip="{document.name(drop.row)} dropped “{label}”"
+    on.click={selection.select_event(drop.event)}
+  >
     <Icon name={icons.x}/>
-  </div>
+  </button>
 }
 
 view EventMarble(marble: Marble, top: Int) {
-  <div
-    class="marble color-{marble.color}"
+  id = marble.event.id
+
+  <button
+    class="plain marble color-{marble.color}"
     class.vanished={marble.has_vanished}
-    style.left="{percent(marble.event.id.tick)}%"
+    class.dimmed={selection.is_dimmed(id)}
+    style.left="{percent(id.tick)}%"
     style.top="{marble.y - top}px"
+    aria-label="{marble.label} in {document.name(id.row)} at tick {id.tick}"
+    aria-pressed={selection.event_id == id}
+    on.click={selection.select_event(id)}
   >
     {marble.label}
-  </div>
+  </button>
 }

@@ -1,0 +1,48 @@
+// Explains the selected event: where it came from, and what each step did with it.
+import icons { Icon }
+import ../rules/event { EventId }
+import ../rules/story { Line }
+import ../rules/trace
+import ../state/document
+import ./chips { EventChip }
+
+pub view Fate(id: EventId) {
+  marble = document.marble(id) else return
+  told = story.story_of(document.played, id)
+
+  <section class="panel fate" aria-label="Fate">
+    <h2>
+      <span class="chip color-{marble.color}">{marble.event.value}</span>
+      " in {document.name(id.row)} at tick {id.tick}"
+    </h2>
+    <p class="headline tone-{told.tone.name}" role="status">{told.headline}</p>
+    if not marble.event.causes.is_empty() { <Origins id={id}/> }
+    <ol class="journey">
+      for at, line in told.lines key at { <StoryLine line={line}/> }
+    </ol>
+  </section>
+}
+
+view Origins(id: EventId) {
+  <p class="origins">
+    "Caused by "
+    for input in trace.inputs_behind(document.played, id) key input.id {
+      <span><EventChip id={input.id}/>" in {document.name(input.id.row)} at {input.id.tick} "</span>
+    }
+  </p>
+}
+
+view StoryLine(line: Line) {
+  <li class="tone-{line.tone.name}">
+    match line.tone {
+      :passed => <Icon name={icons.check}/>
+      :dropped => <Icon name={icons.x}/>
+      :waiting => <Icon name={icons.hourglass}/>
+    }
+    <span class="when">"tick {line.tick}"</span>
+    <p>
+      <span><b>{document.name(line.row)}</b>" {line.text} "</span>
+      if line.other is some(other) { <EventChip id={other}/> }
+    </p>
+  </li>
+}
