@@ -59,6 +59,52 @@
 
 .notch.major { background-size: 1px 10px }
 
+.transport { display: flex; gap: 4px }
+.play { min-width: 80px }
+
+/* The slider is unseen, and is wider than the field by its thumb, so that it lines up with the ticks. */
+.scrubber { inset: 0 -14px; width: calc(100% + 28px); max-width: none; height: 100%; margin: 0; padding: 0; opacity: 0; appearance: none; cursor: ew-resize }
+.scrubber::-webkit-slider-thumb { width: 28px; height: 44px; appearance: none }
+.scrubber::-moz-range-thumb { width: 28px; height: 44px; border: 0 }
+
+.knob {
+  top: 11px;
+  width: 30px;
+  translate: -50%;
+  border-radius: 6px;
+  font: 700 12px / 22px var(--mono);
+  text-align: center;
+  color: var(--primary-foreground);
+  background: var(--primary);
+  pointer-events: none;
+}
+
+.knob::after { content: ""; position: absolute; top: 100%; left: 14px; width: 2px; height: 11px; background: inherit }
+.scrubber:focus-visible + .knob { outline: 2px solid var(--ring); outline-offset: 2px }
+
+.future {
+  position: absolute;
+  inset: 0 calc(-1 * var(--margin)) 0 auto;
+  margin-left: -1px;
+  border-left: 2px solid var(--primary);
+  background: color-mix(in oklab, var(--foreground) 3%, transparent);
+}
+
+/* What a row holds at the playhead */
+.holdings { display: grid; gap: 3px; margin: 0; padding: 4px 0; overflow: auto; list-style: none; font-size: 0.9rem }
+.holdings li { display: flex; gap: 6px; align-items: center; margin: 0; white-space: nowrap }
+.holdings .chip { overflow: hidden; text-overflow: ellipsis; white-space: nowrap }
+
+.clock {
+  flex: none;
+  width: 15px;
+  height: 15px;
+  margin-left: auto;
+  border: 1.5px solid var(--primary-text);
+  border-radius: 50%;
+  background: conic-gradient(var(--primary-text) var(--elapsed), transparent 0);
+}
+
 /* Wires */
 .overlay {
   position: absolute;
@@ -66,7 +112,7 @@
   pointer-events: none;
 }
 
-.overlay svg { display: block; width: 100%; height: 100%; overflow: visible }
+.overlay svg { position: relative; display: block; width: 100%; height: 100%; overflow: visible }
 .overlay path { fill: none; vector-effect: non-scaling-stroke; stroke-linejoin: round }
 .gridline { stroke: var(--border); stroke-dasharray: 2 4 }
 .wire { stroke: var(--strong); stroke-width: 1.5; opacity: 0.5 }

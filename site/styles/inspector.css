@@ -39,3 +39,8 @@
 .journey li { display: grid; grid-template-columns: 16px 58px 1fr; gap: 6px; align-items: start; margin: 0 }
 .journey li > svg { width: 15px; height: 21px; stroke-width: 3; color: var(--tone) }
 .when { min-height: 0; font: 12px / 21px var(--mono); text-align: left; white-space: nowrap }
+
+/* The tick at the playhead */
+.panel .happenings { display: grid; gap: 4px; padding-left: 1.4em }
+.happenings li { margin: 0 }
+.order { margin-top: auto; color: var(--muted-foreground) }

@@ -1,7 +1,9 @@
 // The board: a ruler, a lane for each row, and the wires that run between the lanes.
 import ../rules/layout
 import ../state/document
+import ../state/playhead
 import ../state/selection
+import ./ruler { Ruler }
 import ./lane { Lane, percent }
 
 pub view Board() {
@@ -9,25 +11,14 @@ pub view Board() {
     <div class="sheet" style.--least-width="{layout.least_width(document.bench.length)}px">
       <Ruler/>
       <div class="lanes" class.tracing={selection.event_id is not none}>
-        <div class="overlay"><Wires/></div>
+        <div class="overlay">
+          <div class="future" style.left="{percent(playhead.tick)}%"></div>
+          <Wires/>
+        </div>
         for row, drawn in document.rows key row { <Lane row={row} drawn={drawn}/> }
       </div>
     </div>
   </section>
-}
-
-view Ruler() {
-  <div class="ruler">
-    <div class="head"></div>
-    <div class="field">
-      for tick in 0..=document.bench.length {
-        <span class="notch" class.major={tick % 5 == 0} style.left="{percent(tick)}%">
-          if tick % 5 == 0 { "{tick}" }
-        </span>
-      }
-    </div>
-    <div class="tail"></div>
-  </div>
 }
 
 // The drawing is stretched to fit, so that its units are ticks across and pixels down.

@@ -4,6 +4,7 @@ import ../rules/event { EventId }
 import ../rules/story { Line }
 import ../rules/trace
 import ../state/document
+import ../state/playhead
 import ./chips { EventChip }
 
 pub view Fate(id: EventId) {
@@ -39,7 +40,13 @@ view StoryLine(line: Line) {
       :dropped => <Icon name={icons.x}/>
       :waiting => <Icon name={icons.hourglass}/>
     }
-    <span class="when">"tick {line.tick}"</span>
+    <button
+      class="link when"
+      aria-label="Go to tick {line.tick}"
+      on.click={playhead.go_to(line.tick)}
+    >
+      "tick {line.tick}"
+    </button>
     <p>
       <span><b>{document.name(line.row)}</b>" {line.text} "</span>
       if line.other is some(other) { <EventChip id={other}/> }

@@ -4,6 +4,7 @@ import ../rules/layout { Bar, Cross, Marble, RowLayout }
 import ../rules/recipe
 import ../state/document
 import ../state/selection
+import ./now { Holdings }
 
 // How far across the timeline a tick is.
 pub fn percent(tick: Int) -> F64 { 100.0 * F64(tick) / F64(document.bench.length) }
@@ -20,7 +21,7 @@ pub view Lane(row: Size, drawn: RowLayout) {
       for at, cross in drawn.crosses key at { <DropCross cross={cross} top={drawn.top}/> }
       for at, marble in drawn.marbles key at { <EventMarble marble={marble} top={drawn.top}/> }
     </div>
-    <div class="tail"></div>
+    <div class="tail"><Holdings row={row}/></div>
   </div>
 }
 

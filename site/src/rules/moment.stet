@@ -1,0 +1,90 @@
+// Describes the bench at one tick: what each row is holding, and what happened, in order.
+import ./beat { Beat, Entry, Held, Timer }
+import ./event { EventId }
+import ./run { Run }
+import ./step { Operation }
+import ./story { quote }
+
+// An event that a step holds, or whose timer is pending, once the tick is over.
+pub data Holding { event: EventId, text: Text, timer: Timer? = none }
+
+pub fn holdings(run: Run, row: Size, tick: Size) -> List<Holding> {
+  operation = run.bench.step(row)?.operation else return []
+  beat = run.lanes[row][tick]
+
+  // Only a throttle has a timer for an event that it no longer holds.
+  windows = beat.timers
+    .filter(timer => not beat.holds(timer.owner))
+    .map(timer => Holding { event: timer.owner, text: "shut until {timer.due}", timer })
+  windows + beat.held.map(held => holding_of(beat, operation, held))
+}
+
+fn holding_of(beat: Beat, operation: Operation, held: Held) -> Holding {
+  event = held.event.id
+  if beat.timers.first_where(timer => timer.owner == event) is some(timer) {
+    verb = if operation.family == :requests { "reply" } else { "fires" }
+    return Holding { event, text: "{verb} at {timer.due}", timer }
+  }
+
+  text = match operation {
+    _ if held.is_used => "remembered"
+    :queue => "queued"
+    :batch => "collected"
+    :zip | :combine => "unpaired"
+    else => "waiting"
+  }
+
+  Holding { event, text }
+}
+
+// What to say of a row that's holding nothing.
+pub fn status(run: Run, row: Size, tick: Size) -> Text {
+  beat = run.lanes[row][tick]
+  if beat.ending is some(ending) { return "Finished at {ending.tick}" }
+  if run.bench.track(row) is some(track) {
+    return "{track.marks.count(mark => mark.tick <= tick)} of {track.marks.size} sent"
+  }
+
+  if run.bench.step(row) is some(step) and step.operation == :limit {
+    return "{beat.sent_count} of {step.amount} taken"
+  }
+
+  "Idle"
+}
+
+// What one row did in a tick. `text` goes on from the row's name.
+pub data Happening { row: Size, text: Text }
+
+// These are in the order that they happened.
+pub fn happenings(run: Run, tick: Size) -> List<Happening> {
+  run.bench.row_numbers().filter_map(row => {
+    phrases = entries(run, row, tick).map(entry => phrase_of(run, entry))
+    if phrases.is_empty() { none } else { Happening { row, text: phrases.join(", then ") } }
+  })
+}
+
+// The ticks in which anything happens.
+pub fn busy_ticks(run: Run) -> List<Size> {
+  List
+    .filled_by(run.bench.length + 1, tick => Size(tick))
+    .filter(tick => run.bench.row_numbers().any(row => not entries(run, row, tick).is_empty()))
+}
+
+// A track keeps no journal, since all that it does is send and finish.
+fn entries(run: Run, row: Size, tick: Size) -> List<Entry> {
+  beat = run.lanes[row][tick]
+  if run.bench.step(row) is not none { return beat.journal }
+  var found = beat.sent.map(event => Entry.sent(event.id))
+  if beat.ending?.tick == tick { found.push(:finished) }
+  found
+}
+
+fn phrase_of(run: Run, entry: Entry) -> Text {
+  match entry {
+    :handled(:timer(timer)) => "fires the timer for {quote(run, timer.owner)}"
+    :handled(:arrival(_, event)) => "gets {quote(run, event.id)}"
+    :sent(id) => "sends {quote(run, id)}"
+    :dropped(drop) => "drops {quote(run, drop.event)}"
+    :finished => "finishes"
+  }
+}

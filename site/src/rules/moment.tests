@@ -1,0 +1,28 @@
+import ./helpers { run_of }
+
+// What `step` holds at a tick, beneath two tracks.
+fn held_at(step: Str, tick: Size) -> List<Text> {
+  run = run_of("one: a@1 b@2 c@3\ntwo: x@5\ns = {step}")
+  holdings(run, 2, tick).map(holding => "{quote(run, holding.event)} {holding.text}")
+}
+
+expect held_at("debounce(one, 4)", 6) == ["“c” fires at 7"]
+expect held_at("debounce(one, 4)", 7).is_empty()
+expect held_at("throttle_last(one, 4)", 3) == ["“a” shut until 5", "“c” waiting"]
+expect held_at("queue(one, 4, 2)", 5) == ["“b” reply at 7", "“c” queued"]
+expect held_at("batch(one, 4)", 2) == ["“a” collected", "“b” fires at 6"]
+expect held_at("combine(one, two)", 4) == ["“c” unpaired"]
+expect held_at("combine(one, two)", 5) == ["“c” remembered", "“x” remembered"]
+
+test "a row that holds nothing says how far it has got" {
+  run = run_of("one: a@1 b@2 c@3\nfew = limit(one, 2)\nlate = delay(one, 1)")
+  expect [0, 1, 2].map(row => status(run, row, 1)) == ["1 of 3 sent", "1 of 2 taken", "Idle"]
+  expect status(run, 1, 9) == "Finished at 2"
+}
+
+test "a tick is told in the order that it happened" {
+  run = run_of("one: a@1 b@4 |@4\nquiet = debounce(one, 3)")
+  expect happenings(run, 4).map(happening => happening.text)
+    == ["sends “b”, then finishes", "fires the timer for “a”, then sends “a”, then gets “b”"]
+  expect busy_ticks(run) == [1, 4, 7]
+}

@@ -1,0 +1,64 @@
+// The ruler, which is also the slider that scrubs through time.
+import icons { Icon }
+import ../state/document
+import ../state/playhead
+import ./lane { percent }
+
+pub view Ruler() {
+  <div class="ruler">
+    <div class="head"><Transport/></div>
+    <div class="field">
+      for tick in 0..=document.bench.length {
+        <span
+          class="notch"
+          class.major={tick % 5 == 0}
+          style.left="{percent(tick)}%"
+          aria-hidden="true"
+        >
+          if tick % 5 == 0 { "{tick}" }
+        </span>
+      }
+      <input
+        class="scrubber"
+        type="range"
+        aria-label="Playhead"
+        min="0"
+        max={document.bench.length}
+        value={Int(playhead.tick)}
+        on.input={playhead.go_to(value)}
+      />
+      <span class="knob" style.left="{percent(playhead.tick)}%" aria-hidden="true">
+        "{playhead.tick}"
+      </span>
+    </div>
+    <div class="tail"><strong>"After tick {playhead.tick}"</strong></div>
+  </div>
+}
+
+view Transport() {
+  <div class="transport" role="group" aria-label="Playback">
+    <button class="primary small play" on.click={playhead.toggle_playing()}>
+      if playhead.is_playing {
+        <Icon name={icons.pause}/>"Pause"
+      } else {
+        <Icon name={icons.play}/>"Play"
+      }
+    </button>
+    <Skip label="Previous happening" to={playhead.previous_busy}>
+      <Icon name={icons.skip_back}/>
+    </Skip>
+    <Skip label="Next happening" to={playhead.next_busy}><Icon name={icons.skip_forward}/></Skip>
+  </div>
+}
+
+view Skip(label: Str, to: Size?, children: view()) {
+  <button
+    class="ghost icon small"
+    aria-label={label}
+    data-tip={label}
+    disabled={to is none}
+    on.click={if to is some(tick) { playhead.go_to(tick) }}
+  >
+    children()
+  </button>
+}
