@@ -35,6 +35,10 @@
   padding: 0;
 }
 
+.toolbar { display: flex; gap: 4px; align-items: center; padding: 6px 12px; border-bottom: 1px solid var(--border) }
+.wordmark { display: flex; gap: 8px; align-items: center; margin-right: auto; font-weight: 650 }
+.wordmark svg { width: 24px; height: 24px; color: var(--primary-text) }
+
 .heading { padding: 12px 20px }
 .heading h1 { margin: 0; font-size: 1.45rem; letter-spacing: -0.015em }
 .heading p { margin: 2px 0 0; color: var(--muted-foreground) }

@@ -1,6 +1,9 @@
 // A bench for finding out why an event came late, or never came at all.
 import extra/panes { Pane, Panes }
+import widgets/toasts
 import widgets/tooltips
+import ./state/commands
+import ./views/toolbar { Toolbar }
 import ./state/document
 import ./views/inspector { Inspector }
 import ./views/board { Board }
@@ -11,7 +14,8 @@ const layout = [
 ]
 
 view Page() {
-  <main class="app">
+  <main class="app" on.keydown={commands.press(event)}>
+    <Toolbar/>
     <header class="heading">
       <h1>{document.bench.title}</h1>
       <p>{document.bench.note}</p>
@@ -21,6 +25,7 @@ view Page() {
         if index == 0 { <Board/> } else { <Inspector/> }
       }
     </Panes>
+    <toasts.ToastList/>
     <tooltips.Tooltips/>
   </main>
 }

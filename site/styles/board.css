@@ -126,13 +126,33 @@
   background: var(--input);
 }
 
+/* The bar is narrow, inside a box that's wide enough to take hold of. */
 .finish {
   top: var(--axis);
-  width: 3px;
-  height: 36px;
+  width: 18px;
+  height: 42px;
+  min-height: 0;
+  padding: 0;
   translate: -50% -50%;
-  border-radius: 2px;
-  background: var(--foreground);
+  background: linear-gradient(var(--foreground) 0 0) center / 3px 100% no-repeat;
+}
+
+button.finish { z-index: 2; cursor: ew-resize; touch-action: none }
+button.finish:hover { background-size: 5px 100% }
+
+.pad { inset: 0; cursor: copy }
+
+.hint {
+  top: var(--axis);
+  width: 24px;
+  translate: -50% -50%;
+  border: 1px solid var(--primary-text);
+  border-radius: 50%;
+  font: 600 16px / 22px var(--mono);
+  text-align: center;
+  color: var(--primary-text);
+  background: var(--background);
+  pointer-events: none;
 }
 
 .bar {
@@ -145,8 +165,9 @@
 
 .cross {
   z-index: 2;
-  display: grid;
-  place-items: center;
+  display: flex;
+  align-items: center;
+  justify-content: center;
   width: 17px;
   height: 17px;
   translate: -50% -50%;
@@ -159,7 +180,7 @@
 
 .cross.waited { margin-left: -10px }
 
-.cross svg { width: 11px; height: 11px; stroke-width: 4 }
+.cross svg { flex: none; margin: 0; width: 11px; height: 11px; stroke-width: 4 }
 
 .marble {
   z-index: 3;
@@ -178,6 +199,8 @@
   background: var(--soft);
 }
 
+.marble.movable { cursor: grab; touch-action: none }
+.marble.movable:active { cursor: grabbing }
 .marble.vanished { border-style: dashed; background: var(--background) }
 .marble[aria-pressed="true"] { z-index: 4; box-shadow: 0 0 0 2px var(--background), 0 0 0 4px var(--foreground) }
 

@@ -4,7 +4,8 @@ import ../state/document
 import ../state/playhead
 import ../state/selection
 import ./ruler { Ruler }
-import ./lane { Lane, percent }
+import ./lane { Lane }
+import ./pieces { percent }
 
 pub view Board() {
   <section class="board" aria-label="Timeline">

@@ -2,7 +2,7 @@
 import icons { Icon }
 import ../state/document
 import ../state/playhead
-import ./lane { percent }
+import ./pieces { percent }
 
 pub view Ruler() {
   <div class="ruler">

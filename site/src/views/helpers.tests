@@ -1,0 +1,36 @@
+// Steps and questions that the page tests share.
+import test_tabs { BrowserTab, css }
+
+// The events on the board in one row, as "cat@5 dog@9". They're read from what each is called.
+pub fn row_of(tab: BrowserTab, name: Str) -> Text {
+  var found = List<Text>()
+  for control in tab.screen().split('[') {
+    (value, rest) = control.cut_text(" in {name} at tick ")
+    tick = rest else continue
+    if not control.contains("]") or value.contains("]") { continue }
+    found.push("{value}@{tick[..tick.bytes.find_where(byte => not byte.is_digit()) else 0]}")
+  }
+
+  found.join(" ")
+}
+
+const first_pad = ".lane:nth-child(2) .pad"
+
+// Points at a tick of the first track, on a timeline that's 40 ticks long.
+pub fn point_at_tick(tab: BrowserTab, tick: Int) {
+  width = tab.bounding_box(css(first_pad)).width
+  tab.point_at(css(first_pad), width * F64(tick) / 40.0, 8.0)
+}
+
+pub fn click_at_tick(tab: BrowserTab, tick: Int) {
+  point_at_tick(tab, tick)
+  tab.pointer_down()
+  tab.pointer_up()
+}
+
+// Drags something along the first track, and doesn't let go.
+pub fn drag_through(tab: BrowserTab, target: Str, ticks: [Int]) {
+  tab.hover(target)
+  tab.pointer_down()
+  for tick in ticks { point_at_tick(tab, tick) }
+}
