@@ -6,7 +6,7 @@ test "the first screen draws the search box, and marks what vanished" {
   tab = open_tab("/")
   expect tab.texts(css(".lane:nth-child(3) .marble")) == ["cat", "cats", "cats", "dog"]
   expect tab.texts(css(".lane:nth-child(2) .vanished")) == ["c", "ca", "cat", "catsu", "cats"]
-  expect tab.count(css(".cross")) == 5
+  expect tab.count(css(".board .cross")) == 5
 }
 
 test "selecting a keystroke tells its story, and lights its way" {
@@ -34,6 +34,6 @@ test "a cross leads to the event that was dropped, and its story to the culprit"
 test "an output names the input that caused it" {
   tab = open_tab("/")
   tab.click("cats in results at tick 21")
-  expect tab.texts(css(".origins")) == ["Caused by cats in keys at 11"]
+  expect tab.texts(css(".origins li")) == ["cats in keys at tick 11"]
   expect tab.count(css(".wire.lit")) == 3
 }

@@ -112,7 +112,7 @@
   pointer-events: none;
 }
 
-.overlay svg { position: relative; display: block; width: 100%; height: 100%; overflow: visible }
+.overlay svg { position: relative; z-index: 1; display: block; width: 100%; height: 100%; overflow: visible }
 .overlay path { fill: none; vector-effect: non-scaling-stroke; stroke-linejoin: round }
 .gridline { stroke: var(--border); stroke-dasharray: 2 4 }
 .wire { stroke: var(--strong); stroke-width: 1.5; opacity: 0.5 }
@@ -121,13 +121,16 @@
 .line {
   top: var(--axis);
   left: 0;
+  z-index: 1;
   height: 2px;
+  pointer-events: none;
   translate: 0 -50%;
   background: var(--input);
 }
 
 /* The bar is narrow, inside a box that's wide enough to take hold of. */
 .finish {
+  z-index: 2;
   top: var(--axis);
   width: 18px;
   height: 42px;
@@ -137,12 +140,22 @@
   background: linear-gradient(var(--foreground) 0 0) center / 3px 100% no-repeat;
 }
 
-button.finish { z-index: 2; cursor: ew-resize; touch-action: none }
+button.finish { cursor: ew-resize; touch-action: none }
 button.finish:hover { background-size: 5px 100% }
+
+.band {
+  top: var(--axis);
+  height: 40px;
+  translate: 0 -50%;
+  border: 1px solid var(--band);
+  border-radius: 6px;
+  background: color-mix(in oklab, var(--band) 20%, var(--background));
+}
 
 .pad { inset: 0; cursor: copy }
 
 .hint {
+  z-index: 2;
   top: var(--axis);
   width: 24px;
   translate: -50% -50%;
@@ -156,6 +169,7 @@ button.finish:hover { background-size: 5px 100% }
 }
 
 .bar {
+  z-index: 1;
   height: 9px;
   translate: 0 -50%;
   border: 1px solid var(--strong);

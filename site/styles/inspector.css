@@ -33,14 +33,58 @@
 .tone-waiting { --tone: var(--warning) }
 
 .headline { font-size: 1.2rem; line-height: 1.3; font-weight: 650; color: var(--tone) }
-.origins span { margin-right: 4px; white-space: nowrap }
+.origins { display: grid; gap: 4px; list-style: none }
+.panel li { margin: 0 }
 
 .journey { display: grid; gap: 5px; list-style: none }
-.journey li { display: grid; grid-template-columns: 16px 58px 1fr; gap: 6px; align-items: start; margin: 0 }
+.journey li { display: grid; grid-template-columns: 16px 58px 1fr; gap: 6px; align-items: start }
 .journey li > svg { width: 15px; height: 21px; stroke-width: 3; color: var(--tone) }
 .when { min-height: 0; font: 12px / 21px var(--mono); text-align: left; white-space: nowrap }
 
 /* The tick at the playhead */
 .panel .happenings { display: grid; gap: 4px; padding-left: 1.4em }
-.happenings li { margin: 0 }
-.order { margin-top: auto; color: var(--muted-foreground) }
+.footnote { margin-top: auto; color: var(--muted-foreground) }
+
+/* An event's slide. The bands on its track have the same colors. */
+.same { --band: var(--success-mark) }
+.retimed { --band: var(--warning-mark) }
+
+.ranges { display: grid; gap: 4px; list-style: none }
+.ranges li { display: grid; grid-template-columns: 14px 1fr; gap: 8px }
+.ranges .link { min-height: 0; font: inherit; vertical-align: baseline }
+
+.ranges i {
+  height: 12px;
+  margin-top: 4px;
+  border: 1px solid var(--band, var(--input));
+  border-radius: 3px;
+  background: color-mix(in oklab, var(--band, transparent) 25%, transparent);
+}
+
+/* Fields */
+.controls { display: flex; flex-wrap: wrap; gap: 6px; align-items: center; margin-top: auto }
+.controls label { position: relative; display: flex; flex: 1; gap: 8px; align-items: center }
+.controls input { flex: 1; width: 5em; min-width: 0; font-family: var(--mono) }
+
+/* It floats, so that a button doesn't move from under the click that makes it go. */
+.refusal {
+  position: absolute;
+  bottom: calc(100% + 4px);
+  left: 0;
+  z-index: 1;
+  width: max-content;
+  max-width: 280px;
+  padding: 3px 8px;
+  border-radius: 6px;
+  color: var(--destructive);
+  background: var(--destructive-soft);
+}
+
+/* With nothing selected */
+.welcome { grid-column: span 2 }
+.legend { display: grid; grid-template-columns: repeat(auto-fill, minmax(240px, 1fr)); gap: 4px 12px; list-style: none }
+.legend li { display: flex; gap: 10px; align-items: center }
+.legend li > span { display: grid; place-items: center; width: 36px; height: 32px }
+.legend li > span > * { translate: none }
+.legend .bar { width: 36px }
+.legend .finish { height: 28px }

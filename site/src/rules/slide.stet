@@ -32,9 +32,9 @@ pub fn outcomes(bench: Bench, mark: MarkId) -> List<Outcome> fails Problem {
 }
 
 // How one outcome differs from another. One that's `retimed` has the same values in the same order.
-pub type Change = same | retimed | different
+type Change = same | retimed | different
 
-pub fn change_between(one: Outcome, other: Outcome) -> Change {
+fn change_between(one: Outcome, other: Outcome) -> Change {
   claim (result == :same) == (one == other)
 
   if one == other { return :same }
@@ -46,8 +46,6 @@ pub fn change_between(one: Outcome, other: Outcome) -> Change {
 pub data Span { from: Size, to: Size }
 
 pub data Slide {
-  // What would change with the event at each tick.
-  changes: List<Change>,
   // How far it can go with no change at all.
   same: Span,
   // How far it can go with a change only to the output's timing.
@@ -66,7 +64,7 @@ pub fn slide_from(outcomes: [Outcome], tick: Size) -> Slide {
   changes = outcomes.map(outcome => change_between(outcomes[tick], outcome))
   same = span_around(changes.map(change => change == :same), tick)
   same_values = span_around(changes.map(change => change != :different), tick)
-  Slide { changes, same, same_values }
+  Slide { same, same_values }
 }
 
 fn span_around(is_allowed: [Bool], tick: Size) -> Span {

@@ -17,8 +17,14 @@ test "an event that gets through can't slide without changing when the output co
   slide = slide_of("keys: a@8 b@10 |@20\nquiet = debounce(keys, 4)", 1)
   expect slide.same == Span { from: 10, to: 10 }
   expect slide.same_values == Span { from: 8, to: 11 }
-  expect slide.changes[7..13] == [:different, :retimed, :retimed, :same, :retimed, :different]
-  expect slide.changes.size == 21
+  found = outcomes(bench_of("keys: a@8 b@10 |@20\nquiet = debounce(keys, 4)"), MarkId {
+    row: 0,
+    index: 1,
+  })
+
+  expect found[7..13].map(outcome => change_between(found[10], outcome))
+    == [:different, :retimed, :retimed, :same, :retimed, :different]
+  expect found.size == 21
 }
 
 test "every output counts, and so does the tick that it finishes at" {

@@ -40,6 +40,11 @@ pub fn settle() {
   document.end_step()
 }
 
+// A field can lose the focus to a press that has just begun a drag, whose step isn't over.
+pub fn end_typing() {
+  if not @is_dragging { document.end_step() }
+}
+
 pub fn undo() { travel(() => document.undo()) }
 
 pub fn redo() { travel(() => document.redo()) }

@@ -1,6 +1,8 @@
 // What's selected, and which events light up because of it.
 import ../rules/event { EventId }
 import ../rules/marks { MarkId }
+import ../rules/bench { Bench, Problem }
+import ../rules/slide { Outcome, Slide }
 import ../rules/trace
 import ./document
 
@@ -10,7 +12,7 @@ pub type Selection = nothing | mark(MarkId) | event(EventId)
 pub var current = Selection.nothing
 
 pub live event_id: EventId? = match @current {
-  :mark(mark) => marks.event_of(document.bench, mark)
+  :mark(id) => marks.event_of(document.bench, id)
   :event(id) => document.played.event(id)?.id
   else => none
 }
@@ -24,6 +26,26 @@ pub live downstream = if @event_id is some(id) {
   Set<EventId>()
 }
 
+live mark: MarkId? = if @current is :mark(id) and @event_id is not none { id } else { none }
+
+// The outcomes don't depend on where the event is now. So they're worked out from the bench with
+// the event at tick 0, which stays the same all through a drag.
+live rewound: Bench? = @mark.map(id => marks.moved(document.bench, id, 0) catch Problem(_) {
+  panic("tick 0 is on every track")
+})
+
+pub live outcomes: List<Outcome> = if @rewound is some(bench) and @mark is some(id) {
+  slide.outcomes(bench, id) catch Problem(_) { panic("an event was slid off its track") }
+} else {
+  []
+}
+
+pub live leeway: Slide? = if @mark is not none and @event_id is some(id) {
+  slide.slide_from(@outcomes, id.tick)
+} else {
+  none
+}
+
 pub fn is_dimmed(id: EventId) -> Bool {
   @event_id is not none and not @upstream.has(id) and not @downstream.has(id)
 }
@@ -35,5 +57,9 @@ pub fn is_lit(cause: EventId, effect: EventId?) -> Bool {
 pub fn select(take selection: Selection) { @current = selection }
 
 pub fn select_event(id: EventId) {
-  @current = if marks.mark_of(document.bench, id) is some(mark) { :mark(mark) } else { :event(id) }
+  @current = if marks.mark_of(document.bench, id) is some(found) {
+    :mark(found)
+  } else {
+    :event(id)
+  }
 }

@@ -17,20 +17,24 @@ pub view Fate(id: EventId) {
       " in {document.name(id.row)} at tick {id.tick}"
     </h2>
     <p class="headline tone-{told.tone.name}" role="status">{told.headline}</p>
-    if not marble.event.causes.is_empty() { <Origins id={id}/> }
     <ol class="journey">
       for at, line in told.lines key at { <StoryLine line={line}/> }
     </ol>
   </section>
 }
 
-view Origins(id: EventId) {
-  <p class="origins">
-    "Caused by "
-    for input in trace.inputs_behind(document.played, id) key input.id {
-      <span><EventChip id={input.id}/>" in {document.name(input.id.row)} at {input.id.tick} "</span>
-    }
-  </p>
+pub view Origins(id: EventId) {
+  <section class="panel" aria-label="Causes">
+    <h2>"The inputs that caused it"</h2>
+    <ul class="origins">
+      for input in trace.inputs_behind(document.played, id) key input.id {
+        <li>
+          <EventChip id={input.id}/>" in {document.name(input.id.row)} at tick {input.id.tick}"
+        </li>
+      }
+    </ul>
+    <small class="footnote">"Only an input can slide. Select one to see how far."</small>
+  </section>
 }
 
 view StoryLine(line: Line) {

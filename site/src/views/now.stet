@@ -43,7 +43,7 @@ pub view Happenings() {
         }
       </ol>
     }
-    <small class="order">
+    <small class="footnote">
       "Rows go from top to bottom. In each, timers fire first, then its first source arrives, then its second, and finishing comes last."
     </small>
   </section>

@@ -3,9 +3,14 @@ import ../rules/bench { Track }
 import ../rules/marks { MarkId }
 import ../state/document
 import ../state/editor { Handle }
+import ../state/selection
+import ./leeway { SlideBands }
 import ./pieces { EventMarble, percent }
 
 pub view TrackEvents(row: Size, track: Track, top: Int) {
+  if selection.event_id?.row == row and selection.leeway is some(found) {
+    <SlideBands found={found}/>
+  }
   <Pad row={row}/>
   if track.end is some(tick) {
     <button

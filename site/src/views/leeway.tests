@@ -1,0 +1,62 @@
+import test_tabs { css, open_tab, role }
+import ./helpers { drag_through, row_of }
+
+with test_tabs
+
+test "a dropped keystroke shows how far it can slide, and what lies beyond" {
+  tab = open_tab("/")
+  tab.click("cat in keys at tick 5")
+
+  // At 4, its reply comes at 14, just before "cats" would abandon it. At 9, "cats" replaces it in
+  // the debounce, so nothing abandons the request for "ca".
+  expect tab.texts(css(".ranges li")) == [
+    "From tick 5 to 8, the output is the same.",
+    "At 4, results sends “cat” “cats” “dog”.",
+    "At 9, results sends “ca” “cats” “dog”.",
+  ]
+  tab.click("At 4")
+  expect row_of(tab, "results") == "cat@14 cats@21 dog@39"
+}
+
+test "an event that gets through can only change the timing, until it's too late to be answered" {
+  tab = open_tab("/")
+  tab.click("dog in keys at tick 29")
+  expect tab.texts(css(".ranges li")) == [
+    "It can't move without changing the output.",
+    "From 23 to 30, only the output's timing changes.",
+    "At 22, results sends “cats”.",
+    "At 31, results sends “cats”.",
+  ]
+}
+
+test "the band on the track covers the ticks that the words give" {
+  tab = open_tab("/")
+  tab.click("cat in keys at tick 5")
+  (band, track) = (tab.bounding_box(css(".band.same")), tab.bounding_box(css(".pad")))
+  expect ((band.x - track.x) / track.width * 400.0).round() == 45.0
+  expect (band.width / track.width * 400.0).round() == 40.0
+}
+
+test "a value changes as it's typed, as one step, and one that's refused is explained" {
+  tab = open_tab("/")
+  tab.click("dog in keys at tick 29")
+  tab.type("Value", "fox x")
+  expect tab.count(role(:alert)) == 1 and row_of(tab, "results") == "cats@21 fox@39"
+  tab.click("One tick later")
+  expect tab.value("Value") == "fox" and tab.count(role(:alert)) == 0
+  tab.click("Undo")
+  expect row_of(tab, "results") == "cats@21 fox@39"
+  tab.click("Undo")
+  expect tab.value("Value") == "dog" and tab.is_disabled("Undo")
+}
+
+test "a value that's half typed stays with its own event when another is dragged" {
+  tab = open_tab("/")
+  tab.click("dog in keys at tick 29")
+  tab.type("Value", "fox")
+  drag_through(tab, "c in keys at tick 1", [8])
+  tab.press("escape")
+  tab.pointer_up()
+  expect tab.value("Value") == "c" and row_of(tab, "keys").starts_with("c@1 ")
+  expect row_of(tab, "keys").ends_with("fox@29")
+}
