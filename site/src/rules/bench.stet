@@ -7,7 +7,7 @@ import ./step { Step }
 pub const min_length = 10
 pub const max_length = 120
 pub const max_rows = 12
-pub const max_name_size = 14
+pub const max_name_size = 16
 pub const max_value_size = 8
 
 // Steps that combine can multiply events and their values, so that a dozen rows could hang the
