@@ -4,9 +4,9 @@ import widgets/toasts
 import widgets/tooltips
 import ./state/commands
 import ./views/toolbar { Toolbar }
-import ./state/document
 import ./views/inspector { Inspector }
 import ./views/board { Board }
+import ./views/heading { Heading }
 
 const layout = [
   Pane { label: "Timeline", least: 160 },
@@ -16,10 +16,7 @@ const layout = [
 view Page() {
   <main class="app" on.keydown={commands.press(event)}>
     <Toolbar/>
-    <header class="heading">
-      <h1>{document.bench.title}</h1>
-      <p>{document.bench.note}</p>
-    </header>
+    <Heading/>
     <Panes class="workspace" panes={layout} is_stacked>
       view pane(index) {
         if index == 0 { <Board/> } else { <Inspector/> }

@@ -36,6 +36,23 @@
 .head { position: sticky; left: 0; border-right: 1px solid var(--border) }
 .tail { border-left: 1px solid var(--border) }
 
+.head.selected { background: var(--selected); box-shadow: inset 3px 0 var(--primary) }
+.lane .head { padding: 0 }
+.lane .head:not(.selected):has(.label:hover) { background: var(--secondary) }
+.lane { scroll-margin-top: 44px }
+
+.label { position: static; display: flex; flex-direction: column; gap: 0; align-items: stretch; justify-content: center; padding: 0 12px 0 16px; border-radius: 0; background: none; outline-offset: -2px; text-align: left; line-height: 1.35 }
+.label::after { content: ""; position: absolute; inset: 0 }
+.label small { color: var(--muted-foreground) }
+.names { display: flex; gap: 6px; align-items: center; white-space: nowrap }
+.names b { font: 700 13px var(--mono) }
+.names .badge { margin-left: auto }
+.sources { overflow: hidden; font: 11px var(--mono); text-overflow: ellipsis; color: var(--muted-foreground) }
+
+.setting { position: relative; display: flex; gap: 8px; align-items: start; padding: 2px 12px 0 16px }
+.setting input { flex: 1; min-width: 0; height: 18px; min-height: 0; margin: 0 }
+.setting small { width: 70px; line-height: 18px; text-align: right; white-space: nowrap }
+
 /* The ruler */
 .ruler {
   position: sticky;

@@ -88,3 +88,11 @@
 .legend li > span > * { translate: none }
 .legend .bar { width: 36px }
 .legend .finish { height: 28px }
+
+/* A row's settings */
+.row-panel { grid-column: span 2; gap: 4px }
+.settings { display: flex; flex-wrap: wrap; gap: 8px 12px; align-items: end; margin: 4px 0 8px }
+.settings label { position: relative; width: 136px; gap: 2px; font-size: 0.9rem }
+.settings label.roomy { width: 230px }
+.settings label.toggle { align-self: end; height: 32px; align-items: center; gap: 8px }
+.settings input[type="range"] { height: 32px; margin: 0 }

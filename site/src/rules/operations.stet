@@ -115,7 +115,8 @@ fn pass_and_shut(edit beat: Beat, step: Step, event: Event) {
 
 fn start_timer(edit beat: Beat, step: Step, event: Event) {
   takes_other = step.operation.setting == :latencies and beat.timer_count % 2 == 1
-  beat.start_timer(event.id, if takes_other { step.other_amount } else { step.amount })
+  other = step.other_amount else step.amount
+  beat.start_timer(event.id, if takes_other { other } else { step.amount })
 }
 
 fn restart_timer(edit beat: Beat, step: Step, event: Event) {

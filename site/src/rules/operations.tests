@@ -54,7 +54,7 @@ fn replies(step: Step, items: [Item]) -> List<Item> {
   for at, item in items {
     if step.operation == :exhaust and item.tick < free_at { continue }
     start = if step.operation == :queue { max(item.tick, free_at) } else { item.tick }
-    free_at = start + [step.amount, step.other_amount][started % 2]
+    free_at = start + [step.amount, step.other_amount else step.amount][started % 2]
     started += 1
     if step.operation == :switch and (items.get(at + 1)?.tick else 999) < free_at { continue }
     out.push(Item { ..item, tick: free_at })

@@ -34,8 +34,8 @@ pub fn formula(bench: Bench, step: Step) -> Text {
   var arguments: List<Text> = [bench.name(step.first)]
   if step.second is some(second) { arguments.push(bench.name(second)) }
   if step.operation.setting != :nothing { arguments.push("{step.amount}") }
-  if step.operation.setting == :latencies and step.other_amount != step.amount {
-    arguments.push("{step.other_amount}")
+  if step.operation.setting == :latencies and step.other_amount is some(other) {
+    arguments.push("{other}")
   }
 
   "{step.operation.name}({arguments.join(", ")})"
@@ -130,9 +130,8 @@ fn read_step(text: Str, above: [Row]) -> Step fails Problem {
     (:nothing, [first]) if not operation.reads_two() => {
       Step { operation, first: find_row(first, above) }
     }
-    (:ticks | :count | :latencies, [first, text_amount]) => {
-      amount = read_amount(text_amount)
-      Step { operation, first: find_row(first, above), amount, other_amount: amount }
+    (:ticks | :count | :latencies, [first, amount]) => {
+      Step { operation, first: find_row(first, above), amount: read_amount(amount) }
     }
     (:latencies, [first, one, other]) => {
       (amount, other_amount) = (read_amount(one), read_amount(other))

@@ -6,7 +6,7 @@ pub type Amount = Int where 1 <= it <= max_amount
 
 pub type Family = timing | requests | filtering | combining
 
-// What an operation's amounts stand for. Requests take two lengths of time by turns, so that a
+// What an operation's amounts stand for. Requests can take two lengths of time by turns, so that a
 // quick reply can overtake a slow one.
 pub type Setting = nothing | ticks | count | latencies
 
@@ -37,7 +37,8 @@ pub data Step {
   first: Size,
   second: Size? = none,
   amount: Amount = 4,
-  other_amount: Amount = 4,
+  // Every other request takes this long, if it's given.
+  other_amount: Amount? = none,
 }
 
 pub fn Step.reads(self, row: Size) -> Bool { @first == row or @second == row }

@@ -2,6 +2,8 @@
 import widgets/toasts
 import ../rules/bench { Bench, Mark, Problem }
 import ../rules/marks { MarkId }
+import ../rules/stack { Edited }
+import ../rules/step { Step }
 import ./document
 import ./selection
 
@@ -60,6 +62,27 @@ fn travel(step: fn()) {
 fn shape(bench: Bench) -> List<Size?> {
   bench.row_numbers().map(row => bench.track(row)?.marks.size)
 }
+
+// Adds or changes a row, and selects it.
+pub fn restack(edited: fn(Bench) -> Edited fails Problem) {
+  var row: Size = 0
+  is_done = attempt(bench => {
+    changed = edited(bench)
+    row = changed.row
+    changed.bench
+  })
+
+  if is_done {
+    selection.select(:row(row))
+    Window.scroll_into_view("lane-{row}")
+  }
+}
+
+pub fn remove_row(row: Size) {
+  if attempt(bench => stack.without(bench, row)) { selection.select(:nothing) }
+}
+
+pub fn adjust_step(row: Size, step: Step) { adjust(bench => stack.with_step(bench, row, step)) }
 
 pub fn add_mark(row: Size, tick: Size) {
   index = document.bench.track(row)?.marks.size else return

@@ -7,7 +7,7 @@ import ../rules/trace
 import ./document
 
 // A placed event is selected as a mark, so that it stays selected as it moves.
-pub type Selection = nothing | mark(MarkId) | event(EventId)
+pub type Selection = nothing | mark(MarkId) | event(EventId) | row(Size)
 
 pub var current = Selection.nothing
 

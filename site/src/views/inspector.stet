@@ -4,12 +4,15 @@ import ../state/selection
 import ./fate { Fate, Origins }
 import ./leeway { Leeway }
 import ./now { Happenings }
+import ./row_panel { RowPanel }
 
 pub view Inspector() {
   <div class="inspector">
     if selection.event_id is some(id) {
       <Fate id={id}/>
       if selection.current is :mark(mark) { <Leeway mark={mark}/> } else { <Origins id={id}/> }
+    } else if selection.current is :row(row) {
+      <RowPanel key={row} row={row}/>
     } else {
       <Welcome/>
     }

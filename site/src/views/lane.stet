@@ -1,8 +1,8 @@
 // One row of the board, with its label and its events.
 import ../rules/layout { RowLayout }
-import ../rules/recipe
 import ../state/document
 import ../state/editor
+import ./label { Label }
 import ./now { Holdings }
 import ./pieces { DropCross, EventMarble, TimerBar, percent }
 import ./track { TrackEvents }
@@ -10,7 +10,12 @@ import ./track { TrackEvents }
 pub view Lane(row: Size, drawn: RowLayout) {
   live end = document.played.lanes.get(row)?.last()?.ending?.tick
 
-  <div class="lane" style.height="{drawn.height}px" style.--axis="{drawn.axis - drawn.top}px">
+  <div
+    class="lane"
+    id="lane-{row}"
+    style.height="{drawn.height}px"
+    style.--axis="{drawn.axis - drawn.top}px"
+  >
     <Label row={row}/>
     <div
       class="field"
@@ -34,13 +39,4 @@ view StepEvents(drawn: RowLayout, end: Size?) {
   for at, bar in drawn.bars key at { <TimerBar bar={bar} top={drawn.top}/> }
   for at, cross in drawn.crosses key at { <DropCross cross={cross} top={drawn.top}/> }
   for at, marble in drawn.marbles key at { <EventMarble marble={marble} top={drawn.top}/> }
-}
-
-view Label(row: Size) {
-  <div class="head">
-    <strong>{document.name(row)}</strong>
-    if document.bench.step(row) is some(step) {
-      <small>{recipe.formula(document.bench, step)}</small>
-    }
-  </div>
 }

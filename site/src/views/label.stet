@@ -1,0 +1,56 @@
+// A row's label, which selects the row and has a slider for its main setting.
+import ../rules/glossary
+import ../rules/step { Amount, Step, max_amount }
+import ../state/document
+import ../state/editor
+import ../state/selection
+
+pub view Label(row: Size) {
+  live step = document.bench.step(row)
+  live is_selected = selection.current == :row(row)
+
+  <div class="head" class.selected={@is_selected}>
+    <button
+      class="plain label"
+      aria-label="Row {document.name(row)}"
+      aria-pressed={@is_selected}
+      on.click={selection.select(:row(row))}
+    >
+      <span class="names">
+        <b>{document.name(row)}</b>
+        if @step is some(step) { <span class="sources">" ← {sources(step)}"</span> }
+        if document.bench.outputs().has(row) { <span class="badge primary">" output"</span> }
+      </span>
+      <small>{@step?.operation.label else "Input track"}</small>
+    </button>
+    if @step is some(step) and step.operation.setting != :nothing {
+      <div class="setting">
+        <AmountSlider
+          aria-label="Setting of {document.name(row)}"
+          amount={step.amount}
+          on.slide={editor.adjust_step(row, Step { ..step, amount: value })}
+        />
+        <small>{glossary.amounts(step)}</small>
+      </div>
+    }
+  </div>
+}
+
+fn sources(step: Step) -> Text {
+  [step.first, step.second]
+    .filter_map(source => source)
+    .map(source => document.name(source))
+    .join(", ")
+}
+
+pub view AmountSlider(amount: Amount, on.slide: Amount, ...input) {
+  <input
+    type="range"
+    min="1"
+    max={max_amount}
+    value={Int(amount)}
+    on.input={if Amount.of(value) is some(chosen) { on.slide(chosen) }}
+    on.change={editor.settle()}
+    ...
+  />
+}
