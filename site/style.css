@@ -51,6 +51,20 @@
 
 .operations { min-width: min(560px, 100vw - 16px); max-height: 80dvh; overflow: auto }
 .operations:popover-open { display: grid; grid-template-columns: repeat(auto-fit, minmax(260px, 1fr)); gap: 6px 12px; align-items: start }
-.operations small { display: block; padding: 6px 8px 2px; font-weight: 600; text-transform: capitalize; color: var(--muted-foreground) }
-.operations [role="menuitem"] { width: 100% }
-.operations code { margin-left: auto; padding: 0; font: 11px var(--mono); color: var(--muted-foreground); background: none }
+.operations small { display: block; text-transform: capitalize }
+.benches { max-height: 80dvh; overflow: auto }
+
+:is(.operations small, .benches h2) { margin: 0; padding: 6px 8px 2px; font-size: 0.9rem; font-weight: 600; color: var(--muted-foreground) }
+:is(.operations, .benches) [role="menuitem"] { width: 100% }
+
+:is(.operations, .benches) code {
+  max-width: 30vw;
+  margin-left: auto;
+  padding: 0 0 0 16px;
+  overflow: hidden;
+  font: 11px var(--mono);
+  text-overflow: ellipsis;
+  white-space: nowrap;
+  color: var(--muted-foreground);
+  background: none;
+}

@@ -70,6 +70,10 @@ pub fn Bench.with_rows(self, take rows: List<Row>) -> Bench fails Problem {
   Bench(@title, @note, @length, rows)
 }
 
+pub fn Bench.shown_title(self) -> Str {
+  if @title.is_empty() { "Untitled bench" } else { @title }
+}
+
 pub fn Bench.track(self, row: Size) -> Track? {
   if (try @rows.get(row)).body is :track(track) { track } else { none }
 }

@@ -6,6 +6,13 @@ import ./recipe
 // An example opens with its most telling event selected, and the playhead at its most telling tick.
 pub data Example { recipe: Text, focus: MarkId, tick: Size }
 
+pub const blank = """
+  # A new bench
+  > Click the track to add events, and then add a step beneath it.
+  length 40
+  input:
+  """
+
 pub const all: List<Example> = [
   Example {
     focus: MarkId { row: 0, index: 2 },

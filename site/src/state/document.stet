@@ -1,12 +1,23 @@
 // The bench that's open, and all that follows from it.
+import storage
 import extra/undo as history
 import ../rules/bench { Bench }
 import ../rules/examples
 import ../rules/event { EventId }
 import ../rules/layout { Marble }
+import ../rules/recents
+import ../rules/recipe
 import ../rules/run { Run }
 
-pub var bench = examples.all[0].bench()
+live saved = storage.slot("benches", List<Text>())
+
+pub var bench =
+  @saved.value.filter_map(kept => recipe.try_read(kept)).first() else examples.all[0].bench()
+
+pub live text = recipe.write(@bench)
+
+// The person's other benches, with the latest first.
+pub live others = recents.own(@saved.value).filter(kept => kept != @text)
 
 // The bench as it was before the edit that's going on, which becomes one step for Undo when it
 // ends.
@@ -29,7 +40,7 @@ pub fn marble(id: EventId) -> Marble? {
 
 pub fn change(take changed: Bench) {
   if @before_step is none { @before_step = @bench }
-  @bench = changed
+  show(changed)
 }
 
 pub fn end_step() {
@@ -37,9 +48,30 @@ pub fn end_step() {
 }
 
 pub fn abandon_step() {
-  if @before_step.take() is some(before) { @bench = before }
+  if @before_step.take() is some(before) { show(before) }
 }
 
-pub fn undo() { @steps.undo(edit @bench) }
+pub fn undo() {
+  var earlier = @bench
+  if @steps.undo(edit earlier) { show(earlier) }
+}
 
-pub fn redo() { @steps.redo(edit @bench) }
+pub fn redo() {
+  var later = @bench
+  if @steps.redo(edit later) { show(later) }
+}
+
+// The bench that was open stays among the saved ones, so Undo has no need to reach it.
+pub fn open(take other: Bench) {
+  (@bench, @before_step) = (other, none)
+  @steps.clear()
+  opened = @text
+  @saved.change((edit kept) => kept = recents.opened(kept, opened))
+}
+
+fn show(take changed: Bench) {
+  if changed == @bench { return }
+  (before, after) = (recipe.write(@bench), recipe.write(changed))
+  @bench = changed
+  @saved.change((edit kept) => kept = recents.edited(kept, before, after))
+}

@@ -13,9 +13,7 @@ const lengths: List<Int> = [20, 30, 40, 60, 80, 120]
 pub view Heading() {
   <header class="heading">
     <hgroup>
-      <h1>
-        if document.bench.title.is_empty() { "Untitled bench" } else { {document.bench.title} }
-      </h1>
+      <h1>{document.bench.shown_title()}</h1>
       <p>{document.bench.note}</p>
     </hgroup>
     <div class="additions">

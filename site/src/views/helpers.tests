@@ -34,3 +34,8 @@ pub fn drag_through(tab: BrowserTab, target: Str, ticks: [Int]) {
   tab.pointer_down()
   for tick in ticks { point_at_tick(tab, tick) }
 }
+
+pub fn open_bench(tab: BrowserTab, title: Str) {
+  tab.click("Examples")
+  tab.click(css("[role=menuitem] > span", text: title))
+}

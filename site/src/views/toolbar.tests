@@ -1,0 +1,55 @@
+import test_tabs { css, open_blank_tab, open_tab }
+import ./helpers { open_bench, row_of }
+
+with test_tabs
+
+test "an example opens on its most telling event and tick" {
+  tab = open_tab("/")
+  expect tab.texts(css(".headline")) == ["Dropped by results at tick 14."]
+  open_bench(tab, "A photo finish")
+  expect tab.texts(css(".headline")) == ["Reaches stored at tick 20."]
+  expect tab.texts(css(".happenings li")).last()
+    == "stored gets “b”, then sends “b”, then gets “x”, then drops “x”, then finishes."
+}
+
+test "an edited bench outlasts a reload, and the opening of another" {
+  tab = open_tab("/")
+  tab.type("Value", "mine")
+  tab.reload()
+  expect row_of(tab, "keys").contains("mine@5")
+  open_bench(tab, "A new bench")
+  expect row_of(tab, "keys") == "" and tab.is_disabled("Undo")
+  tab.click("Examples")
+  tab.click(css("[role=group] [role=menuitem]"))
+  expect row_of(tab, "keys").contains("mine@5")
+}
+
+test "two tabs that edit one bench lose neither's work" {
+  one = open_tab("/")
+  one.type("Value", "shared")
+  other = open_tab("/")
+  other.click("dog in keys at tick 29")
+  one.type("Value", "left")
+  other.type("Value", "right")
+  one.reload()
+  expect row_of(one, "keys").contains("shared@5") and row_of(one, "keys").contains("right@29")
+  one.click("Examples")
+  one.click(css("[role=group] [role=menuitem]"))
+  expect row_of(one, "keys").contains("left@5")
+}
+
+test "a link opens its bench once, so a reload keeps the edits" {
+  tab = open_tab("/?bench=a%3A%20x%402%0Ab%20%3D%20delay(a%2C3)")
+  expect row_of(tab, "b") == "x@5" and tab.texts(css("h1")) == ["Untitled bench"]
+  tab.type("Setting of b", "9")
+  tab.reload()
+  expect row_of(tab, "b") == "x@11"
+}
+
+test "a damaged link or save still leaves a bench to use" {
+  tab = open_blank_tab()
+  tab.store(:local, "benches", `["nonsense"]`)
+  tab.visit("/?bench=a%3A%20x")
+  expect tab.has_text(css(".toast"), "That bench can't be opened. Write an event as")
+  expect row_of(tab, "results") == "cats@21 dog@39"
+}
