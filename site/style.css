@@ -1,6 +1,7 @@
 @import "stet/look";
 @import "./styles/board.css";
 @import "./styles/inspector.css";
+@import "./styles/dialogs.css";
 
 @palette { color: #5b4bdb; gray: neutral }
 

@@ -6,8 +6,14 @@ import ../rules/recipe
 import ../state/document
 import ../state/library
 import ../state/editor
+import ./export_dialog { ExportDialog }
+import ./recipe_dialog { RecipeDialog }
+
+type Opened = recipe | export
 
 pub view Toolbar() {
+  var opened: Opened? = none
+
   <header class="toolbar">
     <span class="wordmark">
       <Icon name={icons.git_commit_horizontal}/><span>"Event Stream Timing Bench"</span>
@@ -19,7 +25,16 @@ pub view Toolbar() {
     <Tool label="Redo" disabled={not document.can_redo} on.click={editor.redo()}>
       <Icon name={icons.redo_2}/>
     </Tool>
+    <Tool label="Edit as text" on.click={@opened = :recipe}><Icon name={icons.code}/></Tool>
+    <button class="primary" on.click={@opened = :export}>
+      <Icon name={icons.file_text}/>"Export"
+    </button>
   </header>
+  match @opened {
+    some(:recipe) => <RecipeDialog on.close={@opened = none}/>
+    some(:export) => <ExportDialog on.close={@opened = none}/>
+    none => {}
+  }
 }
 
 view Benches() {

@@ -1,0 +1,53 @@
+// Edits the whole bench as a recipe.
+import extra/code_view
+import widgets/dialog
+import ../rules/recipe { Mistake }
+import ../state/document
+import ../state/editor
+import ../state/selection
+
+// A stray click outside doesn't close this, since that would lose what has been typed.
+pub view RecipeDialog(on.close) {
+  var draft = document.text
+  live mistake = mistake_in(@draft)
+
+  fn apply() {
+    bench = recipe.try_read(@draft) else return
+    editor.attempt(_ => bench)
+    selection.select(:nothing)
+    on.close()
+  }
+
+  <dialog.AlertDialog class="wide-dialog" aria-label="Edit as text" on.close={on.close()}>
+    <h2>"Edit as text"</h2>
+    <p class="muted">
+      "A track lists each event as " <code>"value@tick"</code> ", with " <code>"|"</code>
+      " for its end. A step reads the rows above it."
+    </p>
+    <code_view.CodeField
+      aria-label="Recipe"
+      value={edit @draft}
+      marks={underline(@draft, @mistake)}
+    />
+    <p class="mistake" role="status">
+      if @mistake is some(found) {
+        if found.line is some(line) { "Line {line}: " }
+        {found.message}
+      }
+    </p>
+    <footer>
+      <button on.click={on.close()}>"Cancel"</button>
+      <button class="primary" disabled={@mistake is not none} on.click={apply()}>"Apply"</button>
+    </footer>
+  </dialog.AlertDialog>
+}
+
+fn mistake_in(text: Str) -> Mistake? {
+  _ = recipe.read(text) catch mistake { return mistake }
+  none
+}
+
+fn underline(text: Str, mistake: Mistake?) -> List<code_view.Mark> {
+  line = mistake?.line else return []
+  [code_view.Mark { line, start: 0, end: text.lines().get(line - 1)?.size else 0 }]
+}

@@ -1,0 +1,26 @@
+import test_tabs { css, open_tab }
+import ./helpers { row_of }
+
+with test_tabs
+
+test "a recipe is applied only once it's right, and can be undone" {
+  tab = open_tab("/")
+  tab.click("Edit as text")
+  tab.type("Recipe", "a: x@1 y@2\nb = throttle(c, 5)")
+  expect tab.texts(css(".mistake")) == ["Line 2: No row above is called “c”."]
+  expect tab.is_disabled("Apply")
+  tab.type("Recipe", "a: x@1 y@2\nb = throttle(a, 5)")
+  tab.click("Apply")
+  expect row_of(tab, "b") == "x@1"
+  tab.click("Undo")
+  expect row_of(tab, "results") == "cats@21 dog@39"
+}
+
+test "a recipe that's canceled changes nothing, and isn't there next time" {
+  tab = open_tab("/")
+  tab.click("Edit as text")
+  tab.type("Recipe", "a:")
+  tab.click("Cancel")
+  tab.click("Edit as text")
+  expect tab.value("Recipe").starts_with("# Where did my keystroke go?")
+}
