@@ -53,6 +53,10 @@
 .setting input { flex: 1; min-width: 0; height: 18px; min-height: 0; margin: 0 }
 .setting small { width: 70px; line-height: 18px; text-align: right; white-space: nowrap }
 
+.record { position: absolute; right: 6px; bottom: 6px; color: var(--muted-foreground) }
+.record svg { width: 10px; height: 10px; color: var(--destructive); fill: currentColor }
+.record[aria-pressed="true"] { color: var(--destructive); background: var(--destructive-soft) }
+
 /* The ruler */
 .ruler {
   position: sticky;

@@ -2,6 +2,7 @@
 import widgets/shortcuts { Command }
 import ./editor
 import ./playhead
+import ./recorder
 import ./selection
 
 pub type Action = play | back | forward | remove | escape | undo | redo
@@ -25,6 +26,7 @@ const aliases: List<Command<Action>> = [
 var listener = shortcuts.Listener()
 
 pub fn press(key: KeyEvent) {
+  if recorder.hear(key) { return }
   if @listener.press(key, all + aliases) is some(command) { run(command) }
 }
 

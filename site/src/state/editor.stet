@@ -15,6 +15,9 @@ data Grip { handle: Handle, pointer: Int, offset: F64 }
 
 var grip: Grip? = none
 
+// The track that keystrokes are being recorded onto. Like a drag, that's ended by any other edit.
+pub var recording: Size? = none
+
 pub live is_dragging = @grip is not none
 
 // Makes an edit as one step for Undo, or else says why it can't be made.
@@ -38,13 +41,18 @@ pub fn adjust(edited: fn(Bench) -> Bench fails Problem) {
 
 // Ends whatever edit is going on, and keeps what it has done.
 pub fn settle() {
-  @grip = none
+  (@grip, @recording) = (none, none)
   document.end_step()
 }
 
 // A field can lose the focus to a press that has just begun a drag, whose step isn't over.
 pub fn end_typing() {
   if not @is_dragging { document.end_step() }
+}
+
+pub fn begin_recording(row: Size) {
+  settle()
+  @recording = row
 }
 
 pub fn undo() { travel(() => document.undo()) }

@@ -1,8 +1,10 @@
 // A row's label, which selects the row and has a slider for its main setting.
+import icons { Icon }
 import ../rules/glossary
 import ../rules/step { Amount, Step, max_amount }
 import ../state/document
 import ../state/editor
+import ../state/recorder
 import ../state/selection
 
 pub view Label(row: Size) {
@@ -33,7 +35,22 @@ pub view Label(row: Size) {
         <small>{glossary.amounts(step)}</small>
       </div>
     }
+    if @step is none { <RecordButton row={row}/> }
   </div>
+}
+
+view RecordButton(row: Size) {
+  live is_on = editor.recording == row
+
+  <button
+    class="ghost small record wide-only"
+    aria-label="Record keys onto {document.name(row)}"
+    aria-pressed={@is_on}
+    on.click={if @is_on { recorder.stop() } else { recorder.start(row) }}
+  >
+    <Icon name={icons.circle}/>
+    if @is_on { "Type now…" } else { "Record" }
+  </button>
 }
 
 fn sources(step: Step) -> Text {

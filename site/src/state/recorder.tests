@@ -1,0 +1,39 @@
+import test_tabs { open_tab, wait }
+import ../views/helpers { row_of }
+
+with test_tabs
+
+const record = "Record keys onto keys"
+const keys = "c@1 ca@3 cat@5 cats@11 catsu@21 cats@23 dog@29"
+
+test "keys land at the ticks that they're typed in, and the take is one step for Undo" {
+  tab = open_tab("/")
+  tab.click(record)
+  wait(300ms)
+  tab.press("p")
+  wait(400ms)
+  tab.press("space")
+  tab.press(".")
+  wait(10s)
+  tab.press("x")
+  expect row_of(tab, "keys") == "p@1 ␣@3 .@3" and row_of(tab, "results") == ".@13"
+  tab.click("Undo")
+  expect row_of(tab, "keys") == keys and tab.is_disabled("Undo")
+}
+
+test "a take with no keys in it leaves the track alone" {
+  tab = open_tab("/")
+  tab.click(record)
+  expect row_of(tab, "keys") == ""
+  tab.press("escape")
+  expect row_of(tab, "keys") == keys and tab.is_disabled("Undo")
+}
+
+test "another edit ends the take" {
+  tab = open_tab("/")
+  tab.click(record)
+  tab.press("a")
+  tab.click("Add track")
+  tab.press("b")
+  expect row_of(tab, "keys") == "a@0" and tab.attribute(record, "aria-pressed") == "false"
+}
