@@ -1,7 +1,9 @@
 @import "stet/look";
+@import "./styles/frame.css";
 @import "./styles/board.css";
 @import "./styles/inspector.css";
 @import "./styles/dialogs.css";
+@import "./styles/phone.css";
 
 @palette { color: #5b4bdb; gray: neutral }
 
@@ -25,47 +27,4 @@
   --strong: light-dark(oklch(0.58 0.16 var(--hue)), oklch(0.76 0.14 var(--hue)));
   --soft: light-dark(oklch(0.89 0.085 var(--hue)), oklch(0.42 0.1 var(--hue)));
   --ink: light-dark(oklch(0.3 0.09 var(--hue)), oklch(0.96 0.03 var(--hue)));
-}
-
-.app {
-  display: flex;
-  flex-direction: column;
-  height: 100dvh;
-  max-width: none;
-  margin: 0;
-  padding: 0;
-}
-
-.toolbar { display: flex; gap: 4px; align-items: center; padding: 6px 12px; border-bottom: 1px solid var(--border) }
-.wordmark { display: flex; gap: 8px; align-items: center; margin-right: auto; font-weight: 650 }
-.wordmark svg { width: 24px; height: 24px; color: var(--primary-text) }
-
-.heading { display: flex; gap: 8px 20px; align-items: center; padding: 10px 12px 10px 16px }
-.heading hgroup { flex: 1; min-width: 0; overflow-wrap: anywhere }
-.additions { display: flex; gap: 6px }
-.heading h1 { margin: 0; font-size: 1.45rem; letter-spacing: -0.015em }
-.heading p { margin: 2px 0 0; color: var(--muted-foreground) }
-
-.workspace { flex: 1; min-height: 0 }
-
-.about { display: grid; gap: 10px; --popover-width: 24rem }
-
-.operations { min-width: min(560px, 100vw - 16px); max-height: 80dvh; overflow: auto }
-.operations:popover-open { display: grid; grid-template-columns: repeat(auto-fit, minmax(260px, 1fr)); gap: 6px 12px; align-items: start }
-.operations small { display: block; text-transform: capitalize }
-.benches { max-height: 80dvh; overflow: auto }
-
-:is(.operations small, .benches h2) { margin: 0; padding: 6px 8px 2px; font-size: 0.9rem; font-weight: 600; color: var(--muted-foreground) }
-:is(.operations, .benches) [role="menuitem"] { width: 100% }
-
-:is(.operations, .benches) code {
-  max-width: 30vw;
-  margin-left: auto;
-  padding: 0 0 0 16px;
-  overflow: hidden;
-  font: 11px var(--mono);
-  text-overflow: ellipsis;
-  white-space: nowrap;
-  color: var(--muted-foreground);
-  background: none;
 }

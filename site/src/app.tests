@@ -6,7 +6,7 @@ test "the first screen draws the search box, and marks what vanished" {
   tab = open_tab("/")
   expect tab.texts(css(".lane:nth-child(3) .marble")) == ["cat", "cats", "cats", "dog"]
   expect tab.texts(css(".lane:nth-child(2) .vanished")) == ["c", "ca", "cat", "catsu", "cats"]
-  expect tab.count(css(".board .cross")) == 5
+  expect tab.count(css(".lanes .cross")) == 5
 }
 
 test "selecting a keystroke tells its story, and lights its way" {
@@ -19,7 +19,7 @@ test "selecting a keystroke tells its story, and lights its way" {
     "results dropped “cat”: its request was abandoned when “cats” arrived.",
   ]
   expect tab.texts(css(".journey .when")) == ["tick 8", "tick 8", "tick 14"]
-  expect tab.texts(css(".marble:not(.dimmed)")) == ["cat", "cat", "cat"]
+  expect tab.texts(css(".lanes .marble:not(.dimmed)")) == ["cat", "cat", "cat"]
   expect tab.count(css(".wire.lit")) == 3
 }
 
@@ -36,4 +36,19 @@ test "an output names the input that caused it" {
   tab.click("cats in results at tick 21")
   expect tab.texts(css(".origins li")) == ["cats in keys at tick 11"]
   expect tab.count(css(".wire.lit")) == 3
+}
+
+test "the help states the order within a tick" {
+  tab = open_tab("/")
+  tab.click("Help")
+  expect tab.texts(css(".help ol li"))[0] == "Timers that are due fire, oldest first."
+}
+
+test "the page fits a phone, and only the timeline scrolls sideways" {
+  tab = open_tab("/")
+  tab.resize(360, 740)
+  expect not tab.overflows_horizontally(css("html, .toolbar, .heading, .inspector"))
+  expect tab.texts(css(".inspector .holdings"))[1] == "cats fires at 14"
+  tab.click("Row results")
+  expect not tab.overflows_horizontally(css(".inspector"))
 }

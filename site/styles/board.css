@@ -34,7 +34,7 @@
 }
 
 .head { position: sticky; left: 0; border-right: 1px solid var(--border) }
-.tail { border-left: 1px solid var(--border) }
+.tail { position: sticky; right: 0; border-left: 1px solid var(--border) }
 
 .head.selected { background: var(--selected); box-shadow: inset 3px 0 var(--primary) }
 .lane .head { padding: 0 }
@@ -46,7 +46,7 @@
 .label small { color: var(--muted-foreground) }
 .names { display: flex; gap: 6px; align-items: center; white-space: nowrap }
 .names b { font: 700 13px var(--mono) }
-.names .badge { margin-left: auto }
+.names .badge { min-height: 0; margin-left: auto; padding: 0 5px; font-size: 11px; line-height: 16px }
 .sources { overflow: hidden; font: 11px var(--mono); text-overflow: ellipsis; color: var(--muted-foreground) }
 
 .setting { position: relative; display: flex; gap: 8px; align-items: start; padding: 2px 12px 0 16px }
@@ -78,6 +78,7 @@
   background: linear-gradient(var(--input) 0 0) bottom / 1px 4px no-repeat;
 }
 
+.notch.covered { color: transparent }
 .notch.major { background-size: 1px 10px }
 
 .transport { display: flex; gap: 4px }
@@ -250,3 +251,13 @@ button.finish:hover { background-size: 5px 100% }
   --soft: light-dark(oklch(0.95 0.04 var(--hue)), oklch(0.3 0.05 var(--hue)));
   --ink: light-dark(oklch(0.46 0.06 var(--hue)), oklch(0.8 0.04 var(--hue)));
 }
+
+/* The legend stays put while the timeline scrolls sideways. */
+.legend, .legend ul { display: flex; flex-wrap: wrap; gap: 6px 18px; align-items: center }
+.legend { position: sticky; left: 0; justify-content: space-between; padding: 12px 16px; font-size: 0.9rem; color: var(--muted-foreground) }
+.legend :is(p, ul, li) { margin: 0; padding: 0 }
+.legend li { display: flex; gap: 6px; align-items: center }
+.legend li > * { translate: none }
+.legend .marble { scale: 0.85 }
+.legend .bar { width: 28px }
+.legend .finish { width: 8px; height: 20px }

@@ -4,3 +4,8 @@
 
 .exported { height: 52dvh; overflow: auto; border-radius: var(--radius); background: var(--muted) }
 .mistake { min-height: 3em; color: var(--destructive) }
+
+.help .columns { --gap: 32px }
+.help h3 { margin: 16px 0 4px; font-size: 1rem }
+.help h3:first-child { margin-top: 0 }
+.help :is(p, ul, ol) { margin: 4px 0 }

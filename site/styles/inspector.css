@@ -43,6 +43,8 @@
 
 /* The tick at the playhead */
 .panel .happenings { display: grid; gap: 4px; padding-left: 1.4em }
+.all-holdings { display: none; grid-template-columns: auto 1fr; gap: 0 12px; align-items: baseline; margin: 0 }
+.all-holdings h2 { grid-column: span 2 }
 .footnote { margin-top: auto; color: var(--muted-foreground) }
 
 /* An event's slide. The bands on its track have the same colors. */
@@ -82,12 +84,6 @@
 
 /* With nothing selected */
 .welcome { grid-column: span 2 }
-.legend { display: grid; grid-template-columns: repeat(auto-fill, minmax(240px, 1fr)); gap: 4px 12px; list-style: none }
-.legend li { display: flex; gap: 10px; align-items: center }
-.legend li > span { display: grid; place-items: center; width: 36px; height: 32px }
-.legend li > span > * { translate: none }
-.legend .bar { width: 36px }
-.legend .finish { height: 28px }
 
 /* A row's settings */
 .row-panel { grid-column: span 2; gap: 4px }

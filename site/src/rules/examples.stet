@@ -16,7 +16,7 @@ pub const blank = """
 pub const all: List<Example> = [
   Example {
     focus: MarkId { row: 0, index: 2 },
-    tick: 12,
+    tick: 11,
     recipe: """
       # Where did my keystroke go?
       > A search box gets seven keystrokes and shows two results. Each of its three steps drops something.

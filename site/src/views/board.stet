@@ -4,6 +4,7 @@ import ../state/document
 import ../state/playhead
 import ../state/selection
 import ./ruler { Ruler }
+import ./help { Legend }
 import ./lane { Lane }
 import ./pieces { percent }
 
@@ -19,6 +20,7 @@ pub view Board() {
         for row, drawn in document.rows key row { <Lane row={row} drawn={drawn}/> }
       </div>
     </div>
+    <Legend/>
   </section>
 }
 

@@ -1,5 +1,4 @@
 // The panels under the board, which follow the selection.
-import icons { Icon }
 import ../state/selection
 import ./fate { Fate, Origins }
 import ./leeway { Leeway }
@@ -22,20 +21,11 @@ pub view Inspector() {
 
 view Welcome() {
   <section class="panel welcome">
-    <h2>"Select any event to see what became of it"</h2>
+    <h2>"Nothing is selected"</h2>
+    <p class="headline">"Click any event to see what became of it."</p>
     <p>
-      "Drag an event along its track, or click an empty spot to add one. Click a row's name to change that row."
+      "You'll see each step that it reached, which one dropped it and why, and how far it can slide before the output changes."
     </p>
-    <Legend/>
+    <p>"Click a row's name to change what that row does."</p>
   </section>
-}
-
-view Legend() {
-  <ul class="legend color-0">
-    <li><span><span class="marble">"a"</span></span>"An event"</li>
-    <li><span><span class="bar"></span></span>"A timer"</li>
-    <li><span><span class="marble vanished">"a"</span></span>"One that was lost on the way"</li>
-    <li><span><span class="cross"><Icon name={icons.x}/></span></span>"Where one was dropped"</li>
-    <li><span><span class="finish"></span></span>"The end of a stream"</li>
-  </ul>
 }

@@ -43,6 +43,10 @@ pub view Happenings() {
         }
       </ol>
     }
+    <div class="all-holdings">
+      <h2>"After tick {playhead.tick}"</h2>
+      for row in document.bench.row_numbers() { <b>{document.name(row)}</b><Holdings row={row}/> }
+    </div>
     <small class="footnote">
       "Rows go from top to bottom. In each, timers fire first, then its first source arrives, then its second, and finishing comes last."
     </small>

@@ -62,9 +62,9 @@ test "a track that's in use can be opened or cleared, but not removed" {
   tab.click("Remove row")
   expect tab.is_visible("quiet needs keys. Change what it reads, or remove it first.")
   tab.click("Finishes")
-  expect tab.count(css(".board .finish")) == 0
+  expect tab.count(css(".lanes .finish")) == 0
   tab.click("Clear")
-  expect tab.count(css(".board .marble")) == 0 and tab.is_disabled("Clear")
+  expect tab.count(css(".lanes .marble")) == 0 and tab.is_disabled("Clear")
 }
 
 test "the timeline can't be made too short for its events" {

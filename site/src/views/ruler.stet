@@ -12,6 +12,7 @@ pub view Ruler() {
         <span
           class="notch"
           class.major={tick % 5 == 0}
+          class.covered={(tick - playhead.tick).abs() <= 1}
           style.left="{percent(tick)}%"
           aria-hidden="true"
         >

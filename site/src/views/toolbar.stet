@@ -7,9 +7,10 @@ import ../state/document
 import ../state/library
 import ../state/editor
 import ./export_dialog { ExportDialog }
+import ./help { HelpDialog }
 import ./recipe_dialog { RecipeDialog }
 
-type Opened = recipe | export
+type Opened = recipe | export | help
 
 pub view Toolbar() {
   var opened: Opened? = none
@@ -26,6 +27,7 @@ pub view Toolbar() {
       <Icon name={icons.redo_2}/>
     </Tool>
     <Tool label="Edit as text" on.click={@opened = :recipe}><Icon name={icons.code}/></Tool>
+    <Tool label="Help" on.click={@opened = :help}><Icon name={icons.circle_question_mark}/></Tool>
     <button class="primary" on.click={@opened = :export}>
       <Icon name={icons.file_text}/>"Export"
     </button>
@@ -33,6 +35,7 @@ pub view Toolbar() {
   match @opened {
     some(:recipe) => <RecipeDialog on.close={@opened = none}/>
     some(:export) => <ExportDialog on.close={@opened = none}/>
+    some(:help) => <HelpDialog on.close={@opened = none}/>
     none => {}
   }
 }
