@@ -32,7 +32,8 @@
 .tone-dropped { --tone: var(--destructive) }
 .tone-waiting { --tone: var(--warning) }
 
-.headline { font-size: 1.2rem; line-height: 1.3; font-weight: 650; color: var(--tone) }
+.headline { font-size: 1.2rem; line-height: 1.3; font-weight: 650 }
+.headline span { display: inline-block; margin-right: 0.3em; color: var(--tone) }
 .origins { display: grid; gap: 4px; list-style: none }
 .panel li { margin: 0 }
 

@@ -58,7 +58,7 @@ pub data Happening { row: Size, text: Text }
 // These are in the order that they happened.
 pub fn happenings(run: Run, tick: Size) -> List<Happening> {
   run.bench.row_numbers().filter_map(row => {
-    phrases = entries(run, row, tick).map(entry => phrase_of(run, entry))
+    phrases = entries(run, row, tick).map(entry => phrase_of(run, row, entry))
     if phrases.is_empty() { none } else { Happening { row, text: phrases.join(", then ") } }
   })
 }
@@ -79,8 +79,13 @@ fn entries(run: Run, row: Size, tick: Size) -> List<Entry> {
   found
 }
 
-fn phrase_of(run: Run, entry: Entry) -> Text {
+fn phrase_of(run: Run, row: Size, entry: Entry) -> Text {
+  operation = run.bench.step(row)?.operation
   match entry {
+    :handled(:timer(_)) if operation is some(:throttle | :throttle_last) => "opens again"
+    :handled(:timer(timer)) if operation?.family == :requests => {
+      "gets the reply to {quote(run, timer.owner)}"
+    }
     :handled(:timer(timer)) => "fires the timer for {quote(run, timer.owner)}"
     :handled(:arrival(_, event)) => "gets {quote(run, event.id)}"
     :sent(id) => "sends {quote(run, id)}"

@@ -26,3 +26,9 @@ test "a tick is told in the order that it happened" {
     == ["sends “b”, then finishes", "fires the timer for “a”, then sends “a”, then gets “b”"]
   expect busy_ticks(run) == [1, 4, 7]
 }
+
+test "a timer is called what it is to its own operation" {
+  run = run_of("one: a@1\nslow = throttle(one, 3)\nasked = queue(one, 3)")
+  expect happenings(run, 4).map(happening => happening.text)
+    == ["opens again", "gets the reply to “a”, then sends “a”"]
+}

@@ -9,44 +9,41 @@ pub type Tone = passed | dropped | waiting
 // `text` goes on from the name of the step in `row`. `other` is an event that it mentions.
 pub data Line { row: Size, tick: Size, tone: Tone, text: Text, other: EventId? = none }
 
-pub data Story { headline: Text, tone: Tone, lines: List<Line> }
+// One of the ways that an event ended up. It can have several, if its row has several readers.
+pub data Verdict { tone: Tone, text: Text }
+
+pub data Story { verdicts: List<Verdict>, lines: List<Line> }
 
 pub fn story_of(run: Run, id: EventId) -> Story {
   legs = trace.journey(run, id)
-  arrivals = run.bench.outputs()
-    .filter_map(row => trace.descendants(run, id).first_where(event => event.id.row == row)?.id)
+  if legs.is_empty() {
+    text = "An output of {run.bench.name(id.row)}."
+    return Story { verdicts: [Verdict { tone: :passed, text }], lines: [] }
+  }
+
+  outputs = run.bench.outputs()
+  arrivals = trace.descendants(run, id).map(event => event.id).filter(it => outputs.has(it.row))
   drops = legs.filter_map(leg => if leg.fate is :dropped(drop) { drop } else { none })
   stops = drops.filter(drop => drop.reason == :stop_signal)
   losses = drops.filter(drop => drop.reason != :stop_signal)
   waits = legs.filter(leg => leg.fate == :waiting)
 
-  headline = [
-    summary(run, "Reaches", arrivals.map(arrival => (arrival.row, arrival.tick))),
-    summary(run, "Stops", stops.map(drop => (drop.row, drop.tick))),
-    summary(run, "Dropped by", losses.map(drop => (drop.row, drop.tick))),
-    summary(run, "Still waiting in", waits.map(leg => (leg.row, run.bench.length))),
-  ]
-    .filter_map(part => part)
-    .join(" ")
+  verdicts = [
+    verdict(run, :passed, "Reaches", arrivals.map(arrival => (arrival.row, arrival.tick))),
+    verdict(run, :passed, "Stops", stops.map(drop => (drop.row, drop.tick))),
+    verdict(run, :dropped, "Dropped by", losses.map(drop => (drop.row, drop.tick))),
+    verdict(run, :waiting, "Still waiting in", waits.map(leg => (leg.row, run.bench.length))),
+  ].filter_map(found => found)
 
-  Story {
-    headline: if legs.is_empty() { "An output of {run.bench.name(id.row)}." } else { headline },
-    tone: if not arrivals.is_empty() or not stops.is_empty() {
-      :passed
-    } else if waits.is_empty() {
-      :dropped
-    } else {
-      :waiting
-    },
-    lines: legs.map(leg => line_of(run, leg)),
-  }
+  Story { verdicts, lines: legs.map(leg => line_of(run, leg)) }
 }
 
 // A sentence such as "Dropped by quiet at tick 3.", which names each row once.
-fn summary(run: Run, verb: Str, places: [(Size, Size)]) -> Text? {
+fn verdict(run: Run, tone: Tone, verb: Str, places: [(Size, Size)]) -> Verdict? {
   firsts = run.bench.row_numbers().filter_map(row => places.first_where(place => place.0 == row))
   if firsts.is_empty() { return none }
-  "{verb} {listed(firsts.map(((row, tick)) => "{run.bench.name(row)} at tick {tick}"))}."
+  named = firsts.map(((row, tick)) => "{run.bench.name(row)} at tick {tick}")
+  Verdict { tone, text: "{verb} {listed(named)}." }
 }
 
 fn line_of(run: Run, leg: Leg) -> Line {

@@ -1,10 +1,12 @@
 import ./helpers { Sketch, run_of }
 
+fn headline(story: Story) -> Text { story.verdicts.map(verdict => verdict.text).join(" ") }
+
 // The story of the first event at this place, with `step` beneath two tracks.
 fn told(step: Str, row: Size, tick: Size) -> Text {
   run = run_of("length 20\none: a@1 b@2 b@9 c@18 |@19\ntwo: x@5 y@6\ns = {step}")
   story = story_of(run, EventId { row, tick, turn: 0 })
-  "{story.headline} {story.lines.map(line => "{line.tick} {line.text}").join(" ")}"
+  "{headline(story)} {story.lines.map(line => "{line.tick} {line.text}").join(" ")}"
 }
 
 test "each way of being dropped is explained, with the event that's to blame" {
@@ -48,8 +50,8 @@ test "an event that outlasts the timeline is waiting, and not dropped" {
 test "an event that forks has a fate on each branch" {
   run = run_of("a: p@1 q@2\nb = throttle(a, 5)\nc = delay(a, 1)\nd = delay(a, 2)")
   story = story_of(run, EventId { row: 0, tick: 2, turn: 0 })
-  expect story.headline == "Reaches c at tick 3 and d at tick 4. Dropped by b at tick 2."
-  expect story.tone == :passed
+  expect headline(story) == "Reaches c at tick 3 and d at tick 4. Dropped by b at tick 2."
+  expect story.verdicts.map(verdict => verdict.tone) == [:passed, :dropped]
 }
 
 test "an event is drawn as vanished just when its story says that it was dropped" (sketch: Sketch) {
@@ -57,7 +59,7 @@ test "an event is drawn as vanished just when its story says that it was dropped
   survivors = trace.survivors(run)
   for event in run.events(0) {
     story = story_of(run, event.id)
-    expect (story.tone == :dropped) == not survivors.has(event.id)
-    expect story.headline.ends_with(".")
+    expect story.verdicts.all(verdict => verdict.tone == :dropped) == not survivors.has(event.id)
+    expect headline(story).ends_with(".")
   }
 }

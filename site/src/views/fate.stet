@@ -16,7 +16,11 @@ pub view Fate(id: EventId) {
       <span class="chip color-{marble.color}">{marble.event.value}</span>
       " in {document.name(id.row)} at tick {id.tick}"
     </h2>
-    <p class="headline tone-{told.tone.name}" role="status">{told.headline}</p>
+    <p class="headline" role="status">
+      for at, verdict in told.verdicts key at {
+        <span class="tone-{verdict.tone.name}">"{verdict.text} "</span>
+      }
+    </p>
     <ol class="journey">
       for at, line in told.lines key at { <StoryLine line={line}/> }
     </ol>
