@@ -1,4 +1,4 @@
-import test_tabs { css, open_tab }
+import test_tabs { BrowserTab, css, open_tab }
 
 with test_tabs
 
@@ -51,4 +51,35 @@ test "the page fits a phone, and only the timeline scrolls sideways" {
   expect tab.texts(css(".inspector .holdings"))[1] == "cats fires at 14"
   tab.click("Row results")
   expect not tab.overflows_horizontally(css(".inspector"))
+}
+
+// The tick at which each match is drawn. `edge` goes from 0 at its left to 1 at its right.
+fn ticks_of(tab: BrowserTab, selector: Str, edge: F64) -> List<F64> {
+  track = tab.bounding_box(css(".pad"))
+  tab.bounding_boxes(css(selector))
+    .map(box => ((box.x + box.width * edge - track.x) / track.width * 400.0).round() / 10.0)
+}
+
+test "events, timers and the playhead are drawn at their ticks" {
+  tab = open_tab("/")
+  expect ticks_of(tab, "#lane-1 .marble", 0.5) == [8.0, 14.0, 26.0, 32.0]
+  expect ticks_of(tab, "#lane-3 .bar", 0.0) == [8.0, 8.0, 14.0, 32.0]
+  expect ticks_of(tab, "#lane-3 .bar", 1.0) == [15.0, 14.0, 21.0, 39.0]
+  expect ticks_of(tab, "#lane-2 .cross", 0.5) == [26.0]
+  expect ticks_of(tab, ".lanes .finish", 0.5) == [35.0, 35.0, 35.0, 39.0]
+  expect ticks_of(tab, ".knob", 0.5) == [11.0]
+}
+
+test "a click on the ruler puts the playhead at that tick" {
+  tab = open_tab("/")
+  tab.point_at("Playhead", tab.bounding_box(css(".pad")).width * 37.0 / 40.0 + 14.0, 20.0)
+  tab.pointer_down()
+  tab.pointer_up()
+  expect tab.value("Playhead") == "37"
+}
+
+test "clicking and typing at random breaks nothing" {
+  set_time_limit(120s)
+  tab = open_tab("/")
+  tab.run_random_steps(60)
 }

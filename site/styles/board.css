@@ -138,6 +138,7 @@
 .overlay path { fill: none; vector-effect: non-scaling-stroke; stroke-linejoin: round }
 .gridline { stroke: var(--border); stroke-dasharray: 2 4 }
 .wire { stroke: var(--strong); stroke-width: 1.5; opacity: 0.5 }
+.bypass { stroke-dasharray: 3 5 }
 
 /* What's in a lane */
 .line {
@@ -198,6 +199,8 @@ button.finish:hover { background-size: 5px 100% }
   border-radius: 5px;
   background: var(--soft);
 }
+
+.bar.unfired { height: 15px; border-style: dashed; border-radius: 8px; background: none }
 
 .cross {
   z-index: 2;

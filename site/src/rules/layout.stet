@@ -11,16 +11,23 @@ import ./trace
 
 pub const color_count = 8
 
+// These are in pixels, and the first three are from the top of a row.
+const track_axis = 34
+const step_axis = 48
+const wait_top = 18
+const bottom_margin = 36
 const marble_pitch = 29
 const wait_pitch = 15
+
 const max_wait_levels = 6
 const longest_label = 14
 
 pub data Marble { event: Event, label: Text, y: Int, color: Int, has_vanished: Bool }
 
 // The way from an event to one that it caused. With no `effect`, it was dropped or is still
-// waiting.
-pub data Wire { cause: EventId, effect: EventId?, path: Text, color: Int }
+// waiting. `bypass` is the part that crosses other rows, which is drawn apart from the rest so that
+// it doesn't seem to come from one of them.
+pub data Wire { cause: EventId, effect: EventId?, path: Text, bypass: Text?, color: Int }
 
 pub data Cross { drop: Drop, y: Int, color: Int }
 
@@ -47,16 +54,18 @@ pub fn lay_out(run: Run) -> List<RowLayout> {
   for row in run.bench.row_numbers() {
     stays = stays_in(run, row)
     levels = wait_levels(stays)
-    axis = top
-      + if run.bench.step(row) is none { 34 } else { 48 + (levels.max() else 0) * wait_pitch }
+    waits_height = (levels.max() else 0) * wait_pitch
+    axis = top + if run.bench.step(row) is none { track_axis } else { step_axis + waits_height }
     marbles = place_marbles(run, row, axis, placed, survivors)
     for marble in marbles { placed[marble.event.id] = marble }
 
-    bottom = max((marbles.map(marble => marble.y).max() else axis) + 28, axis + 36)
+    bottom = (marbles.map(marble => marble.y).max() else axis) + bottom_margin
     var layout = RowLayout { top, height: bottom - top, axis, marbles }
     timers = timers_in(run, row)
     for at, stay in stays {
-      layout.add_stay(stay, timers, top + 18 + levels[at] * wait_pitch, placed)
+      (y, source) = (top + wait_top + levels[at] * wait_pitch, rows[stay.event.row])
+      layout.add_wires(stay, y, source.top + source.height, placed)
+      layout.add_wait(stay, y, placed[stay.event].color, timers)
     }
 
     rows.push(layout)
@@ -135,32 +144,25 @@ fn clash(one: Stay, other: Stay) -> Bool {
     or (one.drop is not none and other.drop is not none and one.until == other.until)
 }
 
-fn RowLayout.add_stay(
-  edit self,
-  stay: Stay,
-  timers: [TimerRun],
-  y: Int,
-  placed: Map<EventId, Marble>,
-) {
+// `exit` is the bottom of the row that the event came from.
+fn RowLayout.add_wires(edit self, stay: Stay, y: Int, exit: Int, placed: Map<EventId, Marble>) {
   (cause, color) = (stay.event, placed[stay.event].color)
-  fall = "M{cause.tick} {placed[cause].y}V{y}"
+  bypass: Text? = if exit < @top { "M{cause.tick} {exit}V{@top}" } else { none }
+  gap = if bypass is none { "" } else { "V{exit}M{cause.tick} {@top}" }
+  fall = "M{cause.tick} {placed[cause].y}{gap}V{y}"
   for effect in stay.effects {
-    @wires.push(Wire { cause, effect, color, path: "{fall}H{effect.tick}V{placed[effect].y}" })
+    path = "{fall}H{effect.tick}V{placed[effect].y}"
+    @wires.push(Wire { cause, effect, path, bypass, color })
   }
 
   if stay.effects.is_empty() {
-    @wires.push(Wire { cause, effect: none, color, path: "{fall}H{stay.until}" })
+    @wires.push(Wire { cause, effect: none, path: "{fall}H{stay.until}", bypass, color })
   }
+}
 
+fn RowLayout.add_wait(edit self, stay: Stay, y: Int, color: Int, timers: [TimerRun]) {
   if stay.drop is some(drop) { @crosses.push(Cross { drop, y, color }) }
-  if timers.first_where(ran => ran.timer.owner == cause) is some(ran) {
-    @bars.push(Bar {
-      owner: cause,
-      from: ran.timer.start,
-      to: ran.until,
-      due: ran.timer.due,
-      y,
-      color,
-    })
-  }
+  ran = timers.first_where(it => it.timer.owner == stay.event) else return
+  (from, due) = (ran.timer.start, ran.timer.due)
+  @bars.push(Bar { owner: stay.event, from, to: ran.until, due, y, color })
 }

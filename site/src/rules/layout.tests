@@ -34,3 +34,8 @@ test "every event, cause and drop is drawn, inside its own row" (sketch: Sketch)
 }
 
 expect label_of("[ééé,bbb,ccc,ddd]") == "[ééé,bbb,ccc,…"
+
+test "a wire that crosses another row leaves that part to its bypass" {
+  wire = lay_out(run_of("keys: a@1\nidle:\nlate = delay(keys, 4)"))[2].wires[0]
+  expect wire.path == "M1 34V70M1 140V158H5V188" and wire.bypass == "M1 70V140"
+}

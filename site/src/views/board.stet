@@ -37,11 +37,10 @@ view Wires() {
       <path class="gridline" d="M{tick} 0V{@height}"/>
     }
     for at, wire in document.rows.flat_map(row => row.wires) key at {
-      <path
-        class="wire color-{wire.color}"
-        class.lit={selection.is_lit(wire.cause, wire.effect)}
-        d={wire.path}
-      />
+      <g class="wire color-{wire.color}" class.lit={selection.is_lit(wire.cause, wire.effect)}>
+        <path d={wire.path}/>
+        if wire.bypass is some(bypass) { <path class="bypass" d={bypass}/> }
+      </g>
     }
   </svg>
 }

@@ -7,7 +7,18 @@ import ../state/selection
 // How far across the timeline a tick is.
 pub fn percent(tick: Int) -> F64 { 100.0 * F64(tick) / F64(document.bench.length) }
 
+// On the selected event's way, a timer that was canceled also shows how much longer it needed.
 pub view TimerBar(bar: Bar, top: Int) {
+  due = min(bar.due, document.bench.length)
+
+  if bar.to < due and selection.downstream.has(bar.owner) {
+    <div
+      class="bar unfired color-{bar.color}"
+      style.left="{percent(bar.from)}%"
+      style.width="{percent(due - bar.from)}%"
+      style.top="{bar.y - top}px"
+    ></div>
+  }
   <div
     class="bar color-{bar.color}"
     class.dimmed={selection.is_dimmed(bar.owner)}
