@@ -1,4 +1,5 @@
 // A bench for finding out why an event came late, or never came at all.
+import site
 import extra/panes { Pane, Panes }
 import widgets/toasts
 import widgets/tooltips
@@ -7,6 +8,9 @@ import ./views/toolbar { Toolbar }
 import ./views/inspector { Inspector }
 import ./views/board { Board }
 import ./views/heading { Heading }
+
+// The built site works in any folder.
+const config = site.Config { base: "./" }
 
 const layout = [
   Pane { label: "Timeline", least: 160 },

@@ -83,3 +83,21 @@ test "clicking and typing at random breaks nothing" {
   tab = open_tab("/")
   tab.run_random_steps(60)
 }
+
+test "the largest bench can be opened and asked about" {
+  set_time_limit(120s)
+  marks = List.filled_by(60, at => "k{at % 7}@{at * 2}").join(" ")
+  steps = List.filled_by(9, at => "s{at + 1} = delay(s{at}, 3)").join("\n")
+  recipe = "length 120\na: {marks}\nb: {marks}\ns0 = merge(a, b)\n{steps}"
+  tab = open_tab("/?bench={recipe.percent_encode()}")
+  tab.click("k3 in a at tick 6")
+  expect tab.texts(css(".headline")) == ["Reaches s9 at tick 33."]
+  tab.click("Add track")
+  expect tab.is_visible("A bench has room for 12 rows.")
+}
+
+test "a long timeline scrolls to keep the playhead in view" {
+  tab = open_tab("/?bench={"length 120\na:".percent_encode()}")
+  tab.type("Playhead", "110")
+  expect tab.bounding_box(css(".knob")).x < tab.bounding_box(css(".ruler .tail")).x
+}

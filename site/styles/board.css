@@ -5,6 +5,7 @@
   --margin: 30px;
   height: 100%;
   overflow: auto;
+  scroll-padding-inline: calc(var(--head) + 12px) calc(var(--tail) + 12px);
   isolation: isolate;
   border-top: 1px solid var(--border);
 }

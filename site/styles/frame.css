@@ -16,6 +16,9 @@
 .heading hgroup { flex: 1; min-width: 0; overflow-wrap: anywhere }
 .additions { display: flex; gap: 6px }
 .heading h1 { margin: 0; font-size: 1.45rem; letter-spacing: -0.015em }
+
+/* A link can bring a title or a note of any length, which mustn't push the board off the screen. */
+.heading :is(h1, p) { display: -webkit-box; overflow: hidden; -webkit-box-orient: vertical; -webkit-line-clamp: 3 }
 .heading p { margin: 2px 0 0; color: var(--muted-foreground) }
 
 .workspace { flex: 1; min-height: 0 }

@@ -117,7 +117,8 @@ fn placed(bench: Bench, handle: Handle, tick: Int) -> Bench fails Problem {
 
 // `event` is the press on the handle's own element.
 pub fn grab(handle: Handle, event: PointerEvent) {
-  if event.button != 0 or @is_dragging { return }
+  // On a Mac, a press with Ctrl opens a menu, and no release follows.
+  if event.button != 0 or event.ctrl or @is_dragging { return }
   settle()
   @grip = Grip { handle, pointer: event.id, offset: event.x - event.width / 2.0 }
   if handle is :mark(mark) { selection.select(:mark(mark)) }

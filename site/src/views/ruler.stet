@@ -5,6 +5,12 @@ import ../state/playhead
 import ./pieces { percent }
 
 pub view Ruler() {
+  task follow_playhead {
+    restart on playhead.tick
+
+    Window.scroll_into_view("knob")
+  }
+
   <div class="ruler">
     <div class="head"><Transport/></div>
     <div class="field">
@@ -28,7 +34,7 @@ pub view Ruler() {
         value={Int(playhead.tick)}
         on.input={playhead.go_to(value)}
       />
-      <span class="knob" style.left="{percent(playhead.tick)}%" aria-hidden="true">
+      <span id="knob" class="knob" style.left="{percent(playhead.tick)}%" aria-hidden="true">
         "{playhead.tick}"
       </span>
     </div>
