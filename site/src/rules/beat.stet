@@ -38,6 +38,10 @@ pub type Beat {
   // Every drop names this row, and every event is named after its place.
   claim every drop in @dropped { drop.row == @row and drop.tick == @tick }
   claim every turn, event in @sent { event.id == EventId { row: @row, tick: @tick, turn } }
+  // The timers are kept in the order that they were set.
+  claim every later, timer in @timers {
+    timer.start <= @tick and every earlier in 0..later { @timers[earlier].start <= timer.start }
+  }
   claim every method { loses_nothing(old self, self) }
   claim every method except [begin] { invents_nothing(old self, self) }
 
@@ -70,11 +74,12 @@ pub spec fn Beat.cues(self) -> [Cue] {
   @journal.filter_map(entry => if entry is :handled(cue) { some(cue) } else { none })
 }
 
-// No event is lost track of or sent without its causes, and an ending is never taken back.
+// No event is lost track of or sent without its causes, and nothing follows an ending, even in
+// the same tick.
 pub spec fn loses_nothing(before: Beat, after: Beat) -> Bool {
   after.row == before.row
     and after.tick == before.tick
-    and (before.ending is none or after.ending == before.ending)
+    and (before.ending is none or (after.ending == before.ending and after.sent == before.sent))
     and (after.is_traceable() or not before.is_traceable())
     and every id: EventId {
       if before.accounts_for(id) { after.accounts_for(id) }
@@ -106,6 +111,8 @@ pub fn Beat.next(self) -> Beat {
 
 // One tick of an input track, which ends at the tick `end` if it has one.
 pub fn Beat.of_track(row: Size, tick: Size, values: [Text], end: Size?) -> Beat {
+  claim if tick <= (end else tick) { result.sent.map(event => event.value) == values }
+
   ending: Ending? = if end is some(last) and last <= tick { Ending { tick: last } } else { none }
   if end is some(last) and last < tick { return Beat { row, tick, ending } }
 
