@@ -1,4 +1,5 @@
 // The bench that's open, and all that follows from it.
+import json { Json }
 import storage
 import extra/undo as history
 import ../rules/bench { Bench }
@@ -9,15 +10,18 @@ import ../rules/recents
 import ../rules/recipe
 import ../rules/run { Run }
 
-live saved = storage.slot("benches", List<Text>())
+data Saved { recipes: List<Text> = [] }
+Saved is Json
 
-pub var bench =
-  @saved.value.filter_map(kept => recipe.try_read(kept)).first() else examples.all[0].bench()
+live saved = storage.slot("benches", Saved {})
+
+pub var bench = @saved.value.recipes.filter_map(kept => recipe.try_read(kept)).first()
+  else examples.all[0].bench()
 
 pub live text = recipe.write(@bench)
 
 // The person's other benches, with the latest first.
-pub live others = recents.own(@saved.value).filter(kept => kept != @text)
+pub live others = recents.own(@saved.value.recipes).filter(kept => kept != @text)
 
 // The bench as it was before the edit that's going on, which becomes one step for Undo when it
 // ends.
@@ -66,12 +70,12 @@ pub fn open(take other: Bench) {
   (@bench, @before_step) = (other, none)
   @steps.clear()
   opened = @text
-  @saved.change((edit kept) => kept = recents.opened(kept, opened))
+  @saved.change(it => it.recipes = recents.opened(it.recipes, opened))
 }
 
 fn show(take changed: Bench) {
   if changed == @bench { return }
   (before, after) = (recipe.write(@bench), recipe.write(changed))
   @bench = changed
-  @saved.change((edit kept) => kept = recents.edited(kept, before, after))
+  @saved.change(it => it.recipes = recents.edited(it.recipes, before, after))
 }

@@ -48,7 +48,7 @@ test "a link opens its bench once, so a reload keeps the edits" {
 
 test "a damaged link or save still leaves a bench to use" {
   tab = open_blank_tab()
-  tab.store(:local, "benches", `["nonsense"]`)
+  tab.store(:local, "benches", `{"recipes": ["nonsense"]}`)
   tab.visit("/?bench=a%3A%20x")
   expect tab.has_text(css(".toast"), "That bench can't be opened. Write an event as")
   expect row_of(tab, "results") == "cats@21 dog@39"

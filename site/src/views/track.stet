@@ -53,12 +53,13 @@ fn nudge(handle: Handle, tick: Size, key: KeyEvent) {
   key.prevent_default()
 }
 
-// The empty track, where a click adds an event.
+// The empty track, where a click adds an event. The row's panel has a button that does the same.
 view Pad(row: Size) {
   var hovered: Size? = none
 
   <div
     class="pad"
+    role="presentation"
     on.pointermove={if not event.touch { @hovered = editor.tick_at(event.x, event.width) }}
     on.pointerleave={@hovered = none}
     on.click={editor.add_mark(row, editor.tick_at(event.x, event.width))}
