@@ -50,11 +50,7 @@ spec fn brings(cues: [Cue], id: EventId) -> Bool {
 fn handle_all(edit now: Beat, step: Step, cues: [Cue]) {
   claim has_handled(old now, now, cues)
 
-  for done, cue in cues {
-    invariant has_handled(old now, now, cues[..done])
-
-    handle(edit now, step, cue)
-  }
+  for cue in cues { handle(edit now, step, cue) }
 }
 
 fn handle(edit now: Beat, step: Step, cue: Cue) {

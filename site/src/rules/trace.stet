@@ -20,6 +20,7 @@ pub fn fate_in(run: Run, row: Size, id: EventId) -> Fate {
 
   lane = run.lanes[row]
   for tick in id.tick..lane.size {
+    // The loop only gets this far if the event was still waiting after the tick before.
     invariant tick == id.tick or lane[tick - 1].is_waiting(id)
 
     proof promises.is_accounted_for(run, row, id, tick)
