@@ -35,6 +35,10 @@ test "the band on the track covers the ticks that the words give" {
   (band, track) = (tab.bounding_box(css(".band.same")), tab.bounding_box(css(".pad")))
   expect ((band.x - track.x) / track.width * 400.0).round() == 45.0
   expect (band.width / track.width * 400.0).round() == 40.0
+  tab.click("dog in keys at tick 29")
+  wide = tab.bounding_box(css(".band.retimed"))
+  expect ((wide.x - track.x) / track.width * 400.0).round() == 225.0
+  expect (wide.width / track.width * 400.0).round() == 80.0
 }
 
 test "a value changes as it's typed, as one step, and one that's refused is explained" {
@@ -59,4 +63,14 @@ test "a value that's half typed stays with its own event when another is dragged
   tab.pointer_up()
   expect tab.value("Value") == "c" and row_of(tab, "keys").starts_with("c@1 ")
   expect row_of(tab, "keys").ends_with("fox@29")
+}
+
+test "the buttons move an event by a tick, as far as the start of its track" {
+  tab = open_tab("/")
+  tab.click("c in keys at tick 1")
+  tab.click("One tick earlier")
+  expect tab.texts(css(".fate h2")) == ["c in keys at tick 0"]
+    and tab.is_disabled("One tick earlier")
+  tab.click("Delete event")
+  expect row_of(tab, "keys").starts_with("ca@3 ")
 }

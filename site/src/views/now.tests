@@ -43,3 +43,29 @@ test "playing stops at the end, starts over from there, and gives way to scrubbi
   wait(1s)
   expect tab.value("Playhead") == "9" and tab.is_visible("Play")
 }
+
+test "a timer's dial shows how much of it has run" {
+  tab = open_tab("/")
+  tab.type("Playhead", "13")
+  expect (tab.attribute(css("#lane-1 .clock"), "style") else "").contains("66%")
+  expect (tab.attribute(css("#lane-3 .clock"), "style") else "").contains("71%")
+}
+
+test "the keys step the playhead, but not while a value is being typed" {
+  tab = open_tab("/")
+  tab.press(",")
+  tab.press(",")
+  tab.press(".")
+  expect tab.value("Playhead") == "10"
+  tab.type("Value", "p.p")
+  wait(1s)
+  expect tab.value("Playhead") == "10" and tab.value("Value") == "p.p"
+}
+
+test "the playhead stays on a timeline that's made shorter" {
+  tab = open_tab("/?bench=a%3A")
+  tab.type("Playhead", "38")
+  tab.click("Details")
+  tab.type("Length", "20 ticks")
+  expect tab.texts(css(".knob")) == ["20"] and tab.texts(css(".holdings")) == ["0 of 0 sent"]
+}

@@ -77,3 +77,14 @@ test "the timeline can't be made too short for its events" {
   tab.type("Length", "60 ticks")
   expect tab.attribute("Playhead", "max") == "60" and tab.texts(css("h1")) == ["My own"]
 }
+
+test "a step's second source is changed without its first" {
+  tab = open_tab("/")
+  tab.click("Row results")
+  tab.type("Operation", "Stop on a signal")
+  tab.type("Second source", "keys")
+  expect tab.texts(css(".row-panel > p")) == [
+    "Passes on events from changed until keys sends anything, and then finishes.",
+    "Gets 10 events, sends 0 and drops 10.",
+  ]
+}

@@ -75,3 +75,12 @@ test "undoing a deletion doesn't leave some other event selected" {
   tab.press("ctrl+z")
   expect row_of(tab, "keys") == keys and tab.count(css(".fate")) == 0
 }
+
+test "a wide event that's taken by its edge doesn't jump" {
+  tab = open_tab("/")
+  tab.point_at("catsu in keys at tick 21", 5.0, 13.0)
+  tab.pointer_down()
+  tab.point_at("catsu in keys at tick 21", 7.0, 13.0)
+  tab.pointer_up()
+  expect row_of(tab, "keys") == keys
+}
