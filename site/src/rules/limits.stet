@@ -16,13 +16,26 @@ pub fn limits_of(bench: Bench, outcomes: [Outcome], found: Slide) -> List<Limit>
 fn difference(bench: Bench, now: Outcome, then: Outcome) -> Text {
   var changes = List<Text>()
   for at, output in then {
-    if output.values != now[at].values { changes.push("{bench.name(output.row)} {sends(output)}") }
+    if output.values == now[at].values { continue }
+    changes.push("{bench.name(output.row)} {change_in(now[at].values, output.values)}")
   }
 
   listed(changes)
 }
 
-fn sends(output: Output) -> Text {
-  if output.values.is_empty() { return "sends nothing" }
-  "sends {output.values.map(value => "“{value}”").join(" ")}"
+// Leaves out the values that the two lists begin and end with in common.
+fn change_in(now: [Text], then: [Text]) -> Text {
+  if not now.is_empty() and not then.is_empty() {
+    if now.first() == then.first() { return change_in(now[1..], then[1..]) }
+    if now.last() == then.last() { return change_in(now[..now.size - 1], then[..then.size - 1]) }
+    return "sends {quoted(then)} in place of {quoted(now)}"
+  }
+
+  if now.is_empty() { "also sends {quoted(then)}" } else { "loses {quoted(now)}" }
 }
+
+fn quoted(values: [Text]) -> Text { values.map(value => "“{value}”").join(" ") }
+
+expect change_in(["a", "b"], ["a", "x", "b"]) == "also sends “x”"
+expect change_in(["a", "a"], ["a"]) == "loses “a”"
+expect change_in(["a", "b", "c", "d"], ["a", "c", "b", "d"]) == "sends “c” “b” in place of “b” “c”"

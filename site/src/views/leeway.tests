@@ -11,8 +11,8 @@ test "a dropped keystroke shows how far it can slide, and what lies beyond" {
   // the debounce, so nothing abandons the request for "ca".
   expect tab.texts(css(".ranges li")) == [
     "From tick 5 to 8, the output is the same.",
-    "At 4, results sends “cat” “cats” “dog”.",
-    "At 9, results sends “ca” “cats” “dog”.",
+    "At 4, results also sends “cat”.",
+    "At 9, results also sends “ca”.",
   ]
   tab.click("At 4")
   expect row_of(tab, "results") == "cat@14 cats@21 dog@39"
@@ -24,8 +24,8 @@ test "an event that gets through can only change the timing, until it's too late
   expect tab.texts(css(".ranges li")) == [
     "It can't move without changing the output.",
     "From 23 to 30, only the output's timing changes.",
-    "At 22, results sends “cats”.",
-    "At 31, results sends “cats”.",
+    "At 22, results loses “dog”.",
+    "At 31, results loses “dog”.",
   ]
 }
 
