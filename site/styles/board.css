@@ -42,15 +42,49 @@
 .lane .head:not(.selected):has(.label:hover) { background: var(--secondary) }
 .lane { scroll-margin-top: 44px }
 
-.label { position: static; display: flex; flex-direction: column; gap: 0; align-items: stretch; justify-content: center; padding: 0 12px 0 16px; border-radius: 0; background: none; outline-offset: -2px; text-align: left; line-height: 1.35 }
+.label {
+  position: static;
+  display: flex;
+  flex-direction: column;
+  gap: 0;
+  align-items: stretch;
+  justify-content: center;
+  padding: 0 12px 0 16px;
+  border-radius: 0;
+  background: none;
+  outline-offset: -2px;
+  text-align: left;
+  line-height: 1.35;
+}
+
 .label::after { content: ""; position: absolute; inset: 0 }
 .label small { color: var(--muted-foreground) }
 .names { display: flex; gap: 6px; align-items: center; white-space: nowrap }
 .names b { font: 700 13px var(--mono) }
-.names .badge { min-height: 0; margin-left: auto; padding: 0 5px; font-size: 11px; line-height: 16px }
-.sources { overflow: hidden; font: 11px var(--mono); text-overflow: ellipsis; color: var(--muted-foreground) }
 
-.setting { position: relative; display: flex; gap: 8px; align-items: start; padding: 2px 12px 0 16px }
+.names .badge {
+  min-height: 0;
+  margin-left: auto;
+  padding: 0 5px;
+  font-size: 11px;
+  line-height: 16px;
+}
+
+.sources {
+  overflow: hidden;
+  font: 11px var(--mono);
+  text-overflow: ellipsis;
+  color: var(--muted-foreground);
+}
+
+.setting {
+  position: relative;
+  display: flex;
+  gap: 8px;
+  align-items: start;
+  padding: 2px 12px 0 16px;
+}
+
 .setting input { flex: 1; min-width: 0; height: 18px; min-height: 0; margin: 0 }
 .setting small { width: 70px; line-height: 18px; text-align: right; white-space: nowrap }
 
@@ -86,7 +120,18 @@
 .play { min-width: 80px }
 
 /* The slider is unseen, and is wider than the field by its thumb, so that it lines up with the ticks. */
-.scrubber { inset: 0 -14px; width: calc(100% + 28px); max-width: none; height: 100%; margin: 0; padding: 0; opacity: 0; appearance: none; cursor: ew-resize }
+.scrubber {
+  inset: 0 -14px;
+  width: calc(100% + 28px);
+  max-width: none;
+  height: 100%;
+  margin: 0;
+  padding: 0;
+  opacity: 0;
+  appearance: none;
+  cursor: ew-resize;
+}
+
 .scrubber::-webkit-slider-thumb { width: 28px; height: 44px; appearance: none }
 .scrubber::-moz-range-thumb { width: 28px; height: 44px; border: 0 }
 
@@ -102,11 +147,21 @@
   pointer-events: none;
 }
 
-.knob::after { content: ""; position: absolute; top: 100%; left: 14px; width: 2px; height: 11px; background: inherit }
+.knob::after {
+  content: "";
+  position: absolute;
+  top: 100%;
+  left: 14px;
+  width: 2px;
+  height: 11px;
+  background: inherit;
+}
+
 .scrubber:focus-visible + .knob { outline: 2px solid var(--ring); outline-offset: 2px }
 
 .future {
   position: absolute;
+  z-index: 2;
   inset: 0 calc(-1 * var(--margin)) 0 auto;
   margin-left: -1px;
   border-left: 2px solid var(--primary);
@@ -114,9 +169,19 @@
 }
 
 /* What a row holds at the playhead */
-.holdings { display: grid; gap: 3px; margin: 0; padding: 4px 0; overflow: auto; list-style: none; font-size: 0.9rem }
+.holdings {
+  display: grid;
+  grid-template-columns: minmax(0, 1fr);
+  gap: 3px;
+  margin: 0;
+  padding: 4px 0;
+  overflow: auto;
+  list-style: none;
+  font-size: 0.9rem;
+}
+
 .holdings li { display: flex; gap: 6px; align-items: center; margin: 0; white-space: nowrap }
-.holdings .chip { overflow: hidden; text-overflow: ellipsis; white-space: nowrap }
+.holdings .chip { flex: 0 1 auto; overflow: hidden; text-overflow: ellipsis; white-space: nowrap }
 
 .clock {
   flex: none;
@@ -135,7 +200,15 @@
   pointer-events: none;
 }
 
-.overlay svg { position: relative; z-index: 1; display: block; width: 100%; height: 100%; overflow: visible }
+.overlay svg {
+  position: relative;
+  z-index: 1;
+  display: block;
+  width: 100%;
+  height: 100%;
+  overflow: visible;
+}
+
 .overlay path { fill: none; vector-effect: non-scaling-stroke; stroke-linejoin: round }
 .gridline { stroke: var(--border); stroke-dasharray: 2 4 }
 .wire { stroke: var(--strong); stroke-width: 1.5; opacity: 0.5 }
@@ -242,7 +315,11 @@ button.finish:hover { background-size: 5px 100% }
 .marble.movable { cursor: grab; touch-action: none }
 .marble.movable:active { cursor: grabbing }
 .marble.vanished { border-style: dashed; background: var(--background) }
-.marble[aria-pressed="true"] { z-index: 4; box-shadow: 0 0 0 2px var(--background), 0 0 0 4px var(--foreground) }
+
+.marble[aria-pressed="true"] {
+  z-index: 4;
+  box-shadow: 0 0 0 2px var(--background), 0 0 0 4px var(--foreground);
+}
 
 /* While an event is selected, whatever isn't part of its story fades. Marbles stay opaque, to hide
    the lines behind them. */
@@ -258,7 +335,16 @@ button.finish:hover { background-size: 5px 100% }
 
 /* The legend stays put while the timeline scrolls sideways. */
 .legend, .legend ul { display: flex; flex-wrap: wrap; gap: 6px 18px; align-items: center }
-.legend { position: sticky; left: 0; justify-content: space-between; padding: 12px 16px; font-size: 0.9rem; color: var(--muted-foreground) }
+
+.legend {
+  position: sticky;
+  left: 0;
+  justify-content: space-between;
+  padding: 12px 16px;
+  font-size: 0.9rem;
+  color: var(--muted-foreground);
+}
+
 .legend :is(p, ul, li) { margin: 0; padding: 0 }
 .legend li { display: flex; gap: 6px; align-items: center }
 .legend li > * { translate: none }

@@ -8,7 +8,14 @@
   padding: 0;
 }
 
-.toolbar { display: flex; gap: 4px; align-items: center; padding: 6px 12px; border-bottom: 1px solid var(--border) }
+.toolbar {
+  display: flex;
+  gap: 4px;
+  align-items: center;
+  padding: 6px 12px;
+  border-bottom: 1px solid var(--border);
+}
+
 .wordmark { display: flex; gap: 8px; align-items: center; margin-right: auto; font-weight: 650 }
 .wordmark svg { width: 24px; height: 24px; color: var(--primary-text) }
 
@@ -18,19 +25,32 @@
 .heading h1 { margin: 0; font-size: 1.45rem; letter-spacing: -0.015em }
 
 /* A link can bring a title or a note of any length, which mustn't push the board off the screen. */
-.heading :is(h1, p) { display: -webkit-box; overflow: hidden; -webkit-box-orient: vertical; -webkit-line-clamp: 3 }
+.heading :is(h1, p) {
+  display: -webkit-box;
+  overflow: hidden;
+  -webkit-box-orient: vertical;
+  -webkit-line-clamp: 3;
+}
+
 .heading p { margin: 2px 0 0; color: var(--muted-foreground) }
 
 .workspace { flex: 1; min-height: 0 }
 
-.about { display: grid; gap: 10px; --popover-width: 24rem }
+.about { --popover-width: 24rem }
+.about label + label { margin-top: 10px }
 
-.operations { min-width: min(560px, 100vw - 16px); max-height: 80dvh; overflow: auto }
-.operations:popover-open { display: grid; grid-template-columns: repeat(auto-fit, minmax(260px, 1fr)); gap: 6px 12px; align-items: start }
+.families { width: min(580px, 100vw - 32px); columns: 270px; column-gap: 12px }
+.families > div { padding-bottom: 6px; break-inside: avoid }
 .operations small { display: block; text-transform: capitalize }
-.benches { max-height: 80dvh; overflow: auto }
 
-:is(.operations small, .benches h2) { margin: 0; padding: 6px 8px 2px; font-size: 0.9rem; font-weight: 600; color: var(--muted-foreground) }
+:is(.operations small, .benches h2) {
+  margin: 0;
+  padding: 6px 8px 2px;
+  font-size: 0.9rem;
+  font-weight: 600;
+  color: var(--muted-foreground);
+}
+
 :is(.operations, .benches) [role="menuitem"] { width: 100% }
 
 :is(.operations, .benches) code {

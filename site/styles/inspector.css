@@ -8,7 +8,15 @@
 .panel { display: flex; flex-direction: column; gap: 8px; padding: 14px 20px; overflow: auto }
 .panel + .panel { border-left: 1px solid var(--border) }
 .panel p, .panel ol, .panel ul { margin: 0; padding: 0 }
-.panel h2 { margin: 0; font-size: 0.93rem; line-height: 22px; font-weight: 600; color: var(--muted-foreground) }
+
+.panel h2 {
+  margin: 0;
+  font-size: 0.93rem;
+  line-height: 22px;
+  font-weight: 600;
+  color: var(--muted-foreground);
+}
+
 .panel b { font: 600 0.93em var(--mono) }
 
 .chip {
@@ -44,7 +52,15 @@
 
 /* The tick at the playhead */
 .panel .happenings { display: grid; gap: 4px; padding-left: 1.4em }
-.all-holdings { display: none; grid-template-columns: auto 1fr; gap: 0 12px; align-items: baseline; margin: 0 }
+
+.all-holdings {
+  display: none;
+  grid-template-columns: auto 1fr;
+  gap: 0 12px;
+  align-items: baseline;
+  margin: 0;
+}
+
 .all-holdings h2 { grid-column: span 2 }
 .footnote { margin-top: auto; color: var(--muted-foreground) }
 
@@ -91,5 +107,6 @@
 .settings { display: flex; flex-wrap: wrap; gap: 8px 12px; align-items: end; margin: 4px 0 8px }
 .settings label { position: relative; width: 136px; gap: 2px; font-size: 0.9rem }
 .settings label.roomy { width: 230px }
-.settings label.toggle { align-self: end; height: 32px; align-items: center; gap: 8px }
+.settings label.toggle { display: flex; gap: 8px; align-items: center; height: 32px }
+.toggle input { align-self: center; margin: 0 }
 .settings input[type="range"] { height: 32px; margin: 0 }

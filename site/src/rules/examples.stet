@@ -8,7 +8,6 @@ pub data Example { recipe: Text, focus: MarkId, tick: Size }
 
 pub const blank = """
   # A new bench
-  > Click the track to add events, and then add a step beneath it.
   length 40
   input:
   """

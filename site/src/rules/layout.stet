@@ -21,6 +21,7 @@ const wait_pitch = 15
 
 const max_wait_levels = 6
 const longest_label = 14
+const label_start = 6
 
 pub data Marble { event: Event, label: Text, y: Int, color: Int, has_vanished: Bool }
 
@@ -75,15 +76,19 @@ pub fn lay_out(run: Run) -> List<RowLayout> {
   rows
 }
 
-// Long values are cut short on the board. The whole value is shown when its event is selected.
+// A long value loses its middle on the board, since those in one row often differ only at the end.
+// The whole value is shown when its event is selected.
 pub fn label_of(value: Str) -> Text {
-  if value.char_count() <= longest_label { return value }
-  var label = ""
+  count = value.char_count()
+  if count <= longest_label { return value }
+  var label = "", at = 0
   for char in value.chars {
-    if label.char_count() < longest_label - 1 { label.push_char(char) }
+    if at < label_start or at > count - longest_label + label_start { label.push_char(char) }
+    if at == label_start { label.add("…") }
+    at += 1
   }
 
-  "{label}…"
+  label
 }
 
 // Marbles that would touch hang one below another, so those at one tick read downward in order.

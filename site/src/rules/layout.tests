@@ -33,7 +33,7 @@ test "every event, cause and drop is drawn, inside its own row" (sketch: Sketch)
   }
 }
 
-expect label_of("[ééé,bbb,ccc,ddd]") == "[ééé,bbb,ccc,…"
+expect label_of("[ééé,bbb,ccc,ddd]") == "[ééé,b…cc,ddd]"
 
 test "a wire that crosses another row leaves that part to its bypass" {
   wire = lay_out(run_of("keys: a@1\nidle:\nlate = delay(keys, 4)"))[2].wires[0]

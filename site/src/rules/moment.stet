@@ -8,6 +8,7 @@ import ./story { quote }
 // An event that a step holds, or whose timer is pending, once the tick is over.
 pub data Holding { event: EventId, text: Text, timer: Timer? = none }
 
+// Those with timers come first, so that a long list doesn't hide them.
 pub fn holdings(run: Run, row: Size, tick: Size) -> List<Holding> {
   operation = run.bench.step(row)?.operation else return []
   beat = run.lanes[row][tick]
@@ -16,7 +17,8 @@ pub fn holdings(run: Run, row: Size, tick: Size) -> List<Holding> {
   windows = beat.timers
     .filter(timer => not beat.holds(timer.owner))
     .map(timer => Holding { event: timer.owner, text: "shut until {timer.due}", timer })
-  windows + beat.held.map(held => holding_of(beat, operation, held))
+  all = windows + beat.held.map(held => holding_of(beat, operation, held))
+  all.sorted_by(holding => holding.timer is none)
 }
 
 fn holding_of(beat: Beat, operation: Operation, held: Held) -> Holding {

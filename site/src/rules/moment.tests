@@ -10,7 +10,7 @@ expect held_at("debounce(one, 4)", 6) == ["“c” fires at 7"]
 expect held_at("debounce(one, 4)", 7).is_empty()
 expect held_at("throttle_last(one, 4)", 3) == ["“a” shut until 5", "“c” waiting"]
 expect held_at("queue(one, 4, 2)", 5) == ["“b” reply at 7", "“c” queued"]
-expect held_at("batch(one, 4)", 2) == ["“a” collected", "“b” fires at 6"]
+expect held_at("batch(one, 4)", 2) == ["“b” fires at 6", "“a” collected"]
 expect held_at("combine(one, two)", 4) == ["“c” unpaired"]
 expect held_at("combine(one, two)", 5) == ["“c” remembered", "“x” remembered"]
 
