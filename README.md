@@ -69,8 +69,8 @@ playing a bench never panics is only tested.
 - **Rule 1.** If two benches have the same steps, and their tracks agree up to some tick, every row
   sends, drops and holds the same up to that tick (promises.stet).
 - **Rule 2, within a step.** It takes up its due timers, its first source's events and its second's,
-  each once and in that order (tick.stet). That finishing comes last, and the order of one track's
-  events, are only tested.
+  each once and in that order (tick.stet). That it's handed the right row as each source, that
+  finishing comes last, and the order of one track's events, are only tested.
 - **Rule 3.** A step uses each event that its sources send, or records a drop under its own row, or
   hasn't finished and still holds it at the end (trace.stet). That it does only one of those, and
   gives the right reason and culprit, is only tested.

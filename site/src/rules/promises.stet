@@ -1,6 +1,6 @@
 // The bench's rules, stated for whole runs. Nothing here is run. It's all proved, for every bench.
 // The order within a tick is claimed in tick.stet, and the fate of every event in trace.stet.
-import ./bench { Bench, Body }
+import ./bench { Bench, Body, Track }
 import ./event { EventId }
 import ./run { Run, values_at }
 
@@ -15,10 +15,15 @@ spec fn agree_until(a: Bench, b: Bench, now: Size) -> Bool {
 spec fn bodies_agree(a: Body, b: Body, now: Size) -> Bool {
   if a is :track(one) and b is :track(other) {
     (one.end == other.end or ((one.end else now + 1) > now and (other.end else now + 1) > now))
-      and every tick in 0..=now { values_at(one, tick) == values_at(other, tick) }
+      and every tick in 0..=now { placed_at(one, tick) == placed_at(other, tick) }
   } else {
     a == b
   }
+}
+
+// This is kept apart from the code's `values_at`, so that a slip there can't weaken the rule.
+spec fn placed_at(track: Track, tick: Int) -> [Text] {
+  track.marks.filter(mark => mark.tick == tick).map(mark => mark.value)
 }
 
 // No output depends on an event that comes later. Whatever is added, moved or removed after `now`,
@@ -27,6 +32,11 @@ pub proof fn later_events_change_nothing(a: Run, b: Run, now: Size, row: Size, t
   require agree_until(a.bench, b.bench, now) and row < a.lanes.size and tick <= now
   decreases row + tick
   claim a.lanes[row][tick] == b.lanes[row][tick]
+
+  if a.bench.rows[row].body is :track(one) and b.bench.rows[row].body is :track(other) {
+    prove placed_at(one, tick) == placed_at(other, tick)
+    prove values_at(one, tick) == values_at(other, tick)
+  }
 
   if a.bench.rows[row].body is :step(step) {
     if tick > 0 { later_events_change_nothing(a, b, now, row, tick - 1) }
