@@ -34,8 +34,14 @@ pub fn outcomes(bench: Bench, mark: MarkId) -> List<Outcome> fails Problem {
 // How one outcome differs from another. One that's `retimed` has the same values in the same order.
 type Change = same | retimed | different
 
+// Whether every output sends the same values in the same order, at whatever ticks.
+spec fn have_same_values(one: [Output], other: [Output]) -> Bool {
+  one.size == other.size and every at, output in one { output.values == other[at].values }
+}
+
 fn change_between(one: Outcome, other: Outcome) -> Change {
   claim (result == :same) == (one == other)
+  claim (result != :different) == have_same_values(one, other)
 
   if one == other { return :same }
   if one.map(output => output.values) == other.map(output => output.values) { return :retimed }
@@ -60,6 +66,18 @@ pub fn slide_from(outcomes: [Outcome], tick: Size) -> Slide {
   claim every at in result.same.from..=result.same.to { outcomes[at] == outcomes[tick] }
   claim result.same.from == 0 or outcomes[result.same.from - 1] != outcomes[tick]
   claim result.same.to + 1 == outcomes.size or outcomes[result.same.to + 1] != outcomes[tick]
+
+  // The same goes for the values alone, in the wider span.
+  claim result.same_values.from <= result.same.from
+  claim result.same.to <= result.same_values.to < outcomes.size
+  claim every at in result.same_values.from..=result.same_values.to {
+    have_same_values(outcomes[tick], outcomes[at])
+  }
+
+  claim result.same_values.from == 0
+    or not have_same_values(outcomes[tick], outcomes[result.same_values.from - 1])
+  claim result.same_values.to + 1 == outcomes.size
+    or not have_same_values(outcomes[tick], outcomes[result.same_values.to + 1])
 
   changes = outcomes.map(outcome => change_between(outcomes[tick], outcome))
   same = span_around(changes.map(change => change == :same), tick)

@@ -34,3 +34,12 @@ test "every output counts, and so does the tick that it finishes at" {
   expect stopped.same == Span { from: 5, to: 5 }
   expect stopped.same_values == Span { from: 0, to: 40 }
 }
+
+test "the amber band ends where any output's values change, whichever output that is" {
+  (late, quiet, slow) =
+    ("late = delay(keys, 1)", "quiet = debounce(keys, 4)", "slow = delay(keys, 2)")
+  steps = each([quiet, late, slow], [late, quiet, slow], [late, slow, quiet]).join("\n")
+
+  // At tick 11, the debounce loses "a". The delays would send the same values as far back as 8.
+  expect slide_of("keys: a@8 b@15 |@20\n{steps}", 1).same_values == Span { from: 12, to: 20 }
+}

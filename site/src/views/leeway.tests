@@ -74,3 +74,21 @@ test "the buttons move an event by a tick, as far as the start of its track" {
   tab.click("Delete event")
   expect row_of(tab, "keys").starts_with("ca@3 ")
 }
+
+test "with several outputs, each end of the slide names just those that change" {
+  recipe = """
+    keys: a@8 b@15 c@30
+    late = delay(keys, 1)
+    quiet = debounce(keys, 4)
+    slow = throttle(keys, 4)
+    asked = switch(keys, 2, 6)
+    """
+  tab = open_tab("/?bench={recipe.percent_encode()}")
+  tab.click("b in keys at tick 15")
+  expect tab.texts(css(".ranges li")) == [
+    "It can't move without changing the output.",
+    "From 12 to 24, only the output's timing changes.",
+    "At 11, quiet loses “a” and slow loses “b”.",
+    "At 25, asked loses “b”.",
+  ]
+}
