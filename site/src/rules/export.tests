@@ -24,6 +24,39 @@ test "the diagram has a column for each tick, and says why each event was droppe
     """
 }
 
+const crowded = """
+  length 10
+  keys: a@1 b@1 c@1 d@2 e@2 f@7
+  slow = throttle(keys, 5)
+  once = limit(slow, 1)
+  """
+
+test "drops that share a tick are all drawn and all explained, in order" {
+  drawing = """
+    tick       0    5    10
+    keys       -ad----f---
+                be
+                c
+    slow       -a-----f---   throttle(keys, 5)
+      dropped   bd
+                ce
+    once       -a            limit(slow, 1)
+                |
+      dropped         f
+    """
+
+  reasons = """
+    - At tick 1, slow dropped “b”: the throttle was still shut, after letting “a” through at tick 1.
+    - At tick 1, slow dropped “c”: the throttle was still shut, after letting “a” through at tick 1.
+    - At tick 2, slow dropped “d”: the throttle was still shut, after letting “a” through at tick 1.
+    - At tick 2, slow dropped “e”: the throttle was still shut, after letting “a” through at tick 1.
+    - At tick 7, once dropped “f”: “a” had already finished the stream, at tick 1.
+    """
+
+  expect plain_text(run_of(crowded)) == "{drawing}\n\n{reasons}"
+  expect markdown(run_of(crowded)) == "```text\n{drawing}\n```\n\n{reasons}"
+}
+
 test "Markdown fences the diagram, and escapes the rest" {
   run = run_of("{small}\nonce = limit(quiet, 1)".replace("go@", "<b>@"))
   expect markdown(run).starts_with("### A \\*tie\\*\n\n```text\ntick  ")
@@ -52,5 +85,74 @@ test "each row's lines can be read back as its events" (sketch: Sketch) {
       column = sent.map(line => line.cells[tick]).filter(byte => byte is not ' ' | '-' | '|')
       expect column == beat.sent.map(event => legend[event.value][0])
     }
+  }
+}
+
+// A labeled line of a diagram and the unlabeled ones beneath it, read downward at each tick.
+data Strip { label: Text, columns: List<List<Text>> }
+
+// Reads a diagram as a person would, from just its text, and looks each symbol up in its legend.
+fn read_back(text: Str, length: Size) -> List<Strip> {
+  (drawing, legend) = text.cut_text("\n\n")
+  entries = (legend else "").replace("* = any other", "")
+  meanings = Map.of(entries.words().list().chunks(3).list(), entry => (entry[0], entry[2]))
+  left = drawing.find('0') else panic("there's no ruler")
+  var strips = List<Strip>()
+  for line in drawing.lines()[1..] {
+    label = line[..left].trim()
+    if not label.is_empty() {
+      strips.push(Strip { label, columns: List.filled(length + 1, []) })
+    }
+
+    for tick in 0..min(length + 1, line.size - left) {
+      symbol = line[left + tick..left + tick + 1]
+      if symbol is " " | "-" { continue }
+      strips[strips.size - 1].columns[tick].push(meanings.get(symbol) else symbol)
+    }
+  }
+
+  strips
+}
+
+test "the text alone gives every event, ending and drop" (sketch: Sketch) {
+  run = Run(sketch.bench())
+  unnamed = choose_symbols(run).filter((_, symbol) => symbol == "*")
+  var strips = List<Strip>()
+  for row, lane in run.lanes {
+    var sent = lane.map(beat => beat.sent.map(event => event.value))
+    if lane[run.bench.length].ending is some(ending) { sent[ending.tick].push("|") }
+    strips.push(Strip { label: run.bench.name(row), columns: sent })
+    if lane.all(beat => beat.dropped.is_empty()) { continue }
+    dropped = lane.map(beat => beat.dropped.map(drop => value_of(run, drop)))
+    strips.push(Strip { label: "dropped", columns: dropped })
+  }
+
+  for edit strip in strips {
+    for edit column in strip.columns {
+      column = column.map(value => if unnamed.has(value) { "*" } else { value })
+    }
+  }
+
+  expect read_back(diagram(run), run.bench.length) == strips
+}
+
+fn value_of(run: Run, drop: Drop) -> Text {
+  run.lanes[drop.event.row][drop.event.tick].sent[drop.event.turn].value
+}
+
+test "each drop has one sentence, which names the step that dropped it" (sketch: Sketch) {
+  run = Run(sketch.bench())
+  var openings = List<Text>()
+  for row, lane in run.lanes {
+    for tick, beat in lane {
+      for drop in beat.dropped {
+        openings.push("- At tick {tick}, {run.bench.name(row)} dropped “{value_of(run, drop)}”")
+      }
+    }
+  }
+
+  for text in [plain_text(run), markdown(run).replace("\\", "")] {
+    sentences = text.lines().filter(line => line.starts_with("- "))
+    expect sentences.map(sentence => copy sentence.cut(':').0) == openings
   }
 }
