@@ -16,7 +16,7 @@ pub type Wait = Int where 1 <= it <= 5
 pub type Letter = a | b | c
 
 pub data TrackSketch { marks: List<(Tick, Letter)>, end: Tick? }
-pub data StepSketch { operation: Operation, first: u8, second: u8, amounts: (Wait, Wait) }
+pub data StepSketch { operation: Operation, first: u8, second: u8, amounts: (Wait, Wait?) }
 pub data Sketch { tracks: (TrackSketch, TrackSketch), steps: List<StepSketch> }
 
 // Keeps each step of the sketch that the bench has room for.
