@@ -187,13 +187,21 @@ pub fn Beat.start_timer(edit self, owner: EventId, ticks: Size) {
 
 pub fn Beat.cancel_timers(edit self) { @timers.clear() }
 
-// Finishes the stream, and drops whatever was still waiting.
-pub fn Beat.finish(edit self, cause: EventId? = none) {
+// Ends the stream, and drops whatever was still waiting. Anything else that arrives is too late,
+// even in this same tick.
+pub fn Beat.stop(edit self, cause: EventId? = none) {
   claim @is_finished()
 
   if @is_finished() { return }
   @drop(@held.map(held => held.event.id), :left_over, culprit: cause)
   @timers.clear()
   @ending = Ending { tick: @tick, cause }
+}
+
+// The last thing that a step does, once it has handled all of the tick's cues.
+pub fn Beat.finish(edit self) {
+  claim @is_finished()
+
+  @stop()
   @journal.push(:finished)
 }

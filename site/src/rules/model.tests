@@ -54,7 +54,13 @@ pub fn Account.timers_after(self, tick: Size) -> List<Timer> {
 
 // What a step has in hand once a tick is over. That's whatever has come and has no fate yet. Two
 // operations also remember what they last sent.
-pub fn Account.held_after(self, step: Step, first: Stream, second: Stream, tick: Size) -> List<Held> {
+pub fn Account.held_after(
+  self,
+  step: Step,
+  first: Stream,
+  second: Stream,
+  tick: Size,
+) -> List<Held> {
   if @is_finished_by(tick) { return [] }
   last = @sent.last_where(sending => sending.tick <= tick)
   remembers = step.operation is :distinct | :combine
@@ -205,7 +211,11 @@ fn limited(source: Stream, count: Size) -> Account {
   last = source.events.get(count - 1)?.id
   Account {
     sent: source.events[..min(source.events.size, count)].map(passed),
-    ending: if last is some(id) { Ending { tick: id.tick, cause: id } } else { ending_at(source.end) },
+    ending: if last is some(id) {
+      Ending { tick: id.tick, cause: id }
+    } else {
+      ending_at(source.end)
+    },
   }
 }
 

@@ -32,3 +32,12 @@ test "a timer is called what it is to its own operation" {
   expect happenings(run, 4).map(happening => happening.text)
     == ["opens again", "gets the reply to “a”, then sends “a”"]
 }
+
+test "a step that's stopped partway through a tick still finishes last" {
+  run = run_of("keys: a@1 b@1\nidle:\nonce = limit(keys, 1)\nshown = until(idle, keys)")
+  expect happenings(run, 1)[1..].map(happening => happening.text) == [
+    "gets “a”, then sends “a”, then gets “b”, then drops “b”, then finishes",
+    "gets “a”, then drops “a”, then gets “b”, then drops “b”, then finishes",
+  ]
+  expect busy_ticks(run) == [1]
+}

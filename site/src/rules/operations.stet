@@ -35,7 +35,7 @@ pub fn on_arrival(edit beat: Beat, step: Step, side: Side, event: Event) {
     :distinct => skip_repeat(edit beat, event)
     :limit => {
       pass(edit beat, event)
-      if beat.sent_count >= step.amount { beat.finish(cause: event.id) }
+      if beat.sent_count >= step.amount { beat.stop(cause: event.id) }
     }
     :merge => pass(edit beat, event)
     :combine => {
@@ -54,7 +54,7 @@ pub fn on_arrival(edit beat: Beat, step: Step, side: Side, event: Event) {
       :first => pass(edit beat, event)
       :second => {
         beat.drop([event.id], :stop_signal)
-        beat.finish(cause: event.id)
+        beat.stop(cause: event.id)
       }
     }
   }

@@ -107,6 +107,7 @@ pub fn why(run: Run, drop: Drop) -> Text {
     :stop_signal => "it's the signal to finish, so it isn't passed on"
     :left_over => "it was still waiting when the stream finished"
     :too_late if drop.culprit is none => "the stream had already finished"
+    :too_late if at == drop.tick => "{other} had already stopped the stream, earlier in this tick"
     :too_late => "{other} had already finished the stream, at tick {at}"
   }
 }

@@ -29,6 +29,15 @@ test "each way of being dropped is explained, with the event that's to blame" {
   expect told("until(one, two)", 1, 5).starts_with("Stops s at tick 5.")
 }
 
+test "an event that's too late is told whether it missed by a tick or by a turn" {
+  run = run_of("keys: a@1 b@1 c@2\nidle: |@1\nonce = limit(keys, 1)\npairs = zip(idle, keys)")
+  expect trace.drops(run).filter(drop => drop.reason == :too_late).map(drop => why(run, drop)) == [
+    "“a” had already stopped the stream, earlier in this tick",
+    "“a” had already finished the stream, at tick 1",
+    "the stream had already finished",
+  ]
+}
+
 test "each way of getting through is explained" {
   expect told("debounce(one, 3)", 0, 2) == "Reaches s at tick 5. 5 sent “b” after 3 ticks of quiet."
   expect told("delay(one, 1)", 0, 2).ends_with("3 held “b” for 1 tick, and then sent it.")

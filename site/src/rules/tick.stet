@@ -31,7 +31,8 @@ pub fn play_tick(step: Step, start: Beat, first: Feed, second: Feed) -> Beat {
 
   var now = copy start
   handle_all(edit now, step, agenda(start, first, second))
-  if operations.has_run_out(now, step, first.is_finished, second.is_finished) { now.finish() }
+  has_run_out = operations.has_run_out(now, step, first.is_finished, second.is_finished)
+  if not start.is_finished() and (now.is_finished() or has_run_out) { now.finish() }
   now
 }
 
