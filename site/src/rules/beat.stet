@@ -43,7 +43,7 @@ pub type Beat {
     timer.start <= @tick and every earlier in 0..later { @timers[earlier].start <= timer.start }
   }
   claim every method { loses_nothing(old self, self) }
-  claim every method except [begin] { invents_nothing(old self, self) }
+  claim every method except [begin, finish] { invents_nothing(old self, self) }
 
 pub fn Beat.is_finished(self) -> Bool { @ending is not none }
 
@@ -74,6 +74,8 @@ pub spec fn Beat.cues(self) -> [Cue] {
   @journal.filter_map(entry => if entry is :handled(cue) { some(cue) } else { none })
 }
 
+pub spec fn Beat.times_finished(self) -> Int { @journal.count(entry => entry is :finished) }
+
 // No event is lost track of or sent without its causes, and nothing follows an ending, even in
 // the same tick.
 pub spec fn loses_nothing(before: Beat, after: Beat) -> Bool {
@@ -86,11 +88,13 @@ pub spec fn loses_nothing(before: Beat, after: Beat) -> Bool {
     }
 }
 
-// No event or cue is made up.
+// No event, cue or finish is made up.
 pub spec fn invents_nothing(before: Beat, after: Beat) -> Bool {
-  after.cues() == before.cues() and every id: EventId {
-    if after.mentions(id) { before.mentions(id) }
-  }
+  after.cues() == before.cues()
+    and after.times_finished() == before.times_finished()
+    and every id: EventId {
+      if after.mentions(id) { before.mentions(id) }
+    }
 }
 
 // A step, as its first tick begins.
@@ -125,7 +129,7 @@ pub fn Beat.of_track(row: Size, tick: Size, values: [Text], end: Size?) -> Beat 
 
 // Starts on a cue. An event that arrives is held until an operation sends it or drops it.
 pub fn Beat.begin(edit self, cue: Cue) {
-  claim @cues() == old @cues() + [cue]
+  claim @cues() == old @cues() + [cue] and @times_finished() == old @times_finished()
   claim if cue is :arrival(_, event) { @accounts_for(event.id) }
   claim if cue is :arrival(_, event) { @is_finished() or @is_waiting(event.id) }
   claim every id: EventId {
@@ -200,7 +204,11 @@ pub fn Beat.stop(edit self, cause: EventId? = none) {
 
 // The last thing that a step does, once it has handled all of the tick's cues.
 pub fn Beat.finish(edit self) {
-  claim @is_finished()
+  claim @is_finished() and @journal.last() is some(:finished)
+  claim @cues() == old @cues() and @times_finished() == old @times_finished() + 1
+  claim every id: EventId {
+    if @mentions(id) { old @mentions(id) }
+  }
 
   @stop()
   @journal.push(:finished)

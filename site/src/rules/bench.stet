@@ -40,6 +40,15 @@ pub type Bench {
   claim every index, row in @rows {
     if row.body is :step(step) { reads_above(step, index) }
   }
+  // No event is placed where it would never be sent.
+  claim every row in @rows {
+    if row.body is :track(track) { is_in_time(track, @length) }
+  }
+
+spec fn is_in_time(track: Track, length: Int) -> Bool {
+  last = track.end else length
+  last <= length and every mark in track.marks { mark.tick <= last }
+}
 
 pub fn reads_above(step: Step, index: Size) -> Bool {
   step.first < index and (step.second is none or (step.second is some(second) and second < index))

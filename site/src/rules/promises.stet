@@ -1,8 +1,10 @@
 // The bench's rules, stated for whole runs. Nothing here is run. It's all proved, for every bench.
-// The order within a tick is claimed in tick.stet, and the fate of every event in trace.stet.
+// The fate of every event is claimed in trace.stet.
+import ./beat { Cue }
 import ./bench { Bench, Body, Track }
-import ./event { EventId }
+import ./event { EventId, Side }
 import ./run { Run, values_at }
+import ./step { Step }
 
 // Whether two benches have the same steps, and their tracks do the same up to and including `now`.
 spec fn agree_until(a: Bench, b: Bench, now: Size) -> Bool {
@@ -43,6 +45,47 @@ pub proof fn later_events_change_nothing(a: Run, b: Run, now: Size, row: Size, t
     later_events_change_nothing(a, b, now, step.first, tick)
     if step.second is some(second) { later_events_change_nothing(a, b, now, second, tick) }
   }
+}
+
+// A track sends just what was placed on it, in the order that it was placed, and finishes at its
+// end.
+pub proof fn tracks_keep_the_order(run: Run, row: Size, track: Track, tick: Size) {
+  require run.bench.track(row) == track and tick <= run.bench.length
+
+  spec now = run.lanes[row][tick]
+  claim now.sent.map(event => event.value) == placed_at(track, tick)
+  claim every event in now.sent { event.causes.is_empty() }
+  claim now.is_finished() == (track.end is some(end) and end <= tick)
+}
+
+spec fn due_timers(run: Run, row: Size, tick: Size) -> [Cue] {
+  require row < run.lanes.size and tick <= run.bench.length
+
+  if tick == 0 { return [] }
+  run.lanes[row][tick - 1].timers.filter(timer => timer.due == tick).map(timer => Cue.timer(timer))
+}
+
+spec fn arrivals(run: Run, source: Size?, side: Side, tick: Size) -> [Cue] {
+  require (source else 0) < run.lanes.size and tick <= run.bench.length
+
+  row = source else return []
+  run.lanes[row][tick].sent.map(event => Cue.arrival(side, event))
+}
+
+// A step takes up its due timers, then all that its first source sends in this same tick, and then
+// all that its second does. In the tick that it ends in, and no other, it finishes last.
+pub proof fn steps_keep_the_order(run: Run, row: Size, step: Step, tick: Size) {
+  require run.bench.step(row) == step and tick <= run.bench.length
+
+  spec now = run.lanes[row][tick]
+  claim now.cues()
+    == due_timers(run, row, tick)
+      + arrivals(run, step.first, :first, tick)
+      + arrivals(run, step.second, :second, tick)
+
+  spec ends_now = now.is_finished() and (tick == 0 or not run.lanes[row][tick - 1].is_finished())
+  claim now.times_finished() == Int(ends_now)
+  claim if ends_now { now.journal.last() is some(:finished) }
 }
 
 // A finished stream never emits again.

@@ -18,6 +18,11 @@ pub fn play_tick(step: Step, start: Beat, first: Feed, second: Feed) -> Beat {
       + first.events.map(event => Cue.arrival(:first, event))
       + second.events.map(event => Cue.arrival(:second, event))
 
+  // If this is the tick that it ends in, it finishes once, after all of those.
+  spec ends_now = result.is_finished() and not start.is_finished()
+  claim result.times_finished() == start.times_finished() + Int(ends_now)
+  claim if ends_now { result.journal.last() is some(:finished) }
+
   // Whatever was waiting or has arrived is now sent, dropped or still waiting.
   claim beat.loses_nothing(start, result)
   claim every id: EventId {
@@ -67,6 +72,7 @@ fn handle(edit now: Beat, step: Step, cue: Cue) {
 
 spec fn has_handled(before: Beat, after: Beat, cues: [Cue]) -> Bool {
   after.cues() == before.cues() + cues
+    and after.times_finished() == before.times_finished()
     and beat.loses_nothing(before, after)
     and (every id: EventId {
       if brings(cues, id) { after.accounts_for(id) }
