@@ -12,6 +12,8 @@ pub data Timer { owner: EventId, start: Size, due: Size }
 // Something that a step has to handle.
 pub type Cue = timer(Timer) | arrival(Side, Event)
 
+pub spec fn Cue.brings(self, id: EventId) -> Bool { self is :arrival(_, event) and event.id == id }
+
 // A line in the record of a tick.
 pub type Entry = handled(Cue) | sent(EventId) | dropped(Drop) | finished
 
@@ -44,6 +46,7 @@ pub type Beat {
   }
   claim every method { loses_nothing(old self, self) }
   claim every method except [begin, finish] { invents_nothing(old self, self) }
+  claim every method except [begin] { duplicates_nothing(old self, self) }
 
 pub fn Beat.is_finished(self) -> Bool { @ending is not none }
 
@@ -63,6 +66,18 @@ pub spec fn Beat.accounts_for(self, id: EventId) -> Bool {
 
 pub spec fn Beat.mentions(self, id: EventId) -> Bool {
   @holds(id) or @has_used(id) or @has_dropped(id)
+}
+
+pub spec fn Beat.times_waiting(self, id: EventId) -> Int {
+  @held.count(held => held.event.id == id and not held.is_used)
+}
+
+pub spec fn Beat.times_dropped(self, id: EventId) -> Int {
+  @dropped.count(drop => drop.event == id)
+}
+
+pub spec fn Beat.remembers(self, id: EventId) -> Bool {
+  @held.any(held => held.event.id == id and held.is_used)
 }
 
 pub spec fn Beat.is_traceable(self) -> Bool {
@@ -95,6 +110,20 @@ pub spec fn invents_nothing(before: Beat, after: Beat) -> Bool {
     and every id: EventId {
       if after.mentions(id) { before.mentions(id) }
     }
+}
+
+// An event can't gain more fates than the times that it has arrived. So only one that was waiting
+// can be dropped, or used for the first time. Using it again isn't another fate.
+pub spec fn gains_at_most(before: Beat, after: Beat, id: EventId, arrivals: Int) -> Bool {
+  had = before.times_waiting(id) + before.times_dropped(id) + arrivals
+  has = after.times_waiting(id) + after.times_dropped(id)
+  was_used = before.has_used(id) or before.remembers(id)
+  is_used = after.has_used(id) or after.remembers(id)
+  if is_used and not was_used { has < had } else { has <= had }
+}
+
+pub spec fn duplicates_nothing(before: Beat, after: Beat) -> Bool {
+  every id: EventId { gains_at_most(before, after, id, 0) }
 }
 
 // A step, as its first tick begins.
@@ -133,10 +162,10 @@ pub fn Beat.begin(edit self, cue: Cue) {
   claim if cue is :arrival(_, event) { @accounts_for(event.id) }
   claim if cue is :arrival(_, event) { @is_finished() or @is_waiting(event.id) }
   claim every id: EventId {
-    if @mentions(id) {
-      old @mentions(id) or (cue is :arrival(_, event) and event.id == id)
-    }
+    if @mentions(id) { old @mentions(id) or cue.brings(id) }
   }
+
+  claim every id: EventId { gains_at_most(old self, self, id, Int(cue.brings(id))) }
 
   @journal.push(:handled(cue))
   match cue {

@@ -36,9 +36,9 @@ pub type Bench {
   pub readonly rows: List<Row>,
 }
   claim min_length <= @length <= max_length and 1 <= @rows.size <= max_rows
-  // A step reads only from above, so there are no loops.
+  // A step reads only from above, so there are no loops. It never gets one event twice.
   claim every index, row in @rows {
-    if row.body is :step(step) { reads_above(step, index) }
+    if row.body is :step(step) { reads_above(step, index) and step.second != step.first }
   }
   // No event is placed where it would never be sent.
   claim every row in @rows {

@@ -1,5 +1,5 @@
 // What each operation does when an event arrives, when a timer fires, and when its sources finish.
-import ./beat { Beat, Timer, invents_nothing, loses_nothing }
+import ./beat { Beat, Timer, duplicates_nothing, invents_nothing, loses_nothing }
 import ./event { Event, EventId, Side }
 import ./step { Step }
 
@@ -7,6 +7,7 @@ import ./step { Step }
 pub fn on_arrival(edit beat: Beat, step: Step, side: Side, event: Event) {
   proved require beat.is_waiting(event.id)
   claim loses_nothing(old beat, beat) and invents_nothing(old beat, beat)
+  claim duplicates_nothing(old beat, beat)
 
   match step.operation {
     :debounce => {
@@ -62,6 +63,7 @@ pub fn on_arrival(edit beat: Beat, step: Step, side: Side, event: Event) {
 
 pub fn on_timer(edit beat: Beat, step: Step, timer: Timer) {
   claim loses_nothing(old beat, beat) and invents_nothing(old beat, beat)
+  claim duplicates_nothing(old beat, beat)
 
   match step.operation {
     :batch => send_batch(edit beat)

@@ -1,6 +1,5 @@
 // The bench's rules, stated for whole runs. Nothing here is run. It's all proved, for every bench.
-// The fate of every event is claimed in trace.stet.
-import ./beat { Cue }
+import ./beat { Beat, Cue }
 import ./bench { Bench, Body, Track }
 import ./event { EventId, Side }
 import ./run { Run, values_at }
@@ -128,4 +127,52 @@ pub proof fn is_accounted_for(run: Run, row: Size, id: EventId, tick: Size) {
   claim run.lanes[row][tick].accounts_for(id)
 
   prove run.lanes[id.row][id.tick].sent[id.turn].id == id
+}
+
+// Each drop is a fate, and so is each place among those that are waiting. Being used is one fate,
+// however many outputs the event is a part of.
+spec fn fate_count(past: [Beat], id: EventId) -> Int {
+  now = past.last() else return 0
+  past.sum(beat => beat.times_dropped(id))
+    + now.times_waiting(id)
+    + Int(past.any(beat => beat.has_used(id)))
+}
+
+// From the tick that it reaches a step, an event has exactly one fate there, and before that it has
+// none.
+pub proof fn has_one_fate(run: Run, row: Size, id: EventId, tick: Size) {
+  require run.is_offered(id, row) and tick <= run.bench.length
+  decreases tick
+
+  spec past = run.lanes[row][..tick + 1]
+  claim fate_count(past, id) == Int(id.tick <= tick)
+  claim if run.lanes[row][tick].remembers(id) { past.any(beat => beat.has_used(id)) }
+
+  if tick > 0 { has_one_fate(run, row, id, tick - 1) }
+  arrives_once(run, row, id, tick)
+  if id.tick <= tick and (tick == id.tick or run.lanes[row][tick - 1].is_waiting(id)) {
+    is_accounted_for(run, row, id, tick)
+  }
+}
+
+proof fn arrives_once(run: Run, row: Size, id: EventId, tick: Size) {
+  require run.is_offered(id, row) and tick <= run.bench.length
+
+  spec start = if tick == 0 { Beat(row) } else { run.lanes[row][tick - 1].next() }
+  claim beat.gains_at_most(start, run.lanes[row][tick], id, Int(tick == id.tick))
+
+  if run.bench.step(row) is some(step) {
+    is_sent_once(run.lanes[step.first][tick], id)
+    if step.second is some(second) { is_sent_once(run.lanes[second][tick], id) }
+  }
+}
+
+proof fn is_sent_once(source: Beat, id: EventId) {
+  claim source.sent.count(event => event.id == id)
+    <= Int(id.row == source.row and id.tick == source.tick)
+
+  prove every turns in 0..=source.sent.size {
+    source.sent[..turns].count(event => event.id == id)
+      <= Int(id.row == source.row and id.tick == source.tick and id.turn < turns)
+  }
 }

@@ -9,6 +9,8 @@ pub data Feed { events: List<Event> = [], is_finished: Bool = false }
 
 pub fn Feed.has(self, id: EventId) -> Bool { @events.any(event => event.id == id) }
 
+pub spec fn Feed.times_sent(self, id: EventId) -> Int { @events.count(event => event.id == id) }
+
 pub fn play_tick(step: Step, start: Beat, first: Feed, second: Feed) -> Beat {
   // The stated order: the timers that are due, in the order that they were set, then the first
   // source's events, and then the second's.
@@ -34,6 +36,11 @@ pub fn play_tick(step: Step, start: Beat, first: Feed, second: Feed) -> Beat {
     if result.mentions(id) { start.mentions(id) or first.has(id) or second.has(id) }
   }
 
+  // Each arrival leads to one fate at most.
+  claim every id: EventId {
+    beat.gains_at_most(start, result, id, first.times_sent(id) + second.times_sent(id))
+  }
+
   var now = copy start
   handle_all(edit now, step, agenda(start, first, second))
   has_run_out = operations.has_run_out(now, step, first.is_finished, second.is_finished)
@@ -43,6 +50,9 @@ pub fn play_tick(step: Step, start: Beat, first: Feed, second: Feed) -> Beat {
 
 fn agenda(start: Beat, first: Feed, second: Feed) -> List<Cue> {
   claim every id: EventId { brings(result, id) == (first.has(id) or second.has(id)) }
+  claim every id: EventId {
+    times_brought(result, id) == first.times_sent(id) + second.times_sent(id)
+  }
 
   start.timers.filter(timer => timer.due == start.tick).map(timer => Cue.timer(timer))
     + first.events.map(event => Cue.arrival(:first, event))
@@ -50,17 +60,23 @@ fn agenda(start: Beat, first: Feed, second: Feed) -> List<Cue> {
 }
 
 spec fn brings(cues: [Cue], id: EventId) -> Bool {
-  any cue in cues { cue is :arrival(_, event) and event.id == id }
+  any cue in cues { cue.brings(id) }
 }
+
+spec fn times_brought(cues: [Cue], id: EventId) -> Int { cues.count(cue => cue.brings(id)) }
 
 fn handle_all(edit now: Beat, step: Step, cues: [Cue]) {
   claim has_handled(old now, now, cues)
+  claim every id: EventId {
+    beat.gains_at_most(old now, now, id, times_brought(cues, id))
+  }
 
   for cue in cues { handle(edit now, step, cue) }
 }
 
 fn handle(edit now: Beat, step: Step, cue: Cue) {
   claim has_handled(old now, now, [cue])
+  claim every id: EventId { beat.gains_at_most(old now, now, id, Int(cue.brings(id))) }
 
   now.begin(cue)
   if now.is_finished() { return }
