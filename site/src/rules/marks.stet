@@ -43,7 +43,27 @@ pub fn add(bench: Bench, row: Size, mark: Mark) -> Bench fails Problem {
 }
 
 pub fn moved(bench: Bench, id: MarkId, tick: Size) -> Bench fails Problem {
+  claim if succeeds { is_moved(bench, result, id, tick) }
+
   changed(bench, id.row, (edit track) => track.marks[id.index].tick = tick)
+}
+
+// Whether `after` is `before` with this event at `tick`, and its rows otherwise as they were. The
+// event keeps its place in the list, which settles its ties.
+pub spec fn is_moved(before: Bench, after: Bench, id: MarkId, tick: Int) -> Bool {
+  was = before.track(id.row) else return false
+  now = after.track(id.row) else return false
+  after.length == before.length
+    and after.rows.size == before.rows.size
+    and (every at, row in after.rows { row.name == before.rows[at].name })
+    and (every at, row in after.rows { at == id.row or row.body == before.rows[at].body })
+    and now.end == was.end
+    and now.marks.size == was.marks.size
+    and id.index < now.marks.size
+    and every at, mark in now.marks {
+      mark.value == was.marks[at].value
+        and mark.tick == if at == id.index { tick } else { was.marks[at].tick }
+    }
 }
 
 pub fn with_value(bench: Bench, id: MarkId, value: Str) -> Bench fails Problem {

@@ -1,7 +1,9 @@
 // How far a placed event can slide before the output changes. The bench is simply played again with
 // the event at each tick, so this is right for any stack of operations.
+import ./beat { Beat }
 import ./bench { Bench, Problem }
 import ./marks { MarkId }
+import ./promises
 import ./run { Run }
 
 // What can be seen of one output row. It leaves out which inputs caused each event.
@@ -10,6 +12,15 @@ pub data Output { row: Size, values: List<Text>, ticks: List<Size>, end: Size? }
 pub type Outcome = List<Output>
 
 pub fn outcome_of(run: Run) -> Outcome {
+  // It has just the rows that no step reads, and all that each of them sends.
+  claim every row in 0..run.lanes.size {
+    result.any(output => output.row == row) == not is_read(run.bench, row)
+  }
+
+  claim every output in result {
+    output.row < run.lanes.size and shows(output, run.lanes[output.row])
+  }
+
   run.bench.outputs().map(row => {
     events = run.events(row)
     Output {
@@ -21,14 +32,62 @@ pub fn outcome_of(run: Run) -> Outcome {
   })
 }
 
+spec fn is_read(bench: Bench, source: Int) -> Bool {
+  any row in bench.rows {
+    row.body is :step(step) and (step.first == source or step.second == source)
+  }
+}
+
+spec fn shows(output: Output, lane: [Beat]) -> Bool {
+  sent = lane.flat_map(beat => beat.sent)
+  output.values == sent.map(event => event.value)
+    and output.ticks == sent.map(event => event.id.tick)
+    and output.end == lane.last()?.ending?.tick
+}
+
 // The outcome with the event at tick 0, at tick 1, and so on to the end of its track.
 pub fn outcomes(bench: Bench, mark: MarkId) -> List<Outcome> fails Problem {
+  claim if succeeds and bench.track(mark.row) is some(track) {
+    result.size == (track.end else bench.length) + 1
+  }
+
+  claim if succeeds {
+    every tick, outcome in result { is_outcome_at(bench, mark, tick, outcome) }
+  }
+
   var found = List<Outcome>()
   for tick in 0..marks.last_tick(bench, mark.row) + 1 {
-    found.push(outcome_of(Run(marks.moved(bench, mark, tick))))
+    invariant found.size == tick
+    invariant every at, outcome in found { is_outcome_at(bench, mark, at, outcome) }
+
+    run = Run(marks.moved(bench, mark, tick))
+    proof any_such_run_is_alike(bench, mark, tick, run)
+    found.push(outcome_of(run))
   }
 
   found
+}
+
+// Whether this is what the bench gives with the event at `tick`, however it was moved there.
+spec fn is_outcome_at(bench: Bench, mark: MarkId, tick: Int, outcome: Outcome) -> Bool {
+  every run: Run {
+    if marks.is_moved(bench, run.bench, mark, tick) and outcome_of(run) returns given {
+      given == outcome
+    }
+  }
+}
+
+proof fn any_such_run_is_alike(bench: Bench, mark: MarkId, tick: Size, run: Run) {
+  require marks.is_moved(bench, run.bench, mark, tick)
+  claim every other: Run {
+    if marks.is_moved(bench, other.bench, mark, tick) {
+      other.bench.rows == run.bench.rows and other.lanes == run.lanes
+    }
+  } by {
+    prove other.bench.track(mark.row)?.marks == run.bench.track(mark.row)?.marks
+    prove other.bench.rows == run.bench.rows
+    promises.same_rows_play_the_same(other, run)
+  }
 }
 
 // How one outcome differs from another. One that's `retimed` has the same values in the same order.
@@ -90,4 +149,38 @@ fn span_around(is_allowed: [Bool], tick: Size) -> Span {
   while from > 0 and is_allowed[from - 1] { from -= 1 }
   while to + 1 < is_allowed.size and is_allowed[to + 1] { to += 1 }
   Span { from, to }
+}
+
+// The bands tell the truth about real runs. `now` has the event at tick `from`, and `then` is the
+// same bench with it at `to`. The page works out the outcomes from a third, with it at tick 0.
+pub proof fn bands_are_exact(
+  now: Run,
+  then: Run,
+  rewound: Bench,
+  mark: MarkId,
+  from: Size,
+  to: Size,
+) {
+  require marks.event_of(now.bench, mark)?.tick == from
+  require marks.is_moved(now.bench, then.bench, mark, to)
+  require marks.is_moved(now.bench, rewound, mark, 0)
+  claim if outcomes(rewound, mark) returns found {
+    from < found.size
+      and foretells(slide_from(found, from).same, to, outcome_of(now) == outcome_of(then))
+      and foretells(
+        slide_from(found, from).same_values,
+        to,
+        have_same_values(outcome_of(now), outcome_of(then)),
+      )
+  }
+
+  prove marks.is_moved(rewound, now.bench, mark, from)
+  prove marks.is_moved(rewound, then.bench, mark, to)
+}
+
+// Nothing changes within a band, and something does one tick past either end.
+spec fn foretells(band: Span, tick: Int, is_unchanged: Bool) -> Bool {
+  if band.from <= tick <= band.to { return is_unchanged }
+  if tick == band.from - 1 or tick == band.to + 1 { return not is_unchanged }
+  true
 }

@@ -1,4 +1,4 @@
-import ./helpers { bench_of }
+import ./helpers { Sketch, bench_of }
 
 fn slide_of(text: Str, index: Size) -> Slide {
   (bench, mark) = (bench_of(text), MarkId { row: 0, index })
@@ -42,4 +42,24 @@ test "the amber band ends where any output's values change, whichever output tha
 
   // At tick 11, the debounce loses "a". The delays would send the same values as far back as 8.
   expect slide_of("keys: a@8 b@15 |@20\n{steps}", 1).same_values == Span { from: 12, to: 20 }
+}
+
+// Plays the bench with one event put at another tick, without the code in marks.stet.
+fn outcome_at(bench: Bench, mark: MarkId, tick: Size) -> Outcome? {
+  var rows = copy bench.rows
+  if edit rows[mark.row].body is :track(track) { track.marks[mark.index].tick = tick }
+  outcome_of(Run(Bench("", "", bench.length, rows) catch _ { return none }))
+}
+
+test "any event can be tried at every tick of its track, and at no more" (
+  sketch: Sketch,
+  pick: u8,
+) {
+  bench = Sketch { ..sketch, steps: sketch.steps[..min(sketch.steps.size, 3)] }.bench()
+  row = Int(pick) % 2
+  count = bench.track(row)?.marks.size else panic("a sketch begins with two tracks")
+  if count == 0 { return }
+  mark = MarkId { row, index: Int(pick) / 2 % count }
+  expect outcomes(marks.moved(bench, mark, 0), mark)
+    == List.filled_by(bench.length + 2, tick => outcome_at(bench, mark, tick)).filter_map(it => it)
 }
