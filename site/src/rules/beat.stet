@@ -40,6 +40,11 @@ pub type Beat {
   // Every drop names this row, and every event is named after its place.
   claim every drop in @dropped { drop.row == @row and drop.tick == @tick }
   claim every turn, event in @sent { event.id == EventId { row: @row, tick: @tick, turn } }
+  // The journal has every drop, and every event that a step sends, in order.
+  claim @journal.filter_map(entry => if entry is :dropped(drop) { some(drop) } else { none })
+    == @dropped
+  claim @journal.filter_map(entry => if entry is :sent(id) { some(id) } else { none })
+    == @sent.filter(event => not event.causes.is_empty()).map(event => event.id)
   // The timers are kept in the order that they were set.
   claim every later, timer in @timers {
     timer.start <= @tick and every earlier in 0..later { @timers[earlier].start <= timer.start }

@@ -35,9 +35,16 @@ test "a timer is called what it is to its own operation" {
 
 test "a step that's stopped partway through a tick still finishes last" {
   run = run_of("keys: a@1 b@1\nidle:\nonce = limit(keys, 1)\nshown = until(idle, keys)")
-  expect happenings(run, 1)[1..].map(happening => happening.text) == [
+  expect happenings(run, 1).map(happening => happening.text) == [
+    "sends “a”, then sends “b”",
     "gets “a”, then sends “a”, then gets “b”, then drops “b”, then finishes",
     "gets “a”, then drops “a”, then gets “b”, then drops “b”, then finishes",
   ]
   expect busy_ticks(run) == [1]
+}
+
+test "every event that a finish leaves over is told" {
+  run = run_of("keys: a@1 b@2 c@2\nidle: |@3\npairs = zip(keys, idle)")
+  expect happenings(run, 3).map(happening => happening.text)
+    == ["finishes", "drops “a”, then drops “b”, then drops “c”, then finishes"]
 }
