@@ -29,6 +29,8 @@ test "every event, cause and drop is drawn, inside its own row" (sketch: Sketch)
     expect row.wires.count(wire => wire.effect is not none)
       == events.sum(event => event.causes.size)
     expect row.marbles.all(marble => row.axis <= marble.y < row.top + row.height)
+    expect Set.of(row.crosses.map(cross => cross.drop))
+      == Set.of(run.lanes[index].flat_map(beat => beat.dropped))
     expect row.crosses.all(cross => row.top < cross.y < row.axis)
   }
 }

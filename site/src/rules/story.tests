@@ -63,6 +63,33 @@ test "an event that forks has a fate on each branch" {
   expect story.verdicts.map(verdict => verdict.tone) == [:passed, :dropped]
 }
 
+test "a story names every step that dropped the event or still holds it, at the first such tick" {
+  run = run_of("""
+    length 10
+    keys: a@1 b@2
+    late = delay(keys, 2)
+    twice = merge(keys, late)
+    slow = throttle(twice, 5)
+    once = limit(keys, 1)
+    long = delay(keys, 20)
+    asked = queue(keys, 15)
+    """)
+
+  story = story_of(run, EventId { row: 0, tick: 2, turn: 0 })
+  expect story.verdicts.map(verdict => verdict.text) == [
+    "Dropped by slow at tick 2 and once at tick 2.",
+    "Still waiting in long at tick 10 and asked at tick 10.",
+  ]
+  expect story.lines.map(line => "{run.bench.name(line.row)}@{line.tick}").join(" ")
+    == "late@4 twice@2 twice@4 slow@2 slow@4 once@2 long@10 asked@10"
+
+  // In both of these, the first timer that's pending belongs to "a".
+  expect story.lines[6..].map(line => line.text) == [
+    "is still holding “b” when the timeline ends. Its timer is due at tick 22.",
+    "is still holding “b” when the timeline ends.",
+  ]
+}
+
 test "an event is drawn as vanished just when its story says that it was dropped" (sketch: Sketch) {
   run = Run(sketch.bench())
   survivors = trace.survivors(run)

@@ -56,3 +56,46 @@ test "every event leads back to an input, and each of those leads on to it" (ske
     expect inputs.all(input => input.id.row < 2 and descendants(run, input.id).has(event))
   }
 }
+
+// For each event, itself and all that it was made from. The code works up from the bottom, for one
+// event at a time, and this works down from the top.
+fn lineages(run: Run) -> Map<EventId, Set<EventId>> {
+  var found = Map<EventId, Set<EventId>>()
+  for event in all_events(run) {
+    var lineage = Set.of([event.id])
+    for cause in event.causes {
+      for id in found[cause] { lineage.add(id) }
+    }
+
+    found[event.id] = lineage
+  }
+
+  found
+}
+
+fn all_events(run: Run) -> List<Event> {
+  run.lanes.flat_map(lane => lane.flat_map(beat => beat.sent))
+}
+
+test "an event's trail has all that led to it and all that came of it, and nothing else" (
+  sketch: Sketch,
+  pick: u16,
+) {
+  run = Run(sketch.bench())
+  (events, lineage) = (all_events(run), lineages(run))
+  if events.is_empty() { return }
+
+  // One of these is near the top, and the other near the bottom.
+  at = Int(pick) % events.size
+  for id in [events[at].id, events[events.size - 1 - at].id] {
+    inputs = events.filter(event => event.id.row < 2 and lineage[id].has(event.id))
+    expect with_ancestors(run, [id]) == lineage[id]
+    expect inputs_behind(run, id) == inputs.sorted_by(input => input.id.tick)
+
+    family = events.filter(event => lineage[event.id].has(id))
+    visits = family.flat_map(event => run.bench.readers(event.id.row).map(row => (row, event.id)))
+    expect descendants(run, id) == family
+    expect journey(run, id).map(leg => (leg.row, leg.event.id))
+      == visits.sorted_by(visit => visit.0)
+  }
+}
