@@ -1,4 +1,4 @@
-import ./helpers { bench_of }
+import ./helpers { Sketch, bench_of }
 import ./recipe
 import ./run { Run }
 
@@ -28,6 +28,16 @@ test "a mark and its event lead to each other, even in a shared tick" {
   event = event_of(keys(), id) else panic("there's no such mark")
   expect Run(keys()).event(event)?.value == get(keys(), id)?.value
   expect mark_of(keys(), event) == id
+}
+
+test "on any track, each event comes from a mark of its own" (sketch: Sketch) {
+  bench = Sketch { ..sketch, steps: [] }.bench()
+  run = Run(bench)
+  for event in run.events(0) + run.events(1) {
+    id = mark_of(bench, event.id) else panic("an event has no mark")
+    expect get(bench, id) == Mark { tick: event.id.tick, value: event.value }
+    expect event_of(bench, id) == event.id
+  }
 }
 
 expect fresh_value(keys()) == "b"

@@ -92,3 +92,29 @@ test "with several outputs, each end of the slide names just those that change" 
     "At 25, asked loses “b”.",
   ]
 }
+
+test "the bands are the selected event's own, on any track and in a shared tick" {
+  recipe = """
+    mode: m@1 n@2 o@3
+    keys: a@10 b@10 c@10 |@30
+    slow = throttle(keys, 5)
+    """
+
+  tab = open_tab("/?bench={recipe.percent_encode()}")
+  tab.click("c in keys at tick 10")
+  ranges: List<Text> = [
+    "From tick 10 to 14, the output is the same.",
+    "At 9, slow sends “c” in place of “a”.",
+    "At 15, slow also sends “c”.",
+  ]
+
+  expect tab.texts(css(".ranges li")) == ranges
+  tab.click("One tick later")
+  expect tab.texts(css(".ranges li")) == ranges
+  tab.click("At 15")
+  expect tab.texts(css(".ranges li")) == [
+    "It can't move without changing the output.",
+    "From 15 to 30, only the output's timing changes.",
+    "At 14, slow loses “c”.",
+  ]
+}
