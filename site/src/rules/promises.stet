@@ -1,7 +1,7 @@
 // The bench's rules, stated for whole runs. Nothing here is run. It's all proved, for every bench.
 import ./beat { Beat, Cue }
 import ./bench { Bench, Body, Track }
-import ./event { EventId, Side }
+import ./event { Event, EventId }
 import ./run { Run, values_at }
 import ./step { Step }
 
@@ -75,11 +75,11 @@ spec fn due_timers(run: Run, row: Size, tick: Size) -> [Cue] {
   run.lanes[row][tick - 1].timers.filter(timer => timer.due == tick).map(timer => Cue.timer(timer))
 }
 
-spec fn arrivals(run: Run, source: Size?, side: Side, tick: Size) -> [Cue] {
+spec fn sent_by(run: Run, source: Size?, tick: Size) -> [Event] {
   require (source else 0) < run.lanes.size and tick <= run.bench.length
 
   row = source else return []
-  run.lanes[row][tick].sent.map(event => Cue.arrival(side, event))
+  run.lanes[row][tick].sent
 }
 
 // A step takes up its due timers, then all that its first source sends in this same tick, and then
@@ -90,8 +90,8 @@ pub proof fn steps_keep_the_order(run: Run, row: Size, step: Step, tick: Size) {
   spec now = run.lanes[row][tick]
   claim now.cues()
     == due_timers(run, row, tick)
-      + arrivals(run, step.first, :first, tick)
-      + arrivals(run, step.second, :second, tick)
+      + sent_by(run, step.first, tick).map(event => Cue.arrival(:first, event))
+      + sent_by(run, step.second, tick).map(event => Cue.arrival(:second, event))
 
   spec ends_now = now.is_finished() and (tick == 0 or not run.lanes[row][tick - 1].is_finished())
   claim now.times_finished() == Int(ends_now)
@@ -128,6 +128,32 @@ proof fn mentions_are_real(run: Run, row: Size, tick: Size) {
   }
 
   if tick > 0 { mentions_are_real(run, row, tick - 1) }
+  if run.bench.step(row) is some(step) {
+    // This step makes the search short.
+    gets_only_what_is_sent(run, row, step, tick)
+  }
+}
+
+spec fn start_of(run: Run, row: Size, tick: Size) -> Beat {
+  require row < run.lanes.size and tick <= run.bench.length
+
+  if tick == 0 { Beat(row) } else { run.lanes[row][tick - 1].next() }
+}
+
+// What `play_tick` claims of its feeds, said of the rows that they come from.
+proof fn gets_only_what_is_sent(run: Run, row: Size, step: Step, tick: Size) {
+  require run.bench.step(row) == step and tick <= run.bench.length
+
+  spec start = start_of(run, row, tick)
+  spec now = run.lanes[row][tick]
+  spec sent = sent_by(run, step.first, tick) + sent_by(run, step.second, tick)
+  claim every id: EventId {
+    if now.mentions(id) { start.mentions(id) or sent.any(event => event.id == id) }
+  }
+
+  claim every id: EventId {
+    beat.gains_at_most(start, now, id, sent.count(event => event.id == id))
+  }
 }
 
 // In the tick that an event reaches a step, and in each that it has waited for, it's used, dropped
@@ -169,10 +195,12 @@ pub proof fn has_one_fate(run: Run, row: Size, id: EventId, tick: Size) {
 proof fn arrives_once(run: Run, row: Size, id: EventId, tick: Size) {
   require run.is_offered(id, row) and tick <= run.bench.length
 
-  spec start = if tick == 0 { Beat(row) } else { run.lanes[row][tick - 1].next() }
+  spec start = start_of(run, row, tick)
   claim beat.gains_at_most(start, run.lanes[row][tick], id, Int(tick == id.tick))
 
   if run.bench.step(row) is some(step) {
+    // This step makes the search short.
+    gets_only_what_is_sent(run, row, step, tick)
     is_sent_once(run.lanes[step.first][tick], id)
     if step.second is some(second) { is_sent_once(run.lanes[second][tick], id) }
   }
