@@ -56,6 +56,8 @@ The brief left these open, and a real library may differ:
   isn't in the output.
 - A step with a timer for something that it holds waits for that before it finishes. So `debounce`
   doesn't send early when its source ends, as it does in RxJS.
+- `limit` and `until` stop as soon as they get their last event or their signal. They drop whatever
+  else arrives in that tick, and then finish.
 - A request is a wait, whose reply has the request's value. Requests can take two lengths of time by
   turns, so that one reply can overtake another.
 - A bench has up to 12 rows and 120 ticks. One is refused if a row could get more than 120 events,
@@ -68,24 +70,34 @@ playing a bench never panics is only tested.
 
 - **Rule 1.** If two benches have the same steps, and their tracks agree up to some tick, every row
   sends, drops and holds the same up to that tick (promises.stet).
-- **Rule 2, within a step.** It takes up its due timers, its first source's events and its second's,
-  each once and in that order (tick.stet). That it's handed the right row as each source, that
-  finishing comes last, and the order of one track's events, are only tested.
-- **Rule 3.** A step uses each event that its sources send, or records a drop under its own row, or
-  hasn't finished and still holds it at the end (trace.stet). That it does only one of those, and
-  gives the right reason and culprit, is only tested.
+- **Rule 2.** A track sends just what was placed on it, in the order that it was placed. A step
+  takes up its due timers, oldest first, then all that its first source sends in that tick, and then
+  all that its second does. It finishes once, as the last thing in its tick (promises.stet). The
+  order of timers that were set in the same tick, and which tick a step should finish in, are only
+  tested.
+- **Rule 3.** From the tick that an event reaches a step, it has exactly one fate there: it has been
+  used, or dropped once under that step's row, or is still held by a step that hasn't finished
+  (promises.stet and trace.stet). The record of a step's tick has all that it sent and dropped
+  (beat.stet). That it's the right fate, with the right reason and culprit, is only tested.
 - **Rule 4,** for tracks and for steps (promises.stet and beat.stet).
 - **Rule 5.** Each event that a step sends has at least one cause, and each cause was really sent by
-  one of its sources, no later (promises.stet). That they're the right causes is only tested.
-- **The green band.** Given the output for each tick that the event could be at, the band is the
-  widest stretch around it in which that's the same (slide.stet). Working out those outputs, and the
-  amber band, are only tested.
+  one of its sources, no later (promises.stet). That they're the right causes, and following them
+  back to the inputs, are only tested.
+- **Both bands.** With the event moved anywhere in the green band, the bench gives the same output,
+  and anywhere in the amber one, every output row sends the same values in the same order. One tick
+  past either end of a band, if the track goes that far, that's no longer so (slide.stet). That a
+  move along the track is never refused, and that the page asks about the selected event and draws
+  the answer, are only tested.
 
 ## What's only tested
 
-- What each operation sends and when it finishes, against a separate model on generated benches
-  (operations.tests). No claim says that `debounce` debounces.
-- The explanations, the layout, recipes, the export and the edits.
+- What each operation does, against a separate model on generated benches (model.tests and
+  operations.tests). At every tick, that compares what's sent and its causes, each drop with its
+  reason and culprit, the pending timers, the held values and the ending. No claim says that
+  `debounce` debounces.
+- The export, whose text is read back for every event, ending and drop, on generated benches.
+- The trail from an event to its inputs and its outputs, against a model on generated benches.
+- The explanations, the layout, recipes, and every edit but moving an event.
 - The page: what it shows and where, dragging and its interruptions, Undo, recording, links, saving
   from two tabs, and a phone's screen.
 
