@@ -1,5 +1,5 @@
-import test_tabs { open_tab, wait }
-import ../views/helpers { row_of }
+import test_tabs { css, open_tab, wait }
+import ../views/helpers { open_bench, open_own_bench, row_of }
 
 with test_tabs
 
@@ -36,4 +36,22 @@ test "another edit ends the take" {
   tab.click("Add track")
   tab.press("b")
   expect row_of(tab, "keys") == "a@0" and tab.attribute(record, "aria-pressed") == "false"
+}
+
+test "a take with no keys in it doesn't empty the saved track when another bench is opened" {
+  tab = open_tab("/")
+  tab.type("Value", "mine")
+  tab.click(record)
+  open_bench(tab, "A photo finish")
+  open_own_bench(tab)
+  expect row_of(tab, "keys") == keys.replace("cat@", "mine@")
+}
+
+test "a title that's typed during a take with no keys in it is kept" {
+  tab = open_tab("/")
+  tab.click(record)
+  tab.click("Details")
+  tab.type("Title", "Mine")
+  wait(10s)
+  expect tab.texts(css("h1")) == ["Mine"]
 }

@@ -39,3 +39,9 @@ pub fn open_bench(tab: BrowserTab, title: Str) {
   tab.click("Examples")
   tab.click(css("[role=menuitem] > span", text: title))
 }
+
+// Opens the latest of "Your other benches".
+pub fn open_own_bench(tab: BrowserTab) {
+  tab.click("Examples")
+  tab.click(css("[role=group] > [role=menuitem]:first-of-type"))
+}
