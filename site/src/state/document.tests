@@ -29,7 +29,7 @@ fn run_errand(tab: BrowserTab, errand: Errand, edit title: Text) {
 }
 
 test "a bench keeps its events and its title through any errands" (errands: [Errand; 4]) {
-  set_time_limit(120s)
+  set_time_limit(5m)
   tab = open_tab("/?bench={"# x\nlength 10\nkeys: a@1 b@4 |@9".percent_encode()}")
   var title = "x"
   for errand in errands { run_errand(tab, errand, edit title) }

@@ -1,14 +1,17 @@
 // Records real keystrokes onto a track while the playhead runs. A take is one step for Undo.
 import ../rules/bench { Mark }
 import ../rules/marks
-import ./document
 import ./editor
 import ./playhead
 import ./selection
 
+// The first key replaces what's on the track, so a take with none has changed nothing, however it
+// ends.
+var is_first_key = true
+
 pub fn start(row: Size) {
   editor.begin_recording(row)
-  editor.adjust(bench => marks.cleared(bench, row))
+  @is_first_key = true
   selection.select(:nothing)
   playhead.go_to(0)
   playhead.toggle_playing()
@@ -24,14 +27,23 @@ pub fn hear(key: KeyEvent) -> Bool {
   if key.key == "Escape" {
     stop()
   } else if key.key.char_count() == 1 {
-    mark = Mark { tick: playhead.tick, value: value_of(key.key) }
-    editor.adjust(bench => marks.add(bench, row, mark))
+    take_down(row, Mark { tick: playhead.tick, value: value_of(key.key) })
   } else {
     return false
   }
 
   key.prevent_default()
   true
+}
+
+fn take_down(row: Size, mark: Mark) {
+  if @is_first_key {
+    @is_first_key = false
+    selection.select(:nothing)
+    editor.adjust(bench => marks.cleared(bench, row))
+  }
+
+  editor.adjust(bench => marks.add(bench, row, mark))
 }
 
 // A value can't be a space or a bar, so those keys get lookalikes.
@@ -41,13 +53,8 @@ table value_of(key: Str) -> Text {
   else => key
 }
 
-// A take in which nothing was typed leaves the track as it was.
 task end_take {
   run while editor.recording is not none and not playhead.is_playing
-
-  if editor.recording is some(row) and document.bench.track(row)?.marks.size == 0 {
-    document.abandon_step()
-  }
 
   editor.settle()
 }

@@ -24,7 +24,7 @@ test "keys land at the ticks that they're typed in, and the take is one step for
 test "a take with no keys in it leaves the track alone" {
   tab = open_tab("/")
   tab.click(record)
-  expect row_of(tab, "keys") == ""
+  expect row_of(tab, "keys") == keys and tab.attribute(record, "aria-pressed") == "true"
   tab.press("escape")
   expect row_of(tab, "keys") == keys and tab.is_disabled("Undo")
 }
