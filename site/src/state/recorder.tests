@@ -55,3 +55,23 @@ test "a title that's typed during a take with no keys in it is kept" {
   wait(10s)
   expect tab.texts(css("h1")) == ["Mine"]
 }
+
+test "typing on past the end of a take doesn't start another over it" {
+  tab = open_tab("/")
+  tab.click(record)
+  tab.press("h")
+  tab.press("i")
+  wait(10s)
+  for key in ["space", "y", "o"] { tab.press(key) }
+  expect row_of(tab, "keys") == "h@0 i@0"
+}
+
+test "a key that the bench has no room for is refused aloud" {
+  tab = open_tab(
+    "/?bench={"keys:\nwords = batch(keys, 2)\nlines = batch(words, 5)".percent_encode()}"
+  )
+  tab.click(record)
+  for _ in 0..25 { tab.press("a") }
+  expect tab.texts(css("#lane-0 .marble")).size == 24
+  expect tab.is_visible("That's more than lines has room to show.")
+}
