@@ -75,3 +75,37 @@ test "a key that the bench has no room for is refused aloud" {
   expect tab.texts(css("#lane-0 .marble")).size == 24
   expect tab.is_visible("That's more than lines has room to show.")
 }
+
+table Key | key: Str | value: Str {
+  letter  | "p"      | "p"
+  stop    | "."      | "."
+  space   | "space"  | "␣"
+  enter   | "enter"  | ""
+}
+
+// Each batch could multiply the values in an event, so this has room for just four keys.
+const cramped = """
+  length 10
+  keys: old@5
+  b1 = batch(keys, 1)
+  b2 = batch(b1, 1)
+  b3 = batch(b2, 1)
+  b4 = batch(b3, 1)
+  """
+
+test "a take has each character typed during it, or says why not, and none from after it" (
+  during: [Key; 6],
+  after: [Key; 3],
+) {
+  set_time_limit(5m)
+  tab = open_tab("/?bench={cramped.percent_encode()}")
+  tab.click(record)
+  for key in during { tab.press(key.key) }
+  typed = during.filter(key => key != :enter).map(key => "{key.value}@0")
+  expect tab.is_visible("That's more than b4 has room to show.") == (typed.size > 4)
+
+  wait(3s)
+  for key in after { tab.press(key.key) }
+  kept = if typed.is_empty() { "old@5" } else { typed[..min(typed.size, 4)].join(" ") }
+  expect row_of(tab, "keys") == kept
+}
