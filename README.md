@@ -13,7 +13,8 @@ It's written in Stet, whose pages are experimental. It has only been tried in Ch
 ## Using it
 
 - **Place events.** Click a track to add one, and drag it or use the arrow keys. **Record** takes
-  your real keystrokes while the playhead runs. The first one replaces what was on the track.
+  the characters that you type while the playhead runs, until Escape. The first one replaces what
+  was on the track.
 - **Stack steps** with **Add step**. Click a row's name to read what it does, change it, insert a
   step after it or branch off it.
 - **Scrub** along the ruler, to see each row's pending timers and held values, and what happened in

@@ -23,19 +23,25 @@ pub live is_dragging = @grip is not none
 // Makes an edit as one step for Undo, or else says why it can't be made.
 pub fn attempt(edited: fn(Bench) -> Bench fails Problem) -> ignorable Bool {
   settle()
+  is_done = adjust(edited)
+  document.end_step()
+  is_done
+}
+
+// Makes a part of an edit that's still going on, such as one key in a take, or else says why it
+// can't be made.
+pub fn adjust(edited: fn(Bench) -> Bench fails Problem) -> ignorable Bool {
   bench = edited(document.bench) catch problem {
     toasts.show(problem.message, kind: :warning)
     return false
   }
 
   document.change(bench)
-  document.end_step()
   true
 }
 
-// Makes a part of an edit that's still going on, such as one keystroke in a field. One that would
-// be refused is left out.
-pub fn adjust(edited: fn(Bench) -> Bench fails Problem) {
+// This is only for a field that shows its own rule while what's typed is refused.
+pub fn adjust_quietly(edited: fn(Bench) -> Bench fails Problem) {
   document.change(edited(document.bench) catch Problem(_) { return })
 }
 

@@ -15,6 +15,9 @@ pub fn start(row: Size) {
   selection.select(:nothing)
   playhead.go_to(0)
   playhead.toggle_playing()
+
+  // If the button kept the focus, a space typed just after the take would start another over it.
+  Window.focus("playhead")
 }
 
 // Stopping the playhead is what ends a take.
@@ -43,7 +46,7 @@ fn take_down(row: Size, mark: Mark) {
     editor.adjust(bench => marks.cleared(bench, row))
   }
 
-  editor.adjust(bench => marks.add(bench, row, mark))
+  if not editor.adjust(bench => marks.add(bench, row, mark)) { stop() }
 }
 
 // A value can't be a space or a bar, so those keys get lookalikes.

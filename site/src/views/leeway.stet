@@ -68,7 +68,7 @@ view MarkFields(mark: MarkId, text: Str, tick: Size) {
       <TextField
         text={text}
         rule="1 to {max_value_size} characters, no spaces, and not “|”."
-        on.edit={editor.adjust(bench => marks.with_value(bench, mark, value))}
+        on.edit={editor.adjust_quietly(bench => marks.with_value(bench, mark, value))}
       />
     </label>
     <Nudge label="One tick earlier" mark={mark} to={tick - 1}>

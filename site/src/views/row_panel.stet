@@ -36,7 +36,7 @@ pub view RowPanel(row: Size) {
         <TextField
           text={name}
           rule="Up to {max_name_size} of a to z, digits and _, and not another row's name."
-          on.edit={editor.adjust(bench => stack.with_name(bench, row, value))}
+          on.edit={editor.adjust_quietly(bench => stack.with_name(bench, row, value))}
         />
       </label>
       match document.bench.rows[row].body {

@@ -26,6 +26,7 @@ pub view Ruler() {
         </span>
       }
       <input
+        id="playhead"
         class="scrubber"
         type="range"
         aria-label="Playhead"
