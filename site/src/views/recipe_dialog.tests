@@ -24,3 +24,23 @@ test "a recipe that's canceled changes nothing, and isn't there next time" {
   tab.click("Edit as text")
   expect tab.value("Recipe").starts_with("# Where did my keystroke go?")
 }
+
+// The field keeps Tab for indenting, until Escape has been pressed.
+test "a recipe can be applied with only a keyboard" {
+  tab = open_tab("/")
+  tab.click("Edit as text")
+  tab.type("Recipe", "a: x@1")
+  for key in ["escape", "tab", "tab", "enter"] { tab.press(key) }
+  expect row_of(tab, "a") == "x@1"
+}
+
+test "the browser asks before a reload, just when that would lose a recipe" {
+  tab = open_tab("/")
+  tab.click("Edit as text")
+  tab.reload()
+  expect tab.browser_messages().is_empty()
+  tab.click("Edit as text")
+  tab.type("Recipe", "a: x@1")
+  tab.reload()
+  expect tab.browser_messages() == ["Leave site?"]
+}
