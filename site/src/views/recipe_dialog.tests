@@ -44,3 +44,19 @@ test "the browser asks before a reload, just when that would lose a recipe" {
   tab.reload()
   expect tab.browser_messages() == ["Leave site?"]
 }
+
+test "no way of moving about or backing out loses a recipe, short of pressing Cancel" {
+  tab = open_tab("/")
+  tab.click("Edit as text")
+  tab.type("Recipe", "a: x@1")
+  tab.focus(each("Recipe", "Cancel", "Apply"))
+  for _ in 0..3 { tab.press(each("escape", "tab")) }
+  expect tab.count(css("dialog")) == 1 and tab.value("Recipe").trim() == "a: x@1"
+}
+
+test "Escape closes the dialog if there's nothing to lose" {
+  tab = open_tab("/")
+  tab.click("Edit as text")
+  tab.press("escape")
+  expect tab.count(css("dialog")) == 0
+}
