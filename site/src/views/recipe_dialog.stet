@@ -1,4 +1,5 @@
 // Edits the whole bench as a recipe.
+import router
 import extra/code_view
 import widgets/dialog
 import ../rules/recipe { Mistake }
@@ -6,10 +7,18 @@ import ../state/document
 import ../state/editor
 import ../state/selection
 
-// A stray click outside doesn't close this, since that would lose what has been typed.
+// Only Cancel throws away what has been typed. A click outside doesn't, and nor does Escape, which
+// is also the keyboard's way out of the field.
 pub view RecipeDialog(on.close) {
   var draft = document.text
   live mistake = mistake_in(@draft)
+  live is_edited = @draft != document.text
+
+  task guard_draft {
+    run while @is_edited
+
+    await router.ask_before_leaving("Leave without applying the text?")
+  }
 
   fn apply() {
     bench = recipe.try_read(@draft) else return
@@ -18,11 +27,15 @@ pub view RecipeDialog(on.close) {
     on.close()
   }
 
-  <dialog.AlertDialog class="wide-dialog" aria-label="Edit as text" on.close={on.close()}>
+  <dialog.AlertDialog
+    class="wide-dialog"
+    aria-label="Edit as text"
+    on.close={if not @is_edited { on.close() }}
+  >
     <h2>"Edit as text"</h2>
     <p class="muted">
       "A track lists each event as " <code>"value@tick"</code> ", with " <code>"|"</code>
-      " for its end. A step reads the rows above it."
+      " for its end. A step reads the rows above it. Tab indents, so press Escape first to reach the buttons."
     </p>
     <code_view.CodeField
       aria-label="Recipe"

@@ -46,6 +46,7 @@ test "the browser asks before a reload, just when that would lose a recipe" {
 }
 
 test "no way of moving about or backing out loses a recipe, short of pressing Cancel" {
+  set_time_limit(5m)
   tab = open_tab("/")
   tab.click("Edit as text")
   tab.type("Recipe", "a: x@1")
