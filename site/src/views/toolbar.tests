@@ -1,5 +1,5 @@
 import test_tabs { css, open_blank_tab, open_tab }
-import ./helpers { open_bench, row_of }
+import ./helpers { open_bench, open_own_bench, row_of }
 
 with test_tabs
 
@@ -52,4 +52,25 @@ test "a damaged link or save still leaves a bench to use" {
   tab.visit("/?bench=a%3A%20x")
   expect tab.has_text(css(".toast"), "That bench can't be opened. Write an event as")
   expect row_of(tab, "results") == "cats@21 dog@39"
+}
+
+test "looking at an example forgets none of a person's benches, however many they have" {
+  recipes = List.filled_by(30, at => "\"# Mine {at}\\nlength 40\\na:\"").join(",")
+  tab = open_blank_tab()
+  tab.store(:local, "benches", "\{\"recipes\": [{recipes}]\}")
+  tab.visit("/")
+  open_bench(tab, "A photo finish")
+  open_bench(tab, "Mine 29")
+  expect tab.texts(css("h1")) == ["Mine 29"]
+}
+
+test "a bench that another tab has made into something else is still kept when this tab leaves it" {
+  one = open_tab("/")
+  one.type("Value", "mine")
+  other = open_tab("/")
+  other.click("Row keys")
+  other.click("Clear")
+  open_bench(one, "A photo finish")
+  open_own_bench(one)
+  expect row_of(one, "keys").contains("mine@5")
 }
