@@ -7,18 +7,28 @@ import ./examples
 pub const max_kept = 30
 
 pub fn edited(kept: [Text], before: Str, after: Str) -> List<Text> {
+  claim result.first() == after
+  claim every recipe in kept { recipe == before or is_example(recipe) or result.has(recipe) }
+
   var others: List<Text> = kept
   if others.find_where(recipe => recipe == before) is some(at) { _ = others.remove(at) }
   with_first(after, others)
 }
 
-pub fn opened(kept: [Text], recipe: Str) -> List<Text> { edited(kept, recipe, recipe) }
+// `left` is the bench that was open until now.
+pub fn opened(kept: [Text], left: Str, recipe: Str) -> List<Text> {
+  claim result.first() == recipe
+  claim every other in kept { is_example(other) or result.has(other) }
+  claim is_example(left) or result.has(left)
+
+  edited(kept, recipe, recipe)
+}
 
 // An example that hasn't been changed is kept only while it's the latest.
-pub fn own(kept: [Text]) -> List<Text> {
-  kept.filter(
-    recipe => recipe != examples.blank and not examples.all.any(it => it.recipe == recipe)
-  )
+pub fn own(kept: [Text]) -> List<Text> { kept.filter(recipe => not is_example(recipe)) }
+
+fn is_example(recipe: Str) -> Bool {
+  recipe == examples.blank or examples.all.any(example => example.recipe == recipe)
 }
 
 fn with_first(recipe: Str, others: [Text]) -> List<Text> {

@@ -67,10 +67,10 @@ pub fn redo() {
 
 // The bench that was open stays among the saved ones, so Undo has no need to reach it.
 pub fn open(take other: Bench) {
+  (left, opened) = (recipe.write(@bench), recipe.write(other))
   (@bench, @before_step) = (other, none)
   @steps.clear()
-  opened = @text
-  @saved.change(it => it.recipes = recents.opened(it.recipes, opened))
+  @saved.change(it => it.recipes = recents.opened(it.recipes, left, opened))
 }
 
 fn show(take changed: Bench) {
