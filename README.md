@@ -37,7 +37,8 @@ It's written in Stet, whose pages are experimental. It has only been tried in Ch
 | Filtering | `distinct`, `limit` |
 | Combining | `merge`, `combine`, `zip`, `sample`, `until` |
 
-The browser keeps your last 30 benches, which are listed under **Examples**.
+The browser keeps every bench that you've edited or opened from a link, and lists them under
+**Examples**. A notice says so if its storage is full.
 
 ## Its rules
 

@@ -10,7 +10,8 @@ test "editing one bench past the likeness of another leaves that other alone" {
   expect edited(edited(["b", "a"], "b", "a"), "a", "c") == ["c", "a"]
 }
 
-test "only the oldest is forgotten" {
-  kept = opened(List.filled_by(max_kept, at => "{at}"), "0", "new")
-  expect kept.size == 30 and kept.last() == "28"
+test "the bench that's left is kept once, whether or not it was still there" {
+  expect opened(["a", "b"], "b", "c") == ["c", "a", "b"]
+  expect opened(["a2"], "a", "c") == ["c", "a", "a2"]
+  expect opened(["a2"], "a", "a") == ["a", "a2"]
 }
