@@ -118,3 +118,22 @@ test "the bands are the selected event's own, on any track and in a shared tick"
     "At 14, slow loses “c”.",
   ]
 }
+
+test "a stream that would no longer finish is more than a change of timing" {
+  recipe = """
+    close: x@5
+    clock: t@10
+    keys: a@1
+    signal = sample(close, clock)
+    shown = until(keys, signal)
+    """
+
+  // After the clock's only tick, nothing ever samples the signal.
+  tab = open_tab("/?bench={recipe.percent_encode()}")
+  tab.click("x in close at tick 5")
+  expect tab.texts(css(".ranges li"))
+    == ["From tick 0 to 10, the output is the same.", "At 11, shown no longer finishes."]
+  tab.click("At 11")
+  expect tab.texts(css(".ranges li"))
+    == ["From tick 11 to 40, the output is the same.", "At 10, shown finishes."]
+}
