@@ -7,7 +7,7 @@ import ./story { listed }
 pub data Limit { tick: Size, text: Text }
 
 pub fn limits_of(bench: Bench, outcomes: [Outcome], found: Slide) -> List<Limit> {
-  span = found.same_values
+  span = found.retimed
   [span.from - 1, span.to + 1].filter(tick => 0 <= tick < outcomes.size).map(tick => {
     Limit { tick, text: difference(bench, outcomes[span.from], outcomes[tick]) }
   })

@@ -91,14 +91,17 @@ proof fn any_such_run_is_alike(bench: Bench, mark: MarkId, tick: Size, run: Run)
 // How one outcome differs from another. One that's `retimed` has the same values in the same order.
 type Change = same | retimed | different
 
-// Whether every output sends the same values in the same order, at whatever ticks.
-spec fn have_same_values(one: [Output], other: [Output]) -> Bool {
-  one.size == other.size and every at, output in one { output.values == other[at].values }
+// Whether every output sends the same values in the same order, and then finishes in both or in
+// neither, at whatever ticks.
+spec fn agree_but_for_timing(one: [Output], other: [Output]) -> Bool {
+  one.size == other.size and every at, output in one {
+    output.values == other[at].values and (output.end is none) == (other[at].end is none)
+  }
 }
 
 fn change_between(one: Outcome, other: Outcome) -> Change {
   claim (result == :same) == (one == other)
-  claim (result != :different) == have_same_values(one, other)
+  claim (result != :different) == agree_but_for_timing(one, other)
 
   if one == other { return :same }
   if one.map(output => output.values) == other.map(output => output.values) { return :retimed }
@@ -112,7 +115,7 @@ pub data Slide {
   // How far it can go with no change at all.
   same: Span,
   // How far it can go with a change only to the output's timing.
-  same_values: Span,
+  retimed: Span,
 }
 
 pub fn slide_from(outcomes: [Outcome], tick: Size) -> Slide {
@@ -124,22 +127,22 @@ pub fn slide_from(outcomes: [Outcome], tick: Size) -> Slide {
   claim result.same.from == 0 or outcomes[result.same.from - 1] != outcomes[tick]
   claim result.same.to + 1 == outcomes.size or outcomes[result.same.to + 1] != outcomes[tick]
 
-  // The same goes for the values alone, in the wider span.
-  claim result.same_values.from <= result.same.from
-  claim result.same.to <= result.same_values.to < outcomes.size
-  claim every at in result.same_values.from..=result.same_values.to {
-    have_same_values(outcomes[tick], outcomes[at])
+  // The same goes for all but the timing, in the wider span.
+  claim result.retimed.from <= result.same.from
+  claim result.same.to <= result.retimed.to < outcomes.size
+  claim every at in result.retimed.from..=result.retimed.to {
+    agree_but_for_timing(outcomes[tick], outcomes[at])
   }
 
-  claim result.same_values.from == 0
-    or not have_same_values(outcomes[tick], outcomes[result.same_values.from - 1])
-  claim result.same_values.to + 1 == outcomes.size
-    or not have_same_values(outcomes[tick], outcomes[result.same_values.to + 1])
+  claim result.retimed.from == 0
+    or not agree_but_for_timing(outcomes[tick], outcomes[result.retimed.from - 1])
+  claim result.retimed.to + 1 == outcomes.size
+    or not agree_but_for_timing(outcomes[tick], outcomes[result.retimed.to + 1])
 
   changes = outcomes.map(outcome => change_between(outcomes[tick], outcome))
   same = span_around(changes.map(change => change == :same), tick)
-  same_values = span_around(changes.map(change => change != :different), tick)
-  Slide { same, same_values }
+  retimed = span_around(changes.map(change => change != :different), tick)
+  Slide { same, retimed }
 }
 
 fn span_around(is_allowed: [Bool], tick: Size) -> Span {
@@ -166,9 +169,9 @@ pub proof fn bands_are_exact(
     from < found.size
       and foretells(slide_from(found, from).same, to, outcome_of(now) == outcome_of(then))
       and foretells(
-        slide_from(found, from).same_values,
+        slide_from(found, from).retimed,
         to,
-        have_same_values(outcome_of(now), outcome_of(then)),
+        agree_but_for_timing(outcome_of(now), outcome_of(then)),
       )
   }
 

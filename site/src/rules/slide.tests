@@ -10,13 +10,13 @@ test "a dropped event can slide until it's no longer dropped, or drops another" 
 
   // At tick 6 its timer fires just in time. At tick 10 it goes first, since it was placed first.
   expect slide.same == Span { from: 7, to: 10 }
-  expect slide.same_values == slide.same
+  expect slide.retimed == slide.same
 }
 
 test "an event that gets through can't slide without changing when the output comes" {
   slide = slide_of("keys: a@8 b@10 |@20\nquiet = debounce(keys, 4)", 1)
   expect slide.same == Span { from: 10, to: 10 }
-  expect slide.same_values == Span { from: 8, to: 11 }
+  expect slide.retimed == Span { from: 8, to: 11 }
   found = outcomes(bench_of("keys: a@8 b@10 |@20\nquiet = debounce(keys, 4)"), MarkId {
     row: 0,
     index: 1,
@@ -32,7 +32,7 @@ test "every output counts, and so does the tick that it finishes at" {
   expect slide_of(forked, 1).same == Span { from: 2, to: 4 }
   stopped = slide_of("stop: x@5\nkeys:\nshown = until(keys, stop)", 0)
   expect stopped.same == Span { from: 5, to: 5 }
-  expect stopped.same_values == Span { from: 0, to: 40 }
+  expect stopped.retimed == Span { from: 0, to: 40 }
 }
 
 test "the amber band ends where any output's values change, whichever output that is" {
@@ -41,7 +41,7 @@ test "the amber band ends where any output's values change, whichever output tha
   steps = each([quiet, late, slow], [late, quiet, slow], [late, slow, quiet]).join("\n")
 
   // At tick 11, the debounce loses "a". The delays would send the same values as far back as 8.
-  expect slide_of("keys: a@8 b@15 |@20\n{steps}", 1).same_values == Span { from: 12, to: 20 }
+  expect slide_of("keys: a@8 b@15 |@20\n{steps}", 1).retimed == Span { from: 12, to: 20 }
 }
 
 // Plays the bench with one event put at another tick, without the code in marks.stet.

@@ -12,7 +12,7 @@ import ./pieces { percent }
 
 // The bands behind the event, on its track.
 pub view SlideBands(found: Slide) {
-  <Band span={found.same_values} class="retimed"/>
+  <Band span={found.retimed} class="retimed"/>
   <Band span={found.same} class="same"/>
 }
 
@@ -34,8 +34,8 @@ pub view Leeway(mark: MarkId) {
     <h2>"How far it can slide"</h2>
     <ul class="ranges">
       <li><i class="same"></i>{same_words(found.same)}</li>
-      if found.same_values != found.same {
-        span = found.same_values
+      if found.retimed != found.same {
+        span = found.retimed
         <li>
           <i class="retimed"></i>"From {span.from} to {span.to}, only the output's timing changes."
         </li>
