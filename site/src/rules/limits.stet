@@ -3,7 +3,7 @@ import ./bench { Bench }
 import ./slide { Outcome, Output, Slide }
 import ./story { listed }
 
-// The nearest tick on one side at which the output's values are different.
+// The nearest tick on one side at which more than the output's timing is different.
 pub data Limit { tick: Size, text: Text }
 
 pub fn limits_of(bench: Bench, outcomes: [Outcome], found: Slide) -> List<Limit> {
@@ -16,8 +16,12 @@ pub fn limits_of(bench: Bench, outcomes: [Outcome], found: Slide) -> List<Limit>
 fn difference(bench: Bench, now: Outcome, then: Outcome) -> Text {
   var changes = List<Text>()
   for at, output in then {
-    if output.values == now[at].values { continue }
-    changes.push("{bench.name(output.row)} {change_in(now[at].values, output.values)}")
+    name = bench.name(output.row)
+    if output.values != now[at].values {
+      changes.push("{name} {change_in(now[at].values, output.values)}")
+    } else if (output.end is none) != (now[at].end is none) {
+      changes.push("{name} {if output.end is none { "no longer finishes" } else { "finishes" }}")
+    }
   }
 
   listed(changes)

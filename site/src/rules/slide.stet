@@ -88,7 +88,7 @@ proof fn any_such_run_is_alike(bench: Bench, mark: MarkId, tick: Size, run: Run)
   }
 }
 
-// How one outcome differs from another. One that's `retimed` has the same values in the same order.
+// How one outcome differs from another. One that's `retimed` differs only in its ticks.
 type Change = same | retimed | different
 
 // Whether every output sends the same values in the same order, and then finishes in both or in
@@ -104,9 +104,11 @@ fn change_between(one: Outcome, other: Outcome) -> Change {
   claim (result != :different) == agree_but_for_timing(one, other)
 
   if one == other { return :same }
-  if one.map(output => output.values) == other.map(output => output.values) { return :retimed }
-  :different
+  if one.map(untimed) == other.map(untimed) { :retimed } else { :different }
 }
+
+// An output's values, and whether it finishes.
+fn untimed(output: Output) -> (List<Text>, Bool) { (output.values, output.end is not none) }
 
 // The ticks from `from` to `to`, with both included.
 pub data Span { from: Size, to: Size }
