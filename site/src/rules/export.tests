@@ -63,6 +63,16 @@ test "Markdown fences the diagram, and escapes the rest" {
   expect markdown(run).contains("c = <b>\n```\n\n- At tick 3, quiet dropped “\\<b\\>”:")
 }
 
+test "a keystroke that's still waiting at the end doesn't just vanish" {
+  expect plain_text(run_of("length 10\nkeys: a@9\nquiet = debounce(keys, 3)")).lines().last()
+    == "- quiet is still holding “a” when the timeline ends. Its timer is due at tick 12."
+}
+
+test "a value that has no symbol left is still given" {
+  marks = List.filled_by(64, at => "v{at}@{at}").join(" ")
+  expect plain_text(run_of("length 80\na: {marks}")).lines().last() == "* in a: v62@62 v63@63"
+}
+
 test "an empty bench is just its line" {
   expect plain_text(run_of("length 10\na:")) == "tick  0    5    10\na     -----------"
 }
