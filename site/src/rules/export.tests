@@ -1,4 +1,5 @@
-import ./helpers { Sketch, run_of }
+import ./bench { Bench }
+import ./helpers { Sketch, bench_of, run_of }
 
 const small = """
   # A *tie*
@@ -103,8 +104,9 @@ data Strip { label: Text, columns: List<List<Text>> }
 
 // Reads a diagram as a person would, from just its text, and looks each symbol up in its legend.
 fn read_back(text: Str, length: Size) -> List<Strip> {
-  (drawing, legend) = text.cut_text("\n\n")
-  entries = (legend else "").replace("* = any other", "")
+  (drawing, rest) = text.cut_text("\n\n")
+  legend = (rest else "").lines()
+  entries = legend.filter(line => not line.starts_with("*")).join(" ").replace("* = any other", "")
   meanings = Map.of(entries.words().list().chunks(3).list(), entry => (entry[0], entry[2]))
   left = drawing.find('0') else panic("there's no ruler")
   var strips = List<Strip>()
@@ -121,11 +123,32 @@ fn read_back(text: Str, length: Size) -> List<Strip> {
     }
   }
 
+  for edit strip in strips {
+    lists = legend.filter_map(line => line.strip_prefix("* in {strip.label}:")).join(" ")
+    for word in lists.words() { fill_in_star(edit strip, word) }
+  }
+
   strips
 }
 
+// `word` is a value and its tick, as in "cat@5".
+fn fill_in_star(edit strip: Strip, word: Str) {
+  (value, tick) = word.cut('@')
+  edit column = strip.columns[tick?.to_int() else panic("there's no tick")]
+  column[column.find_where(it => it == "*") else panic("there's no star")] = value
+}
+
+// The sketch beneath another track, which leaves it only four symbols.
+fn with_few_symbols(sketch: Sketch) -> Bench {
+  marks = symbols[4..].bytes.map(byte => " {Char(byte)}@{byte % 24}").join("")
+  shorter = Sketch { ..sketch, steps: sketch.steps[..min(sketch.steps.size, 9)] }
+  bench_of("hog:{marks}\n{recipe.write(shorter.bench())}")
+}
+
 test "the text alone gives every event, ending and drop" (sketch: Sketch) {
-  run = Run(sketch.bench())
+  run = Run(each(sketch.bench(), with_few_symbols(sketch)))
+
+  // A star among the drops is named by its sentence, and not by the legend.
   unnamed = choose_symbols(run).filter((_, symbol) => symbol == "*")
   var strips = List<Strip>()
   for row, lane in run.lanes {
@@ -133,14 +156,12 @@ test "the text alone gives every event, ending and drop" (sketch: Sketch) {
     if lane[run.bench.length].ending is some(ending) { sent[ending.tick].push("|") }
     strips.push(Strip { label: run.bench.name(row), columns: sent })
     if lane.all(beat => beat.dropped.is_empty()) { continue }
-    dropped = lane.map(beat => beat.dropped.map(drop => value_of(run, drop)))
-    strips.push(Strip { label: "dropped", columns: dropped })
-  }
+    dropped = lane.map(beat => beat.dropped.map(drop => {
+      value = value_of(run, drop)
+      if unnamed.has(value) { "*" } else { value }
+    }))
 
-  for edit strip in strips {
-    for edit column in strip.columns {
-      column = column.map(value => if unnamed.has(value) { "*" } else { value })
-    }
+    strips.push(Strip { label: "dropped", columns: dropped })
   }
 
   expect read_back(diagram(run), run.bench.length) == strips
@@ -150,19 +171,29 @@ fn value_of(run: Run, drop: Drop) -> Text {
   run.lanes[drop.event.row][drop.event.tick].sent[drop.event.turn].value
 }
 
-test "each drop has one sentence, which names the step that dropped it" (sketch: Sketch) {
+test "each event that a step gets and doesn't send on has one sentence, which names that step" (
+  sketch: Sketch,
+) {
   run = Run(sketch.bench())
-  var openings = List<Text>()
+  var drops = List<Text>(), waits = List<Text>()
   for row, lane in run.lanes {
+    name = run.bench.name(row)
     for tick, beat in lane {
       for drop in beat.dropped {
-        openings.push("- At tick {tick}, {run.bench.name(row)} dropped “{value_of(run, drop)}”")
+        drops.push("- At tick {tick}, {name} dropped “{value_of(run, drop)}”")
       }
+    }
+
+    step = run.bench.step(row) else continue
+    offered = [step.first, step.second].filter_map(it => it).flat_map(source => run.events(source))
+    for event in offered.sorted_by(it => it.id.tick) {
+      if lane.any(beat => beat.has_used(event.id) or beat.has_dropped(event.id)) { continue }
+      waits.push("- {name} is still holding “{event.value}”")
     }
   }
 
   for text in [plain_text(run), markdown(run).replace("\\", "")] {
     sentences = text.lines().filter(line => line.starts_with("- "))
-    expect sentences.map(sentence => copy sentence.cut(':').0) == openings
+    expect sentences.map(sentence => "{sentence.cut_text("”").0}”") == drops + waits
   }
 }
