@@ -11,14 +11,14 @@ const symbols = "abcdefghijklmnopqrstuvwxyzABCDEFGHIJKLMNOPQRSTUVWXYZ0123456789"
 const drop_label = "  dropped"
 
 pub fn plain_text(run: Run) -> Text {
-  drops = trace.drops(run).map(drop => "- {drop_sentence(run, drop)}")
-  paragraphs([run.bench.title, run.bench.note, diagram(run), drops.join("\n")])
+  reasons = sentences(run).map(sentence => "- {sentence}")
+  paragraphs([run.bench.title, run.bench.note, diagram(run), reasons.join("\n")])
 }
 
 pub fn markdown(run: Run) -> Text {
   title = if run.bench.title.is_empty() { "" } else { "### {escaped(run.bench.title)}" }
-  drops = trace.drops(run).map(drop => "- {escaped(drop_sentence(run, drop))}")
-  paragraphs([title, escaped(run.bench.note), "```text\n{diagram(run)}\n```", drops.join("\n")])
+  reasons = sentences(run).map(sentence => "- {escaped(sentence)}")
+  paragraphs([title, escaped(run.bench.note), "```text\n{diagram(run)}\n```", reasons.join("\n")])
 }
 
 fn paragraphs(parts: [Text]) -> Text { parts.filter(part => not part.is_empty()).join("\n\n") }
@@ -31,6 +31,19 @@ fn escaped(text: Str) -> Text {
   }
 
   safe
+}
+
+// One for each event that a step got and didn't send on.
+fn sentences(run: Run) -> List<Text> {
+  var found = trace.drops(run).map(drop => drop_sentence(run, drop))
+  for row, lane in run.lanes {
+    for held in lane[run.bench.length].held {
+      if held.is_used { continue }
+      found.push("{run.bench.name(row)} {story.still_holding(run, row, held.event.id)}")
+    }
+  }
+
+  found
 }
 
 fn drop_sentence(run: Run, drop: Drop) -> Text {
@@ -52,7 +65,8 @@ fn diagram(run: Run) -> Text {
     "{padded.trim_end()}"
   })
 
-  paragraphs([drawing.join("\n"), legend_text(legend)])
+  stars = run.bench.row_numbers().flat_map(row => star_lines(run, row, legend))
+  paragraphs([drawing.join("\n"), legend_text(legend), stars.join("\n")])
 }
 
 fn ruler(length: Size) -> Text {
@@ -113,4 +127,11 @@ fn legend_text(legend: Map<Text, Text>) -> Text {
 
   if legend.any((_, symbol) => symbol == "*") { entries.push("* = any other") }
   entries.chunks(6).list().map(line => line.join("   ")).join("\n")
+}
+
+// Spells out a row's stars, as a recipe would.
+fn star_lines(run: Run, row: Size, legend: Map<Text, Text>) -> List<Text> {
+  starred = run.events(row).filter(event => legend[event.value] == "*")
+  words = starred.map(event => "{event.value}@{event.id.tick}")
+  words.chunks(6).list().map(line => "* in {run.bench.name(row)}: {line.join(" ")}")
 }

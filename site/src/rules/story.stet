@@ -58,12 +58,17 @@ fn line_of(run: Run, leg: Leg) -> Line {
       other: drop.culprit,
     }
     :waiting => {
-      timer = run.lanes[row][run.bench.length].timers.first_where(it => it.owner == leg.event.id)
-      due = if timer is some(set) { " Its timer is due at tick {set.due}." } else { "" }
-      text = "is still holding {quote(run, leg.event.id)} when the timeline ends.{due}"
+      text = still_holding(run, row, leg.event.id)
       Line { row, tick: run.bench.length, tone: :waiting, text }
     }
   }
+}
+
+// This goes on from the name of the step in `row`.
+pub fn still_holding(run: Run, row: Size, id: EventId) -> Text {
+  timer = run.lanes[row][run.bench.length].timers.first_where(it => it.owner == id)
+  due = if timer is some(set) { " Its timer is due at tick {set.due}." } else { "" }
+  "is still holding {quote(run, id)} when the timeline ends.{due}"
 }
 
 fn use_of(run: Run, leg: Leg, effect: EventId) -> Text {
