@@ -53,3 +53,8 @@ test "a mistake is told with its line" {
   expect mistake_in("hello").1.starts_with("Write a track as")
   expect mistake_in("") == (none, "A bench needs at least one track.")
 }
+
+test "a line that looks like a comment doesn't take the place of the title" {
+  expect mistake_in("# Search\nkeys: a@1\n# try 5 here\nquiet = debounce(keys, 3)")
+    == (3, `A bench has just one title. Begin a note with ">".`)
+}
