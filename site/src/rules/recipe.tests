@@ -58,3 +58,20 @@ test "a line that looks like a comment doesn't take the place of the title" {
   expect mistake_in("# Search\nkeys: a@1\n# try 5 here\nquiet = debounce(keys, 3)")
     == (3, `A bench has just one title. Begin a note with ">".`)
 }
+
+table SampleLine | text: Str               | gist: Str {
+  title          | "# Search"              | "Search"
+  comment        | "# Try five"            | "Try five"
+  note           | "> Seven keys"          | "Seven keys"
+  more_note      | "> Two results"         | "Two results"
+  short          | "length 20"             | "length 20"
+  long           | "length 60"             | "length 60"
+  track          | "more: b@2"             | "more: b@2"
+  step           | "late = delay(keys, 2)" | "late = delay(keys, 2)"
+}
+
+test "a recipe that's taken has kept every one of its lines" {
+  lines = [each(SampleLine.all), each(SampleLine.all), each(SampleLine.all)]
+  bench = try_read("keys: a@1\n{lines.map(line => line.text).join("\n")}") else return
+  for line in lines { expect write(bench).contains(line.gist) }
+}
