@@ -49,7 +49,7 @@ fn write_track(track: Track) -> Text {
 data Draft {
   title: Text = "",
   note: Text = "",
-  length: Int = usual_length,
+  length: Int? = none,
   rows: List<Row> = [],
   row_lines: List<Size> = [],
 }
@@ -62,7 +62,7 @@ pub fn read(text: Str) -> Bench fails Mistake {
     }
   }
 
-  Bench(draft.title, draft.note, draft.length, draft.rows) catch problem {
+  Bench(draft.title, draft.note, draft.length else usual_length, draft.rows) catch problem {
     fail Mistake { message: problem.message, line: problem.row.map(row => draft.row_lines[row]) }
   }
 }
@@ -74,6 +74,7 @@ pub fn try_read(text: Str) -> Bench? {
 fn read_line(edit draft: Draft, line: Str, number: Size) fails Problem {
   if line.is_empty() { return }
   if line.strip_prefix("#") is some(title) {
+    if not draft.title.is_empty() { refuse(`A bench has just one title. Begin a note with ">".`) }
     draft.title = title
   } else if line.strip_prefix(">") is some(note) {
     draft.note = "{draft.note} {note}"
@@ -88,8 +89,10 @@ fn read_line(edit draft: Draft, line: Str, number: Size) fails Problem {
     draft.rows.push(Row { name: line[..at].trim(), body })
     draft.row_lines.push(number)
   } else {
-    draft.length = line.strip_prefix("length ")?.trim().to_int()
+    length = line.strip_prefix("length ")?.trim().to_int()
       else refuse(`Write a track as "keys: a@3 b@9", or a step as "quiet = debounce(keys, 4)".`)
+    if draft.length is not none { refuse("A bench has just one length.") }
+    draft.length = length
   }
 }
 
