@@ -137,3 +137,12 @@ test "a stream that would no longer finish is more than a change of timing" {
   expect tab.texts(css(".ranges li"))
     == ["From tick 11 to 40, the output is the same.", "At 10, shown finishes."]
 }
+
+test "typing that Escape ends is a step of its own for Undo" {
+  tab = open_tab("/")
+  tab.type("Value", "mine")
+  tab.press("escape")
+  tab.type("Setting of results", "3")
+  tab.click("Undo")
+  expect tab.value("Setting of results") == "7" and row_of(tab, "keys").contains("mine@5")
+}
