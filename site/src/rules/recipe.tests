@@ -36,6 +36,20 @@ test "any bench plays the same after it's written and read" (sketch: Sketch) {
   expect Run(bench_of(write(bench))).lanes == Run(bench).lanes
 }
 
+// A saved bench that couldn't be read back would be lost.
+test "whatever can be typed as a title, a note or a value is saved and read back" (
+  title: Text,
+  note: Text,
+  chars: (Char, Char),
+) {
+  value = each("{chars.0}", "{chars.0}{chars.1}", "{chars.0}@1", "|{chars.1}")
+  rows: List<Row> = [
+    Row { name: "length", body: :track(Track { marks: [Mark { tick: 1, value }] }) },
+  ]
+  bench = Bench(title, note, 20, rows) catch Problem(_) { return }
+  expect try_read(write(bench)) == bench
+}
+
 test "any text is read or refused" (text: Text, at: u8) {
   cut = whole.first_bytes(Int(at))
   _ = try_read(cut + text + whole[cut.size..])
