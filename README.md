@@ -10,6 +10,20 @@ It's written in Stet, whose pages are experimental. It has only been tried in Ch
     stet prove          # proves the claims
     stet release        # writes the site to site/dist
 
+## Questions for the owner
+
+- **Should time run on past the end of the timeline?** It stops there. So the bands compare only
+  what's on the timeline, and say that an output "loses" a value that's just too late for it.
+- **Should a dragged event go last in the tick that it's dropped on?** It keeps the place that it
+  had among its track's events, and only **Edit as text** can change that order.
+- **Should there be a way to delete a saved bench?** None is ever forgotten, so the list only grows.
+- **Should values have structure?** They're text, so a batch of `a` and `b` is the same as a batch
+  of the one value `a,b`, both to `distinct` and to the bands.
+- **Should the limits on size be exact?** They're estimates that err toward refusing, so a batch of
+  a batch has room for only 24 events.
+- **Should a link keep its bench after a `#`?** It's in the query, which the host sees and may find
+  too long. `stet run` took a link with 720 events and refused one with 1,440.
+
 ## Using it
 
 - **Place events.** Click a track to add one, and drag it or use the arrow keys. **Record** takes
@@ -22,8 +36,10 @@ It's written in Stet, whose pages are experimental. It has only been tried in Ch
 - **Select an event,** or the cross where one was dropped, to read its fate. For an input, a green
   band shows how far it can slide with no change to the output, and an amber one how far with a
   change only to the timing. For any other event, you get the inputs that caused it.
-- **Export** a marble diagram as plain text or Markdown, or a link. **Edit as text** shows the whole
-  bench as a recipe:
+- **Export** a marble diagram as plain text or Markdown, or a link. The text says why each event was
+  dropped, and which are still waiting.
+- **Edit as text** shows the whole bench as a recipe. Once you've changed that, Escape doesn't close
+  it, and lets Tab move on to the buttons.
 
       length 40
       keys: c@1 ca@3 cat@5 |@35
@@ -62,8 +78,8 @@ The brief left these open, and a real library may differ:
   else arrives in that tick, and then finish.
 - A request is a wait, whose reply has the request's value. Requests can take two lengths of time by
   turns, so that one reply can overtake another.
-- A bench has up to 12 rows and 120 ticks. One is refused if a row could get more than 120 events,
-  or an event more than 600 values.
+- A bench has up to 12 rows and 120 ticks. One is refused if a row might send more than 120 events,
+  or an event carry more than 600 values. That estimate takes no account of timing or of drops.
 
 ## What's proved
 
@@ -86,10 +102,14 @@ playing a bench never panics is only tested.
   one of its sources, no later (promises.stet). That they're the right causes, and following them
   back to the inputs, are only tested.
 - **Both bands.** With the event moved anywhere in the green band, the bench gives the same output,
-  and anywhere in the amber one, every output row sends the same values in the same order. One tick
-  past either end of a band, if the track goes that far, that's no longer so (slide.stet). That a
-  move along the track is never refused, and that the page asks about the selected event and draws
-  the answer, are only tested.
+  and anywhere in the amber one, every output row sends the same values in the same order, and
+  finishes within the timeline just if it did before. One tick past either end of a band, if the
+  track goes that far, that's no longer so (slide.stet). That a move along the track is never
+  refused, and that the page asks about the selected event and draws the answer, are only tested.
+- **The list of saved benches.** An edit takes nothing out of it but the version that it started
+  from, and unchanged examples. Opening a bench takes out only unchanged examples, and keeps the one
+  that's being left (recents.stet). Telling which are examples, and writing the list to the browser
+  and reading it back, are only tested.
 
 ## What's only tested
 
@@ -97,11 +117,13 @@ playing a bench never panics is only tested.
   operations.tests). At every tick, that compares what's sent and its causes, each drop with its
   reason and culprit, the pending timers, the held values and the ending. No claim says that
   `debounce` debounces.
-- The export, whose text is read back for every event, ending and drop, on generated benches.
+- The export, whose text is read back for every event, ending and drop, and for what's still
+  waiting, on generated benches.
 - The trail from an event to its inputs and its outputs, against a model on generated benches.
 - The explanations, the layout, recipes, and every edit but moving an event.
 - The page: what it shows and where, dragging and its interruptions, Undo, recording, links, saving
-  from two tabs, and a phone's screen.
+  from two tabs, and a phone's screen. Generated sessions check that a bench outlasts recording,
+  reloading and browsing.
 
 ## The code
 
