@@ -1,4 +1,4 @@
-import test_tabs { css, open_tab, role }
+import test_tabs { BrowserTab, css, open_tab, role }
 import ./helpers { drag_through, row_of }
 
 with test_tabs
@@ -18,14 +18,63 @@ test "a dropped keystroke shows how far it can slide, and what lies beyond" {
   expect row_of(tab, "results") == "cat@14 cats@21 dog@39"
 }
 
-test "an event that gets through can only change the timing, until it's too late to be answered" {
+test "an event that gets through only changes the timing, even if its reply is past the timeline" {
   tab = open_tab("/")
   tab.click("dog in keys at tick 29")
   expect tab.texts(css(".ranges li")) == [
     "It can't move without changing the output.",
-    "From 23 to 30, only the output's timing changes.",
+    "From 23 to 35, only the output's timing changes.",
     "At 22, results loses “dog”.",
-    "At 31, results loses “dog”.",
+  ]
+}
+
+fn select_in(recipe: Str, event: Str) -> BrowserTab {
+  tab = open_tab("/?bench={recipe.percent_encode()}")
+  tab.click(event)
+  tab
+}
+
+test "the bands follow an event that's still waiting, and its fate stops at the timeline's end" {
+  tab = select_in("length 20\nkeys: a@16\nslow = delay(keys, 5)", "a in keys at tick 16")
+  expect tab.texts(css(".ranges li")) == [
+    "It can't move without changing the output.",
+    "From 0 to 20, only the output's timing changes.",
+  ]
+  expect tab.texts(css(".headline")) == ["Still waiting in slow at tick 20."]
+}
+
+test "a loss just after the end of the timeline is a loss" {
+  recipe = "length 20\nkeys: a@12 b@20\nquiet = debounce(keys, 3)\nresults = switch(quiet, 7)"
+  expect select_in(recipe, "b in keys at tick 20").texts(css(".ranges li")) == [
+    "It can't move without changing the output.",
+    "From 19 to 20, only the output's timing changes.",
+    "At 18, results loses “a”.",
+  ]
+}
+
+test "a stream that finishes after the end of the timeline still finishes" {
+  recipe = "length 20\nkeys: a@1 a@10 |@18\nquiet = debounce(keys, 3)\nchanged = distinct(quiet)"
+  expect select_in(recipe, "a in keys at tick 10").texts(css(".ranges li")) == [
+    "From tick 4 to 15, the output is the same.",
+    "From 0 to 18, only the output's timing changes.",
+  ]
+}
+
+test "the bands wait for the last reply in a queue" {
+  recipe = "length 10\nkeys: a@0 b@1 c@2 d@3 e@4 f@5\nreplies = queue(keys, 30)"
+  expect select_in(recipe, "f in keys at tick 5").texts(css(".ranges li")) == [
+    "From tick 4 to 10, the output is the same.",
+    "At 3, replies sends “f” “e” in place of “e” “f”.",
+  ]
+}
+
+test "the bands wait for the longest queue, whose last reply is at tick 3,600" {
+  set_time_limit(120s)
+  keys = List.filled_by(120, at => "k{at}@{at}").join(" ")
+  tab = select_in("length 120\nkeys: {keys}\nreplies = queue(keys, 30)", "k119 in keys at tick 119")
+  expect tab.texts(css(".ranges li")) == [
+    "From tick 118 to 120, the output is the same.",
+    "At 117, replies sends “k119” “k118” in place of “k118” “k119”.",
   ]
 }
 
@@ -38,7 +87,7 @@ test "the band on the track covers the ticks that the words give" {
   tab.click("dog in keys at tick 29")
   wide = tab.bounding_box(css(".band.retimed"))
   expect ((wide.x - track.x) / track.width * 400.0).round() == 225.0
-  expect (wide.width / track.width * 400.0).round() == 80.0
+  expect (wide.width / track.width * 400.0).round() == 130.0
 }
 
 test "a value changes as it's typed, as one step, and one that's refused is explained" {
