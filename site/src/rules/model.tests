@@ -1,6 +1,7 @@
 // A plain model of every operation, which shares no code with them. It has no ticks to step
 // through and no state to hold: it sees whole streams at once, and says what comes of them.
 import ./beat { Ending, Held, Timer }
+import ./bench { Bench, Track }
 import ./event { Event, EventId, Reason, Side }
 import ./step { Step }
 
@@ -21,6 +22,34 @@ pub data Account {
 }
 
 const never_tick = 9999
+
+// All that each row would ever send, and when it would finish.
+pub fn streams_of(bench: Bench) -> List<Stream> {
+  var streams = List<Stream>()
+  for row in bench.row_numbers() {
+    account = match bench.rows[row].body {
+      :track(track) => placed(track)
+      :step(step) =>
+        account_of(step, streams[step.first], step.second.map(at => streams[at]) else Stream {})
+    }
+
+    var events = List<Event>()
+    for at, sending in account.sent {
+      turn = account.sent[..at].count(earlier => earlier.tick == sending.tick)
+      id = EventId { row, tick: sending.tick, turn }
+      events.push(Event { id, value: sending.value, causes: sending.causes })
+    }
+
+    streams.push(Stream { events, end: account.ending?.tick })
+  }
+
+  streams
+}
+
+fn placed(track: Track) -> Account {
+  sent = track.marks.map(mark => Sending { tick: mark.tick, value: mark.value, causes: [] })
+  Account { sent: sent.sorted_by(sending => sending.tick), ending: ending_at(track.end) }
+}
 
 pub fn account_of(step: Step, first: Stream, second: Stream) -> Account {
   var account = match step.operation {

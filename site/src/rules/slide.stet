@@ -187,3 +187,12 @@ spec fn foretells(band: Span, tick: Int, is_unchanged: Bool) -> Bool {
   if tick == band.from - 1 or tick == band.to + 1 { return not is_unchanged }
   true
 }
+
+// The length of the timeline only limits where an event can go. Wherever it can go on both of two
+// timelines, the bands are given the same outcome to compare.
+pub proof fn length_changes_nothing(one: Bench, other: Bench, mark: MarkId, tick: Size) {
+  require one.rows == other.rows
+  claim if outcomes(one, mark) returns these and outcomes(other, mark) returns those {
+    if tick < these.size and tick < those.size { these[tick] == those[tick] }
+  }
+}

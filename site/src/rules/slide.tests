@@ -1,4 +1,5 @@
 import ./helpers { Sketch, bench_of }
+import ./model
 
 fn slide_of(text: Str, index: Size) -> Slide {
   (bench, mark) = (bench_of(text), MarkId { row: 0, index })
@@ -62,4 +63,25 @@ test "any event can be tried at every tick of its track, and at no more" (
   mark = MarkId { row, index: Int(pick) / 2 % count }
   expect outcomes(marks.moved(bench, mark, 0), mark)
     == List.filled_by(bench.length + 2, tick => outcome_at(bench, mark, tick)).filter_map(it => it)
+}
+
+// What the plain model says of the outputs, on a timeline with no end.
+fn modeled(bench: Bench) -> Outcome {
+  streams = model.streams_of(bench)
+  bench.outputs().map(row => {
+    (events, end) = (streams[row].events, streams[row].end)
+    Output { row, values: events.map(it => it.value), ticks: events.map(it => it.id.tick), end }
+  })
+}
+
+// A sketch's events go up to tick 12, so the shorter timeline ends while timers are pending.
+test "the bands compare all that the outputs would ever send, however long the timeline is" (
+  sketch: Sketch,
+) {
+  bench = Bench("", "", each(12, 24), sketch.bench().rows)
+  mark = MarkId { row: each(0, 1), index: 0 }
+  if marks.get(bench, mark) is none { return }
+  for tick, outcome in outcomes(bench, mark) {
+    expect outcome == modeled(marks.moved(bench, mark, tick))
+  }
 }
