@@ -12,8 +12,6 @@ It's written in Stet, whose pages are experimental. It has only been tried in Ch
 
 ## Questions for the owner
 
-- **Should time run on past the end of the timeline?** It stops there. So the bands compare only
-  what's on the timeline, and say that an output "loses" a value that's just too late for it.
 - **Should a dragged event go last in the tick that it's dropped on?** It keeps the place that it
   had among its track's events, and only **Edit as text** can change that order.
 - **Should there be a way to delete a saved bench?** None is ever forgotten, so the list only grows.
@@ -35,7 +33,8 @@ It's written in Stet, whose pages are experimental. It has only been tried in Ch
   that tick.
 - **Select an event,** or the cross where one was dropped, to read its fate. For an input, a green
   band shows how far it can slide with no change to the output, and an amber one how far with a
-  change only to the timing. For any other event, you get the inputs that caused it.
+  change only to the timing. The bands look past the end of the timeline, so a value that's only
+  late isn't lost. For any other event, you get the inputs that caused it.
 - **Export** a marble diagram as plain text or Markdown, or a link. The text says why each event was
   dropped, and which are still waiting.
 - **Edit as text** shows the whole bench as a recipe. Once you've changed that, Escape doesn't close
@@ -65,13 +64,18 @@ The browser keeps every bench that you've edited or opened from a link, and list
 3. Every dropped event names the step that dropped it.
 4. A finished stream never emits again.
 5. Every output can be traced to the inputs that caused it.
+6. The length of the timeline never changes whether moving an event to a given tick counts as no
+   change, a change of timing, or more.
 
 The brief left these open, and a real library may differ:
 
 - The *output* is every row that no step reads: its values, their ticks and the tick that it
   finishes at.
-- Time stops at the end of the timeline. An event whose timer is due later is "still waiting", and
-  isn't in the output.
+- The board, the playhead, an event's fate and the export stop at the end of the timeline. An event
+  whose timer is due later is "still waiting".
+- For the bands, and the sentences about what happens past their ends, time runs on. No track sends
+  anything more, one with no end stays open, and the steps go on until no timer is left. They
+  compare the output as it is then. An event still slides only along its own track.
 - A step with a timer for something that it holds waits for that before it finishes. So `debounce`
   doesn't send early when its source ends, as it does in RxJS.
 - `limit` and `until` stop as soon as they get their last event or their signal. They drop whatever
@@ -103,9 +107,13 @@ playing a bench never panics is only tested.
   back to the inputs, are only tested.
 - **Both bands.** With the event moved anywhere in the green band, the bench gives the same output,
   and anywhere in the amber one, every output row sends the same values in the same order, and
-  finishes within the timeline just if it did before. One tick past either end of a band, if the
-  track goes that far, that's no longer so (slide.stet). That a move along the track is never
-  refused, and that the page asks about the selected event and draws the answer, are only tested.
+  finishes just if it did before. One tick past either end of a band, if the track goes that far,
+  that's no longer so (slide.stet). The output that they compare is all that would be sent if every
+  tick were played as it is on the board, until no timer was left, although the code skips the idle
+  ones (playout.stet). That the timers always run out, that a move along the track is never refused,
+  and that the page asks about the selected event and draws the answer, are only tested.
+- **Rule 6.** On two timelines with the same rows, moving an event to the same tick gives the bands
+  the same output to compare (slide.stet).
 - **The list of saved benches.** An edit takes nothing out of it but the version that it started
   from, and unchanged examples. Opening a bench takes out only unchanged examples, and keeps the one
   that's being left (recents.stet). Telling which are examples, and writing the list to the browser
@@ -117,6 +125,7 @@ playing a bench never panics is only tested.
   operations.tests). At every tick, that compares what's sent and its causes, each drop with its
   reason and culprit, the pending timers, the held values and the ending. No claim says that
   `debounce` debounces.
+- The output that the bands compare, against that same model, which has no last tick.
 - The export, whose text is read back for every event, ending and drop, and for what's still
   waiting, on generated benches.
 - The trail from an event to its inputs and its outputs, against a model on generated benches.
@@ -128,8 +137,8 @@ playing a bench never panics is only tested.
 ## The code
 
 site/src/rules has no vars or views. Start at beat.stet, which keeps account of one row in one tick,
-and go on to operations.stet, tick.stet and run.stet. site/src/state has the page's state, and
-site/src/views draws it.
+and go on to operations.stet, tick.stet and run.stet, which plays the timeline. playout.stet plays on
+past it, for the bands. site/src/state has the page's state, and site/src/views draws it.
 
 It uses Stet's look, panes, code view, undo, icons, dialogs, menus, tabs, toasts, tooltips and
 shortcuts. It leaves these:

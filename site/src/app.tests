@@ -44,6 +44,12 @@ test "the help states the order within a tick" {
   expect tab.texts(css(".help ol li"))[0] == "Timers that are due fire, oldest first."
 }
 
+test "the help says that the bands look past the end of the timeline" {
+  tab = open_tab("/")
+  tab.click("Help")
+  expect tab.has_text(css(".help"), "They let time run on until no timer is left")
+}
+
 test "the page fits a phone, and only the timeline scrolls sideways" {
   tab = open_tab("/")
   tab.resize(360, 740)

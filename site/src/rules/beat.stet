@@ -96,11 +96,12 @@ pub spec fn Beat.cues(self) -> [Cue] {
 
 pub spec fn Beat.times_finished(self) -> Int { @journal.count(entry => entry is :finished) }
 
-// No event is lost track of or sent without its causes, and nothing follows an ending, even in
-// the same tick.
+// No event is lost track of or sent without its causes. An ending names the tick that it came in,
+// and nothing follows it, even in that same tick.
 pub spec fn loses_nothing(before: Beat, after: Beat) -> Bool {
   after.row == before.row
     and after.tick == before.tick
+    and (before.ending is not none or (after.ending?.tick else after.tick) == after.tick)
     and (before.ending is none or (after.ending == before.ending and after.sent == before.sent))
     and (after.is_traceable() or not before.is_traceable())
     and every id: EventId {
@@ -135,10 +136,15 @@ pub spec fn duplicates_nothing(before: Beat, after: Beat) -> Bool {
 pub fn Beat.new(row: Size) -> Beat { Beat { row } }
 
 // The same step as the next tick begins.
-pub fn Beat.next(self) -> Beat {
+pub fn Beat.next(self) -> Beat { @skipped_to(@tick + 1) }
+
+// The same step as a later tick begins, if it has had nothing to do in between.
+pub fn Beat.skipped_to(take self, tick: Size) -> Beat {
+  proved require tick > @tick
+
   Beat {
     row: @row,
-    tick: @tick + 1,
+    tick,
     held: @held,
     timers: @timers,
     ending: @ending,

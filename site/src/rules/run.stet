@@ -13,6 +13,17 @@ pub type Run { pub readonly bench: Bench, pub readonly lanes: List<Lane> }
     lane.size == @bench.length + 1 and is_played(@bench.rows[row].body, row, @lanes[..row], lane)
   }
 
+// Whether these are the lanes that come of playing a bench as a Run does, one tick at a time, and
+// going on past the end of its timeline until no timer is left.
+pub spec fn is_played_out(bench: Bench, lanes: [Lane]) -> Bool {
+  lanes.size == bench.rows.size and every row, lane in lanes {
+    lane.size == lanes[0].size
+      and lane.size > bench.length
+      and is_played(bench.rows[row].body, row, lanes[..row], lane)
+      and lane[lane.size - 1].timers.is_empty()
+  }
+}
+
 spec fn is_played(body: Body, row: Size, above: [Lane], lane: [Beat]) -> Bool {
   every tick, beat in lane {
     beat.row == row

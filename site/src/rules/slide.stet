@@ -3,31 +3,33 @@
 import ./beat { Beat }
 import ./bench { Bench, Problem }
 import ./marks { MarkId }
-import ./promises
-import ./run { Run }
+import ./playout
+import ./run { Lane, is_played_out }
 
 // What can be seen of one output row. It leaves out which inputs caused each event.
 pub data Output { row: Size, values: List<Text>, ticks: List<Size>, end: Size? }
 
 pub type Outcome = List<Output>
 
-pub fn outcome_of(run: Run) -> Outcome {
+pub fn outcome_of(bench: Bench) -> Outcome {
   // It has just the rows that no step reads, and all that each of them sends.
-  claim every row in 0..run.lanes.size {
-    result.any(output => output.row == row) == not is_read(run.bench, row)
+  claim every row in 0..bench.rows.size {
+    result.any(output => output.row == row) == not is_read(bench, row)
   }
 
-  claim every output in result {
-    output.row < run.lanes.size and shows(output, run.lanes[output.row])
+  claim every lanes: List<Lane> {
+    if is_played_out(bench, lanes) {
+      every output in result { output.row < lanes.size and shows(output, lanes[output.row]) }
+    }
   }
 
-  run.bench.outputs().map(row => {
-    events = run.events(row)
+  streams = playout.streams_of(bench.rows)
+  bench.outputs().map(row => {
     Output {
       row,
-      values: events.map(event => event.value),
-      ticks: events.map(event => event.id.tick),
-      end: run.lanes[row][run.bench.length].ending?.tick,
+      values: streams[row].events.map(event => event.value),
+      ticks: streams[row].events.map(event => event.id.tick),
+      end: streams[row].end,
     }
   })
 }
@@ -57,34 +59,37 @@ pub fn outcomes(bench: Bench, mark: MarkId) -> List<Outcome> fails Problem {
 
   var found = List<Outcome>()
   for tick in 0..marks.last_tick(bench, mark.row) + 1 {
-    // One run at each tick stands for every run that has the event there.
     invariant every at, outcome in found { is_outcome_at(bench, mark, at, outcome) }
 
-    run = Run(marks.moved(bench, mark, tick))
-    proof any_such_run_is_alike(bench, mark, tick, run)
-    found.push(outcome_of(run))
+    found.push(outcome_of(marks.moved(bench, mark, tick)))
   }
 
   found
 }
 
-// Whether this is what the bench gives with the event at `tick`, however it was moved there.
+// Whether this is what the bench gives with the event moved to `tick`.
 spec fn is_outcome_at(bench: Bench, mark: MarkId, tick: Int, outcome: Outcome) -> Bool {
-  every run: Run {
-    if marks.is_moved(bench, run.bench, mark, tick) and outcome_of(run) returns given {
-      given == outcome
+  any moved: Bench {
+    marks.is_moved(bench, moved, mark, tick)
+      and outcome_of(moved) returns _
+      and outcome_of(moved) == outcome
+  }
+}
+
+proof fn moves_are_alike(one: Bench, other: Bench, mark: MarkId, tick: Int) {
+  require one.rows == other.rows
+  claim every a: Bench, b: Bench {
+    if marks.is_moved(one, a, mark, tick) and marks.is_moved(other, b, mark, tick) {
+      a.rows == b.rows
     }
   }
 }
 
-proof fn any_such_run_is_alike(bench: Bench, mark: MarkId, tick: Size, run: Run) {
-  require marks.is_moved(bench, run.bench, mark, tick)
-  claim every other: Run {
-    if marks.is_moved(bench, other.bench, mark, tick) {
-      other.bench.rows == run.bench.rows and other.lanes == run.lanes
+proof fn rows_settle_the_outcome() {
+  claim every a: Bench, b: Bench {
+    if a.rows == b.rows and outcome_of(a) returns one and outcome_of(b) returns other {
+      one == other
     }
-  } by {
-    promises.same_rows_play_the_same(other, run)
   }
 }
 
@@ -154,31 +159,33 @@ fn span_around(is_allowed: [Bool], tick: Size) -> Span {
   Span { from, to }
 }
 
-// The bands tell the truth about real runs. `now` has the event at tick `from`, and `then` is the
-// same bench with it at `to`. The page works out the outcomes from a third, with it at tick 0.
+// The bands tell the truth about real benches. `now` has the event at tick `from`, and `then` is
+// the same bench with it at `to`. The page works out the outcomes from a third, with it at tick 0.
 pub proof fn bands_are_exact(
-  now: Run,
-  then: Run,
+  now: Bench,
+  then: Bench,
   rewound: Bench,
   mark: MarkId,
   from: Size,
   to: Size,
 ) {
-  require marks.event_of(now.bench, mark)?.tick == from
-  require marks.is_moved(now.bench, then.bench, mark, to)
-  require marks.is_moved(now.bench, rewound, mark, 0)
-  claim if outcomes(rewound, mark) returns found {
+  require marks.event_of(now, mark)?.tick == from
+  require marks.is_moved(now, then, mark, to)
+  require marks.is_moved(now, rewound, mark, 0)
+  claim if outcomes(rewound, mark) returns found
+      and outcome_of(now) returns before
+      and outcome_of(then) returns after {
     from < found.size
-      and foretells(slide_from(found, from).same, to, outcome_of(now) == outcome_of(then))
-      and foretells(
-        slide_from(found, from).retimed,
-        to,
-        agree_but_for_timing(outcome_of(now), outcome_of(then)),
-      )
+      and foretells(slide_from(found, from).same, to, before == after)
+      and foretells(slide_from(found, from).retimed, to, agree_but_for_timing(before, after))
   }
 
-  prove marks.is_moved(rewound, now.bench, mark, from)
-  prove marks.is_moved(rewound, then.bench, mark, to)
+  prove marks.is_moved(rewound, now, mark, from)
+  prove marks.is_moved(rewound, then, mark, to)
+
+  moves_are_alike(rewound, rewound, mark, from)
+  moves_are_alike(rewound, rewound, mark, to)
+  rows_settle_the_outcome()
 }
 
 // Nothing changes within a band, and something does one tick past either end.
@@ -195,4 +202,7 @@ pub proof fn length_changes_nothing(one: Bench, other: Bench, mark: MarkId, tick
   claim if outcomes(one, mark) returns these and outcomes(other, mark) returns those {
     if tick < these.size and tick < those.size { these[tick] == those[tick] }
   }
+
+  moves_are_alike(one, other, mark, tick)
+  rows_settle_the_outcome()
 }

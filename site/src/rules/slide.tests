@@ -49,7 +49,7 @@ test "the amber band ends where any output's values change, whichever output tha
 fn outcome_at(bench: Bench, mark: MarkId, tick: Size) -> Outcome? {
   var rows = copy bench.rows
   if edit rows[mark.row].body is :track(track) { track.marks[mark.index].tick = tick }
-  outcome_of(Run(Bench("", "", bench.length, rows) catch _ { return none }))
+  outcome_of(Bench("", "", bench.length, rows) catch _ { return none })
 }
 
 test "any event can be tried at every tick of its track, and at no more" (
@@ -84,4 +84,14 @@ test "the bands compare all that the outputs would ever send, however long the t
   for tick, outcome in outcomes(bench, mark) {
     expect outcome == modeled(marks.moved(bench, mark, tick))
   }
+}
+
+test "the fullest stack of the slowest queues is played to its end" {
+  keys = List.filled_by(120, at => "k{at}@{at}").join(" ")
+  steps = List.filled_by(11, at => "s{at + 1} = queue(s{at}, 30)").join("\n")
+  bench = bench_of("length 120\ns0: {keys} |@120\n{steps}")
+
+  // The first queue's last reply is at tick 3,600, and each of the other ten adds 30.
+  expect outcome_of(bench).map(output => (output.values.size, output.end)) == [(120, 3900)]
+  expect outcome_of(bench) == modeled(bench)
 }

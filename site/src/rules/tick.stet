@@ -41,11 +41,24 @@ pub fn play_tick(step: Step, start: Beat, first: Feed, second: Feed) -> Beat {
     beat.gains_at_most(start, result, id, first.times_sent(id) + second.times_sent(id))
   }
 
+  // It doesn't stay open once its work is over, and with nothing to do it does nothing.
+  claim not has_yet_to_finish(result, step, first, second)
+  claim if first.events.is_empty()
+      and second.events.is_empty()
+      and start.timers.all(timer => timer.due != start.tick)
+      and not has_yet_to_finish(start, step, first, second) {
+    result == start
+  }
+
   var now = copy start
   handle_all(edit now, step, agenda(start, first, second))
   has_run_out = operations.has_run_out(now, step, first.is_finished, second.is_finished)
   if not start.is_finished() and (now.is_finished() or has_run_out) { now.finish() }
   now
+}
+
+pub spec fn has_yet_to_finish(now: Beat, step: Step, first: Feed, second: Feed) -> Bool {
+  not now.is_finished() and operations.has_run_out(now, step, first.is_finished, second.is_finished)
 }
 
 fn agenda(start: Beat, first: Feed, second: Feed) -> List<Cue> {
@@ -67,6 +80,7 @@ spec fn times_brought(cues: [Cue], id: EventId) -> Int { cues.count(cue => cue.b
 
 fn handle_all(edit now: Beat, step: Step, cues: [Cue]) {
   claim has_handled(old now, now, cues)
+  claim if cues.is_empty() { now == old now }
   claim every id: EventId {
     beat.gains_at_most(old now, now, id, times_brought(cues, id))
   }

@@ -51,6 +51,9 @@ view Rules() {
   </ol>
   <h3>"The output"</h3>
   <p>
-    "Every row that no step reads is an output. Time stops at the end of the timeline, so a timer that's due later never fires."
+    "Every row that no step reads is an output. The board, an event's fate and the export stop at the end of the timeline, and say what's still waiting there."
+  </p>
+  <p>
+    "The bands that show how far an event can slide look further. They let time run on until no timer is left, so a value that's only late isn't lost."
   </p>
 }

@@ -1,0 +1,182 @@
+// Plays a bench until no timer is left, which can be thousands of ticks past its timeline. So
+// unlike a Run, this skips the ticks in which a step has nothing to do, and keeps only what's sent.
+import ./beat { Beat }
+import ./bench { Bench, Row, Track }
+import ./event { Event }
+import ./run { Lane, is_played_out, values_at }
+import ./step { Step }
+import ./tick { Feed, play_tick }
+
+part proofs/playout
+
+// All that a row ever sends, and the tick that it finishes at.
+pub type Stream { pub readonly events: List<Event> = [], pub readonly end: Size? = none }
+  claim is_in_order(@events)
+
+spec fn is_in_order(events: [Event]) -> Bool {
+  every later, event in events {
+    every earlier in 0..later { events[earlier].id.tick <= event.id.tick }
+  }
+}
+
+pub spec fn Stream.sums_up(self, lane: [Beat]) -> Bool {
+  @events == lane.flat_map(beat => beat.sent) and @end == lane.last()?.ending?.tick
+}
+
+// It's given just the rows, so the length of the timeline can't come into it.
+pub fn streams_of(rows: [Row]) -> List<Stream> {
+  claim result.size == rows.size
+  claim are_right(result, rows)
+
+  var streams = List<Stream>()
+  for row in 0..rows.size {
+    invariant streams.size == row and are_right(streams, rows)
+
+    stream = stream_of(rows, row, streams)
+    streams.push(stream)
+  }
+
+  streams
+}
+
+// Whether skipping has changed nothing, so that these are the streams that playing every tick
+// gives.
+pub spec fn are_right(streams: [Stream], rows: [Row]) -> Bool {
+  every bench: Bench, lanes: List<Lane> {
+    if bench.rows == rows and is_played_out(bench, lanes) {
+      every row, stream in streams { row < lanes.size and stream.sums_up(lanes[row]) }
+    }
+  }
+}
+
+fn stream_of(rows: [Row], row: Size, above: [Stream]) -> Stream {
+  proved require above.size == row and row < rows.size and are_right(above, rows)
+  claim every bench: Bench, lanes: List<Lane> {
+    if bench.rows == rows and is_played_out(bench, lanes) { result.sums_up(lanes[row]) }
+  }
+
+  match rows[row].body {
+    :track(track) => {
+      stream = of_track(track, row)
+      prove every bench: Bench, lanes: List<Lane> {
+        if bench.rows == rows and is_played_out(bench, lanes) {
+          is_track_lane(track, row, lanes[row])
+        }
+      }
+
+      stream
+    }
+    :step(step) => {
+      second = if step.second is some(source) { above[source] } else { Stream {} }
+      prove every bench: Bench, lanes: List<Lane> {
+        if bench.rows == rows and is_played_out(bench, lanes) {
+          is_step_lane(step, row, above[step.first], second, lanes[row])
+        }
+      } by {
+        if bench.rows == rows and is_played_out(bench, lanes) {
+          streams_feed_as_lanes_do(bench, lanes, step, row, above[step.first], second)
+        }
+      }
+
+      of_step(step, row, above[step.first], second)
+    }
+  }
+}
+
+fn of_track(track: Track, row: Size) -> Stream {
+  claim every lane: Lane {
+    if is_track_lane(track, row, lane) { result.sums_up(lane) }
+  }
+
+  last = track.marks.map(mark => mark.tick).max() else 0
+  var events = List<Event>()
+  for tick in 0..last + 1 {
+    invariant is_in_order(events) and every event in events { event.id.tick < tick }
+    invariant every lane: Lane {
+      if is_track_lane(track, row, lane) { tick <= lane.size and events == sent_in(lane[..tick]) }
+    }
+
+    events.extend(Beat.of_track(row, tick, values_at(track, tick), track.end).sent)
+  }
+
+  prove every lane: Lane {
+    if is_track_lane(track, row, lane) { events == sent_in(lane) }
+  } by {
+    if is_track_lane(track, row, lane) { track_falls_silent(track, row, lane, last, lane.size) }
+  }
+
+  Stream { events, end: track.end }
+}
+
+fn of_step(step: Step, row: Size, first: Stream, second: Stream) -> Stream {
+  claim every lane: Lane {
+    if is_step_lane(step, row, first, second, lane) { result.sums_up(lane) }
+  }
+
+  var now = play_tick(step, Beat(row), first.feed(0), second.feed(0))
+  var events = copy now.sent
+  while next_busy_tick(now, first, second) is some(tick) {
+    invariant is_in_order(events) and every event in events { event.id.tick <= now.tick }
+    invariant every lane: Lane {
+      if is_step_lane(step, row, first, second, lane) { has_reached(now, events, lane) }
+    }
+
+    spec before = now
+    spec earlier_events = events
+    now = play_tick(step, now.skipped_to(tick), first.feed(tick), second.feed(tick))
+    events.extend(now.sent)
+    prove every lane: Lane {
+      if is_step_lane(step, row, first, second, lane) { has_reached(now, events, lane) }
+    } by {
+      if is_step_lane(step, row, first, second, lane) {
+        skipping_is_safe(step, row, first, second, lane, before.tick, tick)
+      }
+    }
+  }
+
+  stream = Stream { events, end: now.ending?.tick }
+  prove every lane: Lane {
+    if is_step_lane(step, row, first, second, lane) { stream.sums_up(lane) }
+  } by {
+    if is_step_lane(step, row, first, second, lane) {
+      idles(step, row, first, second, lane, now.tick, lane.size - 1)
+    }
+  }
+
+  stream
+}
+
+fn Stream.feed(self, tick: Size) -> Feed {
+  Feed {
+    events: @events.filter(event => event.id.tick == tick),
+    is_finished: @end is some(end) and end <= tick,
+  }
+}
+
+// The next tick in which a timer is due, or a source sends something or finishes.
+fn next_busy_tick(now: Beat, first: Stream, second: Stream) -> Size? {
+  claim if result is some(tick) { tick > now.tick and is_busy(now, first, second, tick) }
+  claim every tick: Size {
+    if now.tick < tick and is_busy(now, first, second, tick) {
+      result is some(next) and next <= tick
+    }
+  }
+
+  due = now.timers.map(timer => timer.due).filter(tick => tick > now.tick).min()
+  earlier(due, earlier(first.next_after(now.tick), second.next_after(now.tick)))
+}
+
+fn Stream.next_after(self, now: Size) -> Size? {
+  claim if result is some(tick) { tick > now and @is_busy(tick) }
+  claim every tick: Size {
+    if now < tick and @is_busy(tick) { result is some(next) and next <= tick }
+  }
+
+  sends = @events.first_where(event => event.id.tick > now)?.id.tick
+  if @end is some(end) and end > now { earlier(sends, end) } else { sends }
+}
+
+fn earlier(one: Size?, other: Size?) -> Size? {
+  a = one else return other
+  min(a, other else a)
+}
