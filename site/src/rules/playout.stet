@@ -29,13 +29,7 @@ pub fn streams_of(rows: [Row]) -> List<Stream> {
   claim are_right(result, rows)
 
   var streams = List<Stream>()
-  for row in 0..rows.size {
-    invariant streams.size == row and are_right(streams, rows)
-
-    stream = stream_of(rows, row, streams)
-    streams.push(stream)
-  }
-
+  for row in 0..rows.size { streams.push(stream_of(rows, row, streams)) }
   streams
 }
 
@@ -56,28 +50,10 @@ fn stream_of(rows: [Row], row: Size, above: [Stream]) -> Stream {
   }
 
   match rows[row].body {
-    :track(track) => {
-      stream = of_track(track, row)
-      prove every bench: Bench, lanes: List<Lane> {
-        if bench.rows == rows and is_played_out(bench, lanes) {
-          is_track_lane(track, row, lanes[row])
-        }
-      }
-
-      stream
-    }
+    :track(track) => of_track(track, row)
     :step(step) => {
       second = if step.second is some(source) { above[source] } else { Stream {} }
-      prove every bench: Bench, lanes: List<Lane> {
-        if bench.rows == rows and is_played_out(bench, lanes) {
-          is_step_lane(step, row, above[step.first], second, lanes[row])
-        }
-      } by {
-        if bench.rows == rows and is_played_out(bench, lanes) {
-          streams_feed_as_lanes_do(bench, lanes, step, row, above[step.first], second)
-        }
-      }
-
+      proof streams_feed_as_lanes_do(rows, above, step, second)
       of_step(step, row, above[step.first], second)
     }
   }
@@ -99,12 +75,7 @@ fn of_track(track: Track, row: Size) -> Stream {
     events.extend(Beat.of_track(row, tick, values_at(track, tick), track.end).sent)
   }
 
-  prove every lane: Lane {
-    if is_track_lane(track, row, lane) { events == sent_in(lane) }
-  } by {
-    if is_track_lane(track, row, lane) { track_falls_silent(track, row, lane, last, lane.size) }
-  }
-
+  proof track_falls_silent(track, row, last)
   Stream { events, end: track.end }
 }
 
@@ -121,29 +92,13 @@ fn of_step(step: Step, row: Size, first: Stream, second: Stream) -> Stream {
       if is_step_lane(step, row, first, second, lane) { has_reached(now, events, lane) }
     }
 
-    spec before = now
-    spec earlier_events = events
+    proof skipping_is_safe(step, row, first, second, now, tick)
     now = play_tick(step, now.skipped_to(tick), first.feed(tick), second.feed(tick))
     events.extend(now.sent)
-    prove every lane: Lane {
-      if is_step_lane(step, row, first, second, lane) { has_reached(now, events, lane) }
-    } by {
-      if is_step_lane(step, row, first, second, lane) {
-        skipping_is_safe(step, row, first, second, lane, before.tick, tick)
-      }
-    }
   }
 
-  stream = Stream { events, end: now.ending?.tick }
-  prove every lane: Lane {
-    if is_step_lane(step, row, first, second, lane) { stream.sums_up(lane) }
-  } by {
-    if is_step_lane(step, row, first, second, lane) {
-      idles(step, row, first, second, lane, now.tick, lane.size - 1)
-    }
-  }
-
-  stream
+  proof stopping_is_safe(step, row, first, second, now)
+  Stream { events, end: now.ending?.tick }
 }
 
 fn Stream.feed(self, tick: Size) -> Feed {

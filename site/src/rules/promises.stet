@@ -46,17 +46,6 @@ pub proof fn later_events_change_nothing(a: Run, b: Run, now: Size, row: Size, t
   }
 }
 
-pub proof fn same_rows_play_the_same(a: Run, b: Run) {
-  require a.bench.rows == b.bench.rows and a.bench.length == b.bench.length
-  claim a.lanes == b.lanes
-
-  prove every row in 0..a.lanes.size { a.lanes[row] == b.lanes[row] } by {
-    prove every tick in 0..=a.bench.length { a.lanes[row][tick] == b.lanes[row][tick] } by {
-      later_events_change_nothing(a, b, a.bench.length, row, tick)
-    }
-  }
-}
-
 // A track sends just what was placed on it, in the order that it was placed, and finishes at its
 // end.
 pub proof fn tracks_keep_the_order(run: Run, row: Size, track: Track, tick: Size) {

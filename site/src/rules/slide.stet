@@ -59,8 +59,6 @@ pub fn outcomes(bench: Bench, mark: MarkId) -> List<Outcome> fails Problem {
 
   var found = List<Outcome>()
   for tick in 0..marks.last_tick(bench, mark.row) + 1 {
-    invariant every at, outcome in found { is_outcome_at(bench, mark, at, outcome) }
-
     found.push(outcome_of(marks.moved(bench, mark, tick)))
   }
 
@@ -204,5 +202,4 @@ pub proof fn length_changes_nothing(one: Bench, other: Bench, mark: MarkId, tick
   }
 
   moves_are_alike(one, other, mark, tick)
-  rows_settle_the_outcome()
 }

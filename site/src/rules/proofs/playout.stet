@@ -46,17 +46,26 @@ spec fn has_reached(now: Beat, events: [Event], lane: [Beat]) -> Bool {
   now.tick < lane.size and now == lane[now.tick] and events == sent_in(lane[..now.tick + 1])
 }
 
-proof fn track_falls_silent(track: Track, row: Size, lane: [Beat], last: Size, ticks: Size) {
+proof fn track_falls_silent(track: Track, row: Size, last: Size) {
+  require every mark in track.marks { mark.tick <= last }
+  claim every lane: Lane {
+    if is_track_lane(track, row, lane) and last < lane.size {
+      sent_in(lane) == sent_in(lane[..last + 1])
+    }
+  } by {
+    if is_track_lane(track, row, lane) and last < lane.size {
+      track_stays_silent(track, row, lane, last, lane.size)
+    }
+  }
+}
+
+proof fn track_stays_silent(track: Track, row: Size, lane: [Beat], last: Size, ticks: Size) {
   require is_track_lane(track, row, lane) and last < ticks <= lane.size
   require every mark in track.marks { mark.tick <= last }
   decreases ticks
   claim sent_in(lane[..ticks]) == sent_in(lane[..last + 1])
 
-  if ticks > last + 1 {
-    track_falls_silent(track, row, lane, last, ticks - 1)
-    prove values_at(track, ticks - 1).is_empty()
-    prove lane[ticks - 1].sent.is_empty()
-  }
+  if ticks > last + 1 { track_stays_silent(track, row, lane, last, ticks - 1) }
 }
 
 // Until it's next busy, a step sends nothing and stays as it is.
@@ -77,8 +86,6 @@ proof fn idles(
 
   if to > from {
     idles(step, row, first, second, lane, from, to - 1)
-    prove not is_busy(lane[from], first, second, to)
-    prove lane[to - 1].timers == lane[from].timers
     idles_for_a_tick(step, row, first, second, lane, to)
   }
 }
@@ -100,46 +107,64 @@ proof fn idles_for_a_tick(
   prove not tick.has_yet_to_finish(lane[now - 1].next(), step, first.feed(now), second.feed(now))
 }
 
+// A lane that has got to `now` reaches the next busy tick, and begins it as if it had skipped
+// there.
 proof fn skipping_is_safe(
   step: Step,
   row: Size,
   first: Stream,
   second: Stream,
-  lane: Lane,
-  from: Size,
+  now: Beat,
   to: Size,
 ) {
-  require is_step_lane(step, row, first, second, lane) and from < lane.size
-  require from < to and is_busy(lane[from], first, second, to)
-  require every tick in from + 1..to { not is_busy(lane[from], first, second, tick) }
-  claim to < lane.size
-  claim lane[to - 1].next() == lane[from].skipped_to(to)
-  claim sent_in(lane[..to + 1]) == sent_in(lane[..from + 1]) + lane[to].sent
-
-  idles(step, row, first, second, lane, from, min(to, lane.size) - 1)
+  require now.tick < to and is_busy(now, first, second, to)
+  require every tick in now.tick + 1..to { not is_busy(now, first, second, tick) }
+  claim every lane: Lane {
+    if is_step_lane(step, row, first, second, lane) and lane.get(now.tick) == now {
+      to < lane.size
+        and lane[to - 1].next() == now.skipped_to(to)
+        and sent_in(lane[..to + 1]) == sent_in(lane[..now.tick + 1]) + lane[to].sent
+    }
+  } by {
+    if is_step_lane(step, row, first, second, lane) and lane.get(now.tick) == now {
+      idles(step, row, first, second, lane, now.tick, min(to, lane.size) - 1)
+    }
+  }
 }
 
-// A step is shown the same of its sources' streams as a Run shows it of their lanes.
-proof fn streams_feed_as_lanes_do(
-  bench: Bench,
-  lanes: [Lane],
-  step: Step,
-  row: Size,
-  first: Stream,
-  second: Stream,
-) {
-  require is_played_out(bench, lanes) and bench.step(row) == step
-  require first.sums_up(lanes[step.first])
+// With no busy tick to come, the rest of the lane adds nothing.
+proof fn stopping_is_safe(step: Step, row: Size, first: Stream, second: Stream, now: Beat) {
+  require every tick: Size { tick <= now.tick or not is_busy(now, first, second, tick) }
+  claim every lane: Lane {
+    if is_step_lane(step, row, first, second, lane) and lane.get(now.tick) == now {
+      sent_in(lane) == sent_in(lane[..now.tick + 1]) and lane.last()?.ending == now.ending
+    }
+  } by {
+    if is_step_lane(step, row, first, second, lane) and lane.get(now.tick) == now {
+      idles(step, row, first, second, lane, now.tick, lane.size - 1)
+    }
+  }
+}
+
+// The step below the streams `above` is shown the same of them as a Run shows it of their lanes.
+proof fn streams_feed_as_lanes_do(rows: [Row], above: [Stream], step: Step, second: Stream) {
+  require above.size < rows.size and rows[above.size].body == :step(step) and are_right(above, rows)
   require if step.second is some(source) {
-    second.sums_up(lanes[source])
+    above.get(source) == second
   } else {
     second == Stream {}
   }
 
-  claim is_step_lane(step, row, first, second, lanes[row])
-
-  feeds_as_its_lane_does(bench, lanes, step.first, first)
-  if step.second is some(source) { feeds_as_its_lane_does(bench, lanes, source, second) }
+  claim every bench: Bench, lanes: List<Lane> {
+    if bench.rows == rows and is_played_out(bench, lanes) {
+      is_step_lane(step, above.size, above[step.first], second, lanes[above.size])
+    }
+  } by {
+    if bench.rows == rows and is_played_out(bench, lanes) {
+      feeds_as_its_lane_does(bench, lanes, step.first, above[step.first])
+      if step.second is some(source) { feeds_as_its_lane_does(bench, lanes, source, second) }
+    }
+  }
 }
 
 proof fn feeds_as_its_lane_does(bench: Bench, lanes: [Lane], row: Size, stream: Stream) {
@@ -151,7 +176,6 @@ proof fn feeds_as_its_lane_does(bench: Bench, lanes: [Lane], row: Size, stream: 
 
   spec lane = lanes[row]
   prove every tick, beat in lane { beat.tick == tick }
-  sent_by_tick(lane, 0)
   prove every tick, beat in lane { stream.feed(tick).events == beat.sent } by {
     sent_by_tick(lane, tick)
   }
