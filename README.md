@@ -14,7 +14,6 @@ It's written in Stet, whose pages are experimental. It has only been tried in Ch
 
 - **Should a dragged event go last in the tick that it's dropped on?** It keeps the place that it
   had among its track's events, and only **Edit as text** can change that order.
-- **Should there be a way to delete a saved bench?** None is ever forgotten, so the list only grows.
 - **Should values have structure?** They're text, so a batch of `a` and `b` is the same as a batch
   of the one value `a,b`, both to `distinct` and to the bands.
 - **Should the limits on size be exact?** They're estimates that err toward refusing, so a batch of
@@ -53,7 +52,12 @@ It's written in Stet, whose pages are experimental. It has only been tried in Ch
 | Combining | `merge`, `combine`, `zip`, `sample`, `until` |
 
 The browser keeps every bench that you've edited or opened from a link, and lists them under
-**Examples**. A notice says so if its storage is full.
+**Examples**, each with its events. A notice says so if its storage is full.
+
+The button beside one of those deletes it at once, and the arrow keys reach that too. For 30
+seconds, or until a reload, a notice offers to put it back in its place, and F8 goes to that offer.
+The open bench and its Undo don't change, and the examples can't be deleted. If another tab has the
+bench open, it stays open there, and is saved again when it's edited or left.
 
 ## Its rules
 
@@ -66,6 +70,8 @@ The browser keeps every bench that you've edited or opened from a link, and list
 5. Every output can be traced to the inputs that caused it.
 6. The length of the timeline never changes whether moving an event to a given tick counts as no
    change, a change of timing, or more.
+7. Deleting a bench takes out that one and no other, even one with the same title, or one that
+   another tab has just saved.
 
 The brief left these open, and a real library may differ:
 
@@ -118,6 +124,11 @@ playing a bench never panics is only tested.
   from, and unchanged examples. Opening a bench takes out only unchanged examples, and keeps the one
   that's being left (recents.stet). Telling which are examples, and writing the list to the browser
   and reading it back, are only tested.
+- **Rule 7.** Deleting takes out one copy of the recipe that it's asked to, if that's there, and
+  leaves the rest of the list as it was. Putting it back takes nothing out, and restores the very
+  list if that hasn't changed since (recents.stet). That a button asks for its own bench, and where
+  a bench goes back in a list that has changed, are only tested. A browser has no lock on the list,
+  so two tabs that write it within a few milliseconds can still lose one change.
 
 ## What's only tested
 
@@ -131,8 +142,8 @@ playing a bench never panics is only tested.
 - The trail from an event to its inputs and its outputs, against a model on generated benches.
 - The explanations, the layout, recipes, and every edit but moving an event.
 - The page: what it shows and where, dragging and its interruptions, Undo, recording, links, saving
-  from two tabs, and a phone's screen. Generated sessions check that a bench outlasts recording,
-  reloading and browsing.
+  and deleting from two tabs, and a phone's screen. Generated sessions check that a bench outlasts
+  recording, reloading and browsing.
 
 ## The code
 

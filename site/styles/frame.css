@@ -64,3 +64,27 @@
   color: var(--muted-foreground);
   background: none;
 }
+
+/* Each of a person's own benches has its events beneath its title, and a button that deletes it. */
+.benches [role="group"] { display: grid; grid-template-columns: minmax(0, 1fr) auto }
+.benches h2 { grid-column: 1 / -1 }
+.benches [role="group"] span { flex: 1; overflow: hidden; text-overflow: ellipsis }
+.benches .delete { justify-content: center; min-width: 40px; color: var(--muted-foreground) }
+
+.benches [role="group"] [role="menuitem"] {
+  flex-wrap: wrap;
+  align-content: center;
+  row-gap: 0;
+  height: auto;
+  padding-block: 4px;
+}
+
+.benches small {
+  flex-basis: 100%;
+  contain: inline-size;
+  overflow: hidden;
+  font: 11px var(--mono);
+  text-overflow: ellipsis;
+  white-space: nowrap;
+  color: var(--muted-foreground);
+}

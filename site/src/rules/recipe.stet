@@ -41,7 +41,7 @@ pub fn formula(bench: Bench, step: Step) -> Text {
   "{step.operation.name}({arguments.join(", ")})"
 }
 
-fn write_track(track: Track) -> Text {
+pub fn write_track(track: Track) -> Text {
   marks = track.marks.map(mark => " {mark.value}@{mark.tick}").join("")
   if track.end is some(end) { "{marks} |@{end}" } else { marks }
 }

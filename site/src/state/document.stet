@@ -6,7 +6,7 @@ import ../rules/bench { Bench }
 import ../rules/examples
 import ../rules/event { EventId }
 import ../rules/layout { Marble }
-import ../rules/recents
+import ../rules/recents { Deletion, Entry }
 import ../rules/recipe
 import ../rules/run { Run }
 
@@ -21,7 +21,7 @@ pub var bench = @saved.value.recipes.filter_map(kept => recipe.try_read(kept)).f
 pub live text = recipe.write(@bench)
 
 // The person's other benches, with the latest first.
-pub live others = recents.own(@saved.value.recipes).filter(kept => kept != @text)
+pub live others = recents.entries(recents.own(@saved.value.recipes)).filter(entry => entry.recipe != @text)
 
 // The bench as it was before the edit that's going on, which becomes one step for Undo when it
 // ends.
@@ -71,6 +71,16 @@ pub fn open(take other: Bench) {
   (@bench, @before_step) = (other, none)
   @steps.clear()
   @saved.change(it => it.recipes = recents.opened(it.recipes, left, opened))
+}
+
+// Returns none if another tab has already edited or deleted that bench.
+pub fn delete_other(entry: Entry) -> Deletion? {
+  @saved.change(it => recents.delete(edit it.recipes, entry))
+}
+
+pub fn put_back(deletion: Deletion) {
+  current = @text
+  @saved.change(it => recents.put_back(edit it.recipes, deletion, current))
 }
 
 fn show(take changed: Bench) {

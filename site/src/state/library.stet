@@ -1,8 +1,10 @@
 // Opens benches: the examples, those that this browser has kept, and one that came in a link.
+// It also deletes those that were kept.
 import browser
 import router
 import widgets/toasts
 import ../rules/examples
+import ../rules/recents { Entry }
 import ../rules/recipe
 import ./document
 import ./editor
@@ -25,6 +27,20 @@ fn introduce() {
   example = examples.all.first_where(it => it.recipe == document.text)
   selection.select(if example is some(found) { :mark(found.focus) } else { :nothing })
   playhead.go_to(example?.tick else 0)
+}
+
+// A link can bring a title of any length, which mustn't push the notice's button off the screen.
+const max_title_bytes = 120
+
+// Each deletion has a notice of its own, which lasts long enough to be reached by keyboard.
+pub action delete(entry: Entry, title: Text) {
+  overlap if running
+
+  deletion = document.delete_other(entry) else return
+  name = if title.size > max_title_bytes { "{title.first_bytes(max_title_bytes)}…" } else { title }
+  if await toasts.show_with_button("Deleted “{name}”.", "Put it back", duration: 30s) {
+    document.put_back(deletion)
+  }
 }
 
 pub fn link() -> Text {

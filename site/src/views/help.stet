@@ -25,6 +25,7 @@ pub view HelpDialog(on.close) {
       <div>
         <h3>"Keys"</h3>
         <p>"The arrow keys move the event that has the focus, by five ticks with Shift."</p>
+        <p>"F8 goes to a notice's button, such as the one that puts back a deleted bench."</p>
         <shortcuts.Sheet commands={commands.all}/>
       </div>
     </div>

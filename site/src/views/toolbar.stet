@@ -1,7 +1,9 @@
 // The bar along the top of the page.
 import icons { Icon }
 import widgets/menus
+import ../rules/bench { Bench }
 import ../rules/examples
+import ../rules/recents { Entry }
 import ../rules/recipe
 import ../state/document
 import ../state/library
@@ -49,7 +51,8 @@ view Benches() {
     if not document.others.is_empty() {
       <div role="group" aria-label="Your other benches">
         <h2 aria-hidden="true">"Your other benches"</h2>
-        for at, text in document.others key at { <BenchItem text={text}/> }
+        // With this key, the focus stays on its bench when another tab's save moves the list.
+        for entry in document.others key entry { <OwnBench entry={entry}/> }
       </div>
     }
   </menus.Menu>
@@ -57,12 +60,35 @@ view Benches() {
 
 view BenchItem(text: Str) {
   bench = recipe.try_read(text) else return
-  steps = bench.row_numbers().filter_map(row => bench.step(row)?.operation.name).join(" ")
 
   <menus.MenuItem on.click={library.open(text)}>
     <span>{bench.shown_title()}</span>
-    <code>" {steps}"</code>
+    <code>" {steps_of(bench)}"</code>
   </menus.MenuItem>
+}
+
+// Its events are shown too, so that two benches with one title can be told apart unopened.
+view OwnBench(entry: Entry) {
+  bench = recipe.try_read(entry.recipe) else return
+  title = bench.shown_title()
+  events = bench.row_numbers().filter_map(row => bench.track(row)).map(recipe.write_track).join("")
+
+  <menus.MenuItem on.click={library.open(entry.recipe)}>
+    <span>{title}</span>
+    <code>" {steps_of(bench)}"</code>
+    <small>{events}</small>
+  </menus.MenuItem>
+  <menus.MenuItem
+    class="delete"
+    aria-label="Delete {title}"
+    on.click={library.delete(entry, title)}
+  >
+    <Icon name={icons.trash}/>
+  </menus.MenuItem>
+}
+
+fn steps_of(bench: Bench) -> Text {
+  bench.row_numbers().filter_map(row => bench.step(row)?.operation.name).join(" ")
 }
 
 view Tool(label: Str, children: view(), ...button) {

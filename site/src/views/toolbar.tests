@@ -19,8 +19,7 @@ test "an edited bench outlasts a reload, and the opening of another" {
   expect row_of(tab, "keys").contains("mine@5")
   open_bench(tab, "A new bench")
   expect row_of(tab, "keys") == "" and tab.is_disabled("Undo")
-  tab.click("Examples")
-  tab.click(css("[role=group] [role=menuitem]"))
+  open_own_bench(tab)
   expect row_of(tab, "keys").contains("mine@5")
 }
 
@@ -33,8 +32,7 @@ test "two tabs that edit one bench lose neither's work" {
   other.type("Value", "right")
   one.reload()
   expect row_of(one, "keys").contains("shared@5") and row_of(one, "keys").contains("right@29")
-  one.click("Examples")
-  one.click(css("[role=group] [role=menuitem]"))
+  open_own_bench(one)
   expect row_of(one, "keys").contains("left@5")
 }
 
