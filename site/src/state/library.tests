@@ -141,3 +141,11 @@ test "a bench with a long title can be deleted and put back on a phone" {
   tab.click("Put it back")
   expect others(tab).size == 1
 }
+
+test "the Delete key on a saved bench doesn't delete an event from the open one" {
+  tab = with_two_reports()
+  tab.click("c in keys at tick 3")
+  reach_by_keyboard(tab)
+  tab.press("delete")
+  expect row_of(tab, "keys") == "c@3"
+}
