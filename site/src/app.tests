@@ -107,3 +107,17 @@ test "a long timeline scrolls to keep the playhead in view" {
   tab.type("Playhead", "110")
   expect tab.bounding_box(css(".knob")).x < tab.bounding_box(css(".ruler .tail")).x
 }
+
+test "no key that deletes reaches the bench from an open menu, wherever the focus is in it" {
+  tab = open_tab("/")
+  (menu, key) = (each("Examples", "Add step"), each("delete", "backspace"))
+  tab.click(menu)
+  for _ in 0..each(0, 2) { tab.press("down") }
+  tab.press(key)
+  expect tab.is_disabled("Undo")
+
+  // With the menu closed, the same key deletes the selected event.
+  tab.press("escape")
+  tab.press(key)
+  expect not tab.is_disabled("Undo")
+}
