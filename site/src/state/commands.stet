@@ -1,4 +1,5 @@
 // The keyboard's shortcuts.
+import browser
 import widgets/shortcuts { Command }
 import ./editor
 import ./playhead
@@ -35,9 +36,14 @@ fn run(command: Action) {
     :play => playhead.toggle_playing()
     :back => playhead.go_to(playhead.tick - 1)
     :forward => playhead.go_to(playhead.tick + 1)
-    :remove => if selection.current is :mark(mark) { editor.remove_mark(mark) }
+    :remove => if selection.current is :mark(mark) and not is_in_menu() { editor.remove_mark(mark) }
     :escape => if editor.is_dragging { editor.cancel_drag() } else { selection.select(:nothing) }
     :undo => editor.undo()
     :redo => editor.redo()
   }
+}
+
+// There, a key that deletes is aimed at one of the menu's items, and not at the board behind it.
+fn is_in_menu() -> Bool {
+  browser.window.document.active_element?.closest("[role=menu]") is not none
 }

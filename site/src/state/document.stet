@@ -21,7 +21,8 @@ pub var bench = @saved.value.recipes.filter_map(kept => recipe.try_read(kept)).f
 pub live text = recipe.write(@bench)
 
 // The person's other benches, with the latest first.
-pub live others = recents.entries(recents.own(@saved.value.recipes)).filter(entry => entry.recipe != @text)
+pub live others =
+  recents.entries(recents.own(@saved.value.recipes)).filter(entry => entry.recipe != @text)
 
 // The bench as it was before the edit that's going on, which becomes one step for Undo when it
 // ends.
