@@ -10,17 +10,6 @@ It's written in Stet, whose pages are experimental. It has only been tried in Ch
     stet prove          # proves the claims
     stet release        # writes the site to site/dist
 
-## Questions for the owner
-
-- **Should a dragged event go last in the tick that it's dropped on?** It keeps the place that it
-  had among its track's events, and only **Edit as text** can change that order.
-- **Should values have structure?** They're text, so a batch of `a` and `b` is the same as a batch
-  of the one value `a,b`, both to `distinct` and to the bands.
-- **Should the limits on size be exact?** They're estimates that err toward refusing, so a batch of
-  a batch has room for only 24 events.
-- **Should a link keep its bench after a `#`?** It's in the query, which the host sees and may find
-  too long. `stet run` took a link with 720 events and refused one with 1,440.
-
 ## Using it
 
 - **Place events.** Click a track to add one, and drag it or use the arrow keys. **Record** takes
@@ -57,7 +46,8 @@ The browser keeps every bench that you've edited or opened from a link, and list
 The button beside one of those deletes it at once, and the arrow keys reach that too. For 30
 seconds, or until a reload, a notice offers to put it back in its place, and F8 goes to that offer.
 The open bench and its Undo don't change, and the examples can't be deleted. If another tab has the
-bench open, it stays open there, and is saved again when it's edited or left.
+bench open, it stays open there, and is saved again when it's edited or left. In a menu, the Delete
+and Backspace keys do nothing.
 
 ## Its rules
 
@@ -83,13 +73,23 @@ The brief left these open, and a real library may differ:
   anything more, one with no end stays open, and the steps go on until no timer is left. They
   compare the output as it is then. An event still slides only along its own track.
 - A step with a timer for something that it holds waits for that before it finishes. So `debounce`
-  doesn't send early when its source ends, as it does in RxJS.
+  waits out its timer when its source ends, where RxJS would send early.
+- A dragged event keeps its old place in the order of its track, and doesn't go last in the tick
+  that it's dropped on. Only **Edit as text** can change that order.
+- Values are plain text. So a batch of `a` and `b` is the same as a batch of the one value `a,b`,
+  both to `distinct` and to the bands.
 - `limit` and `until` stop as soon as they get their last event or their signal. They drop whatever
   else arrives in that tick, and then finish.
 - A request is a wait, whose reply has the request's value. Requests can take two lengths of time by
   turns, so that one reply can overtake another.
+
+It has these limits:
+
 - A bench has up to 12 rows and 120 ticks. One is refused if a row might send more than 120 events,
-  or an event carry more than 600 values. That estimate takes no account of timing or of drops.
+  or an event carry more than 600 values. Those are estimates, which take no account of timing or of
+  drops and err toward refusing. So a batch of a batch has room for only 24 events.
+- A link keeps its bench in the query, which the host sees and may find too long. `stet run` took a
+  link with 720 events and refused one with 1,440.
 
 ## What's proved
 
