@@ -49,6 +49,49 @@ The open bench and its Undo don't change, and the examples can't be deleted. If 
 bench open, it stays open there, and is saved again when it's edited or left. In a menu, the Delete
 and Backspace keys do nothing.
 
+## Milliseconds
+
+A bench can have a **tick length**, from 1 to 1,000 whole milliseconds. Set it in **Details**, or by
+a line in the recipe. The ruler, the settings and the selected event then show milliseconds too, and
+the exports give the tick length.
+
+    tick 50ms
+    length 20
+    keys: c@0ms ca@290ms cat@700ms
+    quiet = debounce(keys, 300ms)
+
+- An event or an end can have an **exact time**, as in `ca@290ms`. It sits on the nearest tick, with
+  halves going up, and keeps that time until it's moved to another tick. Whatever has no exact time
+  counts as on its tick, except that a track never ends before its last event.
+- A setting that's a time can be written as `300ms`, if that's a whole number of ticks from 1 to 30.
+- **Changing the tick length** in Details keeps every time and setting in milliseconds. The timeline
+  becomes the shortest that covers the same time and everything placed. A change that breaks a limit
+  is refused, with the reason. Giving a bench its first tick length, or emptying the field, changes
+  no tick, and emptying it forgets the exact times.
+- **Record** runs in real time, and keeps each key's exact time. Play keeps its speed.
+
+**Paste a log** takes a line for each event, with a time in milliseconds, a track's name and a value,
+separated by spaces or tabs. The value `|` ends the track. It asks for a tick length if the bench has
+none, and is one step for Undo.
+
+    1736412345000    keys  c
+    1736412345420.9  keys  cat
+    1736412345130    keys  ca
+
+- Any fraction of a millisecond is dropped, and then the earliest time becomes 0. Events are placed
+  in order of time, and then of line.
+- The log replaces the events and the end of each track that it names, and a new name adds a track.
+  The timeline grows, if need be, until no timer is left, but not past 120 ticks.
+- A log is refused if it's empty, has a bad line, names a step, has an event later than its track's
+  end, or doesn't fit the limits. You get the reason and any line at fault, and keep your text.
+
+**When rounding matters,** a warning under the board says so. The board, the fates and the bands go
+by ticks, but the page also plays the bench at its exact times, by the same rules with ticks of 1 ms.
+For this, time runs on in both until no timer is left. An input's *result* is which outputs it
+reaches and which steps drop it, counting whatever is made from it. The warning names each input
+whose result differs, and each output whose values or their order differ, and says what happens at
+the exact times. Selecting such an input says so too, and the text and Markdown exports carry it.
+
 ## Its rules
 
 1. No output depends on an event that comes later.
@@ -62,6 +105,9 @@ and Backspace keys do nothing.
    change, a change of timing, or more.
 7. Deleting a bench takes out that one and no other, even one with the same title, or one that
    another tab has just saved.
+8. The page warns just when an input's result, or an output's values or their order, would differ at
+   the exact times.
+9. Saving, opening a link and changing the tick length never alter an exact time.
 
 The brief left these open, and a real library may differ:
 
@@ -85,6 +131,7 @@ The brief left these open, and a real library may differ:
 
 It has these limits:
 
+- A value has up to 12 characters, and no spaces.
 - A bench has up to 12 rows and 120 ticks. One is refused if a row might send more than 120 events,
   or an event carry more than 600 values. Those are estimates, which take no account of timing or of
   drops and err toward refusing. So a batch of a batch has room for only 24 events.
