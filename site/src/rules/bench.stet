@@ -8,7 +8,7 @@ pub const min_length = 10
 pub const max_length = 120
 pub const max_rows = 12
 pub const max_name_size = 16
-pub const max_value_size = 8
+pub const max_value_size = 12
 
 // Steps that combine can multiply events and their values, so that a dozen rows could hang the
 // page. These limit what one row might send.

@@ -33,8 +33,12 @@ test "a track's events are within the timeline, and not after its end" {
 }
 
 test "a value that a recipe couldn't hold is refused" {
-  value = each("", "a b", "|", "123456789")
+  value = each("", "a b", "|", "1234567890123")
   expect refusal([track("a", [1], value: value)]).starts_with("A value is")
+}
+
+test "a value can have 12 characters, however many bytes they take" {
+  expect refusal([track("a", [1], value: each("Backspace", "123456789012", "é".repeat(12)))]) == ""
 }
 
 test "names are plain and different" {
