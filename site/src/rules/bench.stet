@@ -2,6 +2,7 @@
 //
 // An edit, a pasted recipe and a link all make their Bench by `Bench.new`, so they're all held to
 // the same checks.
+import ./millis { TickLength, nearest_tick, sits_on }
 import ./step { Step }
 
 pub const min_length = 10
@@ -16,10 +17,15 @@ const max_events = 120
 const max_values_in_event = 600
 
 // An event that someone has placed. Those at the same tick are sent in the order of their list.
-pub data Mark { tick: Size, value: Text }
+// `exact` is its time in milliseconds, if it was given one and hasn't left that tick since.
+pub data Mark { tick: Size, value: Text, exact: Size? = none }
 
 // A track that has no `end` stays open.
-pub data Track { marks: List<Mark> = [], end: Size? = none }
+pub data Track { marks: List<Mark> = [], end: Size? = none, exact_end: Size? = none }
+
+pub fn Mark.at_time(time: Size, value: Str, tick_length: TickLength) -> Mark {
+  Mark { tick: nearest_tick(time, tick_length), value, exact: time }
+}
 
 pub type Body = track(Track) | step(Step)
 
@@ -34,6 +40,7 @@ pub type Bench {
   // This is the last tick, and the first is 0.
   pub readonly length: Size,
   pub readonly rows: List<Row>,
+  pub readonly tick_length: TickLength?,
 }
   claim min_length <= @length <= max_length and 1 <= @rows.size <= max_rows
   // A step reads only from above, so there are no loops. It never gets one event twice.
@@ -44,17 +51,35 @@ pub type Bench {
   claim every row in @rows {
     if row.body is :track(track) { is_in_time(track, @length) }
   }
+  // Only a bench with a tick length has exact times, and each is on its nearest tick.
+  claim every row in @rows {
+    if row.body is :track(track) {
+      is_rounded(track.exact_end, track.end, @tick_length)
+        and every mark in track.marks { is_rounded(mark.exact, mark.tick, @tick_length) }
+    }
+  }
 
 spec fn is_in_time(track: Track, length: Int) -> Bool {
   last = track.end else length
   last <= length and every mark in track.marks { mark.tick <= last }
 }
 
+spec fn is_rounded(exact: Size?, tick: Size?, tick_length: TickLength?) -> Bool {
+  time = exact else return true
+  tick is some(at) and tick_length is some(size) and sits_on(time, at, size)
+}
+
 pub fn reads_above(step: Step, index: Size) -> Bool {
   step.first < index and (step.second is none or (step.second is some(second) and second < index))
 }
 
-pub fn Bench.new(title: Str, note: Str, length: Int, take rows: List<Row>) -> Bench fails Problem {
+pub fn Bench.new(
+  title: Str,
+  note: Str,
+  length: Int,
+  take rows: List<Row>,
+  tick_length: TickLength? = none,
+) -> Bench fails Problem {
   if not (min_length <= length <= max_length) {
     fail Problem { message: "A timeline is {min_length} to {max_length} ticks long." }
   }
@@ -68,15 +93,25 @@ pub fn Bench.new(title: Str, note: Str, length: Int, take rows: List<Row>) -> Be
   }
 
   for index, _ in rows {
-    if flaw_in_row(rows, index, length) is some(message) { fail Problem { message, row: index } }
+    if flaw_in_row(rows, index, length, tick_length) is some(message) {
+      fail Problem { message, row: index }
+    }
   }
 
   check_load(rows)
-  Bench { title: one_line(title), note: one_line(note), length, rows }
+  Bench { title: one_line(title), note: one_line(note), length, rows, tick_length }
 }
 
 pub fn Bench.with_rows(self, take rows: List<Row>) -> Bench fails Problem {
-  Bench(@title, @note, @length, rows)
+  Bench(@title, @note, @length, rows, tick_length: @tick_length)
+}
+
+pub fn Bench.with_length(self, length: Int) -> Bench fails Problem {
+  Bench(@title, @note, length, @rows, tick_length: @tick_length)
+}
+
+pub fn Bench.with_words(self, title: Str, note: Str) -> Bench fails Problem {
+  Bench(title, note, @length, @rows, tick_length: @tick_length)
 }
 
 pub fn Bench.shown_title(self) -> Str {
@@ -105,7 +140,7 @@ pub fn Bench.row_numbers(self) -> List<Size> { List.filled_by(@rows.size, row =>
 
 fn one_line(text: Str) -> Text { text.words().list().join(" ") }
 
-fn flaw_in_row(rows: [Row], index: Size, length: Size) -> Text? {
+fn flaw_in_row(rows: [Row], index: Size, length: Size, tick_length: TickLength?) -> Text? {
   name = rows[index].name
   if not is_name(name) {
     return "A name is 1 to {max_name_size} letters, digits or underscores, from a to z."
@@ -113,7 +148,7 @@ fn flaw_in_row(rows: [Row], index: Size, length: Size) -> Text? {
 
   if rows[..index].any(row => row.name == name) { return "There's already a row called {name}." }
   match rows[index].body {
-    :track(track) => flaw_in_track(name, track, length)
+    :track(track) => flaw_in_track(name, track, length) else flaw_in_times(name, track, tick_length)
     :step(step) => flaw_in_step(name, step, index)
   }
 }
@@ -139,6 +174,22 @@ fn flaw_in_track(name: Str, track: Track, length: Size) -> Text? {
 
   if track.marks.all(mark => is_value(mark.value)) { return none }
   "A value is 1 to {max_value_size} characters with no spaces, and can't be just a bar."
+}
+
+fn flaw_in_times(name: Str, track: Track, tick_length: TickLength?) -> Text? {
+  if not is_nearest(track.exact_end, track.end, tick_length)
+      or not track.marks.all(mark => is_nearest(mark.exact, mark.tick, tick_length)) {
+    return "{name} has an exact time that isn't on its nearest tick."
+  }
+
+  end = try track.exact_end
+  if track.marks.all(mark => (mark.exact else end) <= end) { return none }
+  "{name} finishes at {end} ms, and a finished stream never emits again."
+}
+
+fn is_nearest(exact: Size?, tick: Size?, tick_length: TickLength?) -> Bool {
+  time = exact else return true
+  tick_length is some(size) and tick == nearest_tick(time, size)
 }
 
 fn flaw_in_step(name: Str, step: Step, index: Size) -> Text? {

@@ -1,5 +1,6 @@
 // Benches for tests, written by hand or generated.
 import ./bench { Bench, Mark, Row, Track }
+import ./millis { TickLength }
 import ./recipe
 import ./run { Run }
 import ./step { Operation, Step }
@@ -29,6 +30,49 @@ pub fn Sketch.bench(self) -> Bench {
   }
 
   bench
+}
+
+// The ticket's first case, in which rounding lets "c" through.
+pub const typing = """
+  tick 50ms
+  length 20
+  keys: c@0ms ca@290ms cat@700ms
+  quiet = debounce(keys, 300ms)
+  """
+
+// A tick of a few milliseconds makes ties between exact times common.
+pub table Grain | tick_length: TickLength {
+  finest | 1
+  even | 4
+  odd | 5
+  usual | 50
+  coarsest | 1000
+}
+
+// The events and then the end of each track take the `offsets` in turn. One with an offset gets an
+// exact time, which is that far into the times that sit on its tick.
+pub data TimedSketch { sketch: Sketch, grain: Grain, offsets: [u16?; 7] }
+
+pub fn TimedSketch.bench(self) -> Bench {
+  (plain, size) = (@sketch.bench(), @grain.tick_length)
+  var rows = copy plain.rows, offsets = copy @offsets
+  for edit row in rows {
+    if edit row.body is :track(track) {
+      for at, edit mark in track.marks { mark.exact = near(mark.tick, offsets[at % 7], size) }
+      latest = track.marks.filter_map(mark => mark.exact).max() else 0
+      if track.end is some(end) and near(end, offsets[track.marks.size % 7], size) is some(time) {
+        track.exact_end = max(time, latest)
+      }
+    }
+
+    offsets.reverse()
+  }
+
+  Bench("", "", plain.length, rows, tick_length: size) catch problem { panic("{problem.message}") }
+}
+
+fn near(tick: Size, offset: u16?, size: TickLength) -> Size? {
+  max(0, tick * size - size / 2 + Int(try offset) % size)
 }
 
 fn TrackSketch.row(self, name: Str) -> Row {

@@ -45,11 +45,19 @@ pub fn add(bench: Bench, row: Size, mark: Mark) -> Bench fails Problem {
 pub fn moved(bench: Bench, id: MarkId, tick: Size) -> Bench fails Problem {
   claim if succeeds { is_moved(bench, result, id, tick) }
 
-  changed(bench, id.row, (edit track) => track.marks[id.index].tick = tick)
+  // It keeps its exact time until it's moved to another tick.
+  claim if succeeds and get(bench, id) is some(mark) {
+    get(result, id)?.exact == if mark.tick == tick { mark.exact } else { none }
+  }
+
+  changed(bench, id.row, (edit track) => {
+    edit mark = track.marks[id.index]
+    if mark.tick != tick { mark = Mark { tick, value: mark.value } }
+  })
 }
 
-// Whether `after` is `before` with this event at `tick`, and its rows otherwise as they were. The
-// event keeps its place in the list, which settles its ties.
+// Whether `after` is `before` with this event at `tick`, and its rows otherwise as they were in
+// all but their exact times. The event keeps its place in the list, which settles its ties.
 pub spec fn is_moved(before: Bench, after: Bench, id: MarkId, tick: Int) -> Bool {
   was = before.track(id.row) else return false
   now = after.track(id.row) else return false
@@ -75,7 +83,9 @@ pub fn without(bench: Bench, id: MarkId) -> Bench fails Problem {
 }
 
 pub fn with_end(bench: Bench, row: Size, end: Size?) -> Bench fails Problem {
-  changed(bench, row, (edit track) => track.end = end)
+  changed(bench, row, (edit track) => {
+    if track.end != end { track = Track { marks: track.marks, end } }
+  })
 }
 
 // Takes away the track's events and its end.

@@ -41,3 +41,15 @@ test "on any track, each event comes from a mark of its own" (sketch: Sketch) {
 }
 
 expect fresh_value(keys()) == "b"
+
+fn timed() -> Bench { bench_of("tick 50ms\nkeys: a@10ms b@290ms |@510ms") }
+
+fn timed_text(bench: Bench) -> Text { recipe.write(bench).lines()[2] }
+
+test "an event or an end keeps its exact time until it's moved to another tick" {
+  expect moved(timed(), second, 6) == timed() and with_end(timed(), 0, 10) == timed()
+  expect timed_text(with_value(timed(), second, "go")) == "keys: a@10ms go@290ms |@510ms"
+  expect timed_text(moved(moved(timed(), second, 7), second, 6)) == "keys: a@10ms b@6 |@510ms"
+  expect timed_text(with_end(timed(), 0, 9)) == "keys: a@10ms b@290ms |@9"
+  expect timed_text(with_end(timed(), 0, none)) == "keys: a@10ms b@290ms"
+}

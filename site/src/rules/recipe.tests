@@ -1,4 +1,4 @@
-import ./helpers { Sketch, bench_of }
+import ./helpers { Sketch, TimedSketch, bench_of, typing }
 import ./run { Run }
 
 const whole = """
@@ -88,4 +88,61 @@ test "a recipe that's taken has kept every one of its lines" {
   lines = [each(SampleLine.all), each(SampleLine.all), each(SampleLine.all)]
   bench = try_read("keys: a@1\n{lines.map(line => line.text).join("\n")}") else return
   for line in lines { expect write(bench).contains(line.gist) }
+}
+
+test "an exact time sits on the nearest tick, and a setting can be in milliseconds" {
+  bench = bench_of(typing)
+  expect bench.track(0)?.marks.map(mark => (mark.tick, mark.exact else 1))
+    == [(0, 0), (6, 290), (14, 700)]
+  expect bench.step(1)?.amount == 6 and write(bench) == typing
+  expect bench_of("tick 50ms\na: |@125ms").track(0) == Track { end: 3, exact_end: 125 }
+}
+
+test "the tick length can come anywhere, and a count isn't a time" {
+  text = "tick : 5ms@3 b@40ms\nslow = queue(tick, 2, 60 ms)\nfew = limit(slow, 2)\ntick 20 ms"
+  expect write(bench_of(text)).lines() == [
+    "tick 20ms",
+    "length 40",
+    "tick: 5ms@3 b@40ms",
+    "slow = queue(tick, 40ms, 60ms)",
+    "few = limit(slow, 2)",
+  ]
+}
+
+// Saving and links both go through a recipe.
+test "every exact time is written and read back" (timed: TimedSketch) {
+  bench = timed.bench()
+  again = bench_of(write(bench))
+  expect again.tick_length == bench.tick_length and again.rows[..2] == bench.rows[..2]
+  expect Run(again).lanes == Run(bench).lanes
+}
+
+test "milliseconds are refused without a tick length" {
+  needs = `Milliseconds need a tick length. Add a line such as "tick 50ms".`
+  expect mistake_in("keys: a@90ms") == (1, needs)
+  expect mistake_in("keys:\nquiet = debounce(keys, 300ms)") == (2, needs)
+}
+
+test "a setting in milliseconds is a whole number of ticks, from 1 to 30" {
+  wait = each("320ms", "0ms", "1550ms", "-50ms", "50.0ms", "ms")
+  expect mistake_in("tick 50ms\nkeys: a@1\nquiet = debounce(keys, {wait})")
+    == (3, "“{wait}” should be a whole number of 50 ms ticks, from 1 to 30.")
+  expect bench_of("tick 50ms\na:\nb = delay(a, 1500ms)").step(1)?.amount == 30
+  expect mistake_in("tick 50ms\na:\nb = limit(a, 50ms)")
+    == (3, "“50ms” should be a number from 1 to 30.")
+}
+
+test "a bench has one tick length, of 1 to 1,000 whole milliseconds" {
+  expect mistake_in("a:\ntick {each("0ms", "1001ms", "2.5ms", "50")}")
+    == (2, `Write the tick length as "tick 50ms". A tick is 1 to 1000 whole milliseconds.`)
+  expect mistake_in("tick 1ms\na:\ntick 1000ms") == (3, "A bench has just one tick length.")
+}
+
+test "an exact time is whole, on the timeline, and no later than its track's exact end" {
+  expect mistake_in("tick 50ms\na: x@{each("1.5", "-1", "", "9".repeat(30))}ms")
+    == (2, `Write an exact time in whole milliseconds, as in "a@90ms".`)
+  expect mistake_in("tick 50ms\na: x@2025ms")
+    == (2, "a would run past the end of the timeline, at tick 40.")
+  expect mistake_in("tick 100ms\na: x@161ms |@160ms")
+    == (2, "a finishes at 160 ms, and a finished stream never emits again.")
 }

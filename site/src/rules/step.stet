@@ -1,8 +1,14 @@
 // The operations that can be stacked under the tracks, and their settings.
+import ./millis { TickLength }
 
 pub const max_amount = 30
 
 pub type Amount = Int where 1 <= it <= max_amount
+
+// The setting that lasts just this many milliseconds, if there is one.
+pub fn whole_ticks(time: Size, tick_length: TickLength) -> Amount? {
+  if time % tick_length == 0 { Amount.of(time / tick_length) } else { none }
+}
 
 pub type Family = timing | requests | filtering | combining
 
@@ -28,6 +34,8 @@ pub table Operation | family: Family | setting: Setting | label: Str {
   sample            | :combining     | :nothing         | "Sample on a signal"
   until             | :combining     | :nothing         | "Stop on a signal"
 }
+
+pub fn Operation.is_timed(self) -> Bool { @setting is :ticks | :latencies }
 
 pub fn Operation.reads_two(self) -> Bool { @family == :combining }
 

@@ -1,7 +1,6 @@
 // The bench's title and note, and the buttons that add to it.
 import icons { Icon }
 import widgets/menus
-import ../rules/bench { Bench }
 import ../rules/stack
 import ../state/document
 import ../state/editor
@@ -43,21 +42,21 @@ view Details() {
       "Title"
       <TextField
         text={document.bench.title}
-        on.edit={editor.adjust(bench => Bench(value, bench.note, bench.length, bench.rows))}
+        on.edit={editor.adjust(bench => bench.with_words(value, bench.note))}
       />
     </label>
     <label>
       "Note"
       <TextField
         text={document.bench.note}
-        on.edit={editor.adjust(bench => Bench(bench.title, value, bench.length, bench.rows))}
+        on.edit={editor.adjust(bench => bench.with_words(bench.title, value))}
       />
     </label>
     <label>
       "Length"
       <select
         value={Int(document.bench.length)}
-        on.change={editor.attempt(bench => Bench(bench.title, bench.note, value, bench.rows))}
+        on.change={editor.attempt(bench => bench.with_length(value))}
       >
         for length in @choices { <option value="{length}">"{length} ticks"</option> }
       </select>
