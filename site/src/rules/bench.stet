@@ -27,6 +27,9 @@ pub fn Mark.at_time(time: Size, value: Str, tick_length: TickLength) -> Mark {
   Mark { tick: nearest_tick(time, tick_length), value, exact: time }
 }
 
+// The tick of the last event or of the end, whichever is later.
+pub fn Track.last_placed(self) -> Size { max(@end else 0, @marks.map(mark => mark.tick).max() else 0) }
+
 pub type Body = track(Track) | step(Step)
 
 pub data Row { name: Text, body: Body }
