@@ -3,12 +3,15 @@
   --head: 224px;
   --tail: 196px;
   --margin: 30px;
+  --ruler: 44px;
   height: 100%;
   overflow: auto;
   scroll-padding-inline: calc(var(--head) + 12px) calc(var(--tail) + 12px);
   isolation: isolate;
   border-top: 1px solid var(--border);
 }
+
+.board.timed { --ruler: 56px }
 
 .sheet { min-width: calc(var(--head) + var(--least-width) + 2 * var(--margin) + var(--tail)) }
 .lanes { position: relative }
@@ -40,7 +43,7 @@
 .head.selected { background: var(--selected); box-shadow: inset 3px 0 var(--primary) }
 .lane .head { padding: 0 }
 .lane .head:not(.selected):has(.label:hover) { background: var(--secondary) }
-.lane { scroll-margin-top: 44px }
+.lane { scroll-margin-top: var(--ruler) }
 
 .label {
   position: static;
@@ -86,7 +89,8 @@
 }
 
 .setting input { flex: 1; min-width: 0; height: 18px; min-height: 0; margin: 0 }
-.setting small { width: 70px; line-height: 18px; text-align: right; white-space: nowrap }
+.setting small { min-width: 70px; line-height: 18px; text-align: right; white-space: nowrap }
+.setting span { display: block; line-height: 12px; color: var(--muted-foreground) }
 
 .record { position: absolute; right: 6px; bottom: 6px; color: var(--muted-foreground) }
 .record svg { width: 10px; height: 10px; color: var(--destructive); fill: currentColor }
@@ -97,7 +101,7 @@
   position: sticky;
   top: 0;
   z-index: 6;
-  height: 44px;
+  height: var(--ruler);
   background: var(--sidebar);
   box-shadow: inset 0 -1px var(--border);
 }
@@ -115,6 +119,14 @@
 
 .notch.covered { color: transparent }
 .notch.major { background-size: 1px 10px }
+
+.millis {
+  top: 7px;
+  translate: -50%;
+  font-size: 10px;
+  white-space: nowrap;
+  color: var(--muted-foreground);
+}
 
 .transport { display: flex; gap: 4px }
 .play { min-width: 80px }
@@ -136,7 +148,7 @@
 .scrubber::-moz-range-thumb { width: 28px; height: 44px; border: 0 }
 
 .knob {
-  top: 11px;
+  bottom: 11px;
   width: 30px;
   translate: -50%;
   border-radius: 6px;

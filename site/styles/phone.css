@@ -24,6 +24,6 @@
   .play svg { width: 16px; height: 16px }
   .label, .setting { padding-inline: 8px }
   .label small, .names b { overflow: hidden; text-overflow: ellipsis; white-space: nowrap }
-  .setting small { width: auto }
+  .setting small { min-width: 0 }
   .legend { max-width: 100vw }
 }

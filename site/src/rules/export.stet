@@ -12,13 +12,18 @@ const drop_label = "  dropped"
 
 pub fn plain_text(run: Run) -> Text {
   reasons = sentences(run).map(sentence => "- {sentence}")
-  paragraphs([run.bench.title, run.bench.note, diagram(run), reasons.join("\n")])
+  paragraphs([run.bench.title, run.bench.note, scale(run), diagram(run), reasons.join("\n")])
 }
 
 pub fn markdown(run: Run) -> Text {
   title = if run.bench.title.is_empty() { "" } else { "### {escaped(run.bench.title)}" }
   reasons = sentences(run).map(sentence => "- {escaped(sentence)}")
-  paragraphs([title, escaped(run.bench.note), "```text\n{diagram(run)}\n```", reasons.join("\n")])
+  drawing = "```text\n{diagram(run)}\n```"
+  paragraphs([title, escaped(run.bench.note), scale(run), drawing, reasons.join("\n")])
+}
+
+fn scale(run: Run) -> Text {
+  if run.bench.tick_length is some(size) { "A tick is {size} ms." } else { "" }
 }
 
 fn paragraphs(parts: [Text]) -> Text { parts.filter(part => not part.is_empty()).join("\n\n") }

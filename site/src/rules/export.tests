@@ -197,3 +197,15 @@ test "each event that a step gets and doesn't send on has one sentence, which na
     expect sentences.map(sentence => "{sentence.cut_text("”").0}”") == drops + waits
   }
 }
+
+test "both exports give the tick length, and the settings in milliseconds" {
+  run = run_of("tick 50ms\nlength 10\na: x@90ms\nb = delay(a, 2)")
+  drawing = """
+    tick  0    5    10
+    a     --x--------
+    b     ----x------   delay(a, 100ms)
+    """
+
+  expect plain_text(run) == "A tick is 50 ms.\n\n{drawing}"
+  expect markdown(run) == "A tick is 50 ms.\n\n```text\n{drawing}\n```"
+}

@@ -1,13 +1,16 @@
 // Says what a row does, and how much of it.
 import ./bench { Bench }
+import ./millis { TickLength, aside }
 import ./run { Run }
 import ./step { Step }
 
 pub fn meaning(bench: Bench, step: Step) -> Text {
   (first, second) = (bench.name(step.first), bench.name(step.second else step.first))
-  ticks = step.amount.with_noun("tick", "ticks")
+  in_ms = aside(step.amount, bench.tick_length)
+  ticks = step.amount.with_noun("tick", "ticks") + in_ms
   requests = if step.other_amount is some(other) {
-    "Each event from {first} is a request. They take {step.amount} and {other} ticks by turns."
+    both = "{step.amount}{in_ms} and {other} ticks{aside(other, bench.tick_length)}"
+    "Each event from {first} is a request. They take {both} by turns."
   } else {
     "Each event from {first} is a request that takes {ticks}."
   }
@@ -42,6 +45,16 @@ pub fn amounts(step: Step) -> Text {
     :count => step.amount.with_noun("event", "events")
     :latencies if step.other_amount is some(other) => "{step.amount}, {other} ticks"
     :ticks | :latencies => step.amount.with_noun("tick", "ticks")
+  }
+}
+
+// The same as a time, such as "150 ms", if it is one.
+pub fn waits(step: Step, tick_length: TickLength?) -> Text? {
+  size = try tick_length
+  match step.operation.setting {
+    :nothing | :count => none
+    :latencies if step.other_amount is some(other) => "{step.amount * size}, {other * size} ms"
+    :ticks | :latencies => "{step.amount * size} ms"
   }
 }
 

@@ -9,6 +9,11 @@ pub const tick_length_rule = "A tick is 1 to {max_tick_length} whole millisecond
 
 pub fn read_tick_length(text: Str) -> TickLength? { TickLength.of(try text.trim().to_int()) }
 
+// What follows a number of ticks in a sentence, such as " (300 ms)", if there's a tick length.
+pub fn aside(ticks: Size, tick_length: TickLength?) -> Text {
+  if tick_length is some(size) { " ({ticks * size} ms)" } else { "" }
+}
+
 pub fn nearest_tick(time: Size, tick_length: TickLength) -> Size {
   claim sits_on(time, result, tick_length)
 

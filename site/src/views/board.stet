@@ -9,7 +9,7 @@ import ./lane { Lane }
 import ./pieces { percent }
 
 pub view Board() {
-  <section class="board" aria-label="Timeline">
+  <section class="board" class.timed={document.bench.tick_length is not none} aria-label="Timeline">
     <div class="sheet" style.--least-width="{layout.least_width(document.bench.length)}px">
       <Ruler/>
       <div class="lanes" class.tracing={selection.event_id is not none}>

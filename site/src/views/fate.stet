@@ -1,6 +1,8 @@
 // Explains the selected event: where it came from, and what each step did with it.
 import icons { Icon }
 import ../rules/event { EventId }
+import ../rules/marks
+import ../rules/millis
 import ../rules/story { Line }
 import ../rules/trace
 import ../state/document
@@ -14,7 +16,7 @@ pub view Fate(id: EventId) {
   <section class="panel fate" aria-label="Fate">
     <h2>
       <span class="chip color-{marble.color}">{marble.event.value}</span>
-      " in {document.name(id.row)} at tick {id.tick}"
+      " in {document.name(id.row)} at tick {id.tick}{time_of(id)}"
     </h2>
     <p class="headline" role="status">
       for at, verdict in told.verdicts key at {
@@ -25,6 +27,15 @@ pub view Fate(id: EventId) {
       for at, line in told.lines key at { <StoryLine line={line}/> }
     </ol>
   </section>
+}
+
+fn time_of(id: EventId) -> Text {
+  bench = document.bench
+  if marks.mark_of(bench, id) is some(mark) and marks.get(bench, mark)?.exact is some(time) {
+    return " ({time} ms)"
+  }
+
+  millis.aside(id.tick, bench.tick_length)
 }
 
 pub view Origins(id: EventId) {

@@ -1,6 +1,9 @@
 // The bench's title and note, and the buttons that add to it.
 import icons { Icon }
 import widgets/menus
+import ../rules/bench { Problem }
+import ../rules/exact
+import ../rules/millis
 import ../rules/stack
 import ../state/document
 import ../state/editor
@@ -36,7 +39,11 @@ view Details() {
     (lengths + [document.bench.length]).sorted()
   }
 
-  <menus.Popover class="ghost" popup_label="Title, note and length" popup_class="about">
+  <menus.Popover
+    class="ghost"
+    popup_label="Title, note, length and tick length"
+    popup_class="about"
+  >
     view label() { <Icon name={icons.pencil}/>"Details" }
     <label>
       "Title"
@@ -61,5 +68,30 @@ view Details() {
         for length in @choices { <option value="{length}">"{length} ticks"</option> }
       </select>
     </label>
+    <TickLengthField/>
   </menus.Popover>
+}
+
+// Unlike the title, this waits for Enter, since the 1 on the way to 100 is a tick length too.
+view TickLengthField() {
+  <label>
+    "Tick length in ms"
+    <input
+      inputmode="numeric"
+      autocomplete="off"
+      placeholder="None"
+      aria-label="Tick length in ms"
+      value={document.bench.tick_length.map(size => "{size}") else ""}
+      on.change={apply_tick_length(value)}
+    />
+    <small>"From 1 to {millis.max_tick_length}, or empty for none. Press Enter to set it."</small>
+  </label>
+}
+
+fn apply_tick_length(text: Str) {
+  editor.attempt(bench => {
+    wanted = millis.read_tick_length(text)
+    if wanted is none and not text.is_blank() { fail Problem { message: millis.tick_length_rule } }
+    exact.with_tick_length(bench, wanted)
+  })
 }

@@ -1,5 +1,5 @@
 // Steps and questions that the page tests share.
-import test_tabs { BrowserTab, css }
+import test_tabs { BrowserTab, css, open_tab }
 
 // The events on the board in one row, as "cat@5 dog@9". They're read from what each is called.
 pub fn row_of(tab: BrowserTab, name: Str) -> Text {
@@ -38,6 +38,24 @@ pub fn drag_through(tab: BrowserTab, target: Str, ticks: [Int]) {
 pub fn open_bench(tab: BrowserTab, title: Str) {
   tab.click("Examples")
   tab.click(css("[role=menuitem] > span", text: title))
+}
+
+pub fn open_recipe(recipe: Str) -> BrowserTab { open_tab("/?bench={recipe.percent_encode()}") }
+
+// The open bench, as Edit as text would show it.
+pub fn recipe_of(tab: BrowserTab) -> Text {
+  tab.click("Export")
+  tab.click("Recipe")
+  tab.click("Copy")
+  tab.click("Close")
+  tab.copied() else ""
+}
+
+pub fn set_tick_length(tab: BrowserTab, text: Str) {
+  tab.click("Details")
+  tab.type("Tick length in ms", text)
+  tab.press("enter")
+  tab.click("Details")
 }
 
 // Opens the latest of "Your other benches".

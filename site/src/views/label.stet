@@ -32,7 +32,10 @@ pub view Label(row: Size) {
           amount={step.amount}
           on.slide={editor.adjust_step(row, Step { ..step, amount: value })}
         />
-        <small>{glossary.amounts(step)}</small>
+        <small>
+          {glossary.amounts(step)}
+          if glossary.waits(step, document.bench.tick_length) is some(waits) { <span>" {waits}"</span> }
+        </small>
       </div>
     }
     if @step is none { <RecordButton row={row}/> }

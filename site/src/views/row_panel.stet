@@ -4,6 +4,7 @@ import ../rules/bench { Track, max_name_size }
 import ../rules/event { Side }
 import ../rules/glossary
 import ../rules/marks
+import ../rules/millis
 import ../rules/recipe
 import ../rules/stack
 import ../rules/step { Operation, Step }
@@ -112,8 +113,8 @@ view StepSettings(row: Size, step: Step) {
   }
   if step.operation.setting == :latencies {
     other = step.other_amount else step.amount
-    <label>
-      "Every other one: {other}"
+    <label class.roomy={document.bench.tick_length is not none}>
+      "Every other one: {other}{millis.aside(other, document.bench.tick_length)}"
       <AmountSlider
         aria-label="Ticks for every other request"
         amount={other}

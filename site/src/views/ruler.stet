@@ -1,5 +1,6 @@
 // The ruler, which is also the slider that scrubs through time.
 import icons { Icon }
+import ../rules/millis
 import ../state/document
 import ../state/playhead
 import ./pieces { percent }
@@ -25,6 +26,11 @@ pub view Ruler() {
           if tick % 5 == 0 { "{tick}" }
         </span>
       }
+      if document.bench.tick_length is some(tick_length) {
+        for tick in 0..=document.bench.length by 5 {
+          <span class="millis" style.left="{percent(tick)}%" aria-hidden="true">"{tick * tick_length} ms"</span>
+        }
+      }
       <input
         id="playhead"
         class="scrubber"
@@ -39,7 +45,7 @@ pub view Ruler() {
         "{playhead.tick}"
       </span>
     </div>
-    <div class="tail"><strong>"After tick {playhead.tick}"</strong></div>
+    <div class="tail"><strong>"After tick {playhead.tick}{millis.aside(playhead.tick, document.bench.tick_length)}"</strong></div>
   </div>
 }
 
