@@ -3,7 +3,7 @@
 // An edit, a pasted recipe and a link all make their Bench by `Bench.new`, so they're all held to
 // the same checks.
 import ./millis { TickLength, nearest_tick, sits_on }
-import ./step { Step }
+import ./step { Step, max_amount }
 
 pub const min_length = 10
 pub const max_length = 120
@@ -28,7 +28,9 @@ pub fn Mark.at_time(time: Size, value: Str, tick_length: TickLength) -> Mark {
 }
 
 // The tick of the last event or of the end, whichever is later.
-pub fn Track.last_placed(self) -> Size { max(@end else 0, @marks.map(mark => mark.tick).max() else 0) }
+pub fn Track.last_placed(self) -> Size {
+  max(@end else 0, @marks.map(mark => mark.tick).max() else 0)
+}
 
 pub type Body = track(Track) | step(Step)
 
@@ -50,6 +52,11 @@ pub type Bench {
   claim every index, row in @rows {
     if row.body is :step(step) { reads_above(step, index) and step.second != step.first }
   }
+  claim every row in @rows {
+    if row.body is :step(step) {
+      step.amount <= max_amount and (step.other_amount else 1) <= max_amount
+    }
+  }
   // No event is placed where it would never be sent.
   claim every row in @rows {
     if row.body is :track(track) { is_in_time(track, @length) }
@@ -62,7 +69,7 @@ pub type Bench {
     }
   }
 
-spec fn is_in_time(track: Track, length: Int) -> Bool {
+pub spec fn is_in_time(track: Track, length: Int) -> Bool {
   last = track.end else length
   last <= length and every mark in track.marks { mark.tick <= last }
 }
@@ -198,6 +205,10 @@ fn is_nearest(exact: Size?, tick: Size?, tick_length: TickLength?) -> Bool {
 fn flaw_in_step(name: Str, step: Step, index: Size) -> Text? {
   if not reads_above(step, index) { return "{name} can only read rows that are above it." }
   if step.second == step.first { return "{name} needs two different rows to read." }
+  if max(step.amount, step.other_amount else 1) > max_amount {
+    return "A setting is from 1 to {max_amount}."
+  }
+
   if step.operation.reads_two() == (step.second is not none) { return none }
   "{step.operation.name} reads {if step.operation.reads_two() { "two rows" } else { "one row" }}."
 }

@@ -61,5 +61,12 @@ test "a stack that would multiply its events out of hand is refused" {
   expect refusal(rows) == "That's more than r9 has room to show."
 }
 
+test "a setting is at most 30" {
+  (amount, other_amount) = each((31, 30), (30, 31))
+  step = Step { operation: :queue, first: 0, amount, other_amount }
+  expect refusal([track("a", []), Row { name: "b", body: :step(step) }])
+    == "A setting is from 1 to 30."
+}
+
 expect refusal([]) == "A bench needs at least one track."
 expect refusal([track("a", [])], length: 9) == "A timeline is 10 to 120 ticks long."

@@ -2,7 +2,7 @@
 // changes.
 import ./bench { Bench, Body, Mark, Problem, Row, Track, max_length, min_length }
 import ./millis { TickLength, nearest_tick }
-import ./step { Amount, Step, max_amount, whole_ticks }
+import ./step { Amount, FineAmount, Step, max_amount, whole_ticks }
 
 // Whatever has no exact time counts as on its tick.
 pub fn time_of(mark: Mark, tick_length: TickLength) -> Size {
@@ -28,6 +28,43 @@ fn track_in_ticks(track: Track) -> Track {
     marks: track.marks.map(mark => Mark { tick: mark.tick, value: mark.value }),
     end: track.end,
   }
+}
+
+// The bench's rows with ticks of 1 ms, and everything at the time that it counts as.
+pub fn in_millis(bench: Bench, tick_length: TickLength) -> List<Row> {
+  claim result.size == bench.rows.size
+  claim every at, row in result { is_in_millis(bench.rows[at].body, tick_length, row.body) }
+
+  bench.rows.map(row => Row {
+    name: row.name,
+    body: match row.body {
+      :track(track) => :track(track_in_millis(track, tick_length))
+      :step(step) => :step(step_in_millis(step, tick_length))
+    },
+  })
+}
+
+spec fn is_in_millis(body: Body, tick_length: Int, fine: Body) -> Bool {
+  match (body, fine) {
+    (:track(was), :track(now)) => now.marks.size == was.marks.size
+      and (every at, mark in was.marks {
+        now.marks[at].value == mark.value and now.marks[at].tick == counts_as(mark, tick_length)
+      })
+      and now.end == ends_at(was, tick_length)
+    (:step(was), :step(now)) => is_scaled(was, tick_length, now, 1)
+    else => false
+  }
+}
+
+fn track_in_millis(track: Track, tick_length: TickLength) -> Track {
+  marks = track.marks.map(mark => Mark { tick: time_of(mark, tick_length), value: mark.value })
+  Track { marks, end: end_time(track, tick_length) }
+}
+
+fn step_in_millis(step: Step, tick_length: TickLength) -> Step {
+  if not step.operation.is_timed() { return step }
+  other_amount = step.other_amount.map(other => FineAmount(other * tick_length))
+  Step { ..step, amount: step.amount * tick_length, other_amount }
 }
 
 pub fn with_tick_length(bench: Bench, wanted: TickLength?) -> Bench fails Problem {

@@ -1,11 +1,11 @@
 // A plain model of every operation, which shares no code with them. It has no ticks to step
 // through and no state to hold: it sees whole streams at once, and says what comes of them.
 import ./beat { Ending, Held, Timer }
-import ./bench { Bench, Track }
+import ./bench { Row, Track }
 import ./event { Event, EventId, Reason, Side }
 import ./step { Step }
 
-pub data Stream { events: List<Event> = [], end: Size? = none }
+pub data Stream { events: List<Event> = [], end: Size? = none, lost: List<Loss> = [] }
 
 pub data Sending { tick: Size, value: Text, causes: List<EventId> }
 pub data Loss { event: EventId, tick: Size, reason: Reason, culprit: EventId? = none }
@@ -21,13 +21,14 @@ pub data Account {
   ending: Ending? = none,
 }
 
-const never_tick = 9999
+// This is later than a stack of queues can run to, even with ticks of 1 ms.
+const never_tick = 99_999_999
 
-// All that each row would ever send, and when it would finish.
-pub fn streams_of(bench: Bench) -> List<Stream> {
+// All that each row would ever send and drop, and when it would finish.
+pub fn streams_of(rows: [Row]) -> List<Stream> {
   var streams = List<Stream>()
-  for row in bench.row_numbers() {
-    account = match bench.rows[row].body {
+  for row in 0..rows.size {
+    account = match rows[row].body {
       :track(track) => placed(track)
       :step(step) =>
         account_of(step, streams[step.first], step.second.map(at => streams[at]) else Stream {})
@@ -40,7 +41,7 @@ pub fn streams_of(bench: Bench) -> List<Stream> {
       events.push(Event { id, value: sending.value, causes: sending.causes })
     }
 
-    streams.push(Stream { events, end: account.ending?.tick })
+    streams.push(Stream { events, end: account.ending?.tick, lost: account.lost })
   }
 
   streams

@@ -1,16 +1,21 @@
-// Plays a bench until no timer is left, which can be thousands of ticks past its timeline. So
-// unlike a Run, this skips the ticks in which a step has nothing to do, and keeps only what's sent.
+// Plays some rows until no timer is left, which can take millions of ticks if each is 1 ms. So
+// unlike a Run, this skips the ticks in which a row has nothing to do, and keeps only what's sent
+// and dropped.
 import ./beat { Beat }
-import ./bench { Bench, Row, Track }
-import ./event { Event }
+import ./bench { Row, Track }
+import ./event { Drop, Event }
 import ./run { Lane, is_played_out, values_at }
 import ./step { Step }
 import ./tick { Feed, play_tick }
 
 part proofs/playout
 
-// All that a row ever sends, and the tick that it finishes at.
-pub type Stream { pub readonly events: List<Event> = [], pub readonly end: Size? = none }
+// All that a row ever sends and drops, and the tick that it finishes at.
+pub type Stream {
+  pub readonly events: List<Event> = [],
+  pub readonly drops: List<Drop> = [],
+  pub readonly end: Size? = none,
+}
   claim is_in_order(@events)
 
 spec fn is_in_order(events: [Event]) -> Bool {
@@ -20,7 +25,9 @@ spec fn is_in_order(events: [Event]) -> Bool {
 }
 
 pub spec fn Stream.sums_up(self, lane: [Beat]) -> Bool {
-  @events == lane.flat_map(beat => beat.sent) and @end == lane.last()?.ending?.tick
+  @events == lane.flat_map(beat => beat.sent)
+    and @drops == lane.flat_map(beat => beat.dropped)
+    and @end == lane.last()?.ending?.tick
 }
 
 // It's given just the rows, so the length of the timeline can't come into it.
@@ -36,8 +43,8 @@ pub fn streams_of(rows: [Row]) -> List<Stream> {
 // Whether skipping has changed nothing, so that these are the streams that playing every tick
 // gives.
 pub spec fn are_right(streams: [Stream], rows: [Row]) -> Bool {
-  every bench: Bench, lanes: List<Lane> {
-    if bench.rows == rows and is_played_out(bench, lanes) {
+  every lanes: List<Lane> {
+    if is_played_out(rows, lanes) {
       every row, stream in streams { row < lanes.size and stream.sums_up(lanes[row]) }
     }
   }
@@ -45,8 +52,8 @@ pub spec fn are_right(streams: [Stream], rows: [Row]) -> Bool {
 
 fn stream_of(rows: [Row], row: Size, above: [Stream]) -> Stream {
   proved require above.size == row and row < rows.size and are_right(above, rows)
-  claim every bench: Bench, lanes: List<Lane> {
-    if bench.rows == rows and is_played_out(bench, lanes) { result.sums_up(lanes[row]) }
+  claim every lanes: List<Lane> {
+    if is_played_out(rows, lanes) { result.sums_up(lanes[row]) }
   }
 
   match rows[row].body {
@@ -64,19 +71,32 @@ fn of_track(track: Track, row: Size) -> Stream {
     if is_track_lane(track, row, lane) { result.sums_up(lane) }
   }
 
-  last = track.marks.map(mark => mark.tick).max() else 0
-  var events = List<Event>()
-  for tick in 0..last + 1 {
-    invariant is_in_order(events) and every event in events { event.id.tick < tick }
+  var events = List<Event>(), from = 0
+  while next_placed(track, from) is some(tick) {
+    invariant from >= 0 and is_in_order(events) and every event in events { event.id.tick < from }
     invariant every lane: Lane {
-      if is_track_lane(track, row, lane) { tick <= lane.size and events == sent_in(lane[..tick]) }
+      if is_track_lane(track, row, lane) { from <= lane.size and events == sent_in(lane[..from]) }
     }
 
+    proof track_is_silent(track, row, from, tick)
     events.extend(Beat.of_track(row, tick, values_at(track, tick), track.end).sent)
+    from = tick + 1
   }
 
-  proof track_falls_silent(track, row, last)
+  proof track_falls_silent(track, row, from)
   Stream { events, end: track.end }
+}
+
+fn next_placed(track: Track, from: Int) -> Size? {
+  claim if result is some(tick) {
+    tick >= from and any mark in track.marks { mark.tick == tick }
+  }
+
+  claim every mark in track.marks {
+    mark.tick < from or (result is some(tick) and tick <= mark.tick)
+  }
+
+  track.marks.map(mark => mark.tick).filter(tick => tick >= from).min()
 }
 
 fn of_step(step: Step, row: Size, first: Stream, second: Stream) -> Stream {
@@ -85,20 +105,21 @@ fn of_step(step: Step, row: Size, first: Stream, second: Stream) -> Stream {
   }
 
   var now = play_tick(step, Beat(row), first.feed(0), second.feed(0))
-  var events = copy now.sent
+  var events = copy now.sent, drops = copy now.dropped
   while next_busy_tick(now, first, second) is some(tick) {
     invariant is_in_order(events) and every event in events { event.id.tick <= now.tick }
     invariant every lane: Lane {
-      if is_step_lane(step, row, first, second, lane) { has_reached(now, events, lane) }
+      if is_step_lane(step, row, first, second, lane) { has_reached(now, events, drops, lane) }
     }
 
     proof skipping_is_safe(step, row, first, second, now, tick)
     now = play_tick(step, now.skipped_to(tick), first.feed(tick), second.feed(tick))
     events.extend(now.sent)
+    drops.extend(now.dropped)
   }
 
   proof stopping_is_safe(step, row, first, second, now)
-  Stream { events, end: now.ending?.tick }
+  Stream { events, drops, end: now.ending?.tick }
 }
 
 fn Stream.feed(self, tick: Size) -> Feed {

@@ -1,6 +1,6 @@
 // Plays a whole bench, and keeps every row's Beat for every tick.
 import ./beat { Beat }
-import ./bench { Bench, Body, Track }
+import ./bench { Bench, Body, Row, Track, is_in_time, reads_above }
 import ./event { Event, EventId }
 import ./tick { Feed, play_tick }
 
@@ -13,14 +13,22 @@ pub type Run { pub readonly bench: Bench, pub readonly lanes: List<Lane> }
     lane.size == @bench.length + 1 and is_played(@bench.rows[row].body, row, @lanes[..row], lane)
   }
 
-// Whether these are the lanes that come of playing a bench as a Run does, one tick at a time, and
-// going on past the end of its timeline until no timer is left.
-pub spec fn is_played_out(bench: Bench, lanes: [Lane]) -> Bool {
-  lanes.size == bench.rows.size and every row, lane in lanes {
+// Whether these are the lanes that come of playing some rows as a Run does, one tick at a time, and
+// going on past all that's placed until no timer is left.
+pub spec fn is_played_out(rows: [Row], lanes: [Lane]) -> Bool {
+  lanes.size == rows.size and every row, lane in lanes {
     lane.size == lanes[0].size
-      and lane.size > bench.length
-      and is_played(bench.rows[row].body, row, lanes[..row], lane)
+      and lane.size > 0
+      and is_playable(rows[row].body, row, lane.size - 1)
+      and is_played(rows[row].body, row, lanes[..row], lane)
       and lane[lane.size - 1].timers.is_empty()
+  }
+}
+
+spec fn is_playable(body: Body, row: Size, length: Int) -> Bool {
+  match body {
+    :track(track) => is_in_time(track, length)
+    :step(step) => reads_above(step, row)
   }
 }
 

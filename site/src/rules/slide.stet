@@ -18,7 +18,7 @@ pub fn outcome_of(bench: Bench) -> Outcome {
   }
 
   claim every lanes: List<Lane> {
-    if is_played_out(bench, lanes) {
+    if is_played_out(bench.rows, lanes) {
       every output in result { output.row < lanes.size and shows(output, lanes[output.row]) }
     }
   }

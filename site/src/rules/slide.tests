@@ -67,7 +67,7 @@ test "any event can be tried at every tick of its track, and at no more" (
 
 // What the plain model says of the outputs, on a timeline with no end.
 fn modeled(bench: Bench) -> Outcome {
-  streams = model.streams_of(bench)
+  streams = model.streams_of(bench.rows)
   bench.outputs().map(row => {
     (events, end) = (streams[row].events, streams[row].end)
     Output { row, values: events.map(it => it.value), ticks: events.map(it => it.id.tick), end }

@@ -1,9 +1,13 @@
 // The operations that can be stacked under the tracks, and their settings.
-import ./millis { TickLength }
+import ./millis { TickLength, max_tick_length }
 
 pub const max_amount = 30
 
+// A setting on a bench.
 pub type Amount = Int where 1 <= it <= max_amount
+
+// A setting as it's played, which at the exact times is in ticks of 1 ms.
+pub type FineAmount = Int where 1 <= it <= max_amount * max_tick_length
 
 // The setting that lasts just this many milliseconds, if there is one.
 pub fn whole_ticks(time: Size, tick_length: TickLength) -> Amount? {
@@ -44,9 +48,9 @@ pub data Step {
   operation: Operation,
   first: Size,
   second: Size? = none,
-  amount: Amount = 4,
+  amount: FineAmount = 4,
   // Every other request takes this long, if it's given.
-  other_amount: Amount? = none,
+  other_amount: FineAmount? = none,
 }
 
 pub fn Step.reads(self, row: Size) -> Bool { @first == row or @second == row }

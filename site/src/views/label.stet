@@ -63,12 +63,12 @@ fn sources(step: Step) -> Text {
     .join(", ")
 }
 
-pub view AmountSlider(amount: Amount, on.slide: Amount, ...input) {
+pub view AmountSlider(amount: Int, on.slide: Amount, ...input) {
   <input
     type="range"
     min="1"
     max={max_amount}
-    value={Int(amount)}
+    value={amount}
     on.input={if Amount.of(value) is some(chosen) { on.slide(chosen) }}
     on.change={editor.settle()}
     ...

@@ -1,7 +1,9 @@
-// Why skipping a step's idle ticks changes nothing. None of this is run.
+// Why skipping a row's idle ticks changes nothing. None of this is run.
 part of playout
 
 spec fn sent_in(lane: [Beat]) -> [Event] { lane.flat_map(beat => beat.sent) }
+
+spec fn dropped_in(lane: [Beat]) -> [Drop] { lane.flat_map(beat => beat.dropped) }
 
 spec fn Stream.is_busy(self, tick: Int) -> Bool {
   @end == tick or any event in @events { event.id.tick == tick }
@@ -42,33 +44,50 @@ fn beat_after(step: Step, row: Size, first: Stream, second: Stream, past: [Beat]
   play_tick(step, start, first.feed(past.size), second.feed(past.size))
 }
 
-spec fn has_reached(now: Beat, events: [Event], lane: [Beat]) -> Bool {
-  now.tick < lane.size and now == lane[now.tick] and events == sent_in(lane[..now.tick + 1])
+spec fn has_reached(now: Beat, events: [Event], drops: [Drop], lane: [Beat]) -> Bool {
+  now.tick < lane.size
+    and now == lane[now.tick]
+    and events == sent_in(lane[..now.tick + 1])
+    and drops == dropped_in(lane[..now.tick + 1])
 }
 
-proof fn track_falls_silent(track: Track, row: Size, last: Size) {
-  require every mark in track.marks { mark.tick <= last }
+// A track sends nothing from one tick until the next on which something is placed.
+proof fn track_is_silent(track: Track, row: Size, from: Size, to: Size) {
+  require from <= to and every mark in track.marks { mark.tick < from or to <= mark.tick }
   claim every lane: Lane {
-    if is_track_lane(track, row, lane) and last < lane.size {
-      sent_in(lane) == sent_in(lane[..last + 1])
+    if is_track_lane(track, row, lane) and to <= lane.size {
+      sent_in(lane[..to]) == sent_in(lane[..from])
     }
   } by {
-    if is_track_lane(track, row, lane) and last < lane.size {
-      track_stays_silent(track, row, lane, last, lane.size)
+    if is_track_lane(track, row, lane) and to <= lane.size {
+      track_stays_silent(track, row, lane, from, to)
     }
   }
 }
 
-proof fn track_stays_silent(track: Track, row: Size, lane: [Beat], last: Size, ticks: Size) {
-  require is_track_lane(track, row, lane) and last < ticks <= lane.size
-  require every mark in track.marks { mark.tick <= last }
-  decreases ticks
-  claim sent_in(lane[..ticks]) == sent_in(lane[..last + 1])
-
-  if ticks > last + 1 { track_stays_silent(track, row, lane, last, ticks - 1) }
+proof fn track_falls_silent(track: Track, row: Size, from: Size) {
+  require every mark in track.marks { mark.tick < from }
+  claim every lane: Lane {
+    if is_track_lane(track, row, lane) and from <= lane.size {
+      sent_in(lane) == sent_in(lane[..from])
+    }
+  } by {
+    if is_track_lane(track, row, lane) and from <= lane.size {
+      track_stays_silent(track, row, lane, from, lane.size)
+    }
+  }
 }
 
-// Until it's next busy, a step sends nothing and stays as it is.
+proof fn track_stays_silent(track: Track, row: Size, lane: [Beat], from: Size, to: Size) {
+  require is_track_lane(track, row, lane) and from <= to <= lane.size
+  require every mark in track.marks { mark.tick < from or to <= mark.tick }
+  decreases to
+  claim sent_in(lane[..to]) == sent_in(lane[..from])
+
+  if to > from { track_stays_silent(track, row, lane, from, to - 1) }
+}
+
+// Until it's next busy, a step sends and drops nothing, and stays as it is.
 proof fn idles(
   step: Step,
   row: Size,
@@ -83,6 +102,7 @@ proof fn idles(
   decreases to
   claim to == from or lane[to] == lane[from].skipped_to(to)
   claim sent_in(lane[..to + 1]) == sent_in(lane[..from + 1])
+  claim dropped_in(lane[..to + 1]) == dropped_in(lane[..from + 1])
 
   if to > from {
     idles(step, row, first, second, lane, from, to - 1)
@@ -124,6 +144,7 @@ proof fn skipping_is_safe(
       to < lane.size
         and lane[to - 1].next() == now.skipped_to(to)
         and sent_in(lane[..to + 1]) == sent_in(lane[..now.tick + 1]) + lane[to].sent
+        and dropped_in(lane[..to + 1]) == dropped_in(lane[..now.tick + 1]) + lane[to].dropped
     }
   } by {
     if is_step_lane(step, row, first, second, lane) and lane.get(now.tick) == now {
@@ -137,7 +158,9 @@ proof fn stopping_is_safe(step: Step, row: Size, first: Stream, second: Stream, 
   require every tick: Size { tick <= now.tick or not is_busy(now, first, second, tick) }
   claim every lane: Lane {
     if is_step_lane(step, row, first, second, lane) and lane.get(now.tick) == now {
-      sent_in(lane) == sent_in(lane[..now.tick + 1]) and lane.last()?.ending == now.ending
+      sent_in(lane) == sent_in(lane[..now.tick + 1])
+        and dropped_in(lane) == dropped_in(lane[..now.tick + 1])
+        and lane.last()?.ending == now.ending
     }
   } by {
     if is_step_lane(step, row, first, second, lane) and lane.get(now.tick) == now {
@@ -155,20 +178,20 @@ proof fn streams_feed_as_lanes_do(rows: [Row], above: [Stream], step: Step, seco
     second == Stream {}
   }
 
-  claim every bench: Bench, lanes: List<Lane> {
-    if bench.rows == rows and is_played_out(bench, lanes) {
+  claim every lanes: List<Lane> {
+    if is_played_out(rows, lanes) {
       is_step_lane(step, above.size, above[step.first], second, lanes[above.size])
     }
   } by {
-    if bench.rows == rows and is_played_out(bench, lanes) {
-      feeds_as_its_lane_does(bench, lanes, step.first, above[step.first])
-      if step.second is some(source) { feeds_as_its_lane_does(bench, lanes, source, second) }
+    if is_played_out(rows, lanes) {
+      feeds_as_its_lane_does(rows, lanes, step.first, above[step.first])
+      if step.second is some(source) { feeds_as_its_lane_does(rows, lanes, source, second) }
     }
   }
 }
 
-proof fn feeds_as_its_lane_does(bench: Bench, lanes: [Lane], row: Size, stream: Stream) {
-  require is_played_out(bench, lanes) and row < lanes.size and stream.sums_up(lanes[row])
+proof fn feeds_as_its_lane_does(rows: [Row], lanes: [Lane], row: Size, stream: Stream) {
+  require is_played_out(rows, lanes) and row < lanes.size and stream.sums_up(lanes[row])
   claim stream.is_over_by(lanes[row].size)
   claim every tick, beat in lanes[row] {
     stream.feed(tick) == Feed { events: beat.sent, is_finished: beat.is_finished() }
@@ -181,7 +204,7 @@ proof fn feeds_as_its_lane_does(bench: Bench, lanes: [Lane], row: Size, stream: 
   }
 
   prove every tick, beat in lane { stream.feed(tick).is_finished == beat.is_finished() } by {
-    ending_is_kept(bench, lanes, row, tick, lane.size - 1)
+    ending_is_kept(rows, lanes, row, tick, lane.size - 1)
   }
 }
 
@@ -200,10 +223,10 @@ proof fn sent_by_tick(lane: [Beat], tick: Size) {
   }
 }
 
-proof fn ending_is_kept(bench: Bench, lanes: [Lane], row: Size, tick: Size, later: Size) {
-  require is_played_out(bench, lanes) and row < lanes.size and tick <= later < lanes[row].size
+proof fn ending_is_kept(rows: [Row], lanes: [Lane], row: Size, tick: Size, later: Size) {
+  require is_played_out(rows, lanes) and row < lanes.size and tick <= later < lanes[row].size
   decreases later
   claim lanes[row][tick].is_finished() == (lanes[row][later].ending is some(it) and it.tick <= tick)
 
-  if later > tick { ending_is_kept(bench, lanes, row, tick, later - 1) }
+  if later > tick { ending_is_kept(rows, lanes, row, tick, later - 1) }
 }
