@@ -8,9 +8,20 @@ pub data MarkId { row: Size, index: Size }
 
 pub fn get(bench: Bench, id: MarkId) -> Mark? { (try bench.track(id.row)).marks.get(id.index) }
 
+// Every placed event, by track and then in the order that they were placed.
+pub fn all(bench: Bench) -> List<MarkId> {
+  bench.row_numbers().flat_map(row => {
+    List.filled_by(bench.track(row)?.marks.size else 0, index => MarkId { row, index })
+  })
+}
+
 pub fn event_of(bench: Bench, id: MarkId) -> EventId? {
   track = try bench.track(id.row)
-  tick = (try track.marks.get(id.index)).tick
+  if id.index < track.marks.size { event_on(track, id) } else { none }
+}
+
+pub fn event_on(track: Track, id: MarkId) -> EventId {
+  tick = track.marks[id.index].tick
   EventId { row: id.row, tick, turn: track.marks[..id.index].count(mark => mark.tick == tick) }
 }
 

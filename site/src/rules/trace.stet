@@ -73,15 +73,26 @@ pub fn descendants(run: Run, id: EventId) -> List<Event> {
 
 // These events, and all that they were made from.
 pub fn with_ancestors(run: Run, ids: [EventId]) -> Set<EventId> {
-  var found = Set.of(ids)
-  for row in reverse 0..run.lanes.size {
-    for event in run.events(row) {
-      if not found.has(event.id) { continue }
-      for cause in event.causes { found.add(cause) }
-    }
+  leading_to(run.bench.row_numbers().flat_map(row => run.events(row)), ids)
+}
+
+// The same, given all the events of every row, from the top down.
+pub fn leading_to(events: [Event], ends: [EventId]) -> Set<EventId> {
+  claim every id: EventId { result.has(id) == leads_to(events, id, ends) }
+
+  var found = Set.of(ends)
+  for event in reverse events {
+    if not found.has(event.id) { continue }
+    for cause in event.causes { found.add(cause) }
   }
 
   found
+}
+
+// Whether an event is one of the `ends`, or a cause of an event that leads to one further down.
+pub spec fn leads_to(events: [Event], id: EventId, ends: [EventId]) -> Bool {
+  top = events.first() else return ends.has(id)
+  leads_to(events[1..], id, ends) or (top.causes.has(id) and leads_to(events[1..], top.id, ends))
 }
 
 // The events on the input tracks that caused this one, earliest first.
