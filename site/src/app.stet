@@ -7,6 +7,7 @@ import ./state/commands
 import ./views/toolbar { Toolbar }
 import ./views/inspector { Inspector }
 import ./views/board { Board }
+import ./views/caution { RoundingWarning }
 import ./views/heading { Heading }
 
 // The built site works in any folder.
@@ -23,7 +24,7 @@ view Page() {
     <Heading/>
     <Panes class="workspace" panes={layout} is_stacked>
       view pane(index) {
-        if index == 0 { <Board/> } else { <Inspector/> }
+        if index == 0 { <div class="upper"><Board/><RoundingWarning/></div> } else { <Inspector/> }
       }
     </Panes>
     <toasts.ToastList/>

@@ -4,7 +4,8 @@
   --tail: 196px;
   --margin: 30px;
   --ruler: 44px;
-  height: 100%;
+  flex: 1;
+  min-height: 0;
   overflow: auto;
   scroll-padding-inline: calc(var(--head) + 12px) calc(var(--tail) + 12px);
   isolation: isolate;
@@ -363,3 +364,23 @@ button.finish:hover { background-size: 5px 100% }
 .legend .marble { scale: 0.85 }
 .legend .bar { width: 28px }
 .legend .finish { width: 8px; height: 20px }
+
+/* The warning about rounding. A long one scrolls, so that the board keeps most of its room. */
+.rounding {
+  flex: none;
+  box-sizing: border-box;
+  max-height: min(30%, 9rem);
+  padding: 8px 16px;
+  overflow: auto;
+  overflow-wrap: anywhere;
+  outline-offset: -2px;
+  border-top: 1px solid var(--warning-mark);
+  background: color-mix(in oklab, var(--warning-mark) 12%, var(--background));
+}
+
+.rounding h2 { margin: 0; font-size: 1rem }
+.rounding ul { margin: 2px 0 0; padding-left: 38px }
+.rounding li { margin: 0 }
+
+.rounding h2, .exact-fate { display: grid; grid-template-columns: 16px 1fr; gap: 6px }
+:is(.rounding h2, .exact-fate) svg { width: 16px; height: 1lh; color: var(--warning) }

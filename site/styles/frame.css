@@ -35,6 +35,7 @@
 .heading p { margin: 2px 0 0; color: var(--muted-foreground) }
 
 .workspace { flex: 1; min-height: 0 }
+.upper { display: flex; flex-direction: column; height: 100% }
 
 .about { --popover-width: 24rem }
 .about label + label { margin-top: 10px }

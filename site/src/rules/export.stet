@@ -3,24 +3,33 @@
 // Each column is a tick. Whatever shares a tick is read downward, in the order that it happened.
 import ./event { Drop }
 import ./recipe
+import ./rounding
 import ./run { Run }
 import ./story
 import ./trace
+import ./warning
 
 const symbols = "abcdefghijklmnopqrstuvwxyzABCDEFGHIJKLMNOPQRSTUVWXYZ0123456789"
 const drop_label = "  dropped"
 
 pub fn plain_text(run: Run) -> Text {
-  reasons = sentences(run).map(sentence => "- {sentence}")
-  paragraphs([run.bench.title, run.bench.note, scale(run), diagram(run), reasons.join("\n")])
+  paragraphs([run.bench.title, run.bench.note, scale(run), diagram(run), remarks(run)])
 }
 
 pub fn markdown(run: Run) -> Text {
   title = if run.bench.title.is_empty() { "" } else { "### {escaped(run.bench.title)}" }
-  reasons = sentences(run).map(sentence => "- {escaped(sentence)}")
   drawing = "```text\n{diagram(run)}\n```"
-  paragraphs([title, escaped(run.bench.note), scale(run), drawing, reasons.join("\n")])
+  paragraphs([title, escaped(run.bench.note), scale(run), drawing, escaped(remarks(run))])
 }
+
+// What goes under the diagram.
+fn remarks(run: Run) -> Text {
+  reasons = bulleted(sentences(run))
+  found = rounding.warning_for(run.bench) else return reasons
+  paragraphs([reasons, warning.headline, bulleted(warning.sentences(run.bench, found))])
+}
+
+fn bulleted(lines: [Text]) -> Text { lines.map(line => "- {line}").join("\n") }
 
 fn scale(run: Run) -> Text {
   if run.bench.tick_length is some(size) { "A tick is {size} ms." } else { "" }

@@ -209,3 +209,17 @@ test "both exports give the tick length, and the settings in milliseconds" {
   expect plain_text(run) == "A tick is 50 ms.\n\n{drawing}"
   expect markdown(run) == "A tick is 50 ms.\n\n```text\n{drawing}\n```"
 }
+
+test "the warning comes last, and is escaped in Markdown" {
+  run = run_of("tick 100ms\nlength 10\nclicks: a@740ms b@1030ms\ngestures = batch(clicks, 300ms)")
+  last = """
+    - gestures is still holding “b” when the timeline ends. Its timer is due at tick 13.
+
+    Rounding to ticks changes the answer. At the exact times:
+
+    - gestures sends “[a,b]”. By ticks, it sends “[a]” “[b]”.
+    """
+
+  expect plain_text(run).ends_with(last)
+  expect markdown(run).ends_with(last.replace("[", "\\[").replace("]", "\\]"))
+}

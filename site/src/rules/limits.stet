@@ -1,7 +1,7 @@
 // Says what happens just past each end of an event's slide.
 import ./bench { Bench }
 import ./slide { Outcome, Output, Slide }
-import ./story { listed }
+import ./story { listed, quoted }
 
 // The nearest tick on one side at which more than the output's timing is different.
 pub data Limit { tick: Size, text: Text }
@@ -37,8 +37,6 @@ fn change_in(now: [Text], then: [Text]) -> Text {
 
   if now.is_empty() { "also sends {quoted(then)}" } else { "loses {quoted(now)}" }
 }
-
-fn quoted(values: [Text]) -> Text { values.map(value => "“{value}”").join(" ") }
 
 expect change_in(["a", "b"], ["a", "x", "b"]) == "also sends “x”"
 expect change_in(["a", "a"], ["a"]) == "loses “a”"

@@ -121,6 +121,8 @@ pub fn quote(run: Run, id: EventId) -> Text {
   "“{run.event(id)?.value else panic("there's no such event")}”"
 }
 
+pub fn quoted(values: [Text]) -> Text { values.map(value => "“{value}”").join(" ") }
+
 // Joins some words as "a, b and c".
 pub fn listed(words: [Text]) -> Text {
   if words.size < 2 { return words.join("") }

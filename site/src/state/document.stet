@@ -8,6 +8,7 @@ import ../rules/event { EventId }
 import ../rules/layout { Marble }
 import ../rules/recents { Deletion, Entry }
 import ../rules/recipe
+import ../rules/rounding
 import ../rules/run { Run }
 
 data Saved { recipes: List<Text> = [] }
@@ -35,6 +36,7 @@ live is_mid_step = @before_step is some(before) and before != @bench
 
 pub live played = Run(@bench)
 pub live rows = layout.lay_out(@played)
+pub live warning = rounding.warning_for(@bench)
 
 // A view may be drawn once more for a row or an event that an edit has just taken away.
 pub fn name(row: Size) -> Text { @bench.rows.get(row)?.name else "" }

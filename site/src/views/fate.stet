@@ -7,6 +7,7 @@ import ../rules/story { Line }
 import ../rules/trace
 import ../state/document
 import ../state/playhead
+import ./caution { ExactFate }
 import ./chips { EventChip }
 
 pub view Fate(id: EventId) {
@@ -23,6 +24,7 @@ pub view Fate(id: EventId) {
         <span class="tone-{verdict.tone.name}">"{verdict.text} "</span>
       }
     </p>
+    <ExactFate id={id}/>
     <ol class="journey">
       for at, line in told.lines key at { <StoryLine line={line}/> }
     </ol>
