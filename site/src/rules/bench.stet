@@ -13,7 +13,7 @@ pub const max_value_size = 12
 
 // Steps that combine can multiply events and their values, so that a dozen rows could hang the
 // page. These limit what one row might send.
-const max_events = 120
+pub const max_events = 120
 const max_values_in_event = 600
 
 // An event that someone has placed. Those at the same tick are sent in the order of their list.
@@ -168,8 +168,10 @@ fn is_name(name: Str) -> Bool {
     and name.bytes.all(byte => byte is 'a'..='z' | 'A'..='Z' | '0'..='9' | '_')
 }
 
+pub const value_rule = "A value is 1 to {max_value_size} characters with no spaces, and can't be just a bar."
+
 // A bar is kept for the end of a stream.
-fn is_value(value: Str) -> Bool {
+pub fn is_value(value: Str) -> Bool {
   1 <= value.char_count() <= max_value_size and value != "|" and value.bytes.all(byte => byte > ' ')
 }
 
@@ -183,7 +185,7 @@ fn flaw_in_track(name: Str, track: Track, length: Size) -> Text? {
   }
 
   if track.marks.all(mark => is_value(mark.value)) { return none }
-  "A value is 1 to {max_value_size} characters with no spaces, and can't be just a bar."
+  value_rule
 }
 
 fn flaw_in_times(name: Str, track: Track, tick_length: TickLength?) -> Text? {
