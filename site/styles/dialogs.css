@@ -11,6 +11,10 @@
 .exported { height: 52dvh; overflow: auto; border-radius: var(--radius); background: var(--muted) }
 .mistake { min-height: 3em; color: var(--destructive) }
 
+.log-dialog { --code-max-height: 36dvh; --code-min-height: 10rem }
+.tick-length { display: flex; gap: 8px; align-items: center }
+.tick-length input { width: 6em }
+
 .help .columns { --gap: 32px }
 .help h3 { margin: 16px 0 4px; font-size: 1rem }
 .help h3:first-child { margin-top: 0 }

@@ -8,11 +8,14 @@ import ../rules/stack
 import ../state/document
 import ../state/editor
 import ./fields { TextField }
+import ./log_dialog { LogDialog }
 import ./operation_menu { OperationMenu }
 
 const lengths: List<Int> = [20, 30, 40, 60, 80, 120]
 
 pub view Heading() {
+  var is_pasting = false
+
   <header class="heading">
     <hgroup>
       <h1>{document.bench.shown_title()}</h1>
@@ -20,6 +23,9 @@ pub view Heading() {
     </hgroup>
     <div class="additions">
       <Details/>
+      <button class="ghost paste" aria-label="Paste a log" on.click={@is_pasting = true}>
+        <Icon name={icons.clipboard_paste}/><span class="wide-only">"Paste a log"</span>
+      </button>
       <button on.click={editor.restack(bench => stack.add_track(bench))}>
         <Icon name={icons.plus}/>"Add track"
       </button>
@@ -30,6 +36,7 @@ pub view Heading() {
       </OperationMenu>
     </div>
   </header>
+  if @is_pasting { <LogDialog on.close={@is_pasting = false}/> }
 }
 
 view Details() {

@@ -6,6 +6,7 @@ import ../rules/recipe { Mistake }
 import ../state/document
 import ../state/editor
 import ../state/selection
+import ./mistake { MistakeLine, underline }
 
 // Only Cancel throws away what has been typed. A click outside doesn't, and nor does Escape, which
 // is also the keyboard's way out of the field.
@@ -35,19 +36,16 @@ pub view RecipeDialog(on.close) {
     <h2>"Edit as text"</h2>
     <p class="muted">
       "A track lists each event as " <code>"value@tick"</code> ", with " <code>"|"</code>
-      " for its end. A step reads the rows above it. Tab indents, so press Escape first to reach the buttons."
+      " for its end. A step reads the rows above it. With a line such as " <code>"tick 50ms"</code>
+      ", times and settings can be written as " <code>"300ms"</code>
+      ". Tab indents, so press Escape first to reach the buttons."
     </p>
     <code_view.CodeField
       aria-label="Recipe"
       value={edit @draft}
       marks={underline(@draft, @mistake)}
     />
-    <p class="mistake" role="status">
-      if @mistake is some(found) {
-        if found.line is some(line) { "Line {line}: " }
-        {found.message}
-      }
-    </p>
+    <MistakeLine mistake={@mistake}/>
     <footer>
       <button on.click={on.close()}>"Cancel"</button>
       <button class="primary" disabled={@mistake is not none} on.click={apply()}>"Apply"</button>
@@ -58,9 +56,4 @@ pub view RecipeDialog(on.close) {
 fn mistake_in(text: Str) -> Mistake? {
   _ = recipe.read(text) catch mistake { return mistake }
   none
-}
-
-fn underline(text: Str, mistake: Mistake?) -> List<code_view.Mark> {
-  line = mistake?.line else return []
-  [code_view.Mark { line, start: 0, end: text.lines().get(line - 1)?.size else 0 }]
 }
