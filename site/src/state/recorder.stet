@@ -1,6 +1,7 @@
 // Records real keystrokes onto a track while the playhead runs. A take is one step for Undo.
 import ../rules/bench { Mark }
 import ../rules/marks
+import ./document
 import ./editor
 import ./playhead
 import ./selection
@@ -9,12 +10,15 @@ import ./selection
 // ends.
 var is_first_key = true
 
-pub fn start(row: Size) {
+// When Record was pressed. The browser stamps each key on that same clock as it's pressed, so a
+// page that's busy drawing doesn't make one late.
+var began = 0.0
+
+pub fn start(row: Size, press: PointerEvent) {
   editor.begin_recording(row)
-  @is_first_key = true
+  (@is_first_key, @began) = (true, press.time_stamp)
   selection.select(:nothing)
-  playhead.go_to(0)
-  playhead.toggle_playing()
+  playhead.begin_take()
 
   // If the button kept the focus, a space typed just after the take would start another over it.
   Window.focus("playhead")
@@ -30,13 +34,23 @@ pub fn hear(key: KeyEvent) -> Bool {
   if key.key == "Escape" {
     stop()
   } else if key.key.char_count() == 1 {
-    take_down(row, Mark { tick: playhead.tick, value: value_of(key.key) })
+    mark = mark_for(key)
+
+    // The take's time can run out before the playhead has caught up.
+    if mark.tick <= document.bench.length { take_down(row, mark) }
   } else {
     return false
   }
 
   key.prevent_default()
   true
+}
+
+fn mark_for(key: KeyEvent) -> Mark {
+  value = value_of(key.key)
+  tick_length = document.bench.tick_length else return Mark { tick: playhead.tick, value }
+  time = max(0.0, key.time_stamp - @began).round().to_int() else panic("a key has no time")
+  Mark.at_time(time, value, tick_length)
 }
 
 fn take_down(row: Size, mark: Mark) {

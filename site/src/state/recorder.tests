@@ -1,5 +1,5 @@
 import test_tabs { css, open_tab, wait }
-import ../views/helpers { open_bench, open_own_bench, row_of }
+import ../views/helpers { open_bench, open_own_bench, open_recipe, recipe_of, row_of }
 
 with test_tabs
 
@@ -108,4 +108,48 @@ test "a take has each character typed during it, or says why not, and none from 
   for key in after { tab.press(key.key) }
   kept = if typed.is_empty() { "old@5" } else { typed[..min(typed.size, 4)].join(" ") }
   expect row_of(tab, "keys") == kept
+}
+
+const real_time = "tick 20ms\nlength 120\nkeys:"
+
+test "with a tick length, a take runs in real time and keeps each key's exact time" {
+  tab = open_recipe(real_time)
+  wait(777ms)
+  tab.click(record)
+  wait(100ms)
+  tab.press("a")
+  wait(145ms)
+  tab.press("b")
+  expect row_of(tab, "keys") == "a@5 b@12" and tab.value("Playhead") == "12"
+  wait(2145ms)
+  expect tab.attribute(record, "aria-pressed") == "true"
+  wait(20ms)
+  expect tab.attribute(record, "aria-pressed") == "false" and tab.value("Playhead") == "120"
+  tab.press("c")
+  expect recipe_of(tab) == "{real_time} a@100ms b@245ms"
+  tab.click("Undo")
+  expect recipe_of(tab) == real_time
+}
+
+test "a key sits on its nearest tick, even one that the playhead hasn't reached" {
+  tab = open_recipe("tick 1000ms\nlength 10\nkeys:")
+  tab.click(record)
+  wait(1500ms)
+  tab.press("a")
+  expect row_of(tab, "keys") == "a@2" and tab.value("Playhead") == "1"
+}
+
+test "Play keeps its speed, and a take that interrupts it begins at 0" {
+  tab = open_recipe(real_time)
+  tab.click("Play")
+  wait(1100ms)
+  expect tab.value("Playhead") == "5"
+  tab.click(record)
+  wait(50ms)
+  expect tab.value("Playhead") == "2"
+
+  // Another edit ends the take, and leaves the playhead playing.
+  tab.click("Add track")
+  wait(500ms)
+  expect tab.value("Playhead") == "4"
 }

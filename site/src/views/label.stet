@@ -49,7 +49,7 @@ view RecordButton(row: Size) {
     class="ghost small record wide-only"
     aria-label="Record keys onto {document.name(row)}"
     aria-pressed={@is_on}
-    on.click={if @is_on { recorder.stop() } else { recorder.start(row) }}
+    on.click={if @is_on { recorder.stop() } else { recorder.start(row, event) }}
   >
     <Icon name={icons.circle}/>
     if @is_on { "Type now…" } else { "Record" }
