@@ -50,6 +50,14 @@ test "the help says that the bands look past the end of the timeline" {
   expect tab.has_text(css(".help"), "They let time run on until no timer is left")
 }
 
+test "the help explains milliseconds, logs and the warning" {
+  tab = open_tab("/")
+  tab.click("Help")
+  for topic in ["Milliseconds", "Paste a log", "When rounding matters"] {
+    expect tab.texts(css(".help h3")).has(topic)
+  }
+}
+
 test "the page fits a phone, and only the timeline scrolls sideways" {
   tab = open_tab("/")
   tab.resize(360, 740)

@@ -16,6 +16,8 @@
 .tick-length input { width: 6em }
 
 .help .columns { --gap: 32px }
+.help h2 { outline: none }
+.help code { white-space: nowrap }
 .help h3 { margin: 16px 0 4px; font-size: 1rem }
 .help h3:first-child { margin-top: 0 }
 .help :is(p, ul, ol) { margin: 4px 0 }

@@ -168,7 +168,8 @@ fn is_name(name: Str) -> Bool {
     and name.bytes.all(byte => byte is 'a'..='z' | 'A'..='Z' | '0'..='9' | '_')
 }
 
-pub const value_rule = "A value is 1 to {max_value_size} characters with no spaces, and can't be just a bar."
+pub const value_rule =
+  "A value is 1 to {max_value_size} characters with no spaces, and can't be just a bar."
 
 // A bar is kept for the end of a stream.
 pub fn is_value(value: Str) -> Bool {

@@ -42,11 +42,11 @@ pub const typing = """
 
 // A tick of a few milliseconds makes ties between exact times common.
 pub table Grain | tick_length: TickLength {
-  finest | 1
-  even | 4
-  odd | 5
-  usual | 50
-  coarsest | 1000
+  finest        | 1
+  even          | 4
+  odd           | 5
+  usual         | 50
+  coarsest      | 1000
 }
 
 // The events and then the end of each track take the `offsets` in turn. One with an offset gets an

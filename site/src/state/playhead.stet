@@ -11,7 +11,12 @@ pub var is_playing = false
 
 // A take runs in real time, from when it began, if the bench has a tick length.
 var take_began = Clock.monotonic()
-live real_tick: TickLength? = if editor.recording is none { none } else { document.bench.tick_length }
+
+live real_tick: TickLength? = if editor.recording is none {
+  none
+} else {
+  document.bench.tick_length
+}
 
 // The timeline may have been made shorter since the playhead was moved.
 pub live tick: Size = min(@position, document.bench.length)
@@ -30,7 +35,9 @@ pub fn toggle_playing() {
   @is_playing = not @is_playing
 }
 
-pub fn begin_take() { (@position, @is_playing, @take_began) = (0, true, Clock.monotonic()) }
+pub fn begin_take() {
+  (@position, @is_playing, @take_began) = (0, true, Clock.monotonic())
+}
 
 task play {
   run while @is_playing

@@ -19,10 +19,11 @@ pub view Legend() {
 
 pub view HelpDialog(on.close) {
   <dialog.Dialog class="wide-dialog help" aria-label="How the bench works" on.close={on.close()}>
-    <h2>"How the bench works"</h2>
+    <h2 tabindex="-1" autofocus>"How the bench works"</h2>
     <div class="columns">
-      <div><Rules/></div>
+      <div><Rules/><Rounding/></div>
       <div>
+        <Milliseconds/>
         <h3>"Keys"</h3>
         <p>"The arrow keys move the event that has the focus, by five ticks with Shift."</p>
         <p>"F8 goes to a notice's button, such as the one that puts back a deleted bench."</p>
@@ -56,5 +57,40 @@ view Rules() {
   </p>
   <p>
     "The bands that show how far an event can slide look further. They let time run on until no timer is left, so a value that's only late isn't lost."
+  </p>
+}
+
+view Milliseconds() {
+  <h3>"Milliseconds"</h3>
+  <p>
+    "Give a bench a tick length in Details, or by the recipe line " <code>"tick 50ms"</code>
+    ". A recipe can then give an event or an end an exact time, as in " <code>"ca@290ms"</code>
+    ", and a setting as " <code>"300ms"</code> ", if that's 1 to 30 whole ticks."
+  </p>
+  <p>
+    "An exact time sits on the nearest tick, with halves going up, and is kept until you move it to another. Whatever has none counts as on its tick, but a track never ends before its last event."
+  </p>
+  <p>
+    "Changing the tick length keeps every time and setting in milliseconds, or is refused if that breaks a limit. Giving the first one, or removing it, changes no tick, and removing it forgets the exact times."
+  </p>
+  <p>"With a tick length, Record runs in real time and keeps each key's exact time."</p>
+  <h3>"Paste a log"</h3>
+  <p>
+    "Each line has a time in milliseconds, a track's name and a value of up to 12 characters, as in "
+    <code>"290 keys ca"</code> ". The value " <code>"|"</code>
+    " ends the track. Fractions are dropped, and the earliest time becomes 0."
+  </p>
+  <p>
+    "The log replaces what's on each track that it names, and a new name adds a track. The timeline grows until no timer is left, up to 120 ticks. One Undo takes it all back, and a log that's refused changes nothing."
+  </p>
+}
+
+view Rounding() {
+  <h3>"When rounding matters"</h3>
+  <p>
+    "The board, the fates and the bands go by ticks. With a tick length, the bench is also played at its exact times, by the same rules with ticks of 1 ms. For this, time runs on in both until no timer is left."
+  </p>
+  <p>
+    "An input's result is which outputs it reaches and which steps drop it, counting whatever is made from it. A warning under the board, and in the exports, names each input whose result differs, and each output whose values or their order differ."
   </p>
 }

@@ -34,7 +34,9 @@ pub view Label(row: Size) {
         />
         <small>
           {glossary.amounts(step)}
-          if glossary.waits(step, document.bench.tick_length) is some(waits) { <span>" {waits}"</span> }
+          if glossary.waits(step, document.bench.tick_length) is some(waits) {
+            <span>" {waits}"</span>
+          }
         </small>
       </div>
     }

@@ -28,7 +28,9 @@ pub view Ruler() {
       }
       if document.bench.tick_length is some(tick_length) {
         for tick in 0..=document.bench.length by 5 {
-          <span class="millis" style.left="{percent(tick)}%" aria-hidden="true">"{tick * tick_length} ms"</span>
+          <span class="millis" style.left="{percent(tick)}%" aria-hidden="true">
+            "{tick * tick_length} ms"
+          </span>
         }
       }
       <input
@@ -45,7 +47,11 @@ pub view Ruler() {
         "{playhead.tick}"
       </span>
     </div>
-    <div class="tail"><strong>"After tick {playhead.tick}{millis.aside(playhead.tick, document.bench.tick_length)}"</strong></div>
+    <div class="tail">
+      <strong>
+        "After tick {playhead.tick}{millis.aside(playhead.tick, document.bench.tick_length)}"
+      </strong>
+    </div>
   </div>
 }
 
