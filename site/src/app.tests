@@ -61,7 +61,7 @@ test "the help explains milliseconds, logs and the warning" {
 test "the page fits a phone, and only the timeline scrolls sideways" {
   tab = open_tab("/")
   tab.resize(360, 740)
-  expect not tab.overflows_horizontally(css("html, .toolbar, .heading, .inspector"))
+  expect not tab.overflows_horizontally(css("html, .toolbar, .heading, .additions, .inspector"))
   expect tab.texts(css(".inspector .holdings"))[1] == "cats fires at 14"
   tab.click("Row results")
   expect not tab.overflows_horizontally(css(".inspector"))
@@ -128,4 +128,11 @@ test "no key that deletes reaches the bench from an open menu, wherever the focu
   tab.press("escape")
   tab.press(key)
   expect not tab.is_disabled("Undo")
+}
+
+test "the longest value shows in full at either end of the timeline" {
+  tab = open_tab("/?bench={"keys: ArrowUpRight@0 ArrowUpRight@40".percent_encode()}")
+  (head, tail) = (tab.bounding_box(css(".lane .head")), tab.bounding_box(css(".lane .tail")))
+  marbles = tab.bounding_boxes(css(".lane .marble"))
+  expect marbles[0].x >= head.x + head.width and marbles[1].x + marbles[1].width <= tail.x
 }

@@ -2,7 +2,6 @@
 .board {
   --head: 224px;
   --tail: 196px;
-  --margin: 30px;
   --ruler: 44px;
   flex: 1;
   min-height: 0;
@@ -90,8 +89,10 @@
 }
 
 .setting input { flex: 1; min-width: 0; height: 18px; min-height: 0; margin: 0 }
-.setting small { min-width: 70px; line-height: 18px; text-align: right; white-space: nowrap }
-.setting span { display: block; line-height: 12px; color: var(--muted-foreground) }
+.setting small { width: 70px; line-height: 18px; text-align: right; white-space: nowrap }
+
+/* A long time runs on under the slider, which mustn't change its width in the middle of a drag. */
+.setting span { display: flex; justify-content: end; line-height: 12px; color: var(--muted-foreground) }
 
 .record { position: absolute; right: 6px; bottom: 6px; color: var(--muted-foreground) }
 .record svg { width: 10px; height: 10px; color: var(--destructive); fill: currentColor }

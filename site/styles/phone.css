@@ -15,7 +15,8 @@
   .heading { flex-direction: column; align-items: stretch; gap: 6px }
   .heading h1 { font-size: 1.2rem }
   .heading p { font-size: 0.9rem }
-  .additions > button { flex: 1 }
+  .additions { gap: 4px }
+  .additions > button { flex: auto; gap: 4px; padding-inline: 6px }
 
   .board { --head: 118px }
   .ruler .head { padding: 0 4px }
@@ -24,6 +25,7 @@
   .play svg { width: 16px; height: 16px }
   .label, .setting { padding-inline: 8px }
   .label small, .names b { overflow: hidden; text-overflow: ellipsis; white-space: nowrap }
-  .setting small { min-width: 0 }
+  .setting small { width: auto }
+  .setting span { contain: inline-size }
   .legend { max-width: 100vw }
 }

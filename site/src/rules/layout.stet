@@ -3,6 +3,7 @@
 //
 // An event falls from its row into the step that reads it, runs along above that step's line for as
 // long as it waits, and then either lands on the line or ends in a cross.
+import ./bench { Bench }
 import ./event { Drop, Event, EventId }
 import ./marks
 import ./run { Run }
@@ -16,6 +17,7 @@ const track_axis = 34
 const step_axis = 48
 const wait_top = 18
 const bottom_margin = 36
+const least_margin = 30
 const marble_pitch = 29
 const wait_pitch = 15
 
@@ -48,6 +50,15 @@ pub data RowLayout {
 
 // The timeline is never drawn narrower than this, so marbles that don't touch here never do.
 pub fn least_width(length: Size) -> Int { max(720, length * 12) }
+
+// The room at each end of the timeline, where a log puts its first event and its last output.
+pub fn margin(bench: Bench) -> Int {
+  tracks = bench.row_numbers().filter_map(row => bench.track(row))
+  widest = tracks.flat_map(track => track.marks.map(mark => half_width_of(mark.value))).max()
+  max(least_margin, widest else 0)
+}
+
+fn half_width_of(label: Str) -> Int { max(13, 4 * label.char_count() + 7) }
 
 pub fn lay_out(run: Run) -> List<RowLayout> {
   survivors = trace.survivors(run)
@@ -103,7 +114,7 @@ fn place_marbles(
   for event in run.events(row) {
     label = label_of(event.value)
     middle = event.id.tick * least_width(run.bench.length) / run.bench.length
-    half_width = max(13, 4 * label.char_count() + 7)
+    half_width = half_width_of(label)
     level = if event.id.turn == 0 { 0 } else { level + 1 }
     while right_edges.get(level) is some(edge) and edge > middle - half_width { level += 1 }
     if level == right_edges.size { right_edges.push(0) }

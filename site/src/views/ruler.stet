@@ -48,9 +48,8 @@ pub view Ruler() {
       </span>
     </div>
     <div class="tail">
-      <strong>
-        "After tick {playhead.tick}{millis.aside(playhead.tick, document.bench.tick_length)}"
-      </strong>
+      <strong>"After tick {playhead.tick}"</strong>
+      <small class="muted">{millis.aside(playhead.tick, document.bench.tick_length)}</small>
     </div>
   </div>
 }
