@@ -86,6 +86,7 @@ pub fn with_tick_length(bench: Bench, wanted: TickLength?) -> Bench fails Proble
     }
   }
 
+  if wanted == bench.tick_length { return bench }
   if bench.tick_length is some(from) and wanted is some(to) {
     return retimed(bench, from, to) catch problem {
       fail Problem { message: "A tick can't be {to} ms here: {problem.message}" }

@@ -49,6 +49,11 @@ test "an end with no exact time stays after its last event, and an exact one is 
     == "A tick can't be 10 ms here: a finishes at tick 16, and a finished stream never emits again."
 }
 
+test "the tick length that a bench already has changes nothing" {
+  text = "tick 100ms / length 10 / a: x@240ms |@2"
+  expect changed(text, 100) == text
+}
+
 test "giving or removing a tick length changes no tick" {
   expect changed("a: x@3 / b = delay(a, 7)", 9)
     == "tick 9ms / length 40 / a: x@3 / b = delay(a, 63ms)"

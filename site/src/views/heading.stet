@@ -79,8 +79,20 @@ view Details() {
   </menus.Popover>
 }
 
-// Unlike the title, this waits for Enter, since the 1 on the way to 100 is a tick length too.
+// Unlike the title, this waits until it's left, since the 1 on the way to 100 is a tick length too.
 view TickLengthField() {
+  var typed: Text? = none
+
+  fn apply() {
+    if @typed.take() is some(text) { apply_tick_length(text) }
+  }
+
+  // A click outside takes the field away, which gives it no change.
+  task visit {
+    on_exit(() => apply())
+    await sleep(forever)
+  }
+
   <label>
     "Tick length in ms"
     <input
@@ -88,8 +100,10 @@ view TickLengthField() {
       autocomplete="off"
       placeholder="None"
       aria-label="Tick length in ms"
-      value={document.bench.tick_length.map(size => "{size}") else ""}
-      on.change={apply_tick_length(value)}
+      value={@typed else document.bench.tick_length.map(size => "{size}") else ""}
+      on.input={@typed = value}
+      on.change={apply()}
+      on.keydown.escape={@typed = none}
     />
     <small>"From 1 to {millis.max_tick_length}, or empty for none. Press Enter to set it."</small>
   </label>

@@ -70,3 +70,19 @@ test "the other details keep the exact times, and so does a reload" {
   tab.reload()
   expect recipe_of(tab) == "# Mine\n> Hers\n{typing.replace("length 20", "length 30")}"
 }
+
+type Exit = enter | tab | click_outside | escape
+
+test "a tick length is set once, however its field is left, unless that's by Escape" {
+  set_time_limit(120s)
+  (tab, exit) = (open_recipe(typing), each(Exit.all))
+
+  // Asking for a size moves the test to Chromium, where a field that's taken away gets no change.
+  _ = tab.bounding_box(css("h1"))
+  tab.click("Details")
+  for typed in ["1", "10", "100"] { tab.type("Tick length in ms", typed) }
+  if exit == :click_outside { tab.click(css("h1")) } else { tab.press(exit.name) }
+  expect tab.value("Setting of quiet") == if exit == :escape { "6" } else { "3" }
+  if exit != :escape { tab.click("Undo") }
+  expect tab.is_disabled("Undo") and tab.count(css(".toast")) == 0
+}
