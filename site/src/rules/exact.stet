@@ -17,6 +17,8 @@ fn end_time(track: Track, tick_length: TickLength) -> Size? {
 
 // The rows with their exact times forgotten.
 pub fn in_ticks(rows: [Row]) -> List<Row> {
+  claim have_same_ticks(rows, result)
+
   rows.map(row => Row {
     name: row.name,
     body: if row.body is :track(track) { :track(track_in_ticks(track)) } else { row.body },
@@ -32,8 +34,7 @@ fn track_in_ticks(track: Track) -> Track {
 
 // The bench's rows with ticks of 1 ms, and everything at the time that it counts as.
 pub fn in_millis(bench: Bench, tick_length: TickLength) -> List<Row> {
-  claim result.size == bench.rows.size
-  claim every at, row in result { is_in_millis(bench.rows[at].body, tick_length, row.body) }
+  claim are_in_millis(bench.rows, tick_length, result)
 
   bench.rows.map(row => Row {
     name: row.name,
@@ -42,6 +43,11 @@ pub fn in_millis(bench: Bench, tick_length: TickLength) -> List<Row> {
       :step(step) => :step(step_in_millis(step, tick_length))
     },
   })
+}
+
+pub spec fn are_in_millis(rows: [Row], tick_length: Int, fine: [Row]) -> Bool {
+  fine.size == rows.size
+    and every at, row in fine { is_in_millis(rows[at].body, tick_length, row.body) }
 }
 
 spec fn is_in_millis(body: Body, tick_length: Int, fine: Body) -> Bool {
@@ -74,16 +80,12 @@ pub fn with_tick_length(bench: Bench, wanted: TickLength?) -> Bench fails Proble
 
   // A change keeps every time and every setting, in milliseconds, and never alters an exact time.
   claim if succeeds and bench.tick_length is some(from) and wanted is some(to) {
-    result.length * to >= bench.length * from and every at, row in result.rows {
-      row.name == bench.rows[at].name and keeps_times(bench.rows[at].body, from, row.body, to)
-    }
+    result.length * to >= bench.length * from and are_retimed(bench.rows, from, result.rows, to)
   }
 
   // Giving a bench its first tick length, or removing it, changes no tick.
   claim if succeeds and (bench.tick_length is none or wanted is none) {
-    result.length == bench.length and every at, row in result.rows {
-      row.name == bench.rows[at].name and keeps_ticks(bench.rows[at].body, row.body)
-    }
+    result.length == bench.length and have_same_ticks(bench.rows, result.rows)
   }
 
   if wanted == bench.tick_length { return bench }
@@ -96,11 +98,24 @@ pub fn with_tick_length(bench: Bench, wanted: TickLength?) -> Bench fails Proble
   Bench(bench.title, bench.note, bench.length, in_ticks(bench.rows), tick_length: wanted)
 }
 
-spec fn keeps_ticks(before: Body, after: Body) -> Bool {
+// Whether these differ in nothing but their exact times.
+pub spec fn have_same_ticks(one: [Row], other: [Row]) -> Bool {
+  one.size == other.size and every at, row in other {
+    row.name == one[at].name and keeps_ticks(one[at].body, row.body)
+  }
+}
+
+pub spec fn keeps_ticks(before: Body, after: Body) -> Bool {
   :track(was) = before else return after == before
   :track(now) = after else return false
   now.end == was.end and now.marks.size == was.marks.size and every at, mark in now.marks {
     mark.tick == was.marks[at].tick and mark.value == was.marks[at].value
+  }
+}
+
+spec fn are_retimed(before: [Row], from: Int, after: [Row], to: Int) -> Bool {
+  after.size <= before.size and every at, row in after {
+    row.name == before[at].name and keeps_times(before[at].body, from, row.body, to)
   }
 }
 
@@ -142,8 +157,18 @@ spec fn is_scaled(was: Step, from: Int, now: Step, to: Int) -> Bool {
 }
 
 fn retimed(bench: Bench, from: TickLength, to: TickLength) -> Bench fails Problem {
+  claim if succeeds {
+    result.tick_length == to
+      and result.length * to >= bench.length * from
+      and result.rows.size == bench.rows.size
+      and are_retimed(bench.rows, from, result.rows, to)
+  }
+
   var rows = List<Row>(), length = max(min_length, (bench.length * from).ceil_div(to))
-  for row in bench.rows {
+  for at, row in bench.rows {
+    invariant rows.size == at and are_retimed(bench.rows, from, rows, to)
+    invariant length * to >= bench.length * from
+
     body: Body = match row.body {
       :track(track) => :track(retimed_track(track, from, to))
       :step(step) => :step(retimed_step(row.name, step, from, to))
@@ -163,6 +188,9 @@ fn retimed(bench: Bench, from: TickLength, to: TickLength) -> Bench fails Proble
 }
 
 fn retimed_track(track: Track, from: TickLength, to: TickLength) -> Track {
+  proved require track.exact_end is none or track.end is not none
+  claim keeps_times(:track(track), from, :track(result), to)
+
   marks = track.marks.map(mark => {
     time = time_of(mark, from)
     Mark { tick: nearest_tick(time, to), value: mark.value, exact: kept(mark.exact, time, to) }
@@ -179,6 +207,8 @@ fn kept(exact: Size?, time: Size, tick_length: TickLength) -> Size? {
 
 // A step remembers the settings of its earlier operations, which mustn't get a change refused.
 fn retimed_step(name: Str, step: Step, from: TickLength, to: TickLength) -> Step fails Problem {
+  claim if succeeds { is_scaled(step, from, result, to) }
+
   var changed = step
   if step.operation.is_timed() { changed.amount = retimed_wait(name, step.amount * from, to) }
   if step.operation.setting == :latencies and step.other_amount is some(other) {

@@ -10,9 +10,25 @@ pub fn get(bench: Bench, id: MarkId) -> Mark? { (try bench.track(id.row)).marks.
 
 // Every placed event, by track and then in the order that they were placed.
 pub fn all(bench: Bench) -> List<MarkId> {
-  bench.row_numbers().flat_map(row => {
-    List.filled_by(bench.track(row)?.marks.size else 0, index => MarkId { row, index })
-  })
+  claim every id: MarkId { result.has(id) == (get(bench, id) is not none) }
+
+  var found = List<MarkId>()
+  for row in 0..bench.rows.size {
+    invariant every id: MarkId {
+      found.has(id) == (id.row < row and get(bench, id) is not none)
+    }
+
+    for index in 0..(bench.track(row)?.marks.size else 0) {
+      invariant every id: MarkId {
+        found.has(id)
+          == ((id.row < row and get(bench, id) is not none) or (id.row == row and id.index < index))
+      }
+
+      found.push(MarkId { row, index })
+    }
+  }
+
+  found
 }
 
 pub fn event_of(bench: Bench, id: MarkId) -> EventId? {

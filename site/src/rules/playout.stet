@@ -71,9 +71,9 @@ fn of_track(track: Track, row: Size) -> Stream {
     if is_track_lane(track, row, lane) { result.sums_up(lane) }
   }
 
-  var events = List<Event>(), from = 0
+  var events = List<Event>(), from: Size = 0
   while next_placed(track, from) is some(tick) {
-    invariant from >= 0 and is_in_order(events) and every event in events { event.id.tick < from }
+    invariant is_in_order(events) and every event in events { event.id.tick < from }
     invariant every lane: Lane {
       if is_track_lane(track, row, lane) { from <= lane.size and events == sent_in(lane[..from]) }
     }
@@ -87,7 +87,7 @@ fn of_track(track: Track, row: Size) -> Stream {
   Stream { events, end: track.end }
 }
 
-fn next_placed(track: Track, from: Int) -> Size? {
+fn next_placed(track: Track, from: Size) -> Size? {
   claim if result is some(tick) {
     tick >= from and any mark in track.marks { mark.tick == tick }
   }

@@ -1,10 +1,11 @@
 // How far a placed event can slide before the output changes. The bench is simply played again with
 // the event at each tick, so this is right for any stack of operations.
 import ./beat { Beat }
-import ./bench { Bench, Problem }
+import ./bench { Bench, Problem, Row, Track }
+import ./exact { have_same_ticks }
 import ./marks { MarkId }
 import ./playout
-import ./run { Lane, is_played_out }
+import ./run { Lane, is_played_out, values_at }
 
 // What can be seen of one output row. It leaves out which inputs caused each event.
 pub data Output { row: Size, values: List<Text>, ticks: List<Size>, end: Size? }
@@ -23,7 +24,10 @@ pub fn outcome_of(bench: Bench) -> Outcome {
     }
   }
 
-  streams = playout.streams_of(bench.rows)
+  // The bands go by ticks, so the exact times can't come into it.
+  rows = exact.in_ticks(bench.rows)
+  proof same_ticks_play_alike(bench.rows, rows)
+  streams = playout.streams_of(rows)
   bench.outputs().map(row => {
     Output {
       row,
@@ -34,7 +38,7 @@ pub fn outcome_of(bench: Bench) -> Outcome {
   })
 }
 
-spec fn is_read(bench: Bench, source: Int) -> Bool {
+pub spec fn is_read(bench: Bench, source: Int) -> Bool {
   any row in bench.rows {
     row.body is :step(step) and (step.first == source or step.second == source)
   }
@@ -74,21 +78,63 @@ spec fn is_outcome_at(bench: Bench, mark: MarkId, tick: Int, outcome: Outcome) -
   }
 }
 
+proof fn same_ticks_play_alike(one: [Row], other: [Row]) {
+  require have_same_ticks(one, other)
+  claim every lanes: List<Lane> {
+    if is_played_out(one, lanes) { is_played_out(other, lanes) }
+  }
+
+  prove every at, row in one {
+    if row.body is :track(was) and other[at].body is :track(now) {
+      every tick: Size { values_at(was, tick) == values_at(now, tick) }
+    }
+  } by {
+    if row.body is :track(was) and other[at].body is :track(now) {
+      tracks_send_alike(was, now, was.marks.size)
+    }
+  }
+}
+
+proof fn tracks_send_alike(one: Track, other: Track, count: Size) {
+  require exact.keeps_ticks(:track(one), :track(other)) and count <= one.marks.size
+  decreases count
+  claim every tick: Size {
+    one.marks[..count].filter(mark => mark.tick == tick).map(mark => mark.value)
+      == other.marks[..count].filter(mark => mark.tick == tick).map(mark => mark.value)
+  }
+
+  if count > 0 { tracks_send_alike(one, other, count - 1) }
+}
+
 proof fn moves_are_alike(one: Bench, other: Bench, mark: MarkId, tick: Int) {
   require one.rows == other.rows
   claim every a: Bench, b: Bench {
     if marks.is_moved(one, a, mark, tick) and marks.is_moved(other, b, mark, tick) {
-      a.rows == b.rows
+      have_same_ticks(a.rows, b.rows)
     }
   }
 }
 
 proof fn rows_settle_the_outcome() {
   claim every a: Bench, b: Bench {
-    if a.rows == b.rows and outcome_of(a) returns one and outcome_of(b) returns other {
+    if have_same_ticks(a.rows, b.rows)
+        and outcome_of(a) returns one
+        and outcome_of(b) returns other {
       one == other
     }
+  } by {
+    if have_same_ticks(a.rows, b.rows) { same_ticks_are_one_bench(a, b) }
   }
+}
+
+proof fn same_ticks_are_one_bench(a: Bench, b: Bench) {
+  require have_same_ticks(a.rows, b.rows)
+  claim identical(exact.in_ticks(a.rows), exact.in_ticks(b.rows))
+  claim a.outputs() == b.outputs()
+
+  prove a.row_numbers() == b.row_numbers()
+  prove every row: Size { a.step(row) == b.step(row) }
+  prove every row: Size { a.readers(row).is_empty() == b.readers(row).is_empty() }
 }
 
 // How one outcome differs from another. One that's `retimed` differs only in its ticks.
@@ -202,4 +248,5 @@ pub proof fn length_changes_nothing(one: Bench, other: Bench, mark: MarkId, tick
   }
 
   moves_are_alike(one, other, mark, tick)
+  rows_settle_the_outcome()
 }

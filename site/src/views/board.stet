@@ -10,7 +10,11 @@ import ./pieces { percent }
 
 pub view Board() {
   <section class="board" class.timed={document.bench.tick_length is not none} aria-label="Timeline">
-    <div class="sheet" style.--margin="{layout.margin(document.bench)}px" style.--least-width="{layout.least_width(document.bench.length)}px">
+    <div
+      class="sheet"
+      style.--margin="{layout.margin(document.bench)}px"
+      style.--least-width="{layout.least_width(document.bench.length)}px"
+    >
       <Ruler/>
       <div class="lanes" class.tracing={selection.event_id is not none}>
         <div class="overlay">
