@@ -167,7 +167,6 @@ fn retimed(bench: Bench, from: TickLength, to: TickLength) -> Bench fails Proble
   var rows = List<Row>(), length = max(min_length, (bench.length * from).ceil_div(to))
   for at, row in bench.rows {
     invariant rows.size == at and are_retimed(bench.rows, from, rows, to)
-    invariant length * to >= bench.length * from
 
     body: Body = match row.body {
       :track(track) => :track(retimed_track(track, from, to))

@@ -14,10 +14,6 @@ pub fn all(bench: Bench) -> List<MarkId> {
 
   var found = List<MarkId>()
   for row in 0..bench.rows.size {
-    invariant every id: MarkId {
-      found.has(id) == (id.row < row and get(bench, id) is not none)
-    }
-
     for index in 0..(bench.track(row)?.marks.size else 0) {
       invariant every id: MarkId {
         found.has(id)

@@ -22,6 +22,8 @@ pub fn warning_for(bench: Bench) -> Warning? {
     bench.tick_length is not none and found.inputs.size + found.outputs.size > 0
   }
 
+  // It names just what differs between playing the rows as they are, and playing them in
+  // milliseconds.
   claim if bench.tick_length is some(size) {
     any rounded: Answer, fine: Answer {
       rounded.rows == bench.rows

@@ -7,6 +7,8 @@ import ./marks { MarkId }
 import ./playout
 import ./run { Lane, is_played_out, values_at }
 
+part proofs/slide
+
 // What can be seen of one output row. It leaves out which inputs caused each event.
 pub data Output { row: Size, values: List<Text>, ticks: List<Size>, end: Size? }
 
@@ -78,34 +80,6 @@ spec fn is_outcome_at(bench: Bench, mark: MarkId, tick: Int, outcome: Outcome) -
   }
 }
 
-proof fn same_ticks_play_alike(one: [Row], other: [Row]) {
-  require have_same_ticks(one, other)
-  claim every lanes: List<Lane> {
-    if is_played_out(one, lanes) { is_played_out(other, lanes) }
-  }
-
-  prove every at, row in one {
-    if row.body is :track(was) and other[at].body is :track(now) {
-      every tick: Size { values_at(was, tick) == values_at(now, tick) }
-    }
-  } by {
-    if row.body is :track(was) and other[at].body is :track(now) {
-      tracks_send_alike(was, now, was.marks.size)
-    }
-  }
-}
-
-proof fn tracks_send_alike(one: Track, other: Track, count: Size) {
-  require exact.keeps_ticks(:track(one), :track(other)) and count <= one.marks.size
-  decreases count
-  claim every tick: Size {
-    one.marks[..count].filter(mark => mark.tick == tick).map(mark => mark.value)
-      == other.marks[..count].filter(mark => mark.tick == tick).map(mark => mark.value)
-  }
-
-  if count > 0 { tracks_send_alike(one, other, count - 1) }
-}
-
 proof fn moves_are_alike(one: Bench, other: Bench, mark: MarkId, tick: Int) {
   require one.rows == other.rows
   claim every a: Bench, b: Bench {
@@ -123,18 +97,8 @@ proof fn rows_settle_the_outcome() {
       one == other
     }
   } by {
-    if have_same_ticks(a.rows, b.rows) { same_ticks_are_one_bench(a, b) }
+    if have_same_ticks(a.rows, b.rows) { same_ticks_forget_alike(a, b) }
   }
-}
-
-proof fn same_ticks_are_one_bench(a: Bench, b: Bench) {
-  require have_same_ticks(a.rows, b.rows)
-  claim identical(exact.in_ticks(a.rows), exact.in_ticks(b.rows))
-  claim a.outputs() == b.outputs()
-
-  prove a.row_numbers() == b.row_numbers()
-  prove every row: Size { a.step(row) == b.step(row) }
-  prove every row: Size { a.readers(row).is_empty() == b.readers(row).is_empty() }
 }
 
 // How one outcome differs from another. One that's `retimed` differs only in its ticks.

@@ -58,10 +58,6 @@ proof fn track_is_silent(track: Track, row: Size, from: Size, to: Size) {
     if is_track_lane(track, row, lane) and to <= lane.size {
       sent_in(lane[..to]) == sent_in(lane[..from])
     }
-  } by {
-    if is_track_lane(track, row, lane) and to <= lane.size {
-      track_stays_silent(track, row, lane, from, to)
-    }
   }
 }
 
