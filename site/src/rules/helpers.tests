@@ -42,16 +42,18 @@ pub const typing = """
 
 // A tick of a few milliseconds makes ties between exact times common.
 pub table Grain | tick_length: TickLength {
-  finest        | 1
   even          | 4
   odd           | 5
   usual         | 50
   coarsest      | 1000
+  finest | 1
 }
 
-// The events and then the end of each track take the `offsets` in turn. One with an offset gets an
-// exact time, which is that far into the times that sit on its tick.
-pub data TimedSketch { sketch: Sketch, grain: Grain, offsets: [u16?; 7] }
+// Where an exact time is among those that sit on its tick.
+pub type Offset = latest | earliest | late | early | no_time
+
+// The events and then the end of each track take the `offsets` in turn.
+pub data TimedSketch { sketch: Sketch, grain: Grain, offsets: [Offset; 7] }
 
 pub fn TimedSketch.bench(self) -> Bench {
   (plain, size) = (@sketch.bench(), @grain.tick_length)
@@ -71,8 +73,16 @@ pub fn TimedSketch.bench(self) -> Bench {
   Bench("", "", plain.length, rows, tick_length: size) catch problem { panic("{problem.message}") }
 }
 
-fn near(tick: Size, offset: u16?, size: TickLength) -> Size? {
-  max(0, tick * size - size / 2 + Int(try offset) % size)
+fn near(tick: Size, offset: Offset, size: TickLength) -> Size? {
+  shift = match offset {
+    :earliest => -(size / 2)
+    :early => -(size / 4)
+    :late => size / 4
+    :latest => (size - 1) / 2
+    :no_time => return none
+  }
+
+  max(0, tick * size + shift)
 }
 
 fn TrackSketch.row(self, name: Str) -> Row {

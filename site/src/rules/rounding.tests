@@ -1,5 +1,7 @@
 import ./bench { Mark, Track }
-import ./helpers { StepSketch, Sketch, TimedSketch, TrackSketch, Wait, Grain, bench_of, typing }
+import ./helpers {
+  StepSketch, Sketch, TimedSketch, TrackSketch, Wait, Grain, Letter, Offset, Tick, bench_of, typing,
+}
 import ./model
 import ./step { Operation }
 
@@ -62,7 +64,7 @@ test "when an output sends or finishes doesn't count" {
 
 test "a bench with nothing between its ticks has no warning" (sketch: Sketch, grain: Grain) {
   expect warning_for(sketch.bench()) is none
-  expect warning_for(TimedSketch { sketch, grain, offsets: [none; 7] }.bench()) is none
+  expect warning_for(TimedSketch { sketch, grain, offsets: [Offset.no_time; 7] }.bench()) is none
 }
 
 // The rest is a plain model, from the ticket's words. It follows each input down the rows, where
@@ -144,5 +146,18 @@ test "the warning for each operation on its own is what the model says" (
   for operation in Operation.all {
     steps: List<StepSketch> = [StepSketch { operation, first: 0, second: 0, amounts }]
     expect_as_modeled(TimedSketch { ..timed, sketch: Sketch { ..timed.sketch, steps } })
+  }
+}
+
+// Generated tracks are mostly sparse, so this crowds three events and an end into three ticks.
+test "the warning for a crowded track is what the model says" (
+  offsets: [Offset; 7],
+  letters: [Letter; 3],
+) {
+  marks: List<(Tick, Letter)> = [(1, letters[0]), (1, letters[1]), (2, letters[2])]
+  tracks = (TrackSketch { marks, end: 2 }, TrackSketch { marks, end: 3 })
+  for operation in Operation.all {
+    steps: List<StepSketch> = [StepSketch { operation, first: 0, second: 0, amounts: (1, 2) }]
+    expect_as_modeled(TimedSketch { sketch: Sketch { tracks, steps }, grain: :even, offsets })
   }
 }
