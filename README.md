@@ -128,6 +128,16 @@ The brief left these open, and a real library may differ:
   else arrives in that tick, and then finish.
 - A request is a wait, whose reply has the request's value. Requests can take two lengths of time by
   turns, so that one reply can overtake another.
+- A new tick length that would leave the timeline under 10 ticks gives it 10. Whatever falls between
+  the new ticks gets an exact time.
+- A recipe is refused, as a log is, if an event's exact time is later than its track's exact end. An
+  event that's only placed on the end's tick is allowed, and the track then ends just after it. But a
+  shorter tick that would part the two is refused, since the end's exact time can't be altered.
+- With a tick length, a recipe is written with its settings in milliseconds. So editing its `tick`
+  line keeps them and the exact times, and leaves whatever is written in ticks on its tick.
+- A log's times can't be negative, and it can end each track only once.
+- To the warning, a signal that stops a stream counts as dropped by that step. When an output sends,
+  and whether it finishes, don't count.
 
 It has these limits:
 
@@ -176,6 +186,18 @@ playing a bench never panics is only tested.
   list if that hasn't changed since (recents.stet). That a button asks for its own bench, and where
   a bench goes back in a list that has changed, are only tested. A browser has no lock on the list,
   so two tabs that write it within a few milliseconds can still lose one change.
+- **Rule 8.** The warning names just the outputs whose values or their order differ, and just the
+  inputs that reach some output, or are dropped by some step, in only one of the two playings. What
+  it gives for the exact times is what happens there, and it's never empty (rounding.stet). The
+  second playing has every event, end and wait at its time in milliseconds (exact.stet). Each gives
+  all that would be sent and dropped if every one of its ticks were played (playout.stet). Finding
+  which of a track's events an input is, the wording, and that the page and the exports show the
+  warning, are only tested.
+- **Rule 9, for a change of tick length.** A change that's accepted keeps every exact time, every
+  other time and every setting in milliseconds, and covers as long a timeline. Giving the first tick
+  length, or removing it, changes no tick (exact.stet). Every exact time sits on its nearest tick
+  (bench.stet), and moving an event forgets its own just if the tick changes (marks.stet). Which
+  changes are refused, that the timeline is the shortest, and saving and links, are only tested.
 
 ## What's only tested
 
@@ -187,7 +209,10 @@ playing a bench never panics is only tested.
 - The export, whose text is read back for every event, ending and drop, and for what's still
   waiting, on generated benches.
 - The trail from an event to its inputs and its outputs, against a model on generated benches.
-- The explanations, the layout, recipes, and every edit but moving an event.
+- The whole warning, against that model with ticks of 1 ms, on generated benches.
+- Pasting a log: where its lines go, how far the timeline grows, and each refusal.
+- The explanations, the layout, recipes, and every edit but moving an event and changing the tick
+  length.
 - The page: what it shows and where, dragging and its interruptions, Undo, recording, links, saving
   and deleting from two tabs, and a phone's screen. Generated sessions check that a bench outlasts
   recording, reloading and browsing.
@@ -196,7 +221,9 @@ playing a bench never panics is only tested.
 
 site/src/rules has no vars or views. Start at beat.stet, which keeps account of one row in one tick,
 and go on to operations.stet, tick.stet and run.stet, which plays the timeline. playout.stet plays on
-past it, for the bands. site/src/state has the page's state, and site/src/views draws it.
+past it, for the bands and for the warning. exact.stet puts a bench in milliseconds, rounding.stet
+compares the two, and report.stet reads a log. site/src/state has the page's state, and
+site/src/views draws it.
 
 It uses Stet's look, panes, code view, undo, icons, dialogs, menus, tabs, toasts, tooltips and
 shortcuts. It leaves these:
