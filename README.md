@@ -131,7 +131,7 @@ The brief left these open, and a real library may differ:
 - A new tick length that would leave the timeline under 10 ticks gives it 10. Whatever falls between
   the new ticks gets an exact time.
 - A recipe is refused, as a log is, if an event's exact time is later than its track's exact end. An
-  event that's only placed on the end's tick is allowed, and the track then ends just after it. But a
+  event that's only placed on the end's tick is allowed, and the track then lasts until it. But a
   shorter tick that would part the two is refused, since the end's exact time can't be altered.
 - With a tick length, a recipe is written with its settings in milliseconds. So editing its `tick`
   line keeps them and the exact times, and leaves whatever is written in ticks on its tick.

@@ -46,7 +46,7 @@ pub table Grain | tick_length: TickLength {
   odd           | 5
   usual         | 50
   coarsest      | 1000
-  finest | 1
+  finest        | 1
 }
 
 // Where an exact time is among those that sit on its tick.
