@@ -35,7 +35,7 @@ It's written in Stet, whose pages are experimental. It has only been tried in Ch
 
 | Family | Operations |
 |-|-|
-| Timing | `debounce`, `throttle`, `throttle_last`, `delay`, `batch` |
+| Timing | `debounce`, `throttle`, `throttle_last`, `delay`, `batch`, `timeout` |
 | Requests | `switch`, `exhaust`, `queue`, `overlap` |
 | Filtering | `distinct`, `limit` |
 | Combining | `merge`, `combine`, `zip`, `sample`, `until` |
@@ -48,6 +48,17 @@ seconds, or until a reload, a notice offers to put it back in its place, and F8 
 The open bench and its Undo don't change, and the examples can't be deleted. If another tab has the
 bench open, it stays open there, and is saved again when it's edited or left. In a menu, the Delete
 and Backspace keys do nothing.
+
+## Giving up after a silence
+
+`timeout(keys, 6)` passes each event straight on. Its wait starts at tick 0, and again with each
+event that it passes on. When the wait runs out, it sends "timeout" and finishes in that tick. It
+drops whatever arrives from then on, even in that very tick. If its source finishes first, it
+finishes too, and sends nothing more. The wait is a timer, so a source that finishes in the tick that
+it runs out still gets a "timeout".
+
+Selecting "timeout" says how long nothing had come, and leads back to the last event that was passed
+on. Later steps take it as an ordinary value.
 
 ## Milliseconds
 
@@ -100,7 +111,8 @@ the exact times. Selecting such an input says so too, and the text and Markdown 
    source's events arrive, then its second's, and then it finishes if its work is over.
 3. Every dropped event names the step that dropped it.
 4. A finished stream never emits again.
-5. Every output can be traced to the inputs that caused it.
+5. Every output can be traced to the inputs that caused it. If a `timeout` gives up before anything
+   has come, the trail ends at that silence.
 6. The length of the timeline never changes whether moving an event to a given tick counts as no
    change, a change of timing, or more.
 7. Deleting a bench takes out that one and no other, even one with the same title, or one that
@@ -108,6 +120,9 @@ the exact times. Selecting such an input says so too, and the text and Markdown 
 8. The page warns just when an input's result, or an output's values or their order, would differ at
    the exact times.
 9. Saving, opening a link and changing the tick length never alter an exact time.
+10. Until it gives up, a `timeout` passes on every event unchanged, in order, and in the tick that it
+    arrives.
+11. It sends "timeout" of its own at most once, and only after a silence as long as its setting.
 
 The brief left these open, and a real library may differ:
 
@@ -126,6 +141,9 @@ The brief left these open, and a real library may differ:
   both to `distinct` and to the bands.
 - `limit` and `until` stop as soon as they get their last event or their signal. They drop whatever
   else arrives in that tick, and then finish.
+- "timeout" counts as made from the last event that its step passed on, as a sample is from its
+  signal. So that event's fate, and its result in the warning, take in what becomes of "timeout". It
+  isn't drawn as lost if a later step drops it but lets "timeout" through.
 - A request is a wait, whose reply has the request's value. Requests can take two lengths of time by
   turns, so that one reply can overtake another.
 - A new tick length that would leave the timeline under 10 ticks gives it 10. Whatever falls between
@@ -144,7 +162,8 @@ It has these limits:
 - A value has up to 12 characters, and no spaces.
 - A bench has up to 12 rows and 120 ticks. One is refused if a row might send more than 120 events,
   or an event carry more than 600 values. Those are estimates, which take no account of timing or of
-  drops and err toward refusing. So a batch of a batch has room for only 24 events.
+  drops and err toward refusing. So a batch of a batch has room for only 24 events, and a
+  `timeout`, which may add one, for 119.
 - A link keeps its bench in the query, which the host sees and may find too long. `stet run` took a
   link with 720 events and refused one with 1,440.
 
