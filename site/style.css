@@ -22,6 +22,7 @@
 .color-5 { --hue: 205 }
 .color-6 { --hue: 100 }
 .color-7 { --hue: 280 }
+.color-8 { --hue: 25 }
 
 [class*="color-"] {
   --strong: light-dark(oklch(0.58 0.16 var(--hue)), oklch(0.76 0.14 var(--hue)));

@@ -7,7 +7,8 @@ import ./event { Drop, Event, EventId, Reason, Side }
 // An event that a step has in hand. One that `is_used` has been sent, and is only remembered.
 pub data Held { event: Event, side: Side, is_used: Bool = false }
 
-pub data Timer { owner: EventId, start: Size, due: Size }
+// A timeout's first wait has no owner, since it starts before any event has come.
+pub data Timer { owner: EventId?, start: Size, due: Size }
 
 // Something that a step has to handle.
 pub type Cue = timer(Timer) | arrival(Side, Event)
@@ -44,7 +45,7 @@ pub type Beat {
   claim @journal.filter_map(entry => if entry is :dropped(drop) { some(drop) } else { none })
     == @dropped
   claim @journal.filter_map(entry => if entry is :sent(id) { some(id) } else { none })
-    == @sent.filter(event => not event.causes.is_empty()).map(event => event.id)
+    == @sent.filter(event => not event.is_input()).map(event => event.id)
   // The timers are kept in the order that they were set.
   claim every later, timer in @timers {
     timer.start <= @tick and every earlier in 0..later { @timers[earlier].start <= timer.start }
@@ -86,7 +87,7 @@ pub spec fn Beat.remembers(self, id: EventId) -> Bool {
 }
 
 pub spec fn Beat.is_traceable(self) -> Bool {
-  every event in @sent { not event.causes.is_empty() }
+  every event in @sent { not event.is_input() }
 }
 
 // The cues that have been handled so far, in order.
@@ -132,7 +133,7 @@ pub spec fn duplicates_nothing(before: Beat, after: Beat) -> Bool {
   every id: EventId { gains_at_most(before, after, id, 0) }
 }
 
-// A step, as its first tick begins.
+// A step that has done nothing yet.
 pub fn Beat.new(row: Size) -> Beat { Beat { row } }
 
 // The same step as the next tick begins.
@@ -200,12 +201,13 @@ pub fn Beat.begin(edit self, cue: Cue) {
   }
 }
 
-// Sends an event that's made from some held ones, and goes on remembering those.
-pub fn Beat.send(edit self, value: Str, causes: [EventId]) {
-  proved require not causes.is_empty() and every cause in causes { @holds(cause) }
+// Sends an event that's made from some held ones or from a silence, and goes on remembering those.
+pub fn Beat.send(edit self, value: Str, causes: [EventId], silence: Size? = none) {
+  proved require every cause in causes { @holds(cause) }
+  proved require not causes.is_empty() or (silence is not none and not @is_finished())
 
   id = EventId { row: @row, tick: @tick, turn: @sent.size }
-  @sent.push(Event { id, value, causes })
+  @sent.push(Event { id, value, causes, silence })
   @sent_count += 1
   @journal.push(:sent(id))
   @held = @held.map(held => Held { ..held, is_used: held.is_used or causes.has(held.event.id) })
@@ -224,7 +226,7 @@ pub fn Beat.drop(edit self, ids: [EventId], reason: Reason, culprit: EventId? = 
   @held.retain(held => not ids.has(held.event.id))
 }
 
-pub fn Beat.start_timer(edit self, owner: EventId, ticks: Size) {
+pub fn Beat.start_timer(edit self, owner: EventId?, ticks: Size) {
   @timers.push(Timer { owner, start: @tick, due: @tick + ticks })
   @timer_count += 1
 }

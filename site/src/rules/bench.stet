@@ -241,6 +241,7 @@ fn step_load(step: Step, first: Load, second: Load) -> Load {
     :merge => Load { events, values: max(first.values, second.values) }
     :combine | :zip => Load { events, values: first.values + second.values }
     :batch => Load { ..first, values: first.events * first.values }
+    :timeout => Load { events: first.events + 1, values: max(first.values, 1) }
     else => first
   }
 }

@@ -61,6 +61,12 @@ test "a stack that would multiply its events out of hand is refused" {
   expect refusal(rows) == "That's more than r9 has room to show."
 }
 
+test "a timeout needs room for the event that it may add" {
+  guard = step_row("b", :timeout, 0)
+  expect refusal([track("a", List.filled(119, 1)), guard]) == ""
+  expect refusal([track("a", List.filled(120, 1)), guard]) == "That's more than b has room to show."
+}
+
 test "a setting is at most 30" {
   (amount, other_amount) = each((31, 30), (30, 31))
   step = Step { operation: :queue, first: 0, amount, other_amount }

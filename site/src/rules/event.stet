@@ -4,8 +4,12 @@
 // same tick.
 pub data EventId { row: Size, tick: Size, turn: Size }
 
-// `causes` are the events that this one was made from. An event on an input track has none.
-pub data Event { id: EventId, value: Text, causes: List<EventId> = [] }
+// `causes` are the events that this one was made from. If a step sent it because nothing had come,
+// `silence` is for how many ticks, and it has no cause unless something came before that.
+pub data Event { id: EventId, value: Text, causes: List<EventId> = [], silence: Size? = none }
+
+// Whether it was placed on a track, and not made by a step.
+pub fn Event.is_input(self) -> Bool { @causes.is_empty() and @silence is none }
 
 // A step reads one or two rows, which are its first and second sources.
 pub type Side = first | second

@@ -12,6 +12,9 @@ import ./trace
 
 pub const color_count = 8
 
+// No input has this color, which is for what comes of a silence from the very start.
+const silence_color = color_count
+
 // These are in pixels, and the first three are from the top of a row.
 const track_axis = 34
 const step_axis = 48
@@ -133,6 +136,7 @@ fn color_of(run: Run, event: Event, placed: Map<EventId, Marble>) -> Int {
     return (mark.row * 5 + mark.index) % color_count
   }
 
+  if event.causes.is_empty() { return silence_color }
   causes = event.causes.map(cause => placed[cause])
   main = causes.last_where(cause => cause.event.value == event.value)
     else causes.max_by(cause => cause.event.id.tick)

@@ -7,7 +7,7 @@ import ./step { Step }
 
 pub data Stream { events: List<Event> = [], end: Size? = none, lost: List<Loss> = [] }
 
-pub data Sending { tick: Size, value: Text, causes: List<EventId> }
+pub data Sending { tick: Size, value: Text, causes: List<EventId>, silence: Size? = none }
 pub data Loss { event: EventId, tick: Size, reason: Reason, culprit: EventId? = none }
 
 // A timer is pending until it fires or is canceled.
@@ -30,15 +30,24 @@ pub fn streams_of(rows: [Row]) -> List<Stream> {
   for row in 0..rows.size {
     account = match rows[row].body {
       :track(track) => placed(track)
-      :step(step) =>
-        account_of(step, streams[step.first], step.second.map(at => streams[at]) else Stream {})
+      :step(step) => account_of(
+        step,
+        row,
+        streams[step.first],
+        step.second.map(at => streams[at]) else Stream {},
+      )
     }
 
     var events = List<Event>()
     for at, sending in account.sent {
       turn = account.sent[..at].count(earlier => earlier.tick == sending.tick)
       id = EventId { row, tick: sending.tick, turn }
-      events.push(Event { id, value: sending.value, causes: sending.causes })
+      events.push(Event {
+        id,
+        value: sending.value,
+        causes: sending.causes,
+        silence: sending.silence,
+      })
     }
 
     streams.push(Stream { events, end: account.ending?.tick, lost: account.lost })
@@ -52,11 +61,12 @@ fn placed(track: Track) -> Account {
   Account { sent: sent.sorted_by(sending => sending.tick), ending: ending_at(track.end) }
 }
 
-pub fn account_of(step: Step, first: Stream, second: Stream) -> Account {
+pub fn account_of(step: Step, row: Size, first: Stream, second: Stream) -> Account {
   var account = match step.operation {
     :debounce | :batch => after_quiet(step, first)
     :throttle | :throttle_last => throttled(step, first)
     :delay | :switch | :exhaust | :queue | :overlap => replies(step, first)
+    :timeout => until_silence(row, first, step.amount)
     :distinct => without_repeats(first)
     :limit => limited(first, step.amount)
     :merge => merged(first, second)
@@ -67,7 +77,7 @@ pub fn account_of(step: Step, first: Stream, second: Stream) -> Account {
   }
 
   account.sent.sort_by(sending => sending.tick)
-  if step.operation.family is :timing | :requests {
+  if step.operation.family is :timing | :requests and step.operation != :timeout {
     account.ending = ending_at(later(first.end, account.sent.last()?.tick else 0))
   }
 
@@ -82,7 +92,7 @@ pub fn Account.timers_after(self, tick: Size) -> List<Timer> {
   @countdowns.filter(it => it.timer.start <= tick < it.until).map(it => it.timer)
 }
 
-// What a step has in hand once a tick is over. That's whatever has come and has no fate yet. Two
+// What a step has in hand once a tick is over. That's whatever has come and has no fate yet. Three
 // operations also remember what they last sent.
 pub fn Account.held_after(
   self,
@@ -93,7 +103,7 @@ pub fn Account.held_after(
 ) -> List<Held> {
   if @is_finished_by(tick) { return [] }
   last = @sent.last_where(sending => sending.tick <= tick)
-  remembers = step.operation is :distinct | :combine
+  remembers = step.operation is :distinct | :combine | :timeout
   arrivals(first, second).filter_map(((side, event)) => {
     is_used = remembers and last is some(sending) and sending.causes.has(event.id)
     is_waiting = event.id.tick <= tick and not @has_settled(event.id, tick)
@@ -148,6 +158,8 @@ fn countdown(owner: Event, start: Size, due: Size, canceler: Event? = none) -> C
   Countdown { timer: Timer { owner: owner.id, start, due }, until }
 }
 
+fn owner_of(timer: Timer) -> EventId { timer.owner else panic("that timer has no owner") }
+
 fn ending_at(end: Size?) -> Ending? { Ending { tick: try end } }
 
 fn later(one: Size?, other: Size?) -> Size? { max(try one, try other) }
@@ -178,7 +190,7 @@ fn throttled(step: Step, source: Stream) -> Account {
     var tick = event.id.tick
     if account.countdowns.last()?.timer is some(window) and tick < window.due {
       if step.operation == :throttle {
-        account.lost.push(lost_to(event, window.owner, :throttled))
+        account.lost.push(lost_to(event, owner_of(window), :throttled))
         continue
       }
 
@@ -197,6 +209,27 @@ fn throttled(step: Step, source: Stream) -> Account {
   account
 }
 
+// The first gap that's as long as the wait ends the stream, unless the source ends inside it.
+fn until_silence(row: Size, source: Stream, wait: Size) -> Account {
+  var account = Account { ending: ending_at(source.end) }
+  for count in 0..=source.events.size {
+    (last, next) = (source.events[..count].last()?.id, source.events.get(count)?.id)
+    start = last?.tick else 0
+    timer = Timer { owner: last, start, due: start + wait }
+    account.countdowns.push(Countdown { timer, until: min(timer.due, next?.tick else never_tick) })
+    if (next?.tick else source.end else never_tick) >= timer.due {
+      causes = [last].filter_map(id => id)
+      account.sent.push(Sending { tick: timer.due, value: "timeout", causes, silence: wait })
+      account.ending = Ending { tick: timer.due, cause: EventId { row, tick: timer.due, turn: 0 } }
+      break
+    }
+
+    if source.events.get(count) is some(event) { account.sent.push(passed(event)) }
+  }
+
+  account
+}
+
 // A delay is like requests that overlap, and all take the same time.
 fn replies(step: Step, source: Stream) -> Account {
   other = if step.operation == :delay { step.amount } else { step.other_amount else step.amount }
@@ -206,7 +239,7 @@ fn replies(step: Step, source: Stream) -> Account {
     if account.countdowns.last()?.timer is some(request) and start < request.due {
       if step.operation == :queue { start = request.due }
       if step.operation == :exhaust {
-        account.lost.push(lost_to(event, request.owner, :busy))
+        account.lost.push(lost_to(event, owner_of(request), :busy))
         continue
       }
     }

@@ -5,27 +5,38 @@ import ./run { Run }
 import ./step { Operation }
 import ./story { quote }
 
-// An event that a step holds, or whose timer is pending, once the tick is over.
-pub data Holding { event: EventId, text: Text, timer: Timer? = none }
+// An event that a step holds, or whose timer is pending, once the tick is over. There's no `event`
+// for a timer that has no owner.
+pub data Holding { event: EventId?, text: Text, timer: Timer? = none }
 
 // Those with timers come first, so that a long list doesn't hide them.
 pub fn holdings(run: Run, row: Size, tick: Size) -> List<Holding> {
   operation = run.bench.step(row)?.operation else return []
   beat = run.lanes[row][tick]
 
-  // Only a throttle has a timer for an event that it no longer holds.
-  windows = beat.timers
-    .filter(timer => not beat.holds(timer.owner))
-    .map(timer => Holding { event: timer.owner, text: "shut until {timer.due}", timer })
-  all = windows + beat.held.map(held => holding_of(beat, operation, held))
+  // A throttle doesn't hold the owner of its timer, and a timeout's first wait has none.
+  alone = beat.timers
+    .filter(timer => not beat.held.any(held => held.event.id == timer.owner))
+    .map(timer => pending(operation, timer))
+  all = alone + beat.held.map(held => holding_of(beat, operation, held))
   all.sorted_by(holding => holding.timer is none)
+}
+
+fn pending(operation: Operation, timer: Timer) -> Holding {
+  words = match operation {
+    :throttle | :throttle_last => "shut until"
+    :timeout => "times out at"
+    _ if operation.family == :requests => "reply at"
+    else => "fires at"
+  }
+
+  Holding { event: timer.owner, text: "{words} {timer.due}", timer }
 }
 
 fn holding_of(beat: Beat, operation: Operation, held: Held) -> Holding {
   event = held.event.id
   if beat.timers.first_where(timer => timer.owner == event) is some(timer) {
-    verb = if operation.family == :requests { "reply" } else { "fires" }
-    return Holding { event, text: "{verb} at {timer.due}", timer }
+    return pending(operation, timer)
   }
 
   text = match operation {
@@ -85,10 +96,15 @@ fn phrase_of(run: Run, row: Size, entry: Entry) -> Text {
   operation = run.bench.step(row)?.operation
   match entry {
     :handled(:timer(_)) if operation is some(:throttle | :throttle_last) => "opens again"
-    :handled(:timer(timer)) if operation?.family == :requests => {
-      "gets the reply to {quote(run, timer.owner)}"
+    :handled(:timer(_)) if operation == :timeout => "times out"
+    :handled(:timer(timer)) => {
+      owner = quote(run, timer.owner else panic("only a timeout's timer has no owner"))
+      if operation?.family == :requests {
+        "gets the reply to {owner}"
+      } else {
+        "fires the timer for {owner}"
+      }
     }
-    :handled(:timer(timer)) => "fires the timer for {quote(run, timer.owner)}"
     :handled(:arrival(_, event)) => "gets {quote(run, event.id)}"
     :sent(id) => "sends {quote(run, id)}"
     :dropped(drop) => "drops {quote(run, drop.event)}"

@@ -3,7 +3,9 @@ import ./helpers { run_of }
 // What `step` holds at a tick, beneath two tracks.
 fn held_at(step: Str, tick: Size) -> List<Text> {
   run = run_of("one: a@1 b@2 c@3\ntwo: x@5\ns = {step}")
-  holdings(run, 2, tick).map(holding => "{quote(run, holding.event)} {holding.text}")
+  holdings(run, 2, tick).map(holding => {
+    if holding.event is some(id) { "{quote(run, id)} {holding.text}" } else { holding.text }
+  })
 }
 
 expect held_at("debounce(one, 4)", 6) == ["“c” fires at 7"]
@@ -11,6 +13,9 @@ expect held_at("debounce(one, 4)", 7).is_empty()
 expect held_at("throttle_last(one, 4)", 3) == ["“a” shut until 5", "“c” waiting"]
 expect held_at("queue(one, 4, 2)", 5) == ["“b” reply at 7", "“c” queued"]
 expect held_at("batch(one, 4)", 2) == ["“b” fires at 6", "“a” collected"]
+expect held_at("timeout(one, 4)", 0) == ["times out at 4"]
+expect held_at("timeout(one, 4)", 6) == ["“c” times out at 7"]
+expect held_at("timeout(one, 4)", 7).is_empty()
 expect held_at("combine(one, two)", 4) == ["“c” unpaired"]
 expect held_at("combine(one, two)", 5) == ["“c” remembered", "“x” remembered"]
 
@@ -28,9 +33,12 @@ test "a tick is told in the order that it happened" {
 }
 
 test "a timer is called what it is to its own operation" {
-  run = run_of("one: a@1\nslow = throttle(one, 3)\nasked = queue(one, 3)")
-  expect happenings(run, 4).map(happening => happening.text)
-    == ["opens again", "gets the reply to “a”, then sends “a”"]
+  run = run_of("one: a@1\nslow = throttle(one, 3)\nasked = queue(one, 3)\nguard = timeout(one, 3)")
+  expect happenings(run, 4).map(happening => happening.text) == [
+    "opens again",
+    "gets the reply to “a”, then sends “a”",
+    "times out, then sends “timeout”, then finishes",
+  ]
 }
 
 test "a step that's stopped partway through a tick still finishes last" {

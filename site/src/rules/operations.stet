@@ -1,7 +1,15 @@
-// What each operation does when an event arrives, when a timer fires, and when its sources finish.
+// What each operation does at the start, when an event arrives, when a timer fires, and when its
+// sources finish.
 import ./beat { Beat, Timer, duplicates_nothing, invents_nothing, loses_nothing }
 import ./event { Event, EventId, Side }
 import ./step { Step }
+
+// A step, as its first tick begins.
+pub fn first_beat(step: Step, row: Size) -> Beat {
+  var beat = Beat(row)
+  if step.operation == :timeout { beat.start_timer(none, step.amount) }
+  beat
+}
 
 // The event that has arrived is already held, so an operation that does nothing keeps it waiting.
 pub fn on_arrival(edit beat: Beat, step: Step, side: Side, event: Event) {
@@ -24,6 +32,12 @@ pub fn on_arrival(edit beat: Beat, step: Step, side: Side, event: Event) {
     }
     :delay | :overlap => start_timer(edit beat, step, event)
     :batch => restart_timer(edit beat, step, event)
+    :timeout => {
+      // It remembers only the latest event, as the cause of any "timeout".
+      beat.forget_used()
+      beat.send(event.value, [event.id])
+      restart_timer(edit beat, step, event)
+    }
     :switch => {
       beat.drop(others(beat, side, event), :abandoned, culprit: event.id)
       restart_timer(edit beat, step, event)
@@ -62,11 +76,13 @@ pub fn on_arrival(edit beat: Beat, step: Step, side: Side, event: Event) {
 }
 
 pub fn on_timer(edit beat: Beat, step: Step, timer: Timer) {
+  proved require not beat.is_finished()
   claim loses_nothing(old beat, beat) and invents_nothing(old beat, beat)
   claim duplicates_nothing(old beat, beat)
 
   match step.operation {
     :batch => send_batch(edit beat)
+    :timeout => give_up(edit beat, timer)
     :throttle_last => if oldest(beat, :first) is some(last) { pass_and_shut(edit beat, step, last) }
     else => {
       // A throttle's timer has nothing to send, since its owner has already gone through.
@@ -82,6 +98,7 @@ pub fn on_timer(edit beat: Beat, step: Step, timer: Timer) {
 // Whether the step's work is over, given which of its sources have finished.
 pub fn has_run_out(beat: Beat, step: Step, is_first_done: Bool, is_second_done: Bool) -> Bool {
   match step.operation {
+    :timeout => is_first_done
     :merge | :combine => is_first_done and is_second_done
     :zip => (is_first_done and oldest(beat, :first) is none)
       or (is_second_done and oldest(beat, :second) is none)
@@ -149,6 +166,13 @@ fn send_batch(edit beat: Beat) {
   values = beat.held.map(held => held.event.value).join(",")
   beat.send("[{values}]", beat.held.map(held => held.event.id))
   beat.forget_used()
+}
+
+fn give_up(edit beat: Beat, wait: Timer) {
+  proved require not beat.is_finished()
+
+  beat.send("timeout", beat.held.map(held => held.event.id), silence: wait.due - wait.start)
+  beat.stop(cause: beat.sent.last()?.id)
 }
 
 fn take_sample(edit beat: Beat, signal: Event) {

@@ -15,9 +15,15 @@ fn stream_of(run: Run, source: Size?) -> Stream {
 fn expect_as_modeled(run: Run, row: Size) {
   step = run.bench.step(row) else return
   (first, second) = (stream_of(run, step.first), stream_of(run, step.second))
-  account = model.account_of(step, first, second)
+  account = model.account_of(step, row, first, second)
   for tick, beat in run.lanes[row] {
-    sent = beat.sent.map(it => Sending { tick: it.id.tick, value: it.value, causes: it.causes })
+    sent = beat.sent.map(it => Sending {
+      tick: it.id.tick,
+      value: it.value,
+      causes: it.causes,
+      silence: it.silence,
+    })
+
     lost = beat.dropped.map(it => {
       Loss { event: it.event, tick: it.tick, reason: it.reason, culprit: it.culprit }
     })
@@ -30,9 +36,10 @@ fn expect_as_modeled(run: Run, row: Size) {
 
     // Scrubbing shows each of those timers, beside its owner, and each of those events once.
     shown = moment.holdings(run, row, tick)
-    in_hand = Set.of(beat.held.map(held => held.event.id) + beat.timers.map(timer => timer.owner))
+    in_hand =
+      Set.of(beat.held.map(held => some(held.event.id)) + beat.timers.map(timer => timer.owner))
     expect shown.filter_map(holding => holding.timer) == beat.timers
-    expect shown.all(holding => (holding.timer?.owner else holding.event) == holding.event)
+    expect shown.all(holding => holding.timer is none or holding.timer?.owner == holding.event)
     expect shown.size == in_hand.size and Set.of(shown.map(holding => holding.event)) == in_hand
   }
 

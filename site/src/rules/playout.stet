@@ -4,6 +4,7 @@
 import ./beat { Beat }
 import ./bench { Row, Track }
 import ./event { Drop, Event }
+import ./operations { first_beat }
 import ./run { Lane, is_played_out, values_at }
 import ./step { Step }
 import ./tick { Feed, play_tick }
@@ -104,7 +105,7 @@ fn of_step(step: Step, row: Size, first: Stream, second: Stream) -> Stream {
     if is_step_lane(step, row, first, second, lane) { result.sums_up(lane) }
   }
 
-  var now = play_tick(step, Beat(row), first.feed(0), second.feed(0))
+  var now = play_tick(step, first_beat(step, row), first.feed(0), second.feed(0))
   var events = copy now.sent, drops = copy now.dropped
   while next_busy_tick(now, first, second) is some(tick) {
     invariant is_in_order(events) and every event in events { event.id.tick <= now.tick }

@@ -2,6 +2,7 @@
 import ./beat { Beat, Cue }
 import ./bench { Bench, Body, Track }
 import ./event { Event, EventId }
+import ./operations { first_beat }
 import ./run { Run, values_at }
 import ./step { Step }
 
@@ -126,7 +127,8 @@ proof fn mentions_are_real(run: Run, row: Size, tick: Size) {
 spec fn start_of(run: Run, row: Size, tick: Size) -> Beat {
   require row < run.lanes.size and tick <= run.bench.length
 
-  if tick == 0 { Beat(row) } else { run.lanes[row][tick - 1].next() }
+  if tick > 0 { return run.lanes[row][tick - 1].next() }
+  if run.bench.step(row) is some(step) { first_beat(step, row) } else { Beat(row) }
 }
 
 // What `play_tick` claims of its feeds, said of the rows that they come from.

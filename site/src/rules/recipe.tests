@@ -68,6 +68,13 @@ test "a mistake is told with its line" {
   expect mistake_in("") == (none, "A bench needs at least one track.")
 }
 
+test "a timeout needs a setting from 1 to 30" {
+  expect mistake_in("keys:\nguard = timeout(keys)") == (2, "Write that as timeout(row, ticks).")
+  wait = each("0", "31")
+  expect mistake_in("keys:\nguard = timeout(keys, {wait})")
+    == (2, "“{wait}” should be a number from 1 to 30.")
+}
+
 test "a line that looks like a comment doesn't take the place of the title" {
   expect mistake_in("# Search\nkeys: a@1\n# try 5 here\nquiet = debounce(keys, 3)")
     == (3, `A bench has just one title. Begin a note with ">".`)

@@ -123,9 +123,10 @@ test "any log puts each line at its time, and leaves just enough timeline" (
 
   streams = model.streams_of(bench.rows)
   var needed = max(24, log.map(entry => (Int(entry.0 - earliest) + 2) / 4).max() else 0)
-  for step in bench.row_numbers().filter_map(row => bench.step(row)) {
+  for row in bench.row_numbers() {
+    step = bench.step(row) else continue
     second = step.second.map(at => streams[at]) else model.Stream {}
-    for it in model.account_of(step, streams[step.first], second).countdowns {
+    for it in model.account_of(step, row, streams[step.first], second).countdowns {
       needed = max(needed, it.until)
     }
   }

@@ -2,6 +2,7 @@
 import ./beat { Beat }
 import ./bench { Bench, Body, Row, Track, is_in_time, reads_above }
 import ./event { Event, EventId }
+import ./operations { first_beat }
 import ./tick { Feed, play_tick }
 
 // A row's Beats, from tick 0 on.
@@ -79,7 +80,7 @@ fn next_beat(body: Body, row: Size, above: [Lane], past: [Beat]) -> Beat {
   match body {
     :track(track) => Beat.of_track(row, tick, values_at(track, tick), track.end)
     :step(step) => {
-      start = if past.last() is some(last) { last.next() } else { Beat(row) }
+      start = if past.last() is some(last) { last.next() } else { first_beat(step, row) }
       play_tick(step, start, feed(above, step.first, tick), feed(above, step.second, tick))
     }
   }

@@ -26,6 +26,7 @@ pub table Operation | family: Family | setting: Setting | label: Str {
   throttle_last     | :timing        | :ticks           | "Limit, but keep the last"
   delay             | :timing        | :ticks           | "Delay"
   batch             | :timing        | :ticks           | "Collect until quiet"
+  timeout           | :timing        | :ticks           | "Give up after a silence"
   switch            | :requests      | :latencies       | "Abandon the earlier request"
   exhaust           | :requests      | :latencies       | "Ignore while busy"
   queue             | :requests      | :latencies       | "Queue the requests"

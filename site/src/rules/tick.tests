@@ -14,7 +14,7 @@ fn feed(row: Size, marbles: Str, tick: Size) -> Feed {
 // Lists what the step sends and drops, with the tick of each.
 fn play(operation: Operation, amounts: (Amount, Amount), first: Str, second: Str = "") -> Text {
   step = Step { operation, first: 0, second: 1, amount: amounts.0, other_amount: amounts.1 }
-  var start = Beat(2), words = List<Text>()
+  var start = operations.first_beat(step, 2), words = List<Text>()
   for tick in 0..30 {
     now = play_tick(step, start, feed(0, first, tick), feed(1, second, tick))
     for entry in now.journal {
@@ -55,6 +55,24 @@ expect play(:sample, (1, 1), "ab--c|", "--xy")
   == "a:superseded@1 b@2 y:unpaired@3 c:left_over@5 |@5"
 
 expect play(:until, (1, 1), "a-b", "-x") == "a@0 x:stop_signal@1 |@1 b:too_late@2"
+
+test "a timeout passes events on until a silence, and then is too late for any more" {
+  expect play(:timeout, (6, 9), "--a--b--------c") == "a@2 b@5 timeout@11 |@11 c:too_late@14"
+  expect play(:timeout, (6, 9), "--a--b-----c") == "a@2 b@5 timeout@11 c:too_late@11 |@11"
+  expect play(:timeout, (6, 9), "--a--b----c") == "a@2 b@5 c@10 timeout@16 |@16"
+}
+
+test "a timeout finishes with its source, unless the wait runs out in that tick" {
+  expect play(:timeout, (6, 9), "--a--b---|") == "a@2 b@5 |@9"
+  expect play(:timeout, (6, 9), "--a--b-----|") == "a@2 b@5 timeout@11 |@11"
+  expect play(:timeout, (1, 9), "|") == "|@0"
+}
+
+test "a timeout's wait starts at tick 0" {
+  expect play(:timeout, (3, 9), "") == "timeout@3 |@3"
+  expect play(:timeout, (3, 9), "---a") == "timeout@3 a:too_late@3 |@3"
+  expect play(:timeout, (3, 9), "--a") == "a@2 timeout@5 |@5"
+}
 
 test "a timer fires before an event that arrives in the same tick" {
   expect play(:debounce, (3, 9), "a--b") == "a@3 b@6"

@@ -99,7 +99,7 @@ pub spec fn leads_to(events: [Event], id: EventId, ends: [EventId]) -> Bool {
 pub fn inputs_behind(run: Run, id: EventId) -> List<Event> {
   var inputs = List<Event>()
   for ancestor in with_ancestors(run, [id]) {
-    if run.event(ancestor) is some(event) and event.causes.is_empty() { inputs.push(event) }
+    if run.event(ancestor) is some(event) and event.is_input() { inputs.push(event) }
   }
 
   inputs.sorted_by(event => (event.id.tick, event.id.row, event.id.turn))

@@ -20,7 +20,7 @@ pub view Holdings(row: Size) {
 
 view HoldingLine(holding: Holding) {
   <li>
-    <EventChip id={holding.event}/>
+    if holding.event is some(id) { <EventChip id={id}/> }
     <span>" {holding.text}"</span>
     if holding.timer is some(timer) {
       elapsed = 100 * (playhead.tick - timer.start) / (timer.due - timer.start)

@@ -40,7 +40,7 @@ spec fn is_step_lane(step: Step, row: Size, first: Stream, second: Stream, lane:
 }
 
 fn beat_after(step: Step, row: Size, first: Stream, second: Stream, past: [Beat]) -> Beat {
-  start = if past.last() is some(last) { last.next() } else { Beat(row) }
+  start = if past.last() is some(last) { last.next() } else { first_beat(step, row) }
   play_tick(step, start, first.feed(past.size), second.feed(past.size))
 }
 
