@@ -1,5 +1,6 @@
 // Puts an event's fate into words.
 import ./event { Drop, Event, EventId }
+import ./millis
 import ./run { Run }
 import ./step { Operation }
 import ./trace { Leg }
@@ -16,9 +17,10 @@ pub data Story { verdicts: List<Verdict>, lines: List<Line> }
 
 pub fn story_of(run: Run, id: EventId) -> Story {
   legs = trace.journey(run, id)
+  lines = [giving_up(run, id)].filter_map(line => line) + legs.map(leg => line_of(run, leg))
   if legs.is_empty() {
     text = "An output of {run.bench.name(id.row)}."
-    return Story { verdicts: [Verdict { tone: :passed, text }], lines: [] }
+    return Story { verdicts: [Verdict { tone: :passed, text }], lines }
   }
 
   outputs = run.bench.outputs()
@@ -35,7 +37,7 @@ pub fn story_of(run: Run, id: EventId) -> Story {
     verdict(run, :waiting, "Still waiting in", waits.map(leg => (leg.row, run.bench.length))),
   ].filter_map(found => found)
 
-  Story { verdicts, lines: legs.map(leg => line_of(run, leg)) }
+  Story { verdicts, lines }
 }
 
 // A sentence such as "Dropped by quiet at tick 3.", which names each row once.
@@ -44,6 +46,27 @@ fn verdict(run: Run, tone: Tone, verb: Str, places: [(Size, Size)]) -> Verdict? 
   if firsts.is_empty() { return none }
   named = firsts.map(((row, tick)) => "{run.bench.name(row)} at tick {tick}")
   Verdict { tone, text: "{verb} {listed(named)}." }
+}
+
+// Why a step sent this event, if it did so because nothing had come.
+fn giving_up(run: Run, id: EventId) -> Line? {
+  event = try run.event(id)
+  ticks = try event.silence
+  last = event.causes.first()
+  since = if last is some(cause) { "{quote(run, cause)} at tick {cause.tick}" } else { "the start" }
+  text = "gave up: nothing had come for {duration(run, ticks)}, since {since}."
+  Line { row: id.row, tick: id.tick, tone: :passed, text, other: last }
+}
+
+// The silence that a step sent this event for, as one of the causes of something.
+pub fn silence_of(run: Run, event: Event) -> Text {
+  ticks = event.silence else panic("that event isn't a timeout")
+  source = run.bench.step(event.id.row)?.first else panic("that row is a track")
+  "after nothing from {run.bench.name(source)} for {duration(run, ticks)}"
+}
+
+fn duration(run: Run, ticks: Size) -> Text {
+  ticks.with_noun("tick", "ticks") + millis.aside(ticks, run.bench.tick_length)
 }
 
 fn line_of(run: Run, leg: Leg) -> Line {
@@ -88,6 +111,12 @@ fn use_of(run: Run, leg: Leg, effect: EventId) -> Text {
     }
     :sample => "sent {value} when the signal came."
     :debounce => "sent {value} after {waited} of quiet."
+    :timeout
+        if run.events(leg.row).last() is some(last)
+          and last.silence is not none
+          and last.causes.has(leg.event.id) => {
+      "passed {value} straight on, and followed it with “{last.value}” at tick {last.id.tick}."
+    }
     _ if operation.family == :requests => "got the reply to {value} after {waited}."
     _ if effect.tick == leg.event.id.tick => "passed {value} straight on."
     else => "held {value} for {waited}, and then sent it."
@@ -112,6 +141,10 @@ pub fn why(run: Run, drop: Drop) -> Text {
     :stop_signal => "it's the signal to finish, so it isn't passed on"
     :left_over => "it was still waiting when the stream finished"
     :too_late if drop.culprit is none => "the stream had already finished"
+    :too_late if operation_at(run, drop.row) == :timeout => {
+      just = if at == drop.tick { ", just before it arrived" } else { "" }
+      "{run.bench.name(drop.row)} had timed out at tick {at}{just}"
+    }
     :too_late if at == drop.tick => "{other} had already stopped the stream, earlier in this tick"
     :too_late => "{other} had already finished the stream, at tick {at}"
   }

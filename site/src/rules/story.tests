@@ -51,6 +51,30 @@ test "each way of getting through is explained" {
   expect told("delay(one, 1)", 2, 2) == "An output of s. "
 }
 
+test "a timeout says how long nothing had come, and when it gave up" {
+  expect told("timeout(one, 6)", 2, 8)
+    == "An output of s. 8 gave up: nothing had come for 6 ticks, since “b” at tick 2."
+  expect told("timeout(two, 1)", 2, 1).ends_with("nothing had come for 1 tick, since the start.")
+  expect told("timeout(one, 6)", 0, 1).ends_with("1 passed “a” straight on.")
+  expect told("timeout(one, 6)", 0, 2)
+    .ends_with("2 passed “b” straight on, and followed it with “timeout” at tick 8.")
+  expect told("timeout(one, 6)", 0, 9).ends_with("9 dropped “b”: s had timed out at tick 8.")
+  expect told("timeout(one, 7)", 0, 9).ends_with("timed out at tick 9, just before it arrived.")
+}
+
+test "a value that only looks like a step's own timeout is an ordinary one" {
+  run = run_of("keys: timeout@1\nnear = timeout(keys, 2)\nfar = timeout(near, 5)")
+  lines = [(1, 1), (1, 3), (2, 3)].map(((row, tick)) => {
+    story_of(run, EventId { row, tick, turn: 0 }).lines.map(line => line.text).join(" ")
+  })
+
+  expect lines == [
+    "passed “timeout” straight on.",
+    "gave up: nothing had come for 2 ticks, since “timeout” at tick 1. passed “timeout” straight on.",
+    "",
+  ]
+}
+
 test "an event that outlasts the timeline is waiting, and not dropped" {
   expect told("delay(one, 3)", 0, 18)
     == "Still waiting in s at tick 20. 20 is still holding “c” when the timeline ends. Its timer is due at tick 21."

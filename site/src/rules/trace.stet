@@ -97,12 +97,21 @@ pub spec fn leads_to(events: [Event], id: EventId, ends: [EventId]) -> Bool {
 
 // The events on the input tracks that caused this one, earliest first.
 pub fn inputs_behind(run: Run, id: EventId) -> List<Event> {
-  var inputs = List<Event>()
+  ancestry(run, id).filter(event => event.is_input())
+}
+
+// The same for the events that a step sent because nothing had come, which may include this one.
+pub fn timeouts_behind(run: Run, id: EventId) -> List<Event> {
+  ancestry(run, id).filter(event => event.silence is not none)
+}
+
+fn ancestry(run: Run, id: EventId) -> List<Event> {
+  var found = List<Event>()
   for ancestor in with_ancestors(run, [id]) {
-    if run.event(ancestor) is some(event) and event.is_input() { inputs.push(event) }
+    if run.event(ancestor) is some(event) { found.push(event) }
   }
 
-  inputs.sorted_by(event => (event.id.tick, event.id.row, event.id.turn))
+  found.sorted_by(event => (event.id.tick, event.id.row, event.id.turn))
 }
 
 // The events that haven't vanished. Each is a part of an output, of an event that's still waiting,

@@ -103,6 +103,8 @@ test "an event's trail has all that led to it and all that came of it, and nothi
     inputs = events.filter(event => event.id.row < 2 and lineage[id].has(event.id))
     expect with_ancestors(run, [id]) == lineage[id]
     expect inputs_behind(run, id) == inputs.sorted_by(input => input.id.tick)
+    timeouts = events.filter(event => event.silence is not none and lineage[id].has(event.id))
+    expect timeouts_behind(run, id) == timeouts.sorted_by(timeout => timeout.id.tick)
 
     family = events.filter(event => lineage[event.id].has(id))
     visits = family.flat_map(event => run.bench.readers(event.id.row).map(row => (row, event.id)))

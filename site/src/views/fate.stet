@@ -41,16 +41,28 @@ fn time_of(id: EventId) -> Text {
 }
 
 pub view Origins(id: EventId) {
+  inputs = trace.inputs_behind(document.played, id)
+
   <section class="panel" aria-label="Causes">
     <h2>"The inputs that caused it"</h2>
     <ul class="origins">
-      for input in trace.inputs_behind(document.played, id) key input.id {
+      for input in inputs key input.id {
         <li>
           <EventChip id={input.id}/>" in {document.name(input.id.row)} at tick {input.id.tick}"
         </li>
       }
+      if inputs.is_empty() { <li>"None. It comes only of a silence."</li> }
+      for timeout in trace.timeouts_behind(document.played, id) key timeout.id {
+        <li>
+          <EventChip id={timeout.id}/>
+          " in {document.name(timeout.id.row)} at tick {timeout.id.tick}, "
+          {story.silence_of(document.played, timeout)}
+        </li>
+      }
     </ul>
-    <small class="footnote">"Only an input can slide. Select one to see how far."</small>
+    if not inputs.is_empty() {
+      <small class="footnote">"Only an input can slide. Select one to see how far."</small>
+    }
   </section>
 }
 

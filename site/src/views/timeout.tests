@@ -1,0 +1,87 @@
+// The step that gives up after a silence, from end to end.
+import test_tabs { BrowserTab, css }
+import ./helpers { open_recipe, row_of }
+
+with test_tabs
+
+const paused = "length 30\nkeys: a@2 b@5 c@14\nguard = timeout(keys, 6)"
+
+// What the bottom row shows with the playhead at this tick.
+fn shown_at(tab: BrowserTab, tick: Int) -> Text {
+  tab.type("Playhead", "{tick}")
+  tab.texts(css(".lane .holdings")).last() else ""
+}
+
+fn exported(tab: BrowserTab, format: Str = "Plain text") -> Text {
+  tab.click("Export")
+  tab.click(format)
+  tab.click("Copy")
+  tab.click("Close")
+  tab.copied() else ""
+}
+
+test "a pause ends the stream, and scrubbing shows when it will" {
+  tab = open_recipe(paused)
+  expect row_of(tab, "guard") == "a@2 b@5 timeout@11"
+  expect [0, 2, 8, 11].map(tick => shown_at(tab, tick))
+    == ["times out at 6", "a times out at 8", "b times out at 11", "Finished at 11"]
+}
+
+test "“timeout” says how long nothing had come, and leads back to the last event" {
+  tab = open_recipe(paused)
+  tab.click("timeout in guard at tick 11")
+  expect tab.texts(css(".journey span"))
+    == ["guard gave up: nothing had come for 6 ticks, since “b” at tick 5."]
+  expect tab.texts(css(".origins li"))
+    == ["b in keys at tick 5", "timeout in guard at tick 11, after nothing from keys for 6 ticks"]
+  tab.click(css(".journey .chip"))
+  expect tab.texts(css(".fate h2")) == ["b in keys at tick 5"]
+}
+
+test "a keystroke after the pause is told when the step timed out, and so are the exports" {
+  tab = open_recipe(paused)
+  tab.click("c dropped by guard at tick 14")
+  reason = "guard dropped “c”: guard had timed out at tick 11."
+  expect tab.texts(css(".journey span")) == [reason]
+  expect exported(tab, format: each("Plain text", "Markdown")).ends_with("- At tick 14, {reason}")
+}
+
+test "an event in the very tick that the wait runs out is too late" {
+  tab = open_recipe(paused)
+  tab.click("c in keys at tick 14")
+  for _ in 0..3 { tab.click("One tick earlier") }
+  expect row_of(tab, "guard") == "a@2 b@5 timeout@11"
+  expect tab.texts(css(".headline")) == ["Dropped by guard at tick 11."]
+  tab.click("One tick earlier")
+  expect row_of(tab, "guard") == "a@2 b@5 c@10 timeout@16" and tab.count(css(".lanes .cross")) == 0
+}
+
+test "the step finishes with its source, unless the wait runs out in that tick" {
+  (end, sent) = each((9, "a@2 b@5"), (11, "a@2 b@5 timeout@11"))
+  tab = open_recipe(paused.replace("c@14", "|@{end}"))
+  expect row_of(tab, "guard") == sent and shown_at(tab, 30) == "Finished at {end}"
+}
+
+test "later steps take “timeout” as an ordinary value" {
+  tab = open_recipe("""
+    length 30
+    page: old@1 new@3
+    replies = overlap(page, 12, 2)
+    guard = timeout(replies, 6)
+    shown = delay(guard, 2)
+    """)
+
+  expect tab.is_visible("old dropped by guard at tick 13")
+  expect row_of(tab, "shown") == "new@7 timeout@13" and shown_at(tab, 30) == "Finished at 13"
+  tab.click("timeout in shown at tick 13")
+  expect tab.texts(css(".origins li"))[0] == "new in page at tick 3"
+}
+
+test "what comes of a silence from the start is traced to that, and to no input" {
+  tab = open_recipe("tick 50ms\nkeys: a@9\nguard = timeout(keys, 6)\nshown = delay(guard, 2)")
+  tab.click(each("timeout in guard at tick 6", "timeout in shown at tick 8"))
+  expect tab.texts(css(".origins li")) == [
+    "None. It comes only of a silence.",
+    "timeout in guard at tick 6, after nothing from keys for 6 ticks (300 ms)",
+  ]
+}
