@@ -37,8 +37,8 @@ pub data Wire { cause: EventId, effect: EventId?, path: Text, bypass: Text?, col
 
 pub data Cross { drop: Drop, y: Int, color: Int }
 
-// A timer, which was to fire at `due` and ran until `to`.
-pub data Bar { owner: EventId, from: Size, to: Size, due: Size, y: Int, color: Int }
+// A timer, which was to fire at `due` and ran until `to`. It lights up along with its `owner`.
+pub data Bar { owner: EventId?, from: Size, to: Size, due: Size, y: Int, color: Int }
 
 pub data RowLayout {
   top: Int,
@@ -77,6 +77,7 @@ pub fn lay_out(run: Run) -> List<RowLayout> {
     bottom = (marbles.map(marble => marble.y).max() else axis) + bottom_margin
     var layout = RowLayout { top, height: bottom - top, axis, marbles }
     timers = timers_in(run, row)
+    layout.add_first_wait(timers)
     for at, stay in stays {
       (y, source) = (top + wait_top + levels[at] * wait_pitch, rows[stay.event.row])
       layout.add_wires(stay, y, source.top + source.height, placed)
@@ -185,4 +186,13 @@ fn RowLayout.add_wait(edit self, stay: Stay, y: Int, color: Int, timers: [TimerR
   ran = timers.first_where(it => it.timer.owner == stay.event) else return
   (from, due) = (ran.timer.start, ran.timer.due)
   @bars.push(Bar { owner: stay.event, from, to: ran.until, due, y, color })
+}
+
+// A timeout's first wait is over by the time that any event comes, so it has the top level to
+// itself. It goes with the "timeout" that it ends in, if there is one.
+fn RowLayout.add_first_wait(edit self, timers: [TimerRun]) {
+  ran = timers.first_where(it => it.timer.owner is none) else return
+  owner = @marbles.first_where(marble => marble.event.causes.is_empty())?.event.id
+  (from, due, y) = (ran.timer.start, ran.timer.due, @top + wait_top)
+  @bars.push(Bar { owner, from, to: ran.until, due, y, color: silence_color })
 }

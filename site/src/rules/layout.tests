@@ -19,6 +19,19 @@ test "waits that overlap get a level each" {
   expect rows[1].bars.map(bar => (bar.y - rows[1].bars[0].y) / wait_pitch) == [0, 1, 0]
 }
 
+test "a timeout has a bar for each wait, from tick 0 on" {
+  bars = lay_out(run_of("keys: a@2 b@5 c@14\nguard = timeout(keys, 6)"))[1].bars
+  expect bars.map(bar => (bar.from, bar.to, bar.due)) == [(0, 2, 6), (2, 5, 8), (5, 11, 11)]
+  expect bars.map(bar => bar.owner?.tick) == [none, 2, 5]
+}
+
+test "a first wait that runs out goes with its timeout, in a color that no input has" {
+  guard = lay_out(run_of("keys: a@9\nguard = timeout(keys, 6)"))[1]
+  timeout = guard.marbles[0]
+  expect guard.bars.map(bar => (bar.from, bar.to, bar.color)) == [(0, 6, timeout.color)]
+  expect guard.bars[0].owner == timeout.event.id and timeout.color >= color_count
+}
+
 test "every event, cause and drop is drawn, inside its own row" (sketch: Sketch) {
   run = Run(sketch.bench())
   rows = lay_out(run)
@@ -32,6 +45,8 @@ test "every event, cause and drop is drawn, inside its own row" (sketch: Sketch)
     expect Set.of(row.crosses.map(cross => cross.drop))
       == Set.of(run.lanes[index].flat_map(beat => beat.dropped))
     expect row.crosses.all(cross => row.top < cross.y < row.axis)
+    expect Set.of(row.bars.map(bar => (bar.from, bar.to, bar.due)))
+      == Set.of(timers_in(run, index).map(it => (it.timer.start, it.until, it.timer.due)))
   }
 }
 

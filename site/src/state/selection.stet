@@ -46,8 +46,9 @@ pub live leeway: Slide? = if @mark is not none and @event_id is some(id) {
   none
 }
 
-pub fn is_dimmed(id: EventId) -> Bool {
-  @event_id is not none and not @upstream.has(id) and not @downstream.has(id)
+// What belongs to no event is dimmed whenever one is selected.
+pub fn is_dimmed(event: EventId?) -> Bool {
+  @event_id is not none and not (event is some(id) and (@upstream.has(id) or @downstream.has(id)))
 }
 
 pub fn is_lit(cause: EventId, effect: EventId?) -> Bool {

@@ -11,7 +11,7 @@ pub fn percent(tick: Int) -> F64 { 100.0 * F64(tick) / F64(document.bench.length
 pub view TimerBar(bar: Bar, top: Int) {
   due = min(bar.due, document.bench.length)
 
-  if bar.to < due and selection.downstream.has(bar.owner) {
+  if bar.to < due and bar.owner is some(owner) and selection.downstream.has(owner) {
     <div
       class="bar unfired color-{bar.color}"
       style.left="{percent(bar.from)}%"

@@ -85,3 +85,10 @@ test "what comes of a silence from the start is traced to that, and to no input"
     "timeout in guard at tick 6, after nothing from keys for 6 ticks (300 ms)",
   ]
 }
+
+test "the board draws each wait, and dims those that aren't the selected event's" {
+  tab = open_recipe(paused)
+  expect tab.count(css(".lanes .bar")) == 3 and tab.count(css(".lanes .bar.dimmed")) == 0
+  tab.click("timeout in guard at tick 11")
+  expect tab.count(css(".lanes .bar.dimmed")) == 2
+}
