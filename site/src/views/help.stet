@@ -21,7 +21,7 @@ pub view HelpDialog(on.close) {
   <dialog.Dialog class="wide-dialog help" aria-label="How the bench works" on.close={on.close()}>
     <h2 tabindex="-1" autofocus>"How the bench works"</h2>
     <div class="columns">
-      <div><Rules/><Rounding/></div>
+      <div><Rules/><Timeout/><Rounding/></div>
       <div>
         <Milliseconds/>
         <h3>"Keys"</h3>
@@ -57,6 +57,14 @@ view Rules() {
   </p>
   <p>
     "The bands that show how far an event can slide look further. They let time run on until no timer is left, so a value that's only late isn't lost."
+  </p>
+}
+
+view Timeout() {
+  <h3>"Give up after a silence"</h3>
+  <p>
+    <code>"timeout(keys, 6)"</code>
+    " passes each event straight on. Its wait starts at tick 0, and again with each event. When that runs out, it sends “timeout” and finishes, and drops whatever arrives in that tick or later. If its source finishes first, so does the step."
   </p>
 }
 

@@ -1,6 +1,6 @@
 // The step that gives up after a silence, from end to end.
-import test_tabs { BrowserTab, css }
-import ./helpers { open_recipe, row_of }
+import test_tabs { BrowserTab, css, open_tab }
+import ./helpers { open_recipe, recipe_of, row_of, set_tick_length }
 
 with test_tabs
 
@@ -91,4 +91,55 @@ test "the board draws each wait, and dims those that aren't the selected event's
   expect tab.count(css(".lanes .bar")) == 3 and tab.count(css(".lanes .bar.dimmed")) == 0
   tab.click("timeout in guard at tick 11")
   expect tab.count(css(".lanes .bar.dimmed")) == 2
+}
+
+test "a wait past the timeline leaves nothing waiting, and the bands look on to its end" {
+  tab = open_recipe("length 10\nkeys: a@3 b@8\nguard = timeout(keys, 6)")
+  expect row_of(tab, "guard") == "a@3 b@8" and shown_at(tab, 10) == "b times out at 14"
+  expect not exported(tab).contains("holding")
+  tab.click("Row guard")
+  expect tab.texts(css(".tally")) == ["Gets 2 events, sends 2 and drops 0."]
+  tab.click("b in keys at tick 8")
+  expect tab.texts(css(".headline")) == ["Reaches guard at tick 8."]
+  expect tab.texts(css(".ranges li")) == [
+    "It can't move without changing the output.",
+    "From 3 to 8, only the output's timing changes.",
+    "At 2, guard sends “b” “a” in place of “a” “b”.",
+    "At 9, guard loses “b”.",
+  ]
+}
+
+test "the warning names an event that only rounding makes too late" {
+  tab = open_recipe("tick 100ms\nlength 20\nkeys: a@40ms b@520ms\nguard = timeout(keys, 500ms)")
+  expect row_of(tab, "guard") == "a@0 timeout@5" and tab.is_visible("b dropped by guard at tick 5")
+  expect tab.texts(css(".rounding li")) == [
+    "“b” (keys, 520 ms) reaches guard. By ticks, it is dropped by guard.",
+    "guard sends “a” “b” “timeout”. By ticks, it sends “a” “timeout”.",
+  ]
+  set_tick_length(tab, "20")
+  expect tab.value("Setting of guard") == "25" and row_of(tab, "guard") == "a@2 b@26 timeout@51"
+  expect tab.count(css(".rounding")) == 0
+}
+
+test "the step is added from the menu, and outlasts a reload and a link" {
+  tab = open_recipe("length 30\nkeys: a@1 b@2")
+  tab.click("Add step")
+  tab.click("Give up after a silence")
+  tab.type("Setting of timeout", "3")
+  expect row_of(tab, "timeout") == "a@1 b@2 timeout@5"
+  expect tab.texts(css(".row-panel > p"))[0]
+    == "Passes on each event from keys. Once 3 ticks pass with none, it sends “timeout” and finishes."
+  tab.reload()
+  tab.click("Export")
+  tab.click("Copy a link to this bench")
+  other = open_tab("/?{(tab.copied() else "").cut('?').1 else ""}", browser: "friend")
+  tab.click("Close")
+  expect [row_of(tab, "timeout"), row_of(other, "timeout")].all(it => it == "a@1 b@2 timeout@5")
+  expect recipe_of(other) == "length 30\nkeys: a@1 b@2\ntimeout = timeout(keys, 3)"
+}
+
+test "Help lists the step" {
+  tab = open_tab("/")
+  tab.click("Help")
+  expect tab.texts(css(".help h3")).has("Give up after a silence")
 }
