@@ -6,6 +6,7 @@
 import ./bench { Bench }
 import ./event { Drop, Event, EventId }
 import ./marks
+import ./operations { timeout_value }
 import ./run { Run }
 import ./stays { Stay, TimerRun, stays_in, timers_in }
 import ./trace
@@ -57,8 +58,12 @@ pub fn least_width(length: Size) -> Int { max(720, length * 12) }
 // The room at each end of the timeline, where a log puts its first event and its last output.
 pub fn margin(bench: Bench) -> Int {
   tracks = bench.row_numbers().filter_map(row => bench.track(row))
-  widest = tracks.flat_map(track => track.marks.map(mark => half_width_of(mark.value))).max()
-  max(least_margin, widest else 0)
+  var widths = tracks.flat_map(track => track.marks.map(mark => half_width_of(mark.value)))
+  if bench.rows.any(row => row.body is :step(step) and step.operation == :timeout) {
+    widths.push(half_width_of(timeout_value))
+  }
+
+  max(least_margin, widths.max() else 0)
 }
 
 fn half_width_of(label: Str) -> Int { max(13, 4 * label.char_count() + 7) }

@@ -4,6 +4,8 @@ import ./beat { Beat, Timer, duplicates_nothing, invents_nothing, loses_nothing 
 import ./event { Event, EventId, Side }
 import ./step { Step }
 
+pub const timeout_value = "timeout"
+
 // A step, as its first tick begins.
 pub fn first_beat(step: Step, row: Size) -> Beat {
   var beat = Beat(row)
@@ -171,7 +173,7 @@ fn send_batch(edit beat: Beat) {
 fn give_up(edit beat: Beat, wait: Timer) {
   proved require not beat.is_finished()
 
-  beat.send("timeout", beat.held.map(held => held.event.id), silence: wait.due - wait.start)
+  beat.send(timeout_value, beat.held.map(held => held.event.id), silence: wait.due - wait.start)
   beat.stop(cause: beat.sent.last()?.id)
 }
 

@@ -143,3 +143,9 @@ test "Help lists the step" {
   tab.click("Help")
   expect tab.texts(css(".help h3")).has("Give up after a silence")
 }
+
+test "“timeout” isn't cut off on the last tick, where a log leaves it" {
+  tab = open_recipe("length 10\nkeys: a@4\nguard = timeout(keys, 6)")
+  marble = tab.bounding_box("timeout in guard at tick 10")
+  expect marble.x + marble.width <= tab.bounding_box(css("#lane-1 .tail")).x
+}
