@@ -90,6 +90,10 @@ pub spec fn Beat.is_traceable(self) -> Bool {
   every event in @sent { not event.is_input() }
 }
 
+pub spec fn Beat.has_timed_out(self) -> Bool {
+  any event in @sent { event.silence is not none }
+}
+
 // The cues that have been handled so far, in order.
 pub spec fn Beat.cues(self) -> [Cue] {
   @journal.filter_map(entry => if entry is :handled(cue) { some(cue) } else { none })

@@ -53,6 +53,9 @@ pub type Bench {
     if row.body is :step(step) { reads_above(step, index) and step.second != step.first }
   }
   claim every row in @rows {
+    if row.body is :step(step) { step.operation.reads_two() == (step.second is not none) }
+  }
+  claim every row in @rows {
     if row.body is :step(step) {
       step.amount <= max_amount and (step.other_amount else 1) <= max_amount
     }

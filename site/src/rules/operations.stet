@@ -18,6 +18,7 @@ pub fn on_arrival(edit beat: Beat, step: Step, side: Side, event: Event) {
   proved require beat.is_waiting(event.id)
   claim loses_nothing(old beat, beat) and invents_nothing(old beat, beat)
   claim duplicates_nothing(old beat, beat)
+  claim if not (old beat).has_timed_out() { not beat.has_timed_out() }
 
   match step.operation {
     :debounce => {
@@ -81,6 +82,9 @@ pub fn on_timer(edit beat: Beat, step: Step, timer: Timer) {
   proved require not beat.is_finished()
   claim loses_nothing(old beat, beat) and invents_nothing(old beat, beat)
   claim duplicates_nothing(old beat, beat)
+  claim if step.operation != :timeout and not (old beat).has_timed_out() {
+    not beat.has_timed_out()
+  }
 
   match step.operation {
     :batch => send_batch(edit beat)

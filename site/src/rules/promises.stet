@@ -5,6 +5,7 @@ import ./event { Event, EventId }
 import ./operations { first_beat }
 import ./run { Run, values_at }
 import ./step { Step }
+import ./tick as ticks { Feed, is_passed_on, is_timeout, is_watching, play_tick }
 
 // Whether two benches have the same steps, and their tracks do the same up to and including `now`.
 spec fn agree_until(a: Bench, b: Bench, now: Size) -> Bool {
@@ -86,6 +87,12 @@ pub proof fn steps_keep_the_order(run: Run, row: Size, step: Step, tick: Size) {
   spec ends_now = now.is_finished() and (tick == 0 or not run.lanes[row][tick - 1].is_finished())
   claim now.times_finished() == Int(ends_now)
   claim if ends_now { now.journal.last() is some(:finished) }
+
+  prove every timer in first_beat(step, row).timers { timer.due > 0 }
+  prove start_of(run, row, tick).timers
+      .filter(timer => timer.due == tick)
+      .map(timer => Cue.timer(timer))
+    == due_timers(run, row, tick)
 }
 
 // A finished stream never emits again.
@@ -98,16 +105,25 @@ pub proof fn finished_stays_silent(run: Run, row: Size, end: Size, tick: Size) {
   if tick > end + 1 { finished_stays_silent(run, row, end, tick - 1) }
 }
 
-// Every output is traceable. It has a cause, and each cause is an event that one of the step's
-// sources really sent, no later than it. Those are higher up, so the trail ends at the tracks.
+// Every output is traceable. It has a cause, unless it ends a timeout's first wait with nothing
+// having come. Each cause is an event that one of the step's sources really sent, no later than it.
+// Those are higher up, so the trail ends at the tracks or at such a silence.
 pub proof fn causes_are_real(run: Run, row: Size, tick: Size) {
   require run.bench.step(row) is not none and tick <= run.bench.length
   claim every event in run.lanes[row][tick].sent {
-    not event.causes.is_empty()
+    (not event.causes.is_empty() or ends_opening_silence(run, row, tick))
       and every cause in event.causes { run.is_offered(cause, row) and cause.tick <= tick }
   }
 
   mentions_are_real(run, row, tick)
+  if run.bench.step(row) is some(step) { times_out_only_after_a_silence(run, row, step, tick) }
+}
+
+spec fn ends_opening_silence(run: Run, row: Size, tick: Size) -> Bool {
+  require tick <= run.bench.length
+
+  step = run.bench.step(row) else return false
+  step.operation == :timeout and tick == step.amount and is_silent(run, step.first, 0, tick)
 }
 
 proof fn mentions_are_real(run: Run, row: Size, tick: Size) {
@@ -205,4 +221,133 @@ proof fn is_sent_once(source: Beat, id: EventId) {
     source.sent[..turns].count(event => event.id == id)
       <= Int(id.row == source.row and id.tick == source.tick and id.turn < turns)
   }
+}
+
+// Whether a row sends nothing in the ticks from `from` until just before `to`.
+spec fn is_silent(run: Run, row: Size, from: Int, to: Size) -> Bool {
+  require row < run.lanes.size and 0 <= from and to <= run.bench.length + 1
+
+  every tick in from..to { run.lanes[row][tick].sent.is_empty() }
+}
+
+// The last event that a row sent before this tick.
+spec fn last_before(run: Run, row: Size, tick: Size) -> EventId? {
+  require row < run.lanes.size and tick <= run.bench.length + 1
+  decreases tick
+  claim if result is some(id) { id.tick < tick }
+  claim is_silent(run, row, if result is some(id) { id.tick + 1 } else { 0 }, tick)
+
+  if tick == 0 { return none }
+  if run.lanes[row][tick - 1].sent.last() is some(event) { return event.id }
+  last_before(run, row, tick - 1)
+}
+
+// Until its wait runs out, a timeout passes on just what arrives, unchanged, in order and in the
+// same tick, and finishes just if its source does. In the tick that the wait runs out, it sends
+// only "timeout", which leads back to the last event, and finishes.
+pub proof fn timeouts_keep_watch(run: Run, row: Size, step: Step, tick: Size) {
+  require run.bench.step(row) == step and step.operation == :timeout and tick <= run.bench.length
+  require tick == 0 or not run.lanes[row][tick - 1].is_finished()
+  decreases tick
+
+  spec (now, source) = (run.lanes[row][tick], run.lanes[step.first][tick])
+  spec last = last_before(run, step.first, tick)
+  spec since = last?.tick else 0
+  claim if tick < since + step.amount {
+    now.sent.size == source.sent.size
+      and (every at, event in source.sent { is_passed_on(now.sent[at], event) })
+      and now.dropped.is_empty()
+      and now.is_finished() == source.is_finished()
+  } else {
+    tick == since + step.amount
+      and now.sent.size == 1
+      and is_timeout(now.sent[0], last, step.amount)
+      and now.is_finished()
+  }
+
+  spec latest = last_before(run, step.first, tick + 1)
+  claim if not now.is_finished() {
+    is_watching(now, step, latest, latest?.tick else 0)
+      and tick < (latest?.tick else 0) + step.amount
+  }
+
+  if tick > 1 and run.lanes[row][tick - 2].is_finished() {
+    finished_stays_silent(run, row, tick - 2, tick - 1)
+  }
+
+  if tick > 0 { timeouts_keep_watch(run, row, step, tick - 1) }
+  prove is_watching(start_of(run, row, tick), step, last, since)
+  if tick < since + step.amount {
+    passes_in_a_run(run, row, step, tick, last, since)
+  } else {
+    ticks.gives_up_when_due(
+      step,
+      start_of(run, row, tick),
+      feed_of(run, step.first, tick),
+      last,
+      since,
+    )
+  }
+}
+
+proof fn passes_in_a_run(run: Run, row: Size, step: Step, tick: Size, last: EventId?, since: Size) {
+  require run.bench.step(row) == step and step.operation == :timeout and tick <= run.bench.length
+  require is_watching(start_of(run, row, tick), step, last, since) and tick < since + step.amount
+  claim ticks.has_passed_all(
+    step,
+    feed_of(run, step.first, tick),
+    run.lanes[row][tick],
+    last,
+    since,
+  )
+
+  spec (start, feed) = (start_of(run, row, tick), feed_of(run, step.first, tick))
+  prove step.second is none
+  prove play_tick(step, start, feed, Feed {}) returns _
+  prove play_tick(step, start, feed, Feed {}) == run.lanes[row][tick]
+  ticks.passes_until_due(step, start, feed, last, since)
+}
+
+// No step gives up too soon. If it sends an event of its own, it's a timeout, and nothing has come
+// for as long as its setting. That's its only event in this tick, and its last.
+pub proof fn times_out_only_after_a_silence(run: Run, row: Size, step: Step, tick: Size) {
+  require run.bench.step(row) == step and tick <= run.bench.length
+
+  spec now = run.lanes[row][tick]
+  claim if now.has_timed_out() {
+    step.operation == :timeout
+      and tick >= step.amount
+      and is_silent(run, step.first, tick - step.amount + 1, tick)
+      and now.sent.size == 1
+      and every later in tick + 1..=run.bench.length { run.lanes[row][later].sent.is_empty() }
+  }
+
+  claim every event in now.sent {
+    not event.causes.is_empty() or ends_opening_silence(run, row, tick)
+  }
+
+  if step.operation != :timeout {
+    ticks.only_timeouts_time_out(
+      step,
+      start_of(run, row, tick),
+      feed_of(run, step.first, tick),
+      feed_of(run, step.second, tick),
+    )
+  } else if tick > 0 and run.lanes[row][tick - 1].is_finished() {
+    finished_stays_silent(run, row, tick - 1, tick)
+  } else {
+    timeouts_keep_watch(run, row, step, tick)
+    prove every later in tick + 1..=run.bench.length {
+      if now.is_finished() { run.lanes[row][later].sent.is_empty() }
+    } by {
+      if now.is_finished() { finished_stays_silent(run, row, tick, later) }
+    }
+  }
+}
+
+spec fn feed_of(run: Run, source: Size?, tick: Size) -> Feed {
+  require (source else 0) < run.lanes.size and tick <= run.bench.length
+
+  row = source else return Feed {}
+  Feed { events: run.lanes[row][tick].sent, is_finished: run.lanes[row][tick].is_finished() }
 }

@@ -4,6 +4,8 @@ import ./event { Event, EventId }
 import ./operations
 import ./step { Step }
 
+part proofs/tick
+
 // All that a step is shown of a source, which is what that did in the current tick.
 pub data Feed { events: List<Event> = [], is_finished: Bool = false }
 
@@ -81,15 +83,22 @@ spec fn times_brought(cues: [Cue], id: EventId) -> Int { cues.count(cue => cue.b
 fn handle_all(edit now: Beat, step: Step, cues: [Cue]) {
   claim has_handled(old now, now, cues)
   claim if cues.is_empty() { now == old now }
+  claim has_kept_watch(step, old now, now, cues)
   claim every id: EventId {
     beat.gains_at_most(old now, now, id, times_brought(cues, id))
   }
 
-  for cue in cues { handle(edit now, step, cue) }
+  spec before = now
+  for at, cue in cues {
+    invariant has_kept_watch(step, before, now, cues[..at])
+
+    handle(edit now, step, cue)
+  }
 }
 
 fn handle(edit now: Beat, step: Step, cue: Cue) {
   claim has_handled(old now, now, [cue])
+  claim has_kept_watch(step, old now, now, [cue])
   claim every id: EventId { beat.gains_at_most(old now, now, id, Int(cue.brings(id))) }
 
   now.begin(cue)
