@@ -19,6 +19,7 @@ pub fn on_arrival(edit beat: Beat, step: Step, side: Side, event: Event) {
   claim loses_nothing(old beat, beat) and invents_nothing(old beat, beat)
   claim duplicates_nothing(old beat, beat)
   claim if not (old beat).has_timed_out() { not beat.has_timed_out() }
+  claim if step.operation == :timeout { has_passed_and_restarted(old beat, beat, step, event) }
 
   match step.operation {
     :debounce => {
@@ -76,6 +77,20 @@ pub fn on_arrival(edit beat: Beat, step: Step, side: Side, event: Event) {
       }
     }
   }
+}
+
+spec fn has_passed_and_restarted(before: Beat, after: Beat, step: Step, event: Event) -> Bool {
+  id = EventId { row: before.row, tick: before.tick, turn: before.sent.size }
+  waiting = before.held.filter(held => not held.is_used)
+  after.sent == before.sent + [Event { id, value: event.value, causes: [event.id] }]
+    and after.dropped == before.dropped
+    and not after.is_finished()
+    and after.timers.size == 1
+    and after.timers[0].start == before.tick
+    and after.timers[0].due == before.tick + step.amount
+    and if waiting.size == 1 {
+      after.held.size == 1 and after.held[0].event.id == event.id and after.held[0].is_used
+    }
 }
 
 pub fn on_timer(edit beat: Beat, step: Step, timer: Timer) {

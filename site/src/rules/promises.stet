@@ -276,32 +276,22 @@ pub proof fn timeouts_keep_watch(run: Run, row: Size, step: Step, tick: Size) {
   }
 
   if tick > 0 { timeouts_keep_watch(run, row, step, tick - 1) }
-  prove is_watching(start_of(run, row, tick), step, last, since)
+  spec start = start_of(run, row, tick)
+  prove is_watching(start, step, last, since)
   if tick < since + step.amount {
     passes_in_a_run(run, row, step, tick, last, since)
   } else {
-    ticks.gives_up_when_due(
-      step,
-      start_of(run, row, tick),
-      feed_of(run, step.first, tick),
-      last,
-      since,
-    )
+    ticks.gives_up_when_due(step, start, feed_of(run, step.first, tick), last, since)
   }
 }
 
 proof fn passes_in_a_run(run: Run, row: Size, step: Step, tick: Size, last: EventId?, since: Size) {
   require run.bench.step(row) == step and step.operation == :timeout and tick <= run.bench.length
   require is_watching(start_of(run, row, tick), step, last, since) and tick < since + step.amount
-  claim ticks.has_passed_all(
-    step,
-    feed_of(run, step.first, tick),
-    run.lanes[row][tick],
-    last,
-    since,
-  )
 
   spec (start, feed) = (start_of(run, row, tick), feed_of(run, step.first, tick))
+  claim ticks.has_passed_all(step, feed, run.lanes[row][tick], last, since)
+
   prove step.second is none
   prove play_tick(step, start, feed, Feed {}) returns _
   prove play_tick(step, start, feed, Feed {}) == run.lanes[row][tick]
@@ -327,12 +317,8 @@ pub proof fn times_out_only_after_a_silence(run: Run, row: Size, step: Step, tic
   }
 
   if step.operation != :timeout {
-    ticks.only_timeouts_time_out(
-      step,
-      start_of(run, row, tick),
-      feed_of(run, step.first, tick),
-      feed_of(run, step.second, tick),
-    )
+    spec (first, second) = (feed_of(run, step.first, tick), feed_of(run, step.second, tick))
+    ticks.only_timeouts_time_out(step, start_of(run, row, tick), first, second)
   } else if tick > 0 and run.lanes[row][tick - 1].is_finished() {
     finished_stays_silent(run, row, tick - 1, tick)
   } else {
