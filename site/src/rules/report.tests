@@ -50,6 +50,12 @@ test "a timer that sends nothing is waited for, and one that's canceled isn't" {
   expect after("length 10 / a: / b = switch(a, 30, 3)", "0 a x / 900 a y").contains("length 12 /")
 }
 
+test "the timeline grows until a timeout gives up, or its source finishes" {
+  guarded = "length 10 / a: / b = timeout(a, 12)"
+  expect after(guarded, "0 a x / 900 a y").contains("length 21 /")
+  expect after(guarded, "0 a x / 900 a y / 1400 a |").contains("length 14 /")
+}
+
 test "a log is refused at the line that's at fault" {
   expect refusal("0 keys a / 6025 keys b").0 == 2
   expect refusal("6025 keys b / 0 keys a").1.starts_with("At 6025 ms, this is past tick 120,")
