@@ -10,6 +10,12 @@ It's written in Stet, whose pages are experimental. It has only been tried in Ch
     stet prove          # proves the claims
     stet release        # writes the site to site/dist
 
+## An open question
+
+Should a `timeout` give up before its first event? Its wait starts at tick 0, so it does. But no
+input caused that "timeout", and the brief has every output traceable to its inputs. The page traces
+it to the silence instead, and says that no input caused it.
+
 ## Using it
 
 - **Place events.** Click a track to add one, and drag it or use the arrow keys. **Record** takes
@@ -54,8 +60,8 @@ and Backspace keys do nothing.
 `timeout(keys, 6)` passes each event straight on. Its wait starts at tick 0, and again with each
 event that it passes on. When the wait runs out, it sends "timeout" and finishes in that tick. It
 drops whatever arrives from then on, even in that very tick. If its source finishes first, it
-finishes too, and sends nothing more. The wait is a timer, so a source that finishes in the tick that
-it runs out still gets a "timeout".
+finishes too, and sends nothing more. The wait is a timer, so a source that finishes in the tick
+that it runs out still gets a "timeout".
 
 Selecting "timeout" says how long nothing had come, and leads back to the last event that was passed
 on. Later steps take it as an ordinary value.
@@ -120,8 +126,8 @@ the exact times. Selecting such an input says so too, and the text and Markdown 
 8. The page warns just when an input's result, or an output's values or their order, would differ at
    the exact times.
 9. Saving, opening a link and changing the tick length never alter an exact time.
-10. Until it gives up, a `timeout` passes on every event unchanged, in order, and in the tick that it
-    arrives.
+10. Until it gives up, a `timeout` passes on every event unchanged, in order, and in the tick that
+    it arrives.
 11. It sends "timeout" of its own at most once, and only after a silence as long as its setting.
 
 The brief left these open, and a real library may differ:
@@ -185,8 +191,9 @@ playing a bench never panics is only tested.
   (beat.stet). That it's the right fate, with the right reason and culprit, is only tested.
 - **Rule 4,** for tracks and for steps (promises.stet and beat.stet).
 - **Rule 5.** Each event that a step sends has at least one cause, and each cause was really sent by
-  one of its sources, no later (promises.stet). That they're the right causes, and following them
-  back to the inputs, are only tested.
+  one of its sources, no later (promises.stet). The one exception is the "timeout" that ends a first
+  wait in which nothing came. That they're the right causes, and following them back to the inputs
+  or to that silence, are only tested.
 - **Both bands.** With the event moved anywhere in the green band, the bench gives the same output,
   and anywhere in the amber one, every output row sends the same values in the same order, and
   finishes just if it did before. One tick past either end of a band, if the track goes that far,
@@ -217,13 +224,19 @@ playing a bench never panics is only tested.
   length, or removing it, changes no tick (exact.stet). Every exact time sits on its nearest tick
   (bench.stet), and moving an event forgets its own just if the tick changes (marks.stet). Which
   changes are refused, that the timeline is the shortest, and saving and links, are only tested.
+- **Rules 10 and 11, on the board.** Until its wait runs out, a `timeout` sends just what arrives,
+  unchanged, in order and in the same tick. It drops nothing, and finishes just when its source
+  does. The wait runs out as many ticks as its setting after the last event, or after tick 0. In
+  that tick it sends only "timeout", whose cause is that event, and it never sends again
+  (promises.stet). The reason that it gives for a drop, and the same rules past the timeline and at
+  the exact times, are only tested.
 
 ## What's only tested
 
 - What each operation does, against a separate model on generated benches (model.tests and
   operations.tests). At every tick, that compares what's sent and its causes, each drop with its
-  reason and culprit, the pending timers, the held values and the ending. No claim says that
-  `debounce` debounces.
+  reason and culprit, the pending timers, the held values and the ending. Only `timeout` has claims
+  of its own, so none says that `debounce` debounces.
 - The output that the bands compare, against that same model, which has no last tick.
 - The export, whose text is read back for every event, ending and drop, and for what's still
   waiting, on generated benches.
