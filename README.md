@@ -175,68 +175,82 @@ It has these limits:
 
 ## What's proved
 
-These hold for every bench. The claims are in site/src/rules, and are about runs that return: that
-playing a bench never panics is only tested.
+These hold for every bench. The claims are in the files named, in site/src/rules. Three things are
+only tested, and they limit all of the proofs:
 
-- **Rule 1.** If two benches have the same steps, and their tracks agree up to some tick, every row
-  sends, drops and holds the same up to that tick (promises.stet).
-- **Rule 2.** A track sends just what was placed on it, in the order that it was placed. A step
-  takes up its due timers, oldest first, then all that its first source sends in that tick, and then
-  all that its second does. It finishes once, as the last thing in its tick (promises.stet). The
-  order of timers that were set in the same tick, and which tick a step should finish in, are only
+- **That each operation does its own job.** Apart from `timeout`, nothing proves which events a step
+  sends or drops, which events it names as their causes, or when it finishes. So no claim says that
+  `debounce` debounces.
+- **That the page shows what was worked out,** for the event or the bench that you chose, and in the
+  right words. The same goes for the exports.
+- **That playing a bench never panics,** and that its timers always run out.
+
+On the board, up to the end of the timeline (promises.stet, beat.stet and trace.stet):
+
+- **Nothing depends on a later event (rule 1).** Change the tracks after some tick, and every row
+  still sends, drops and holds the same up to that tick.
+- **A tick has one order (rule 2).** A track sends just what was placed on it, in the order that it
+  was placed. A step handles its due timers, oldest first, then its first source's events, and then
+  its second's. If it finishes, that comes last. The order of timers that were set in the same tick
+  is only tested.
+- **No event vanishes without a record (rule 3).** An event that reaches a step has exactly one fate
+  there: it's used, it's dropped once under that step's name, or it's still waiting in a step that
+  hasn't finished. The reason that's given for a drop, and the event that's blamed, are only tested.
+- **A finished track or step never sends again (rule 4).**
+- **Whatever a step sends has a cause (rule 5),** and each cause is an event that one of its sources
+  had really sent by then. The one exception is a "timeout" that's sent before anything has come.
+  Following the causes all the way back to the inputs is only tested.
+- **A `timeout` passes everything on until it gives up (rule 10).** Each event goes on unchanged, in
+  order, and in the tick that it arrives. Until then the step drops nothing, and finishes just when
+  its source does.
+- **It gives up once, and on time (rule 11).** Its wait is as long as its setting, from the last
+  event, or from tick 0 if there was none. In the tick that the wait runs out, it sends only
+  "timeout", and finishes.
+
+The bands and the warning look past the end of the timeline. They see just what would be sent and
+dropped if the board played on until no timer was left (playout.stet). That the rules above still
+hold out there, and at the exact times, is only tested.
+
+- **The bands are exact, by ticks** (slide.stet). Move the event anywhere in the green band, and the
+  output is the same. Anywhere in the amber one, each output sends the same values in the same
+  order, and finishes just if it did before. One tick past either end of a band, if the track goes
+  that far, that's no longer so. The bands take no account of exact times.
+- **The timeline's length doesn't change what a move does to the output (rule 6).** It only limits
+  how far the event can go (slide.stet).
+- **The warning names just what differs at the exact times (rule 8).** That's each output whose
+  values or their order differ, and each input that differs in which outputs it reaches or which
+  steps drop it. What it gives for the exact times is what happens with every event, end and wait at
+  its time in milliseconds (rounding.stet and exact.stet). An input counts together with whatever is
+  made from it, even a "timeout". So a keystroke that's lost only at the exact times can go unnamed,
+  if its "timeout" gets through in its place. Finding each input among its track's events is only
   tested.
-- **Rule 3.** From the tick that an event reaches a step, it has exactly one fate there: it has been
-  used, or dropped once under that step's row, or is still held by a step that hasn't finished
-  (promises.stet and trace.stet). The record of a step's tick has all that it sent and dropped
-  (beat.stet). That it's the right fate, with the right reason and culprit, is only tested.
-- **Rule 4,** for tracks and for steps (promises.stet and beat.stet).
-- **Rule 5.** Each event that a step sends has at least one cause, and each cause was really sent by
-  one of its sources, no later (promises.stet). The one exception is the "timeout" that ends a first
-  wait in which nothing came. That they're the right causes, and following them back to the inputs
-  or to that silence, are only tested.
-- **Both bands.** With the event moved anywhere in the green band, the bench gives the same output,
-  and anywhere in the amber one, every output row sends the same values in the same order, and
-  finishes just if it did before. One tick past either end of a band, if the track goes that far,
-  that's no longer so (slide.stet). The output that they compare is all that would be sent if every
-  tick were played as it is on the board, until no timer was left, although the code skips the idle
-  ones (playout.stet). That the timers always run out, that a move along the track is never refused,
-  and that the page asks about the selected event and draws the answer, are only tested.
-- **Rule 6.** On two timelines with the same rows, moving an event to the same tick gives the bands
-  the same output to compare (slide.stet).
-- **The list of saved benches.** An edit takes nothing out of it but the version that it started
-  from, and unchanged examples. Opening a bench takes out only unchanged examples, and keeps the one
-  that's being left (recents.stet). Telling which are examples, and writing the list to the browser
-  and reading it back, are only tested.
-- **Rule 7.** Deleting takes out one copy of the recipe that it's asked to, if that's there, and
-  leaves the rest of the list as it was. Putting it back takes nothing out, and restores the very
-  list if that hasn't changed since (recents.stet). That a button asks for its own bench, and where
-  a bench goes back in a list that has changed, are only tested. A browser has no lock on the list,
-  so two tabs that write it within a few milliseconds can still lose one change.
-- **Rule 8.** The warning names just the outputs whose values or their order differ, and just the
-  inputs that reach some output, or are dropped by some step, in only one of the two playings. What
-  it gives for the exact times is what happens there, and it's never empty (rounding.stet). The
-  second playing has every event, end and wait at its time in milliseconds (exact.stet). Each gives
-  all that would be sent and dropped if every one of its ticks were played (playout.stet). Finding
-  which of a track's events an input is, the wording, and that the page and the exports show the
-  warning, are only tested.
-- **Rule 9, for a change of tick length.** A change that's accepted keeps every exact time, every
-  other time and every setting in milliseconds, and covers as long a timeline. Giving the first tick
-  length, or removing it, changes no tick (exact.stet). Every exact time sits on its nearest tick
-  (bench.stet), and moving an event forgets its own just if the tick changes (marks.stet). Which
-  changes are refused, that the timeline is the shortest, and saving and links, are only tested.
-- **Rules 10 and 11, on the board.** Until its wait runs out, a `timeout` sends just what arrives,
-  unchanged, in order and in the same tick. It drops nothing, and finishes just when its source
-  does. The wait runs out as many ticks as its setting after the last event, or after tick 0. In
-  that tick it sends only "timeout", whose cause is that event, and it never sends again
-  (promises.stet). The reason that it gives for a drop, and the same rules past the timeline and at
-  the exact times, are only tested.
+
+When you edit:
+
+- **A new tick length keeps every time (part of rule 9).** If the change is accepted, every event,
+  end and setting in the recipe keeps its milliseconds, and the timeline covers at least as long.
+  Giving the first tick length, or removing it, changes no tick (exact.stet). Which changes are
+  refused, and that the timeline is the shortest, are only tested.
+- **An exact time sits on its nearest tick** (bench.stet), and an event that you move loses its
+  exact time just if its tick changes (marks.stet). That saving, links and other edits keep exact
+  times is only tested.
+- **Editing or opening a bench loses no other saved bench** (recents.stet). An edit replaces only
+  the version that it started from, and opening a bench keeps the one that you leave. Unchanged
+  examples aren't kept. Telling which those are, and keeping both of two benches that are exactly
+  alike, are only tested.
+- **Deleting a bench takes out that one and no other (rule 7).** Putting it back takes nothing out,
+  and restores the list exactly if that hasn't changed since (recents.stet). Where it goes in a list
+  that has changed is only tested.
+
+The last two are about the list of benches. Writing it to the browser and reading it back are only
+tested. A browser has no lock on it, so two tabs that save within a few milliseconds can lose one
+change.
 
 ## What's only tested
 
 - What each operation does, against a separate model on generated benches (model.tests and
   operations.tests). At every tick, that compares what's sent and its causes, each drop with its
-  reason and culprit, the pending timers, the held values and the ending. Only `timeout` has claims
-  of its own, so none says that `debounce` debounces.
+  reason and culprit, the pending timers, the held values and the ending.
 - The output that the bands compare, against that same model, which has no last tick.
 - The export, whose text is read back for every event, ending and drop, and for what's still
   waiting, on generated benches.
