@@ -77,12 +77,49 @@ test "later steps take “timeout” as an ordinary value" {
   expect tab.texts(css(".origins li"))[0] == "new in page at tick 3"
 }
 
-test "what comes of a silence from the start is traced to that, and to no input" {
-  tab = open_recipe("tick 50ms\nkeys: a@9\nguard = timeout(keys, 6)\nshown = delay(guard, 2)")
-  tab.click(each("timeout in guard at tick 6", "timeout in shown at tick 8"))
+const late = "length 30\nkeys: a@8\nguard = timeout(keys, 6)"
+
+test "if nothing has come when the wait runs out, the step gives up and sends nothing" {
+  tab = open_recipe(each(late, late.replace("a@8", "")))
+  expect row_of(tab, "guard") == ""
+  expect [5, 6].map(tick => shown_at(tab, tick)) == ["times out at 6", "Finished at 6"]
+  expect tab.texts(css(".happenings li"))
+    == ["guard gives up, since nothing has come, then finishes."]
+}
+
+test "a first keystroke that's too late is told when the step timed out, and so are the exports" {
+  tab = open_recipe(late)
+  tab.click("a in keys at tick 8")
+  reason = "guard dropped “a”: guard had timed out at tick 6."
+  expect tab.texts(css(".headline")) == ["Dropped by guard at tick 8."]
+  expect tab.texts(css(".journey span")) == [reason]
+  expect tab.texts(css(".ranges li"))[0] == "From tick 6 to 30, the output is the same."
+  expect exported(tab, format: each("Plain text", "Markdown")).ends_with("- At tick 8, {reason}")
+}
+
+test "a first keystroke has to come before the tick that the wait runs out in" {
+  tab = open_recipe(late)
+  tab.click("a in keys at tick 8")
+  for _ in 0..2 { tab.click("One tick earlier") }
+  expect row_of(tab, "guard") == "" and tab.is_visible("a dropped by guard at tick 6")
+  expect tab.texts(css(".journey span"))
+    == ["guard dropped “a”: guard had timed out at tick 6, just before it arrived."]
+  tab.click("One tick earlier")
+  expect row_of(tab, "guard") == "a@5 timeout@11"
+}
+
+test "a request that's still under way doesn't count as something having come" {
+  tab = open_recipe("length 30\nkeys: a@1\nreply = switch(keys, 9)\nguard = timeout(reply, 6)")
+  expect row_of(tab, "guard") == "" and shown_at(tab, 6) == "Finished at 6"
+  expect tab.is_visible("a dropped by guard at tick 10")
+}
+
+test "the silence behind an event is given in milliseconds too" {
+  tab = open_recipe("tick 50ms\nkeys: a@1\nguard = timeout(keys, 6)\nshown = delay(guard, 2)")
+  tab.click(each("timeout in guard at tick 7", "timeout in shown at tick 9"))
   expect tab.texts(css(".origins li")) == [
-    "None. It comes only of a silence.",
-    "timeout in guard at tick 6, after nothing from keys for 6 ticks (300 ms)",
+    "a in keys at tick 1",
+    "timeout in guard at tick 7, after nothing from keys for 6 ticks (300 ms)",
   ]
 }
 
