@@ -87,7 +87,7 @@ pub spec fn Beat.remembers(self, id: EventId) -> Bool {
 }
 
 pub spec fn Beat.is_traceable(self) -> Bool {
-  every event in @sent { not event.is_input() }
+  every event in @sent { not event.causes.is_empty() }
 }
 
 pub spec fn Beat.has_timed_out(self) -> Bool {
@@ -205,10 +205,9 @@ pub fn Beat.begin(edit self, cue: Cue) {
   }
 }
 
-// Sends an event that's made from some held ones or from a silence, and goes on remembering those.
+// Sends an event that's made from some held ones, and goes on remembering those.
 pub fn Beat.send(edit self, value: Str, causes: [EventId], silence: Size? = none) {
-  proved require every cause in causes { @holds(cause) }
-  proved require not causes.is_empty() or (silence is not none and not @is_finished())
+  proved require not causes.is_empty() and every cause in causes { @holds(cause) }
 
   id = EventId { row: @row, tick: @tick, turn: @sent.size }
   @sent.push(Event { id, value, causes, silence })

@@ -105,25 +105,38 @@ pub proof fn finished_stays_silent(run: Run, row: Size, end: Size, tick: Size) {
   if tick > end + 1 { finished_stays_silent(run, row, end, tick - 1) }
 }
 
-// Every output is traceable. It has a cause, unless it ends a timeout's first wait with nothing
-// having come. Each cause is an event that one of the step's sources really sent, no later than it.
-// Those are higher up, so the trail ends at the tracks or at such a silence.
+// Every output is traceable. It has a cause, and each cause is an event that one of the step's
+// sources really sent, no later than it.
 pub proof fn causes_are_real(run: Run, row: Size, tick: Size) {
   require run.bench.step(row) is not none and tick <= run.bench.length
   claim every event in run.lanes[row][tick].sent {
-    (not event.causes.is_empty() or ends_opening_silence(run, row, tick))
+    not event.causes.is_empty()
       and every cause in event.causes { run.is_offered(cause, row) and cause.tick <= tick }
   }
 
   mentions_are_real(run, row, tick)
-  if run.bench.step(row) is some(step) { times_out_only_after_a_silence(run, row, step, tick) }
 }
 
-spec fn ends_opening_silence(run: Run, row: Size, tick: Size) -> Bool {
-  require tick <= run.bench.length
+// Where the trail from an event ends, if it follows the first cause of each.
+spec fn origin_of(run: Run, id: EventId) -> EventId {
+  decreases id.row
 
-  step = run.bench.step(row) else return false
-  step.operation == :timeout and tick == step.amount and is_silent(run, step.first, 0, tick)
+  cause = run.event(id)?.causes.first() else return id
+  if cause.row < id.row { origin_of(run, cause) } else { id }
+}
+
+// Every event leads back to one that was placed on a track.
+pub proof fn leads_back_to_an_input(run: Run, id: EventId) {
+  require run.event(id) is not none
+  decreases id.row
+
+  spec origin = origin_of(run, id)
+  claim run.event(origin) is not none and run.bench.track(origin.row) is not none
+
+  if run.bench.step(id.row) is not none { causes_are_real(run, id.row, id.tick) }
+  if run.event(id)?.causes.first() is some(cause) and cause.row < id.row {
+    leads_back_to_an_input(run, cause)
+  }
 }
 
 proof fn mentions_are_real(run: Run, row: Size, tick: Size) {
@@ -310,10 +323,6 @@ pub proof fn times_out_only_after_a_silence(run: Run, row: Size, step: Step, tic
       and is_silent(run, step.first, tick - step.amount + 1, tick)
       and now.sent.size == 1
       and every later in tick + 1..=run.bench.length { run.lanes[row][later].sent.is_empty() }
-  }
-
-  claim every event in now.sent {
-    not event.causes.is_empty() or ends_opening_silence(run, row, tick)
   }
 
   if step.operation != :timeout {

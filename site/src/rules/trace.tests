@@ -48,23 +48,11 @@ test "a step gives each event exactly one fate, so what it drops is never in its
   }
 }
 
-// What each timeout sends if nothing comes in its first wait.
-fn opening_silences(run: Run) -> List<EventId> {
-  run.bench.row_numbers().filter_map(row => {
-    step = try run.bench.step(row)
-    is_silent = run.events(step.first).all(event => event.id.tick >= step.amount)
-    if step.operation == :timeout and is_silent { id_at(row, step.amount) } else { none }
-  })
-}
-
-test "every event leads back to an input or an opening silence, and each input leads on to it" (
-  sketch: Sketch,
-) {
+test "every event leads back to an input, and each of those leads on to it" (sketch: Sketch) {
   run = Run(sketch.bench())
-  for event in run.events(run.lanes.size - 1) {
+  for event in all_events(run) {
     inputs = inputs_behind(run, event.id)
-    openings = opening_silences(run).filter(id => descendants(run, id).has(event))
-    expect not inputs.is_empty() or not openings.is_empty()
+    expect not inputs.is_empty()
     expect inputs.all(input => input.id.row < 2 and descendants(run, input.id).has(event))
   }
 }
