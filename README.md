@@ -10,12 +10,6 @@ It's written in Stet, whose pages are experimental. It has only been tried in Ch
     stet prove          # proves the claims
     stet release        # writes the site to site/dist
 
-## An open question
-
-Should a `timeout` give up before its first event? Its wait starts at tick 0, so it does. But no
-input caused that "timeout", and the brief has every output traceable to its inputs. The page traces
-it to the silence instead, and says that no input caused it.
-
 ## Using it
 
 - **Place events.** Click a track to add one, and drag it or use the arrow keys. **Record** takes
@@ -58,10 +52,11 @@ and Backspace keys do nothing.
 ## Giving up after a silence
 
 `timeout(keys, 6)` passes each event straight on. Its wait starts at tick 0, and again with each
-event that it passes on. When the wait runs out, it sends "timeout" and finishes in that tick. It
+event that it passes on. When the wait runs out, it sends "timeout" and finishes in that tick. If
+nothing has come by then, it finishes and sends nothing, and scrubbing there says that it gave up. It
 drops whatever arrives from then on, even in that very tick. If its source finishes first, it
 finishes too, and sends nothing more. The wait is a timer, so a source that finishes in the tick
-that it runs out still gets a "timeout".
+that it runs out is too late to stop it.
 
 Selecting "timeout" says how long nothing had come, and leads back to the last event that was passed
 on. Later steps take it as an ordinary value.
@@ -117,8 +112,7 @@ the exact times. Selecting such an input says so too, and the text and Markdown 
    source's events arrive, then its second's, and then it finishes if its work is over.
 3. Every dropped event names the step that dropped it.
 4. A finished stream never emits again.
-5. Every output can be traced to the inputs that caused it. If a `timeout` gives up before anything
-   has come, the trail ends at that silence.
+5. Every output can be traced to the inputs that caused it, and there is at least one.
 6. The length of the timeline never changes whether moving an event to a given tick counts as no
    change, a change of timing, or more.
 7. Deleting a bench takes out that one and no other, even one with the same title, or one that
@@ -128,7 +122,8 @@ the exact times. Selecting such an input says so too, and the text and Markdown 
 9. Saving, opening a link and changing the tick length never alter an exact time.
 10. Until it gives up, a `timeout` passes on every event unchanged, in order, and in the tick that
     it arrives.
-11. It sends "timeout" of its own at most once, and only after a silence as long as its setting.
+11. It sends "timeout" of its own at most once, and only after an event and then a silence as long
+    as its setting.
 
 The brief left these open, and a real library may differ:
 
@@ -197,15 +192,15 @@ On the board, up to the end of the timeline (promises.stet, beat.stet and trace.
   there: it's used, it's dropped once under that step's name, or it's still waiting in a step that
   hasn't finished. The reason that's given for a drop, and the event that's blamed, are only tested.
 - **A finished track or step never sends again (rule 4).**
-- **Whatever a step sends has a cause (rule 5),** and each cause is an event that one of its sources
-  had really sent by then. The one exception is a "timeout" that's sent before anything has come.
-  Following the causes all the way back to the inputs is only tested.
+- **Every output leads back to at least one input (rule 5).** Whatever a step sends has a cause, and
+  each cause is an event that one of its sources had really sent by then. That the page's list of
+  those inputs is complete is only tested.
 - **A `timeout` passes everything on until it gives up (rule 10).** Each event goes on unchanged, in
   order, and in the tick that it arrives. Until then the step drops nothing, and finishes just when
   its source does.
 - **It gives up once, and on time (rule 11).** Its wait is as long as its setting, from the last
-  event, or from tick 0 if there was none. In the tick that the wait runs out, it sends only
-  "timeout", and finishes.
+  event, or from tick 0 if there was none. In the tick that the wait runs out, it finishes, and
+  sends only "timeout", or nothing if nothing had come.
 
 The bands and the warning look past the end of the timeline. They see just what would be sent and
 dropped if the board played on until no timer was left (playout.stet). That the rules above still

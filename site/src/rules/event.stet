@@ -4,12 +4,12 @@
 // same tick.
 pub data EventId { row: Size, tick: Size, turn: Size }
 
-// `causes` are the events that this one was made from. If a step sent it because nothing had come,
-// `silence` is for how many ticks, and it has no cause unless something came before that.
+// `causes` are the events that this one was made from, and only an input has none. If a step sent
+// it because nothing had come since its cause, `silence` is for how many ticks.
 pub data Event { id: EventId, value: Text, causes: List<EventId> = [], silence: Size? = none }
 
 // Whether it was placed on a track, and not made by a step.
-pub fn Event.is_input(self) -> Bool { @causes.is_empty() and @silence is none }
+pub fn Event.is_input(self) -> Bool { @causes.is_empty() }
 
 // A step reads one or two rows, which are its first and second sources.
 pub type Side = first | second

@@ -22,7 +22,7 @@ pub fn meaning(bench: Bench, step: Step) -> Text {
     :throttle_last => "Lets an event from {first} through, shuts for {ticks}, and then sends the last that came meanwhile."
     :delay => "Sends each event from {first} {ticks} later."
     :batch => "Collects events from {first}, and sends them as one once {ticks} pass with no other."
-    :timeout => "Passes on each event from {first}. Once {ticks} pass with none, it sends “timeout” and finishes."
+    :timeout => "Passes on each event from {first}. Once {ticks} pass with none, it sends “timeout” and finishes. If none has come at all, it only finishes."
     :switch => "{requests} A new one abandons the one that's under way."
     :exhaust => "{requests} One that comes while another is under way is dropped."
     :queue => "{requests} Each waits for the one before."

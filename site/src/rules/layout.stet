@@ -13,7 +13,7 @@ import ./trace
 
 pub const color_count = 8
 
-// No input has this color, which is for what comes of a silence from the very start.
+// No input has this color, which is for a timeout's first wait.
 const silence_color = color_count
 
 // These are in pixels, and the first three are from the top of a row.
@@ -142,7 +142,6 @@ fn color_of(run: Run, event: Event, placed: Map<EventId, Marble>) -> Int {
     return (mark.row * 5 + mark.index) % color_count
   }
 
-  if event.causes.is_empty() { return silence_color }
   causes = event.causes.map(cause => placed[cause])
   main = causes.last_where(cause => cause.event.value == event.value)
     else causes.max_by(cause => cause.event.id.tick)
@@ -194,10 +193,9 @@ fn RowLayout.add_wait(edit self, stay: Stay, y: Int, color: Int, timers: [TimerR
 }
 
 // A timeout's first wait is over by the time that any event comes, so it has the top level to
-// itself. It goes with the "timeout" that it ends in, if there is one.
+// itself.
 fn RowLayout.add_first_wait(edit self, timers: [TimerRun]) {
   ran = timers.first_where(it => it.timer.owner is none) else return
-  owner = @marbles.first_where(marble => marble.event.causes.is_empty())?.event.id
   (from, due, y) = (ran.timer.start, ran.timer.due, @top + wait_top)
-  @bars.push(Bar { owner, from, to: ran.until, due, y, color: silence_color })
+  @bars.push(Bar { owner: none, from, to: ran.until, due, y, color: silence_color })
 }

@@ -25,11 +25,10 @@ test "a timeout has a bar for each wait, from tick 0 on" {
   expect bars.map(bar => bar.owner?.tick) == [none, 2, 5]
 }
 
-test "a first wait that runs out goes with its timeout, in a color that no input has" {
+test "a first wait that runs out belongs to no event, and has a color that no input has" {
   guard = lay_out(run_of("keys: a@9\nguard = timeout(keys, 6)"))[1]
-  timeout = guard.marbles[0]
-  expect guard.bars.map(bar => (bar.from, bar.to, bar.color)) == [(0, 6, timeout.color)]
-  expect guard.bars[0].owner == timeout.event.id and timeout.color >= color_count
+  expect guard.bars.map(bar => (bar.from, bar.to, bar.owner)) == [(0, 6, none)]
+  expect guard.bars[0].color >= color_count and guard.marbles.is_empty()
 }
 
 test "every event, cause and drop is drawn, inside its own row" (sketch: Sketch) {

@@ -83,7 +83,8 @@ pub fn account_of(step: Step, row: Size, first: Stream, second: Stream) -> Accou
 
   // Finishing cancels any timer that's left.
   for edit it in account.countdowns { it.until = min(it.until, account.ending?.tick else it.until) }
-  account.lost = (account.lost + stranded(account, first, second)).sorted_by(loss => loss.tick)
+  account.lost =
+    (account.lost + stranded(step, account, first, second)).sorted_by(loss => loss.tick)
   account
 }
 
@@ -124,12 +125,13 @@ fn arrivals(first: Stream, second: Stream) -> List<(Side, Event)> {
   (firsts + seconds).sorted_by(((_, event)) => event.id.tick)
 }
 
-// The events that a step's finishing leaves with no other fate.
-fn stranded(account: Account, first: Stream, second: Stream) -> List<Loss> {
+// The events that a step's finishing leaves with no other fate. A timeout keeps nothing waiting, so
+// whatever it doesn't pass on came too late.
+fn stranded(step: Step, account: Account, first: Stream, second: Stream) -> List<Loss> {
   ending = account.ending else return []
   ids = arrivals(first, second).map(((_, event)) => event.id)
   ids.filter(id => not account.has_settled(id, never_tick)).map(id => {
-    if id.tick <= ending.tick and ending.cause is none {
+    if id.tick <= ending.tick and ending.cause is none and step.operation != :timeout {
       Loss { event: id, tick: ending.tick, reason: :left_over }
     } else {
       Loss { event: id, tick: id.tick, reason: :too_late, culprit: ending.cause }
@@ -209,7 +211,8 @@ fn throttled(step: Step, source: Stream) -> Account {
   account
 }
 
-// The first gap that's as long as the wait ends the stream, unless the source ends inside it.
+// The first gap that's as long as the wait ends the stream, unless the source ends inside it. If
+// nothing came before that gap, nothing is sent.
 fn until_silence(row: Size, source: Stream, wait: Size) -> Account {
   var account = Account { ending: ending_at(source.end) }
   for count in 0..=source.events.size {
@@ -218,8 +221,15 @@ fn until_silence(row: Size, source: Stream, wait: Size) -> Account {
     timer = Timer { owner: last, start, due: start + wait }
     account.countdowns.push(Countdown { timer, until: min(timer.due, next?.tick else never_tick) })
     if (next?.tick else source.end else never_tick) >= timer.due {
-      causes = [last].filter_map(id => id)
-      account.sent.push(Sending { tick: timer.due, value: "timeout", causes, silence: wait })
+      account.ending = Ending { tick: timer.due }
+      cause = last else break
+      account.sent.push(Sending {
+        tick: timer.due,
+        value: "timeout",
+        causes: [cause],
+        silence: wait,
+      })
+
       account.ending = Ending { tick: timer.due, cause: EventId { row, tick: timer.due, turn: 0 } }
       break
     }

@@ -96,7 +96,9 @@ fn phrase_of(run: Run, row: Size, entry: Entry) -> Text {
   operation = run.bench.step(row)?.operation
   match entry {
     :handled(:timer(_)) if operation is some(:throttle | :throttle_last) => "opens again"
-    :handled(:timer(_)) if operation == :timeout => "times out"
+    :handled(:timer(timer)) if operation == :timeout => {
+      if timer.owner is none { "gives up, since nothing has come" } else { "times out" }
+    }
     :handled(:timer(timer)) => {
       owner = quote(run, timer.owner else panic("only a timeout's timer has no owner"))
       if operation?.family == :requests {

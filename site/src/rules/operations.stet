@@ -94,7 +94,6 @@ spec fn has_passed_and_restarted(before: Beat, after: Beat, step: Step, event: E
 }
 
 pub fn on_timer(edit beat: Beat, step: Step, timer: Timer) {
-  proved require not beat.is_finished()
   claim loses_nothing(old beat, beat) and invents_nothing(old beat, beat)
   claim duplicates_nothing(old beat, beat)
   claim if step.operation != :timeout and not (old beat).has_timed_out() {
@@ -189,11 +188,14 @@ fn send_batch(edit beat: Beat) {
   beat.forget_used()
 }
 
+// If nothing has come, no input could be the cause of a "timeout", so the step only finishes.
 fn give_up(edit beat: Beat, wait: Timer) {
-  proved require not beat.is_finished()
-
-  beat.send(timeout_value, beat.held.map(held => held.event.id), silence: wait.due - wait.start)
-  beat.stop(cause: beat.sent.last()?.id)
+  if beat.held.is_empty() {
+    beat.stop()
+  } else {
+    beat.send(timeout_value, beat.held.map(held => held.event.id), silence: wait.due - wait.start)
+    beat.stop(cause: beat.sent.last()?.id)
+  }
 }
 
 fn take_sample(edit beat: Beat, signal: Event) {

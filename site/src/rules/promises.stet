@@ -5,7 +5,7 @@ import ./event { Event, EventId }
 import ./operations { first_beat }
 import ./run { Run, values_at }
 import ./step { Step }
-import ./tick as ticks { Feed, is_passed_on, is_timeout, is_watching, play_tick }
+import ./tick as ticks { Feed, has_given_up, is_passed_on, is_watching, play_tick }
 
 // Whether two benches have the same steps, and their tracks do the same up to and including `now`.
 spec fn agree_until(a: Bench, b: Bench, now: Size) -> Bool {
@@ -256,8 +256,9 @@ spec fn last_before(run: Run, row: Size, tick: Size) -> EventId? {
 }
 
 // Until its wait runs out, a timeout passes on just what arrives, unchanged, in order and in the
-// same tick, and finishes just if its source does. In the tick that the wait runs out, it sends
-// only "timeout", which leads back to the last event, and finishes.
+// same tick, and finishes just if its source does. In the tick that the wait runs out, it
+// finishes, and sends only "timeout", which leads back to the last event. If there was none, it
+// sends nothing.
 pub proof fn timeouts_keep_watch(run: Run, row: Size, step: Step, tick: Size) {
   require run.bench.step(row) == step and step.operation == :timeout and tick <= run.bench.length
   require tick == 0 or not run.lanes[row][tick - 1].is_finished()
@@ -272,10 +273,7 @@ pub proof fn timeouts_keep_watch(run: Run, row: Size, step: Step, tick: Size) {
       and now.dropped.is_empty()
       and now.is_finished() == source.is_finished()
   } else {
-    tick == since + step.amount
-      and now.sent.size == 1
-      and is_timeout(now.sent[0], last, step.amount)
-      and now.is_finished()
+    tick == since + step.amount and has_given_up(now, last, step.amount)
   }
 
   spec latest = last_before(run, step.first, tick + 1)

@@ -52,8 +52,8 @@ fn verdict(run: Run, tone: Tone, verb: Str, places: [(Size, Size)]) -> Verdict? 
 fn giving_up(run: Run, id: EventId) -> Line? {
   event = try run.event(id)
   ticks = try event.silence
-  last = event.causes.first()
-  since = if last is some(cause) { "{quote(run, cause)} at tick {cause.tick}" } else { "the start" }
+  last = event.causes[0]
+  since = "{quote(run, last)} at tick {last.tick}"
   text = "gave up: nothing had come for {duration(run, ticks)}, since {since}."
   Line { row: id.row, tick: id.tick, tone: :passed, text, other: last }
 }
@@ -140,14 +140,19 @@ pub fn why(run: Run, drop: Drop) -> Text {
     :unpaired => "there was nothing new to sample"
     :stop_signal => "it's the signal to finish, so it isn't passed on"
     :left_over => "it was still waiting when the stream finished"
+    :too_late if operation_at(run, drop.row) == :timeout => timed_out(run, drop)
     :too_late if drop.culprit is none => "the stream had already finished"
-    :too_late if operation_at(run, drop.row) == :timeout => {
-      just = if at == drop.tick { ", just before it arrived" } else { "" }
-      "{run.bench.name(drop.row)} had timed out at tick {at}{just}"
-    }
     :too_late if at == drop.tick => "{other} had already stopped the stream, earlier in this tick"
     :too_late => "{other} had already finished the stream, at tick {at}"
   }
+}
+
+// A timeout that finishes with its source gets nothing more, so one that drops an event has given
+// up.
+fn timed_out(run: Run, drop: Drop) -> Text {
+  at = run.lanes[drop.row][drop.tick].ending?.tick else panic("that step hadn't finished")
+  just = if at == drop.tick { ", just before it arrived" } else { "" }
+  "{run.bench.name(drop.row)} had timed out at tick {at}{just}"
 }
 
 pub fn quote(run: Run, id: EventId) -> Text {

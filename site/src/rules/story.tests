@@ -54,7 +54,7 @@ test "each way of getting through is explained" {
 test "a timeout says how long nothing had come, and when it gave up" {
   expect told("timeout(one, 6)", 2, 8)
     == "An output of s. 8 gave up: nothing had come for 6 ticks, since “b” at tick 2."
-  expect told("timeout(two, 1)", 2, 1).ends_with("nothing had come for 1 tick, since the start.")
+  expect told("timeout(two, 1)", 1, 5).ends_with("5 dropped “x”: s had timed out at tick 1.")
   expect told("timeout(one, 6)", 0, 1).ends_with("1 passed “a” straight on.")
   expect told("timeout(one, 6)", 0, 2)
     .ends_with("2 passed “b” straight on, and followed it with “timeout” at tick 8.")

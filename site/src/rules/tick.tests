@@ -68,9 +68,9 @@ test "a timeout finishes with its source, unless the wait runs out in that tick"
   expect play(:timeout, (1, 9), "|") == "|@0"
 }
 
-test "a timeout's wait starts at tick 0" {
-  expect play(:timeout, (3, 9), "") == "timeout@3 |@3"
-  expect play(:timeout, (3, 9), "---a") == "timeout@3 a:too_late@3 |@3"
+test "a timeout's wait starts at tick 0, and ends with nothing sent if nothing has come" {
+  expect play(:timeout, (3, 9), "") == "|@3"
+  expect play(:timeout, (3, 9), "---a") == "a:too_late@3 |@3"
   expect play(:timeout, (3, 9), "--a") == "a@2 timeout@5 |@5"
 }
 

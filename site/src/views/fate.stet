@@ -51,7 +51,6 @@ pub view Origins(id: EventId) {
           <EventChip id={input.id}/>" in {document.name(input.id.row)} at tick {input.id.tick}"
         </li>
       }
-      if inputs.is_empty() { <li>"None. It comes only of a silence."</li> }
       for timeout in trace.timeouts_behind(document.played, id) key timeout.id {
         <li>
           <EventChip id={timeout.id}/>
@@ -60,9 +59,7 @@ pub view Origins(id: EventId) {
         </li>
       }
     </ul>
-    if not inputs.is_empty() {
-      <small class="footnote">"Only an input can slide. Select one to see how far."</small>
-    }
+    <small class="footnote">"Only an input can slide. Select one to see how far."</small>
   </section>
 }
 

@@ -38,6 +38,7 @@ view Rules() {
   <h3>"What always holds"</h3>
   <ul>
     <li>"No output depends on an event that comes later."</li>
+    <li>"Every output leads back to at least one input."</li>
     <li>"Every dropped event names the step that dropped it."</li>
     <li>"A finished stream never emits again."</li>
   </ul>
@@ -64,7 +65,7 @@ view Timeout() {
   <h3>"Give up after a silence"</h3>
   <p>
     <code>"timeout(keys, 6)"</code>
-    " passes each event straight on. Its wait starts at tick 0, and again with each event. When that runs out, it sends “timeout” and finishes, and drops whatever arrives in that tick or later. If its source finishes first, so does the step."
+    " passes each event straight on. Its wait starts at tick 0, and again with each event. When that runs out, it sends “timeout” and finishes, and drops whatever arrives in that tick or later. If nothing has come by then, it finishes without sending anything. If its source finishes first, so does the step."
   </p>
 }
 

@@ -165,7 +165,7 @@ test "the step is added from the menu, and outlasts a reload and a link" {
   tab.type("Setting of timeout", "3")
   expect row_of(tab, "timeout") == "a@1 b@2 timeout@5"
   expect tab.texts(css(".row-panel > p"))[0]
-    == "Passes on each event from keys. Once 3 ticks pass with none, it sends “timeout” and finishes."
+    == "Passes on each event from keys. Once 3 ticks pass with none, it sends “timeout” and finishes. If none has come at all, it only finishes."
   tab.reload()
   tab.click("Export")
   tab.click("Copy a link to this bench")

@@ -19,10 +19,15 @@ pub spec fn is_passed_on(sent: Event, arrival: Event) -> Bool {
   sent.value == arrival.value and sent.causes == [arrival.id] and sent.silence is none
 }
 
-pub spec fn is_timeout(sent: Event, last: EventId?, ticks: Int) -> Bool {
-  sent.value == "timeout"
-    and sent.silence == ticks
-    and if last is some(id) { sent.causes == [id] } else { sent.causes.is_empty() }
+// Whether a step has finished, and sent just a "timeout" that leads back to the `last` event, or
+// nothing if there was none.
+pub spec fn has_given_up(now: Beat, last: EventId?, ticks: Int) -> Bool {
+  id = last else return now.is_finished() and now.sent.is_empty()
+  now.is_finished()
+    and now.sent.size == 1
+    and now.sent[0].value == "timeout"
+    and now.sent[0].silence == ticks
+    and now.sent[0].causes == [id]
 }
 
 // Only a timeout times out. It does that if its first cue is a timer, and passes on every event if
@@ -32,6 +37,7 @@ spec fn has_kept_watch(step: Step, before: Beat, after: Beat, cues: [Cue]) -> Bo
   if cues.is_empty() { return after == before }
   if before.is_finished() or any held in before.held { not held.is_used } { return true }
   if cues[0] is :timer(wait) {
+    if before.held.is_empty() { return after.is_finished() and after.sent == before.sent }
     return after.is_finished()
       and after.sent.size == before.sent.size + 1
       and after.sent[before.sent.size].value == "timeout"
@@ -59,7 +65,7 @@ pub proof fn gives_up_when_due(step: Step, start: Beat, source: Feed, last: Even
   require step.operation == :timeout and start.sent.is_empty()
   require is_watching(start, step, last, since) and start.tick == since + step.amount
   claim if play_tick(step, start, source, Feed {}) returns now {
-    now.is_finished() and now.sent.size == 1 and is_timeout(now.sent[0], last, step.amount)
+    has_given_up(now, last, step.amount)
   }
 }
 
