@@ -77,6 +77,76 @@ test "later steps take “timeout” as an ordinary value" {
   expect tab.texts(css(".origins li"))[0] == "new in page at tick 3"
 }
 
+fn headline_of(tab: BrowserTab, event: Str) -> Text {
+  tab.click(event)
+  tab.texts(css(".headline"))[0]
+}
+
+// What's drawn as lost in each of three rows.
+fn lost(tab: BrowserTab) -> List<Text> {
+  List.filled_by(3, row => tab.texts(css("#lane-{row} .vanished")).join(" "))
+}
+
+test "a keystroke is lost even though the “timeout” after it gets through" {
+  tab = open_recipe(
+    "length 30\nkeys: a@2 b@4\nguard = timeout(keys, 6)\nsteady = throttle(guard, 5)"
+  )
+  expect row_of(tab, "steady") == "a@2 timeout@10" and lost(tab) == ["b", "b", ""]
+  expect headline_of(tab, "b in keys at tick 4") == "Dropped by steady at tick 4."
+  expect headline_of(tab, "b in guard at tick 4") == "Dropped by steady at tick 4."
+  expect headline_of(tab, "timeout in guard at tick 10") == "Reaches steady at tick 10."
+  tab.click("timeout in steady at tick 10")
+  expect tab.texts(css(".origins li"))[0] == "b in keys at tick 4"
+}
+
+test "a keystroke is lost when its own “timeout” takes its place" {
+  tab = open_recipe(
+    "length 30\nkeys: a@1 b@3\nguard = timeout(keys, 4)\nquiet = debounce(guard, 6)"
+  )
+  expect headline_of(tab, "a in keys at tick 1") == "Dropped by quiet at tick 3."
+  expect headline_of(tab, "b in keys at tick 3") == "Dropped by quiet at tick 7."
+  expect lost(tab) == ["a b", "a b", ""]
+}
+
+test "a keystroke isn't dropped because the “timeout” after it is" {
+  tab = open_recipe("length 30\nkeys: a@2\nguard = timeout(keys, 6)\none = limit(guard, 1)")
+  expect headline_of(tab, "a in keys at tick 2") == "Reaches one at tick 2."
+  expect tab.texts(css(".journey span")) == [
+    "guard passed “a” straight on, and followed it with “timeout” at tick 8.",
+    "one passed “a” straight on.",
+  ]
+  expect headline_of(tab, "timeout dropped by one at tick 8") == "Dropped by one at tick 8."
+  expect lost(tab) == ["", "timeout", ""]
+}
+
+test "a keystroke still arrives in a batch with its “timeout”" {
+  tab = open_recipe("length 30\nkeys: a@2 b@5\nguard = timeout(keys, 6)\nall = batch(guard, 8)")
+  expect tab.texts(css("#lane-2 .marble")) == ["[a,b,timeout]"]
+  expect headline_of(tab, "b in keys at tick 5") == "Reaches all at tick 19."
+}
+
+test "the warning names a keystroke whose “timeout” gets through in its place" {
+  tab = open_recipe("""
+    tick 50ms
+    length 20
+    keys: a@0ms m@150ms b@290ms
+    guard = timeout(keys, 200ms)
+    steady = throttle(guard, 300ms)
+    """)
+
+  change = "is dropped by steady. By ticks, it reaches steady."
+  sentences = [
+    "“b” (keys, 290 ms) {change}",
+    "steady sends “a” “timeout”. By ticks, it sends “a” “b”.",
+  ]
+
+  expect tab.texts(css(".rounding li")) == sentences
+  expect headline_of(tab, "b in keys at tick 6") == "Reaches steady at tick 6."
+  expect tab.texts(css(".exact-fate")) == ["At the exact times, it {change}"]
+  expect exported(tab, format: each("Plain text", "Markdown"))
+    .ends_with("At the exact times:\n\n- {sentences.join("\n- ")}")
+}
+
 const late = "length 30\nkeys: a@8\nguard = timeout(keys, 6)"
 
 test "if nothing has come when the wait runs out, the step gives up and sends nothing" {
