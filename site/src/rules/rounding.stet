@@ -6,7 +6,7 @@ import ./exact
 import ./marks { MarkId }
 import ./playout { Stream }
 import ./slide { is_read }
-import ./trace { leading_to, leads_to }
+import ./trace { is_part_of, leading_to }
 
 // The outputs that an input reaches and the steps that drop it, counting whatever is made from it.
 pub data Result { reaches: List<Size>, dropped_by: List<Size> }
@@ -57,11 +57,11 @@ type Answer {
   }
 
 spec fn reaches(streams: [Stream], id: EventId, stream: Stream) -> Bool {
-  leads_to(streams.flat_map(it => it.events), id, stream.events.map(event => event.id))
+  is_part_of(streams.flat_map(it => it.events), id, stream.events.map(event => event.id))
 }
 
 spec fn is_dropped_by(streams: [Stream], id: EventId, stream: Stream) -> Bool {
-  leads_to(streams.flat_map(it => it.events), id, stream.drops.map(drop => drop.event))
+  is_part_of(streams.flat_map(it => it.events), id, stream.drops.map(drop => drop.event))
 }
 
 fn Answer.new(rows: [Row]) -> Answer {

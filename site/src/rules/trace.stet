@@ -90,9 +90,14 @@ pub fn leading_to(events: [Event], ends: [EventId]) -> Set<EventId> {
 }
 
 // Whether an event is one of the `ends`, or a cause of an event that leads to one further down.
-pub spec fn leads_to(events: [Event], id: EventId, ends: [EventId]) -> Bool {
+spec fn leads_to(events: [Event], id: EventId, ends: [EventId]) -> Bool {
   top = events.first() else return ends.has(id)
   leads_to(events[1..], id, ends) or (top.causes.has(id) and leads_to(events[1..], top.id, ends))
+}
+
+// Whether it leads to one of the `ends` without going from an event to the "timeout" after it.
+pub spec fn is_part_of(events: [Event], id: EventId, ends: [EventId]) -> Bool {
+  leads_to(events.filter(event => event.silence is none), id, ends)
 }
 
 // The events on the input tracks that caused this one, earliest first.
