@@ -59,7 +59,9 @@ finishes too, and sends nothing more. The wait is a timer, so a source that fini
 that it runs out is too late to stop it.
 
 Selecting "timeout" says how long nothing had come, and leads back to the last event that was passed
-on. Later steps take it as an ordinary value.
+on. Later steps take it as an ordinary value, and it has a fate of its own. What becomes of it has no
+bearing on that event's fate, on whether it's drawn as lost, or on its result in the warning. The
+same goes for whatever that event was made from.
 
 ## Milliseconds
 
@@ -142,9 +144,8 @@ The brief left these open, and a real library may differ:
   both to `distinct` and to the bands.
 - `limit` and `until` stop as soon as they get their last event or their signal. They drop whatever
   else arrives in that tick, and then finish.
-- "timeout" counts as made from the last event that its step passed on, as a sample is from its
-  signal. So that event's fate, and its result in the warning, take in what becomes of "timeout". It
-  isn't drawn as lost if a later step drops it but lets "timeout" through.
+- A sample counts as made from its signal too, so the signal shares its fate.
+- Selecting an event lights all that leads back to it, which includes a "timeout" that follows it.
 - A request is a wait, whose reply has the request's value. Requests can take two lengths of time by
   turns, so that one reply can overtake another.
 - A new tick length that would leave the timeline under 10 ticks gives it 10. Whatever falls between
@@ -216,9 +217,8 @@ hold out there, and at the exact times, is only tested.
   values or their order differ, and each input that differs in which outputs it reaches or which
   steps drop it. What it gives for the exact times is what happens with every event, end and wait at
   its time in milliseconds (rounding.stet and exact.stet). An input counts together with whatever is
-  made from it, even a "timeout". So a keystroke that's lost only at the exact times can go unnamed,
-  if its "timeout" gets through in its place. Finding each input among its track's events is only
-  tested.
+  made from it, but not with a "timeout" that follows it. Finding each input among its track's events
+  is only tested.
 
 When you edit:
 
@@ -250,6 +250,8 @@ change.
 - The export, whose text is read back for every event, ending and drop, and for what's still
   waiting, on generated benches.
 - The trail from an event to its inputs and its outputs, against a model on generated benches.
+- An input's fate, whether it's drawn as lost, and its result in the warning, against where its value
+  turns up, on generated benches that have a `timeout` (fates.tests).
 - The whole warning, against that model with ticks of 1 ms, on generated benches.
 - Pasting a log: where its lines go, how far the timeline grows, and each refusal.
 - The explanations, the layout, recipes, and every edit but moving an event and changing the tick

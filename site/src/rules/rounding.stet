@@ -6,9 +6,10 @@ import ./exact
 import ./marks { MarkId }
 import ./playout { Stream }
 import ./slide { is_read }
-import ./trace { is_part_of, leading_to }
+import ./trace { is_part_of, with_parts }
 
-// The outputs that an input reaches and the steps that drop it, counting whatever is made from it.
+// The outputs that an input reaches and the steps that drop it, counting whatever is made from it,
+// but not a "timeout" that follows it.
 pub data Result { reaches: List<Size>, dropped_by: List<Size> }
 
 pub data ChangedInput { mark: MarkId, by_ticks: Result, exactly: Result }
@@ -39,8 +40,8 @@ pub fn warning_for(bench: Bench) -> Warning? {
   if inputs.is_empty() and outputs.is_empty() { none } else { Warning { inputs, outputs } }
 }
 
-// All that comes of playing some rows. For each row, `reaching` has the events that lead to what it
-// sends, and `lost` has those that lead to what it drops.
+// All that comes of playing some rows. For each row, `reaching` has the events that are a part of
+// what it sends, and `lost` has those that are a part of what it drops.
 type Answer {
   rows: List<Row>,
   streams: List<Stream>,
@@ -69,8 +70,8 @@ fn Answer.new(rows: [Row]) -> Answer {
 
   streams = playout.streams_of(rows)
   events = streams.flat_map(stream => stream.events)
-  reaching = streams.map(stream => leading_to(events, stream.events.map(event => event.id)))
-  lost = streams.map(stream => leading_to(events, stream.drops.map(drop => drop.event)))
+  reaching = streams.map(stream => with_parts(events, stream.events.map(event => event.id)))
+  lost = streams.map(stream => with_parts(events, stream.drops.map(drop => drop.event)))
   Answer { rows, streams, reaching, lost }
 }
 

@@ -98,6 +98,8 @@ fn modeled_result(rows: [Row], outputs: [Size], mark: MarkId) -> Result {
   var result = Result { reaches: [], dropped_by: [] }
   for row, stream in streams {
     for event in stream.events {
+      // What becomes of a "timeout" is no concern of the event that it follows.
+      if event.silence is not none { continue }
       if event.causes.any(cause => family.has(cause)) { family.push(event.id) }
     }
 

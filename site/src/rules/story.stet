@@ -24,7 +24,7 @@ pub fn story_of(run: Run, id: EventId) -> Story {
   }
 
   outputs = run.bench.outputs()
-  arrivals = trace.descendants(run, id).map(event => event.id).filter(it => outputs.has(it.row))
+  arrivals = trace.carriers(run, id).map(event => event.id).filter(it => outputs.has(it.row))
   drops = legs.filter_map(leg => if leg.fate is :dropped(drop) { drop } else { none })
   stops = drops.filter(drop => drop.reason == :stop_signal)
   losses = drops.filter(drop => drop.reason != :stop_signal)

@@ -123,3 +123,17 @@ test "an event is drawn as vanished just when its story says that it was dropped
     expect headline(story).ends_with(".")
   }
 }
+
+test "an event doesn't share the fate of a timeout that follows a batch of it" {
+  run = run_of("keys: a@1\nall = batch(keys, 2)\nguard = timeout(all, 4)\none = limit(guard, 1)")
+  expect headline(story_of(run, EventId { row: 0, tick: 1, turn: 0 })) == "Reaches one at tick 3."
+}
+
+test "a sample's signal counts as arriving, and a timeout that's the signal counts only for itself" {
+  run = run_of("keys: a@1\nmode: x@3\nguard = timeout(keys, 4)\nseen = sample(mode, guard)")
+  expect [(0, 1), (2, 5)].map(((row, tick)) => headline(story_of(run, EventId {
+    row,
+    tick,
+    turn: 0,
+  }))) == ["Dropped by seen at tick 1.", "Reaches seen at tick 5."]
+}

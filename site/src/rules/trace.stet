@@ -42,7 +42,7 @@ pub data Leg { event: Event, row: Size, fate: Fate }
 // Every visit that an event made to a step, itself or as a part of a later event, from the top
 // down.
 pub fn journey(run: Run, id: EventId) -> List<Leg> {
-  family = descendants(run, id)
+  family = carriers(run, id)
   var legs = List<Leg>()
   for row in 0..run.lanes.size {
     for event in family {
@@ -55,13 +55,20 @@ pub fn journey(run: Run, id: EventId) -> List<Leg> {
   legs
 }
 
-// The event itself, and then all that was made from it, from the top down.
-pub fn descendants(run: Run, id: EventId) -> List<Event> {
+// The event itself, and then all that it's a part of, from the top down. Its fate is theirs.
+pub fn carriers(run: Run, id: EventId) -> List<Event> {
+  following(run, id, event => event.carries_its_causes())
+}
+
+// The event itself, and then all that leads back to it, even by way of a "timeout".
+pub fn descendants(run: Run, id: EventId) -> List<Event> { following(run, id, _ => true) }
+
+fn following(run: Run, id: EventId, counts: fn(Event) -> Bool) -> List<Event> {
   var found: List<Event> = [run.event(id) else return []]
   var ids = Set.of([id])
   for row in id.row + 1..run.lanes.size {
     for event in run.events(row) {
-      if event.causes.any(cause => ids.has(cause)) {
+      if counts(event) and event.causes.any(cause => ids.has(cause)) {
         ids.add(event.id)
         found.push(event)
       }
@@ -71,13 +78,19 @@ pub fn descendants(run: Run, id: EventId) -> List<Event> {
   found
 }
 
-// These events, and all that they were made from.
-pub fn with_ancestors(run: Run, ids: [EventId]) -> Set<EventId> {
-  leading_to(run.bench.row_numbers().flat_map(row => run.events(row)), ids)
+// These events, and all that they lead back to.
+pub fn with_ancestors(run: Run, ids: [EventId]) -> Set<EventId> { leading_to(events_of(run), ids) }
+
+fn events_of(run: Run) -> List<Event> { run.bench.row_numbers().flat_map(row => run.events(row)) }
+
+// The `ends` and all their parts, given all the events of every row, from the top down.
+pub fn with_parts(events: [Event], ends: [EventId]) -> Set<EventId> {
+  claim every id: EventId { result.has(id) == is_part_of(events, id, ends) }
+
+  leading_to(events.filter(event => event.carries_its_causes()), ends)
 }
 
-// The same, given all the events of every row, from the top down.
-pub fn leading_to(events: [Event], ends: [EventId]) -> Set<EventId> {
+fn leading_to(events: [Event], ends: [EventId]) -> Set<EventId> {
   claim every id: EventId { result.has(id) == leads_to(events, id, ends) }
 
   var found = Set.of(ends)
@@ -129,7 +142,7 @@ pub fn survivors(run: Run) -> Set<EventId> {
   }
 
   ends.extend(drops(run).filter(drop => drop.reason == :stop_signal).map(drop => drop.event))
-  with_ancestors(run, ends)
+  with_parts(events_of(run), ends)
 }
 
 // Every drop in the run, by row and then by tick.

@@ -59,11 +59,12 @@ test "every event leads back to an input, and each of those leads on to it" (ske
 
 // For each event, itself and all that it was made from. The code works up from the bottom, for one
 // event at a time, and this works down from the top.
-fn lineages(run: Run) -> Map<EventId, Set<EventId>> {
+fn lineages(run: Run, through_timeouts: Bool) -> Map<EventId, Set<EventId>> {
   var found = Map<EventId, Set<EventId>>()
   for event in all_events(run) {
     var lineage = Set.of([event.id])
     for cause in event.causes {
+      if event.silence is not none and not through_timeouts { continue }
       for id in found[cause] { lineage.add(id) }
     }
 
@@ -82,7 +83,8 @@ test "an event's trail has all that led to it and all that came of it, and nothi
   pick: u16,
 ) {
   run = Run(sketch.bench())
-  (events, lineage) = (all_events(run), lineages(run))
+  events = all_events(run)
+  (lineage, parts) = (lineages(run, through_timeouts: true), lineages(run, through_timeouts: false))
   if events.is_empty() { return }
 
   // One of these is near the top, and the other near the bottom.
@@ -94,9 +96,11 @@ test "an event's trail has all that led to it and all that came of it, and nothi
     timeouts = events.filter(event => event.silence is not none and lineage[id].has(event.id))
     expect timeouts_behind(run, id) == timeouts.sorted_by(timeout => timeout.id.tick)
 
-    family = events.filter(event => lineage[event.id].has(id))
+    expect descendants(run, id) == events.filter(event => lineage[event.id].has(id))
+
+    family = events.filter(event => parts[event.id].has(id))
     visits = family.flat_map(event => run.bench.readers(event.id.row).map(row => (row, event.id)))
-    expect descendants(run, id) == family
+    expect carriers(run, id) == family
     expect journey(run, id).map(leg => (leg.row, leg.event.id))
       == visits.sorted_by(visit => visit.0)
   }

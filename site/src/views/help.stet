@@ -100,6 +100,6 @@ view Rounding() {
     "The board, the fates and the bands go by ticks. With a tick length, the bench is also played at its exact times, by the same rules with ticks of 1 ms. For this, time runs on in both until no timer is left."
   </p>
   <p>
-    "An input's result is which outputs it reaches and which steps drop it, counting whatever is made from it. A warning under the board, and in the exports, names each input whose result differs, and each output whose values or their order differ."
+    "An input's result is which outputs it reaches and which steps drop it, counting whatever is made from it, but not a “timeout” that follows it. A warning under the board, and in the exports, names each input whose result differs, and each output whose values or their order differ."
   </p>
 }
