@@ -6,7 +6,7 @@ beneath them, and see what becomes of each event and why. It runs in the browser
 It's written in Stet, whose pages are experimental. It has only been tried in Chromium.
 
     stet run --watch    # serves it at http://127.0.0.1:8080, and needs Node 22.15 or later
-    stet test           # runs the tests, some of them in Chromium
+    stet test --scripts # runs the tests, some of them in Chromium
     stet prove          # proves the claims
     stet release        # writes the site to site/dist
 
@@ -41,13 +41,19 @@ It's written in Stet, whose pages are experimental. It has only been tried in Ch
 | Combining | `merge`, `combine`, `zip`, `sample`, `until` |
 
 The browser keeps every bench that you've edited or opened from a link, and lists them under
-**Examples**, each with its events. A notice says so if its storage is full.
+**Examples**, each with its events. A notice says so if its storage is full. A reload opens the latest
+of them, whichever tab saved it.
 
 The button beside one of those deletes it at once, and the arrow keys reach that too. For 30
 seconds, or until a reload, a notice offers to put it back in its place, and F8 goes to that offer.
 The open bench and its Undo don't change, and the examples can't be deleted. If another tab has the
 bench open, it stays open there, and is saved again when it's edited or left. In a menu, the Delete
 and Backspace keys do nothing.
+
+Links can be opened in any number of tabs at once, and never cost another tab its change. But a
+browser has no lock on its storage. So if two tabs each edit, delete, put back or open a bench from
+the menu in the same moment, one of those changes can be undone. An edit that's lost like this is
+still on screen, and is saved again when that bench is next edited or left.
 
 ## Giving up after a silence
 
@@ -126,6 +132,8 @@ the exact times. Selecting such an input says so too, and the text and Markdown 
     it arrives.
 11. It sends "timeout" of its own at most once, and only after an event and then a silence as long
     as its setting.
+12. An event is never said to arrive, or to be dropped, because its "timeout" was.
+13. Opening a link keeps its bench, and loses no other.
 
 The brief left these open, and a real library may differ:
 
@@ -233,13 +241,16 @@ When you edit:
   the version that it started from, and opening a bench keeps the one that you leave. Unchanged
   examples aren't kept. Telling which those are, and keeping both of two benches that are exactly
   alike, are only tested.
+- **Opening a link keeps its bench, and loses no other (rule 13).** Once the list has taken a link
+  in, that link never brings back a bench that was deleted or edited (recents.stet). That each is
+  listed once, and in order, is only tested.
 - **Deleting a bench takes out that one and no other (rule 7).** Putting it back takes nothing out,
   and restores the list exactly if that hasn't changed since (recents.stet). Where it goes in a list
   that has changed is only tested.
 
-The last two are about the list of benches. Writing it to the browser and reading it back are only
-tested. A browser has no lock on it, so two tabs that save within a few milliseconds can lose one
-change.
+The last three are about the list of benches. Writing it and the links to the browser, removing a
+deleted bench's link, and reading them back are only tested. So is what happens when tabs save in the
+same moment.
 
 ## What's only tested
 
@@ -259,6 +270,8 @@ change.
 - The page: what it shows and where, dragging and its interruptions, Undo, recording, links, saving
   and deleting from two tabs, and a phone's screen. Generated sessions check that a bench outlasts
   recording, reloading and browsing.
+- Three tabs that open links, edit and delete in the same moment, in every combination
+  (races.tests). test/links_at_once.mjs races real tabs in Chromium, and deletes from full storage.
 
 ## The code
 

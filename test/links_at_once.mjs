@@ -1,6 +1,6 @@
 #!/usr/bin/env node
 // Opens four links in the same moment, on the built site. Page tests take one step at a time, so
-// only this has tabs that really race for the browser's storage.
+// only this has tabs that really race for the browser's storage, or storage that's really full.
 import assert from "node:assert/strict"
 import { spawn, spawnSync } from "node:child_process"
 import { once } from "node:events"
@@ -77,7 +77,7 @@ async function keptAfterReload(tab) {
   await valueOf(tab, `!window.isOld && !!document.querySelector(".movable")`)
   await valueOf(tab, `document.querySelector(".toolbar [aria-haspopup]").click(), true`)
   return valueOf(tab, `document.querySelector(".benches") &&
-    [...document.querySelectorAll(".movable, .benches small")].map(it => it.textContent.trim().split("@")[0])`)
+    [...document.querySelectorAll(".movable, .benches small")].map(it => it.textContent.trim().split("@")[0]).sort()`)
 }
 
 try {
@@ -88,11 +88,21 @@ try {
     await Promise.all(tabs.map((tab, at) => openLink(tab, `key${at + 1}@${at + 1}`)))
     await sleep(500)
     for (const tab of tabs) {
-      assert.deepEqual((await keptAfterReload(tab)).sort(), ["key1", "key2", "key3", "key4", "saved"])
+      assert.deepEqual(await keptAfterReload(tab), ["key1", "key2", "key3", "key4", "saved"])
     }
 
     await send("Target.disposeBrowserContext", { browserContextId })
   }
+
+  // Deleting is how a person makes room, so it has to work at the browser's real limit.
+  const tab = await newTab()
+  for (const event of ["one@1", "two@2", "three@3"]) await openLink(tab, event)
+  await valueOf(tab, `for (let size = 1 << 23, filler = ""; size > 0; size >>= 1) {
+    try { localStorage.filler = filler + "x".repeat(size); filler = localStorage.filler } catch {}
+  } true`)
+  assert.deepEqual(await keptAfterReload(tab), ["one", "three", "two"])
+  await valueOf(tab, `document.querySelector(".benches .delete").click(), true`)
+  assert.deepEqual(await keptAfterReload(tab), ["one", "three"])
 } finally {
   send("Browser.close")
   await once(browser, "exit")

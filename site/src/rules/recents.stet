@@ -2,6 +2,7 @@
 //
 // An edit replaces only the recipe that it started from. So if two tabs edit one bench, the second
 // finds that recipe gone, and both versions are kept.
+import uuid { Uuid }
 import ./examples
 
 pub fn edited(kept: [Text], before: Str, after: Str) -> List<Text> {
@@ -23,6 +24,31 @@ pub fn opened(kept: [Text], left: Str, recipe: Str) -> List<Text> {
 
   with_left = if kept.has(left) { copy kept } else { edited(kept, left, left) }
   edited(with_left, recipe, recipe)
+}
+
+// One opening of a link.
+pub data Link { id: Uuid, recipe: Text }
+
+// The list once it has taken in each of the `links`, apart from those that it has already `taken`.
+pub fn with_links(kept: [Text], links: [Link], taken: [Uuid]) -> List<Text> {
+  // Each of those links keeps its bench, and loses no other.
+  claim every link in links {
+    taken.has(link.id) or is_example(link.recipe) or result.has(link.recipe)
+  }
+
+  claim every recipe in kept { is_example(recipe) or result.has(recipe) }
+
+  // A bench that has since been deleted or edited isn't brought back by its link.
+  claim every recipe in result {
+    kept.has(recipe) or any link in links { link.recipe == recipe and not taken.has(link.id) }
+  }
+
+  var all: List<Text> = kept
+  for link in links {
+    if not taken.has(link.id) { all = edited(all, link.recipe, link.recipe) }
+  }
+
+  all
 }
 
 // One bench in the list, named so that it's still the same one after another tab has saved.

@@ -67,3 +67,9 @@ test "a bench is put back even while the open one is edited past its likeness" {
   put_back(edit kept, deletion, "a")
   expect edited(kept, "a", "b") == ["b", "a"]
 }
+
+test "links go on top in the order that they were opened, and the rest keep theirs" {
+  links = ["x", "b", "y", "x"].map(recipe => Link { id: uuid.nil, recipe })
+  expect with_links(["a", "b", "c"], links, []) == ["x", "y", "b", "a", "c"]
+  expect with_links(["a", "b", "c"], links, [uuid.nil]) == ["a", "b", "c"]
+}

@@ -3,6 +3,7 @@
 import browser
 import router
 import widgets/toasts
+import ../rules/bench { Bench }
 import ../rules/examples
 import ../rules/recents { Entry }
 import ../rules/recipe
@@ -12,14 +13,17 @@ import ./playhead
 import ./selection
 
 pub fn open(text: Str) {
-  bench = recipe.read(text) catch mistake {
-    toasts.show("That bench can't be opened. {mistake.message}", kind: :error, duration: 0s)
-    return
-  }
-
+  bench = read_or_complain(text) else return
   editor.settle()
   document.open(bench)
   introduce()
+}
+
+fn read_or_complain(text: Str) -> Bench? {
+  recipe.read(text) catch mistake {
+    toasts.show("That bench can't be opened. {mistake.message}", kind: :error, duration: 0s)
+    return none
+  }
 }
 
 // An example starts with something worth seeing already selected.
@@ -50,9 +54,10 @@ pub fn link() -> Text {
 
 // The link is taken out of the address, or a reload would go back to it and seem to lose the edits.
 task start {
-  introduce()
   if router.query("bench") is some(text) {
-    open(text)
+    if read_or_complain(text) is some(bench) { document.open_link(bench) }
     router.replace("?")
   }
+
+  introduce()
 }

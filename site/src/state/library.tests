@@ -1,6 +1,6 @@
 // Deleting a saved bench, and putting it back.
 import test_tabs { BrowserTab, becomes_true, css, open_tab, wait }
-import ../views/helpers { open_bench, open_own_bench, row_of }
+import ../views/helpers { delete_latest, open_bench, open_own_bench, row_of }
 
 with test_tabs
 
@@ -25,15 +25,15 @@ fn others(tab: BrowserTab) -> List<Text> {
   List.filled_by(titles.size, at => "{titles[at]} {events[at].trim()}")
 }
 
+// The list as it's stored, without its record of which links it has taken in.
+fn stored_recipes(tab: BrowserTab) -> Text {
+  (tab.stored(:local, "benches") else panic("nothing is stored")).cut_text("links_taken").0
+}
+
 // Opens the menu, and goes to the button that deletes the last bench but one.
 fn reach_by_keyboard(tab: BrowserTab) {
   tab.focus("Examples")
   for key in ["enter", "end", "up", "up"] { tab.press(key) }
-}
-
-fn delete_latest(tab: BrowserTab) {
-  tab.click("Examples")
-  tab.click(css(".benches .delete:nth-of-type(2)"))
 }
 
 test "one of two benches with the same title is deleted by keyboard, and stays gone" {
@@ -49,14 +49,17 @@ test "one of two benches with the same title is deleted by keyboard, and stays g
 
 test "the notice puts a bench back as it was, by keyboard too" {
   tab = with_two_reports()
-  saved = tab.stored(:local, "benches")
+
+  // Links alone don't write the list, so this goes to another bench and back.
+  for _ in 0..2 { open_own_bench(tab) }
+  saved = stored_recipes(tab)
   reach_by_keyboard(tab)
   tab.press("enter")
-  expect tab.stored(:local, "benches") != saved
+  expect stored_recipes(tab) != saved
   wait(20s)
   tab.press("f8")
   tab.press("enter")
-  expect tab.stored(:local, "benches") == saved
+  expect stored_recipes(tab) == saved
   tab.reload()
   expect tab.texts(css("h1")) == ["Third"] and others(tab) == ["Report b@2", "Report a@1"]
   open_own_bench(tab)
@@ -148,4 +151,15 @@ test "the Delete key on a saved bench doesn't delete an event from the open one"
   reach_by_keyboard(tab)
   tab.press("delete")
   expect row_of(tab, "keys") == "c@3"
+}
+
+test "a bench that was saved and then opened from a link is deleted from both places, and put back" {
+  tab = with_two_reports()
+  for _ in 0..2 { open_own_bench(tab) }
+  for recipe in ["# Report\nkeys: a@1", "# Fourth\nkeys: d@4"] { open_link(tab, recipe) }
+  expect others(tab) == ["Report a@1", "Third c@3", "Report b@2"]
+  delete_latest(tab)
+  expect others(open_tab("/")) == ["Third c@3", "Report b@2"]
+  tab.click("Put it back")
+  expect others(open_tab("/")) == ["Report a@1", "Third c@3", "Report b@2"]
 }

@@ -1,7 +1,7 @@
 // Tabs that save in the same moment. None of them sees what the others write, so each is given a
 // browser of its own with a copy of the storage, and what they wrote is then put together.
-import test_tabs { BrowserTab, css, open_blank_tab }
-import ../views/helpers { row_of }
+import test_tabs { BrowserTab, css, open_blank_tab, open_tab, wait }
+import ../views/helpers { delete_latest, row_of }
 
 with test_tabs
 
@@ -32,10 +32,7 @@ table linked(deed: Deed) -> Str? {
 fn carry_out(tab: BrowserTab, deed: Deed) {
   tab.visit(if linked(deed) is some(event) { link_to(event) } else { "/" })
   if deed == :move_event { tab.press_in("d in keys at tick 4", "right") }
-  if deed == :delete_bench {
-    tab.click("Examples")
-    tab.click(css(".benches .delete:nth-of-type(2)"))
-  }
+  if deed == :delete_bench { delete_latest(tab) }
 }
 
 // The writes reach `home` in the order of the deeds.
@@ -54,14 +51,16 @@ fn at_once(home: BrowserTab, deeds: [Deed]) {
   }
 }
 
-test "whatever else is saved in the same moment, a link keeps its bench and loses no other" (
-  deeds: [Deed; 3],
-) {
-  set_time_limit(2m)
+test "whatever else is saved in the same moment, a link keeps its bench and loses no other" {
+  set_time_limit(5m)
+  deeds = [each(Deed.all), each(Deed.all), each(Deed.all)]
   home = open_blank_tab()
   recipes = ["c@3", "b@2", "a@1"].map(event => "\"length 30\\nkeys: {event}\"")
   home.store(:local, "benches", "\{\"recipes\": [{recipes.join(",")}]\}")
   home.visit(link_to("d@4"))
+
+  // That link is old enough for a save to think of tidying it away.
+  wait(2m)
   at_once(home, deeds)
 
   (found, links) = (kept(home), Set.of(deeds.filter_map(deed => linked(deed).map(it => Text(it)))))
@@ -75,4 +74,59 @@ test "whatever else is saved in the same moment, a link keeps its bench and lose
   }
 
   expect found.filter(event => not links.has(event)) == expected
+}
+
+test "a link is kept though one tab saves after seeing it, and another without having seen it" {
+  home = open_tab(link_to("d@4"))
+  slow = open_blank_tab(browser: "slow")
+  for key, value in contents(home) { slow.store(:local, key, value) }
+  carry_out(slow, :move_event)
+
+  carry_out(open_blank_tab(), :open_x)
+  home.press_in("d in keys at tick 4", "left")
+  home.store(:local, "benches", slow.stored(:local, "benches"))
+  expect kept(home) == ["x@7", "d@5"]
+}
+
+test "a link's bench stays deleted, until the tab that has it open edits it or it's opened again" {
+  first = open_tab(link_to("x@7"))
+  second = open_tab(link_to("d@4"))
+  delete_latest(second)
+  wait(each(0s, 2m))
+  second.press_in("d in keys at tick 4", "right")
+  expect kept(second) == ["d@5"] and row_of(first, "keys") == "x@7"
+  if each(true, false) {
+    first.press_in("x in keys at tick 7", "right")
+    expect kept(second) == ["x@8", "d@5"]
+  } else {
+    first.visit(link_to("x@7"))
+    expect kept(second) == ["x@7", "d@5"]
+  }
+}
+
+test "a while after the list takes in the links, a save leaves nothing else stored" {
+  tab = open_tab(link_to("x@7"))
+  tab.visit(link_to("d@4"))
+  tab.press_in("d in keys at tick 4", "right")
+  wait(2m)
+  tab.press_in("d in keys at tick 5", "right")
+  expect tab.stored_keys(:local) == ["benches"] and kept(tab) == ["d@6", "x@7"]
+}
+
+test "saves that fail lose no link's bench" {
+  tab = open_tab(link_to("x@7"))
+  tab.visit(link_to("d@4"))
+  tab.set_storage_full(true)
+  tab.press_in("d in keys at tick 4", "right")
+  wait(2m)
+  tab.press_in("d in keys at tick 5", "right")
+  expect kept(tab) == ["d@4", "x@7"]
+}
+
+test "a link that can't be stored still opens, with a notice" {
+  tab = open_tab(link_to("x@7"))
+  expect tab.count(css("[role=alert]"), showing: "save") == 0
+  tab.set_storage_full(true)
+  tab.visit(link_to("d@4"))
+  expect row_of(tab, "keys") == "d@4" and tab.count(css("[role=alert]"), showing: "save") == 1
 }

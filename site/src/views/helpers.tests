@@ -63,3 +63,9 @@ pub fn open_own_bench(tab: BrowserTab) {
   tab.click("Examples")
   tab.click(css("[role=group] > [role=menuitem]:first-of-type"))
 }
+
+// Deletes the latest of "Your other benches".
+pub fn delete_latest(tab: BrowserTab) {
+  tab.click("Examples")
+  tab.click(css(".benches .delete:nth-of-type(2)"))
+}
