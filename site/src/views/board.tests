@@ -1,0 +1,40 @@
+// Nothing on the board is hidden by anything else.
+import test_tabs { BrowserTab, css }
+import ./helpers { open_recipe }
+
+with test_tabs
+
+fn open_wide(recipe: Str) -> BrowserTab {
+  tab = open_recipe(recipe)
+  tab.resize(1400, 900)
+  tab
+}
+
+fn expect_crosses_apart(tab: BrowserTab, count: Int) {
+  crosses = tab.bounding_boxes(css(".lanes .cross"))
+  expect crosses.size == count
+  for at, cross in crosses { expect not crosses[..at].any(other => other.overlaps(cross)) }
+}
+
+// A click in Chromium is in the middle of its target, and fails if something else is there.
+fn selected_by(tab: BrowserTab, cross: Str) -> Text {
+  tab.click(cross)
+  tab.texts(css(".fate h2"))[0]
+}
+
+test "crosses in neighboring ticks can be told apart, and each selects its own event" {
+  tab = open_wide("length 80\nkeys: a@10 b@10 c@11\nquiet = debounce(keys, 3)")
+  expect_crosses_apart(tab, 2)
+  expect selected_by(tab, "a dropped by quiet at tick 10") == "a in keys at tick 10"
+  expect selected_by(tab, "b dropped by quiet at tick 11") == "b in keys at tick 10"
+}
+
+test "nine drops in one tick have a cross each" {
+  events = "s@1 e@2 a@3 r@4 c@5 h@6 i@7 n@8 g@9"
+  tab = open_wide("length 30\nkeys: {events}\nother: |@12\nboth = zip(keys, other)")
+  expect_crosses_apart(tab, 9)
+  for event in events.words() {
+    expect selected_by(tab, "{event[..1]} dropped by both at tick 12")
+      == event.replace("@", " in keys at tick ")
+  }
+}
