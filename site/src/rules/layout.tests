@@ -1,4 +1,6 @@
-import ./helpers { Sketch, run_of }
+import ./bench { Row }
+import ./helpers { Letter, Sketch, StepSketch, Tick, TrackSketch, Wait, run_of }
+import ./step { Operation }
 
 test "a canceled timer stops short, at the cross of the event that it was for" {
   rows = lay_out(run_of("length 10\nkeys: a@1 b@3 c@9\nquiet = debounce(keys, 4)"))
@@ -46,6 +48,45 @@ test "every event, cause and drop is drawn, inside its own row" (sketch: Sketch)
     expect row.crosses.all(cross => row.top < cross.y < row.axis)
     expect Set.of(row.bars.map(bar => (bar.from, bar.to, bar.due)))
       == Set.of(timers_in(run, index).map(it => (it.timer.start, it.until, it.timer.due)))
+  }
+}
+
+// As board.css draws it on a timeline that's this wide, where a cross is 17 pixels each way.
+fn middle_of(cross: Cross, length: Size, width: Int) -> (F64, F64) {
+  nudge = if cross.drop.tick > cross.drop.event.tick { 10.0 } else { 0.0 }
+  (F64(cross.drop.tick * width) / F64(length) - nudge, F64(cross.y))
+}
+
+fn expect_crosses_apart(rows: [Row], length: Size, more_width: Int) {
+  for row in lay_out(Run(Bench("", "", length, rows))) {
+    middles = row.crosses.map(cross => middle_of(cross, length, least_width(length) + more_width))
+    for at, (x, y) in middles {
+      expect middles[..at].all(other => (x - other.0).abs() >= 17.0 or (y - other.1).abs() >= 17.0)
+    }
+  }
+}
+
+type Length = Int where 24 <= it <= 120
+
+test "no cross covers any part of another, however long or wide the timeline is" (
+  sketch: Sketch,
+  length: Length,
+  more_width: u8,
+) {
+  expect_crosses_apart(sketch.bench().rows, length, more_width)
+}
+
+// Generated tracks are mostly sparse, so this crowds eight events into three ticks.
+test "nor does it when any one operation drops a crowd" (
+  ticks: [Tick; 8],
+  wait: Wait,
+  length: Length,
+) {
+  marks: List<(Tick, Letter)> = ticks.map(tick => (Tick(tick % 3), Letter.a))
+  tracks = (TrackSketch { marks: [], end: 2 }, TrackSketch { marks, end: none })
+  for operation in Operation.all {
+    steps: List<StepSketch> = [StepSketch { operation, first: 0, second: 0, amounts: (wait, none) }]
+    expect_crosses_apart(Sketch { tracks, steps }.bench().rows, length, 0)
   }
 }
 
