@@ -22,7 +22,8 @@ It's written in Stet, whose pages are experimental. It has only been tried in Ch
 - **Select an event,** or the cross where one was dropped, to read its fate. For an input, a green
   band shows how far it can slide with no change to the output, and an amber one how far with a
   change only to the timing. The bands look past the end of the timeline, so a value that's only
-  late isn't lost. For any other event, you get the inputs that caused it.
+  late isn't lost. For any other event, you get the inputs that caused it. Every drop has a cross of
+  its own, and a row grows as tall as that takes.
 - **Export** a marble diagram as plain text or Markdown, or a link. The text says why each event was
   dropped, and which are still waiting.
 - **Edit as text** shows the whole bench as a recipe. Once you've changed that, Escape doesn't close

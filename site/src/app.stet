@@ -28,6 +28,6 @@ view Page() {
       }
     </Panes>
     <toasts.ToastList/>
-    <tooltips.Tooltips/>
+    <tooltips.Tooltips popup_class="tip"/>
   </main>
 }

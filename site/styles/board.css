@@ -305,7 +305,8 @@ button.finish:hover { background-size: 5px 100% }
   background: var(--strong);
 }
 
-.cross.waited { margin-left: -10px }
+/* A cross's tooltip may lie over the next cross, which mustn't lose its click. */
+.app:has(.lanes:hover) .tip { pointer-events: none }
 
 .cross svg { flex: none; margin: 0; width: 11px; height: 11px; stroke-width: 4 }
 

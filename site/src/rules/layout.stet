@@ -23,7 +23,9 @@ const wait_top = 18
 const bottom_margin = 36
 const least_margin = 30
 const marble_pitch = 29
-const wait_pitch = 15
+const wait_pitch = 18
+const cross_pitch = 18
+const cross_nudge = 10
 
 const max_wait_levels = 6
 const longest_label = 14
@@ -36,7 +38,8 @@ pub data Marble { event: Event, label: Text, y: Int, color: Int, has_vanished: B
 // it doesn't seem to come from one of them.
 pub data Wire { cause: EventId, effect: EventId?, path: Text, bypass: Text?, color: Int }
 
-pub data Cross { drop: Drop, y: Int, color: Int }
+// It's drawn `nudge` pixels to the left of its tick.
+pub data Cross { drop: Drop, nudge: Int, y: Int, color: Int }
 
 // A timer, which was to fire at `due` and ran until `to`. It lights up along with its `owner`.
 pub data Bar { owner: EventId?, from: Size, to: Size, due: Size, y: Int, color: Int }
@@ -52,8 +55,10 @@ pub data RowLayout {
   bars: List<Bar> = [],
 }
 
-// The timeline is never drawn narrower than this, so marbles that don't touch here never do.
+// The timeline is never drawn narrower than this, so things that don't touch here never do.
 pub fn least_width(length: Size) -> Int { max(720, length * 12) }
+
+fn least_x(tick: Size, length: Size) -> Int { tick * least_width(length) / length }
 
 // The room at each end of the timeline, where a log puts its first event and its last output.
 pub fn margin(bench: Bench) -> Int {
@@ -73,7 +78,7 @@ pub fn lay_out(run: Run) -> List<RowLayout> {
   var rows = List<RowLayout>(), placed = Map<EventId, Marble>(), top = 0
   for row in run.bench.row_numbers() {
     stays = stays_in(run, row)
-    levels = wait_levels(stays)
+    levels = wait_levels(stays, run.bench.length)
     waits_height = (levels.max() else 0) * wait_pitch
     axis = top + if run.bench.step(row) is none { track_axis } else { step_axis + waits_height }
     marbles = place_marbles(run, row, axis, placed, survivors)
@@ -86,7 +91,11 @@ pub fn lay_out(run: Run) -> List<RowLayout> {
     for at, stay in stays {
       (y, source) = (top + wait_top + levels[at] * wait_pitch, rows[stay.event.row])
       layout.add_wires(stay, y, source.top + source.height, placed)
-      layout.add_wait(stay, y, placed[stay.event].color, timers)
+      color = placed[stay.event].color
+      layout.add_bar(stay, y, color, timers)
+      if stay.drop is some(drop) {
+        layout.crosses.push(Cross { drop, nudge: nudge_of(drop, run.bench.length), y, color })
+      }
     }
 
     rows.push(layout)
@@ -122,7 +131,7 @@ fn place_marbles(
   var marbles = List<Marble>(), right_edges = List<Int>(), level = 0
   for event in run.events(row) {
     label = label_of(event.value)
-    middle = event.id.tick * least_width(run.bench.length) / run.bench.length
+    middle = least_x(event.id.tick, run.bench.length)
     half_width = half_width_of(label)
     level = if event.id.turn == 0 { 0 } else { level + 1 }
     while right_edges.get(level) is some(edge) and edge > middle - half_width { level += 1 }
@@ -149,24 +158,50 @@ fn color_of(run: Run, event: Event, placed: Map<EventId, Marble>) -> Int {
   main.color
 }
 
-// Stays that overlap go on different levels, as do crosses at one tick, until the levels run out.
-fn wait_levels(stays: [Stay]) -> List<Int> {
+// Stays that overlap go on different levels, until the levels run out. Crosses that would touch
+// always do, however many levels that takes.
+fn wait_levels(stays: [Stay], length: Size) -> List<Int> {
+  crosses =
+    stays.map(stay => stay.drop.map(drop => least_x(drop.tick, length) - nudge_of(drop, length)))
   var levels = List<Int>()
   for at, stay in stays {
-    var level = 0
-    while (any other in 0..at { levels[other] == level and clash(stays[other], stay) }) {
-      level += 1
-    }
-
-    levels.push(level)
+    levels.push(free_level(levels, 0, other => {
+      overlap(stays[other], stay) or touch(crosses[other], crosses[at])
+    }))
   }
 
-  levels.map(level => level % max_wait_levels)
+  var folded = List<Int>()
+  for at, level in levels {
+    folded.push(
+      free_level(folded, level % max_wait_levels, other => touch(crosses[other], crosses[at]))
+    )
+  }
+
+  folded
 }
 
-fn clash(one: Stay, other: Stay) -> Bool {
+// The first level, going down `from` one, on which none of the earlier stays is in the way.
+fn free_level(earlier: [Int], from: Int, is_in_the_way: fn(Int) -> Bool) -> Int {
+  var level = from
+  while (any other in 0..earlier.size { earlier[other] == level and is_in_the_way(other) }) {
+    level += 1
+  }
+
+  level
+}
+
+fn overlap(one: Stay, other: Stay) -> Bool {
   max(one.event.tick, other.event.tick) < min(one.until, other.until)
-    or (one.drop is not none and other.drop is not none and one.until == other.until)
+}
+
+fn touch(one: Int?, other: Int?) -> Bool {
+  one is some(x) and other is some(y) and (x - y).abs() < cross_pitch
+}
+
+// A cross at the end of a wait is nudged back along it, off the wire of the event that ended it,
+// but not so far that it seems to be in the tick before.
+fn nudge_of(drop: Drop, length: Size) -> Int {
+  if drop.tick == drop.event.tick { 0 } else { min(cross_nudge, (least_x(1, length) - 1) / 2) }
 }
 
 // `exit` is the bottom of the row that the event came from.
@@ -185,8 +220,7 @@ fn RowLayout.add_wires(edit self, stay: Stay, y: Int, exit: Int, placed: Map<Eve
   }
 }
 
-fn RowLayout.add_wait(edit self, stay: Stay, y: Int, color: Int, timers: [TimerRun]) {
-  if stay.drop is some(drop) { @crosses.push(Cross { drop, y, color }) }
+fn RowLayout.add_bar(edit self, stay: Stay, y: Int, color: Int, timers: [TimerRun]) {
   ran = timers.first_where(it => it.timer.owner == stay.event) else return
   (from, due) = (ran.timer.start, ran.timer.due)
   @bars.push(Bar { owner: stay.event, from, to: ran.until, due, y, color })

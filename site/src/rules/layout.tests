@@ -21,6 +21,15 @@ test "waits that overlap get a level each" {
   expect rows[1].bars.map(bar => (bar.y - rows[1].bars[0].y) / wait_pitch) == [0, 1, 0]
 }
 
+test "waits start again from the top after six levels, but crosses in one tick go on down" {
+  keys = "keys: a@1 b@1 c@1 d@1 e@1 f@1 g@1 h@1"
+  rows = lay_out(run_of("{keys}\nlate = delay(keys, 4)\nonce = limit(keys, 1)"))
+  expect rows[1].bars.map(bar => (bar.y - rows[1].bars[0].y) / wait_pitch)
+    == [0, 1, 2, 3, 4, 5, 0, 1]
+  expect rows[2].crosses.map(cross => (cross.y - rows[2].crosses[0].y) / wait_pitch)
+    == [0, 1, 2, 3, 4, 5, 6]
+}
+
 test "a timeout has a bar for each wait, from tick 0 on" {
   bars = lay_out(run_of("keys: a@2 b@5 c@14\nguard = timeout(keys, 6)"))[1].bars
   expect bars.map(bar => (bar.from, bar.to, bar.due)) == [(0, 2, 6), (2, 5, 8), (5, 11, 11)]
@@ -53,13 +62,14 @@ test "every event, cause and drop is drawn, inside its own row" (sketch: Sketch)
 
 // As board.css draws it on a timeline that's this wide, where a cross is 17 pixels each way.
 fn middle_of(cross: Cross, length: Size, width: Int) -> (F64, F64) {
-  nudge = if cross.drop.tick > cross.drop.event.tick { 10.0 } else { 0.0 }
-  (F64(cross.drop.tick * width) / F64(length) - nudge, F64(cross.y))
+  (F64(cross.drop.tick * width) / F64(length) - F64(cross.nudge), F64(cross.y))
 }
 
+// Each is also nearer to its own tick than to any other.
 fn expect_crosses_apart(rows: [Row], length: Size, more_width: Int) {
   for row in lay_out(Run(Bench("", "", length, rows))) {
     middles = row.crosses.map(cross => middle_of(cross, length, least_width(length) + more_width))
+    expect row.crosses.all(cross => 2 * cross.nudge * length < least_width(length))
     for at, (x, y) in middles {
       expect middles[..at].all(other => (x - other.0).abs() >= 17.0 or (y - other.1).abs() >= 17.0)
     }

@@ -1,5 +1,5 @@
 // Nothing on the board is hidden by anything else.
-import test_tabs { BrowserTab, css }
+import test_tabs { BrowserTab, css, wait }
 import ./helpers { open_recipe }
 
 with test_tabs
@@ -16,9 +16,11 @@ fn expect_crosses_apart(tab: BrowserTab, count: Int) {
   for at, cross in crosses { expect not crosses[..at].any(other => other.overlaps(cross)) }
 }
 
-// A click in Chromium is in the middle of its target, and fails if something else is there.
+// Pointing at the middle of the cross fails if something else is there.
 fn selected_by(tab: BrowserTab, cross: Str) -> Text {
-  tab.click(cross)
+  tab.point_at(cross, 8.5, 8.5)
+  tab.pointer_down()
+  tab.pointer_up()
   tab.texts(css(".fate h2"))[0]
 }
 
@@ -36,5 +38,15 @@ test "nine drops in one tick have a cross each" {
   for event in events.words() {
     expect selected_by(tab, "{event[..1]} dropped by both at tick 12")
       == event.replace("@", " in keys at tick ")
+  }
+}
+
+test "a cross's tooltip doesn't keep a click from the crosses that it's over" {
+  tab = open_wide("keys: a@1 b@1 c@1 d@1 e@1\nonce = limit(keys, 1)")
+  for value in ["c", "d", "e"] {
+    tab.hover("b dropped by once at tick 1")
+    wait(2s)
+    expect tab.is_visible("once dropped “b”")
+    expect selected_by(tab, "{value} dropped by once at tick 1") == "{value} in keys at tick 1"
   }
 }

@@ -28,16 +28,15 @@ pub view TimerBar(bar: Bar, top: Int) {
   ></div>
 }
 
-// A cross at the end of a wait is nudged back along it, off the wire of the event that ended it.
 pub view DropCross(cross: Cross, top: Int) {
   drop = cross.drop
   label = document.marble(drop.event)?.label else return
 
   <button
     class="plain cross color-{cross.color}"
-    class.waited={drop.tick > drop.event.tick}
     class.dimmed={selection.is_dimmed(drop.event)}
     style.left="{percent(drop.tick)}%"
+    style.margin-left="{-cross.nudge}px"
     style.top="{cross.y - top}px"
     aria-label="{label} dropped by {document.name(drop.row)} at tick {drop.tick}"
     data-tip="{document.name(drop.row)} dropped “{label}”"
