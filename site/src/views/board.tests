@@ -50,3 +50,36 @@ test "a cross's tooltip doesn't keep a click from the crosses that it's over" {
     expect selected_by(tab, "{value} dropped by once at tick 1") == "{value} in keys at tick 1"
   }
 }
+
+// Whether every event is clear of the columns on each side, with the timeline scrolled to its
+// start.
+fn are_labels_whole(tab: BrowserTab) -> Bool {
+  (head, tail) = (tab.bounding_box(css("#lane-0 .head")), tab.bounding_box(css("#lane-0 .tail")))
+  tab.bounding_boxes(css(".lane .marble"))
+    .all(box => box.x >= head.x + head.width and box.x + box.width <= tail.x)
+}
+
+test "a batch shows whole on the last tick, where a log leaves it" {
+  tab = open_wide("tick 100ms\nlength 10\nkeys: z@1\nwords = batch(keys, 300ms)")
+  tab.click("Paste a log")
+  tab.paste(
+    css("dialog textarea"),
+    "0 keys s\n200 keys e\n400 keys a\n600 keys r\n800 keys c\n1000 keys h",
+  )
+  tab.click(css("dialog .primary"))
+  expect tab.attribute("Playhead", "max") == "13"
+  expect tab.is_visible("[s,e,a,r,c,h] in words at tick 13") and are_labels_whole(tab)
+}
+
+test "a pair shows whole on the first tick" {
+  tab = open_wide("length 20\none: Backspace@0\ntwo: Enter@0\nboth = zip(one, two)")
+  expect tab.texts(css("#lane-2 .marble")) == ["Backsp…e+Enter"] and are_labels_whole(tab)
+}
+
+test "wide characters show whole at either end, and beside each other" {
+  value = "😀".repeat(12)
+  step = each("", "both = combine(one, two)")
+  tab = open_wide("length 20\none: {value}@0 {value}@3 {value}@20\ntwo: {value}@0\n{step}")
+  marbles = tab.bounding_boxes(css("#lane-0 .marble"))
+  expect are_labels_whole(tab) and not marbles[0].overlaps(marbles[1])
+}
