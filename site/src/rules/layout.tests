@@ -1,5 +1,5 @@
 import ./bench { Row }
-import ./helpers { Letter, Sketch, StepSketch, Tick, TrackSketch, Wait, run_of }
+import ./helpers { Letter, Sketch, StepSketch, Tick, TrackSketch, Wait, bench_of, run_of }
 import ./step { Operation }
 
 test "a canceled timer stops short, at the cross of the event that it was for" {
@@ -98,6 +98,54 @@ test "nor does it when any one operation drops a crowd" (
     steps: List<StepSketch> = [StepSketch { operation, first: 0, second: 0, amounts: (wait, none) }]
     expect_crosses_apart(Sketch { tracks, steps }.bench().rows, length, 0)
   }
+}
+
+// How many pixels a character takes in a marble, as measured in Chromium and rounded up.
+table Glyph | text: Str | width: F64 {
+  plain     | "w"       | 7.3
+  accented  | "é"       | 7.3
+  emoji     | "😀"      | 15.0
+}
+
+type ValueSize = Int where 1 <= it <= 12
+
+fn drawn_width(label: Str) -> F64 {
+  var width = 14.0
+  for char in label.chars {
+    width += Glyph.all.first_where(glyph => glyph.text == "{char}")?.width else Glyph.plain.width
+  }
+
+  width
+}
+
+test "whatever a row sends has room at either end of the timeline, and beside its neighbors" (
+  sketch: Sketch,
+  values: [(Glyph, ValueSize); 3],
+) {
+  var rows = sketch.bench().rows
+  for edit row in rows {
+    if edit row.body is :track(track) {
+      for at, edit mark in track.marks {
+        mark.value = values[at % 3].0.text.repeat(values[at % 3].1)
+      }
+    }
+  }
+
+  bench = Bench("", "", 24, rows)
+  for row in lay_out(Run(bench)) {
+    for at, marble in row.marbles {
+      expect drawn_width(marble.label) / 2.0 <= F64(margin(bench))
+      for other in row.marbles[..at].filter(it => it.y == marble.y) {
+        gap = F64((marble.event.id.tick - other.event.id.tick) * least_width(24)) / 24.0
+        expect gap >= (drawn_width(marble.label) + drawn_width(other.label)) / 2.0
+      }
+    }
+  }
+}
+
+test "moving an event never changes the margin, which would shift the timeline under a drag" {
+  widths = [1, 9].map(tick => margin(bench_of("keys: first@0 second@{tick}\nall = batch(keys, 3)")))
+  expect widths[0] == widths[1]
 }
 
 expect label_of("[ééé,bbb,ccc,ddd]") == "[ééé,b…cc,ddd]"
