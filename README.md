@@ -170,7 +170,9 @@ The brief left these open, and a real library may differ:
 
 It has these limits:
 
-- A value has up to 12 characters, and no spaces.
+- A value has up to 12 characters, and no spaces. On the board, a batch or a pair of more than 14
+  loses its middle. Each label is given the room that it would take in a terminal, so the few
+  characters that a font draws much wider than that may not fit.
 - A bench has up to 12 rows and 120 ticks. One is refused if a row might send more than 120 events,
   or an event carry more than 600 values. Those are estimates, which take no account of timing or of
   drops and err toward refusing. So a batch of a batch has room for only 24 events, and a
@@ -266,7 +268,9 @@ same moment.
   turns up, on generated benches that have a `timeout` (fates.tests).
 - The whole warning, against that model with ticks of 1 ms, on generated benches.
 - Pasting a log: where its lines go, how far the timeline grows, and each refusal.
-- The explanations, the layout, recipes, and every edit but moving an event and changing the tick
+- That no cross covers another, and that every label fits at either end of the timeline, on generated
+  benches (layout.tests).
+- The explanations, the rest of the layout, recipes, and every edit but moving an event and changing the tick
   length.
 - The page: what it shows and where, dragging and its interruptions, Undo, recording, links, saving
   and deleting from two tabs, and a phone's screen. Generated sessions check that a bench outlasts

@@ -3,6 +3,7 @@
 //
 // An event falls from its row into the step that reads it, runs along above that step's line for as
 // long as it waits, and then either lands on the line or ends in a cross.
+import unicode { display_width }
 import ./bench { Bench }
 import ./event { Drop, Event, EventId }
 import ./marks
@@ -60,18 +61,32 @@ pub fn least_width(length: Size) -> Int { max(720, length * 12) }
 
 fn least_x(tick: Size, length: Size) -> Int { tick * least_width(length) / length }
 
-// The room at each end of the timeline, where a log puts its first event and its last output.
+// The room at each end of the timeline, which fits the widest label that any row might send. It
+// takes no account of timing, so that the timeline never shifts under a drag.
 pub fn margin(bench: Bench) -> Int {
   tracks = bench.row_numbers().filter_map(row => bench.track(row))
-  var widths = tracks.flat_map(track => track.marks.map(mark => half_width_of(mark.value)))
-  if bench.rows.any(row => row.body is :step(step) and step.operation == :timeout) {
-    widths.push(half_width_of(timeout_value))
+  operations = bench.row_numbers().filter_map(row => bench.step(row)?.operation)
+  var values = tracks.flat_map(track => track.marks.map(mark => mark.value))
+  if operations.has(:timeout) { values.push(timeout_value) }
+
+  var widths = values.map(value => half_width_of(value))
+  if operations.any(operation => operation is :batch | :combine | :zip) {
+    widths.push(half_width_of(widest_char(values).repeat(longest_label)))
   }
 
   max(least_margin, widths.max() else 0)
 }
 
-fn half_width_of(label: Str) -> Int { max(13, 4 * label.char_count() + 7) }
+fn widest_char(values: [Text]) -> Text {
+  var widest = "+"
+  for char in values.join("").chars {
+    if display_width("{char}") > display_width(widest) { widest = "{char}" }
+  }
+
+  widest
+}
+
+fn half_width_of(label: Str) -> Int { max(13, 4 * display_width(label) + 7) }
 
 pub fn lay_out(run: Run) -> List<RowLayout> {
   survivors = trace.survivors(run)
