@@ -42,8 +42,8 @@ It's written in Stet, whose pages are experimental. It has only been tried in Ch
 | Combining | `merge`, `combine`, `zip`, `sample`, `until` |
 
 The browser keeps every bench that you've edited or opened from a link, and lists them under
-**Examples**, each with its events. A notice says so if its storage is full. A reload opens the latest
-of them, whichever tab saved it.
+**Examples**, each with its events. A notice says so if its storage is full. A reload opens the
+latest of them, whichever tab saved it.
 
 The button beside one of those deletes it at once, and the arrow keys reach that too. For 30
 seconds, or until a reload, a notice offers to put it back in its place, and F8 goes to that offer.
@@ -60,14 +60,14 @@ still on screen, and is saved again when that bench is next edited or left.
 
 `timeout(keys, 6)` passes each event straight on. Its wait starts at tick 0, and again with each
 event that it passes on. When the wait runs out, it sends "timeout" and finishes in that tick. If
-nothing has come by then, it finishes and sends nothing, and scrubbing there says that it gave up. It
-drops whatever arrives from then on, even in that very tick. If its source finishes first, it
+nothing has come by then, it finishes and sends nothing, and scrubbing there says that it gave up.
+It drops whatever arrives from then on, even in that very tick. If its source finishes first, it
 finishes too, and sends nothing more. The wait is a timer, so a source that finishes in the tick
 that it runs out is too late to stop it.
 
 Selecting "timeout" says how long nothing had come, and leads back to the last event that was passed
-on. Later steps take it as an ordinary value, and it has a fate of its own. What becomes of it has no
-bearing on that event's fate, on whether it's drawn as lost, or on its result in the warning. The
+on. Later steps take it as an ordinary value, and it has a fate of its own. What becomes of it has
+no bearing on that event's fate, on whether it's drawn as lost, or on its result in the warning. The
 same goes for whatever that event was made from.
 
 ## Milliseconds
@@ -91,9 +91,9 @@ the exports give the tick length.
   no tick, and emptying it forgets the exact times.
 - **Record** runs in real time, and keeps each key's exact time. Play keeps its speed.
 
-**Paste a log** takes a line for each event, with a time in milliseconds, a track's name and a value,
-separated by spaces or tabs. The value `|` ends the track. It asks for a tick length if the bench has
-none, and is one step for Undo.
+**Paste a log** takes a line for each event, with a time in milliseconds, a track's name and a
+value, separated by spaces or tabs. The value `|` ends the track. It asks for a tick length if the
+bench has none, and is one step for Undo.
 
     1736412345000    keys  c
     1736412345420.9  keys  cat
@@ -107,8 +107,8 @@ none, and is one step for Undo.
   end, or doesn't fit the limits. You get the reason and any line at fault, and keep your text.
 
 **When rounding matters,** a warning under the board says so. The board, the fates and the bands go
-by ticks, but the page also plays the bench at its exact times, by the same rules with ticks of 1 ms.
-For this, time runs on in both until no timer is left. An input's *result* is which outputs it
+by ticks, but the page also plays the bench at its exact times, by the same rules with ticks of 1
+ms. For this, time runs on in both until no timer is left. An input's *result* is which outputs it
 reaches and which steps drop it, counting whatever is made from it. The warning names each input
 whose result differs, and each output whose values or their order differ, and says what happens at
 the exact times. Selecting such an input says so too, and the text and Markdown exports carry it.
@@ -121,7 +121,7 @@ the exact times. Selecting such an input says so too, and the text and Markdown 
    source's events arrive, then its second's, and then it finishes if its work is over.
 3. Every dropped event names the step that dropped it.
 4. A finished stream never emits again.
-5. Every output can be traced to the inputs that caused it, and there is at least one.
+5. Every output can be traced to the inputs that caused it, and there's always at least one.
 6. The length of the timeline never changes whether moving an event to a given tick counts as no
    change, a change of timing, or more.
 7. Deleting a bench takes out that one and no other, even one with the same title, or one that
@@ -228,8 +228,8 @@ hold out there, and at the exact times, is only tested.
   values or their order differ, and each input that differs in which outputs it reaches or which
   steps drop it. What it gives for the exact times is what happens with every event, end and wait at
   its time in milliseconds (rounding.stet and exact.stet). An input counts together with whatever is
-  made from it, but not with a "timeout" that follows it. Finding each input among its track's events
-  is only tested.
+  made from it, but not with a "timeout" that follows it (part of rule 12). Finding each input among
+  its track's events is only tested.
 
 When you edit:
 
@@ -252,8 +252,8 @@ When you edit:
   that has changed is only tested.
 
 The last three are about the list of benches. Writing it and the links to the browser, removing a
-deleted bench's link, and reading them back are only tested. So is what happens when tabs save in the
-same moment.
+deleted bench's link, and reading them back are only tested. So is what happens when tabs save in
+the same moment.
 
 ## What's only tested
 
@@ -264,14 +264,15 @@ same moment.
 - The export, whose text is read back for every event, ending and drop, and for what's still
   waiting, on generated benches.
 - The trail from an event to its inputs and its outputs, against a model on generated benches.
-- An input's fate, whether it's drawn as lost, and its result in the warning, against where its value
-  turns up, on generated benches that have a `timeout` (fates.tests).
+- Rule 12 for an event's fate, and for whether it's drawn as lost. Those and the warning are
+  compared with where each input's value turns up, on generated benches that have a `timeout`
+  (fates.tests).
 - The whole warning, against that model with ticks of 1 ms, on generated benches.
 - Pasting a log: where its lines go, how far the timeline grows, and each refusal.
-- That no cross covers another, and that every label fits at either end of the timeline, on generated
-  benches (layout.tests).
-- The explanations, the rest of the layout, recipes, and every edit but moving an event and changing the tick
-  length.
+- That no cross covers another, and that every label fits at either end of the timeline, on
+  generated benches (layout.tests).
+- The explanations, the rest of the layout, recipes, and every edit but moving an event and changing
+  the tick length.
 - The page: what it shows and where, dragging and its interruptions, Undo, recording, links, saving
   and deleting from two tabs, and a phone's screen. Generated sessions check that a bench outlasts
   recording, reloading and browsing.
@@ -281,10 +282,11 @@ same moment.
 ## The code
 
 site/src/rules has no vars or views. Start at beat.stet, which keeps account of one row in one tick,
-and go on to operations.stet, tick.stet and run.stet, which plays the timeline. playout.stet plays on
-past it, for the bands and for the warning. exact.stet puts a bench in milliseconds, rounding.stet
-compares the two, and report.stet reads a log. site/src/state has the page's state, and
-site/src/views draws it.
+and go on to operations.stet, tick.stet and run.stet, which plays the timeline. playout.stet plays
+on past it, for the bands and for the warning. exact.stet puts a bench in milliseconds,
+rounding.stet compares the two, and report.stet reads a log. site/src/state has the page's state,
+and site/src/views draws it. There, links.stet stores each opened link under a key of its own, and
+document.stet takes those into the saved list at the next save.
 
 It uses Stet's look, panes, code view, undo, icons, dialogs, menus, tabs, toasts, tooltips and
 shortcuts. It leaves these:
@@ -293,3 +295,5 @@ shortcuts. It leaves these:
   `dragging` helper makes a finger rest before it lifts anything, and a marble should move at once.
 - extra/zoomable, which would scale the marbles along with time. A long timeline scrolls instead.
 - extra/data_table, since nothing here is a table.
+- `storage.records` for the saved benches, since it loads after the page does, which would then open
+  on the wrong bench.
