@@ -107,8 +107,8 @@ bench has none, and is one step for Undo.
   end, or doesn't fit the limits. You get the reason and any line at fault, and keep your text.
 
 **When rounding matters,** a warning under the board says so. The board, the fates and the bands go
-by ticks, but the page also plays the bench at its exact times, by the same rules with ticks of 1
-ms. For this, time runs on in both until no timer is left. An input's *result* is which outputs it
+by ticks, but the page also plays the bench at its exact times, by the same rules with ticks of
+1 ms. For this, time runs on in both until no timer is left. An input's *result* is which outputs it
 reaches and which steps drop it, counting whatever is made from it. The warning names each input
 whose result differs, and each output whose values or their order differ, and says what happens at
 the exact times. Selecting such an input says so too, and the text and Markdown exports carry it.

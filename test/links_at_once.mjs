@@ -10,7 +10,7 @@ import { tmpdir } from "node:os"
 import { extname, join } from "node:path"
 import { setTimeout as sleep } from "node:timers/promises"
 
-const { SITE, PORT, SKIP_FILE, CHROME_PATH = "chromium" } = process.env
+const { SITE, SKIP_FILE, CHROME_PATH = "chromium" } = process.env
 const rounds = 4
 const types = { ".js": "text/javascript", ".css": "text/css", ".html": "text/html" }
 
@@ -27,7 +27,8 @@ const server = createServer((request, response) => {
   } catch {
     response.writeHead(404).end()
   }
-}).listen(PORT, "127.0.0.1")
+}).listen(0, "127.0.0.1")
+await once(server, "listening")
 
 // Chromium takes its commands on pipe 3 and answers on pipe 4, each ended by a zero byte.
 const profile = mkdtempSync(join(tmpdir(), "bench-"))
@@ -66,7 +67,7 @@ async function valueOf(tab, expression) {
 
 async function openLink(tab, event) {
   const recipe = encodeURIComponent(`length 30\nkeys: ${event}`)
-  await send("Page.navigate", { url: `http://127.0.0.1:${PORT}/?bench=${recipe}` }, tab)
+  await send("Page.navigate", { url: `http://127.0.0.1:${server.address().port}/?bench=${recipe}` }, tab)
   await valueOf(tab, `location.port && !location.search && !!document.querySelector(".movable")`)
 }
 
