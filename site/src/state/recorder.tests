@@ -29,6 +29,14 @@ test "a take with no keys in it leaves the track alone" {
   expect row_of(tab, "keys") == keys and tab.is_disabled("Undo")
 }
 
+test "a bar is recorded as a lookalike, and doesn't end the track" {
+  tab = open_recipe("length 20\nkeys:")
+  tab.click(record)
+  tab.press("|")
+  tab.press("escape")
+  expect recipe_of(tab) == "length 20\nkeys: ¦@0"
+}
+
 test "another edit ends the take" {
   tab = open_tab("/")
   tab.click(record)

@@ -1,5 +1,5 @@
 import test_tabs { open_tab }
-import ./helpers { open_bench, row_of }
+import ./helpers { open_bench, open_recipe, row_of }
 
 with test_tabs
 
@@ -32,6 +32,13 @@ test "each format is copied and downloaded as itself" {
   tab.click("Recipe")
   tab.click("Download")
   expect tab.downloads().map(file => file.name) == ["recipe.txt"]
+}
+
+test "the plain text is downloaded as diagram.txt, and the Markdown as diagram.md" {
+  tab = open_recipe("length 55\nkeys: a@1")
+  tab.click("Export")
+  for label in ["Download", "Markdown", "Download"] { tab.click(label) }
+  expect tab.downloads().map(file => file.name) == ["diagram.txt", "diagram.md"]
 }
 
 test "a link opens the same bench in another browser" {

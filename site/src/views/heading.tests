@@ -71,6 +71,12 @@ test "the other details keep the exact times, and so does a reload" {
   expect recipe_of(tab) == "# Mine\n> Hers\n{typing.replace("length 20", "length 30")}"
 }
 
+test "a length that isn't one of the usual ones is offered among them, in order" {
+  tab = open_recipe("length 55\nkeys: a@1")
+  tab.click("Details")
+  expect tab.texts(css(".about option")) == [20, 30, 40, 55, 60, 80, 120].map(it => "{it} ticks")
+}
+
 type Exit = enter | tab | click_outside | escape
 
 test "a tick length is set once, however its field is left, unless that's by Escape" {

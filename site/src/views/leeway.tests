@@ -1,5 +1,5 @@
 import test_tabs { BrowserTab, css, open_tab, role }
-import ./helpers { drag_through, row_of }
+import ./helpers { drag_through, recipe_of, row_of }
 
 with test_tabs
 
@@ -122,6 +122,12 @@ test "the buttons move an event by a tick, as far as the start of its track" {
     and tab.is_disabled("One tick earlier")
   tab.click("Delete event")
   expect row_of(tab, "keys").starts_with("ca@3 ")
+}
+
+test "deleting an event leaves the other exact times, and that of the track's end" {
+  tab = select_in("tick 50ms\nlength 20\nkeys: a@10ms b@290ms |@510ms", "a in keys at tick 0")
+  tab.click("Delete event")
+  expect recipe_of(tab) == "tick 50ms\nlength 20\nkeys: b@290ms |@510ms"
 }
 
 test "with several outputs, each end of the slide names just those that change" {

@@ -77,3 +77,14 @@ test "a log needs a tick length, which isn't kept if the log is refused" {
   tab.click("Cancel")
   expect recipe_of(tab) == examples.all[0].recipe and tab.is_disabled("Undo")
 }
+
+test "the browser asks before a reload, just when that would lose a log" {
+  tab = open_tab("/")
+  tab.click("Paste a log")
+  tab.reload()
+  expect tab.browser_messages().is_empty()
+  tab.click("Paste a log")
+  tab.type("Log", "0 keys a")
+  tab.reload()
+  expect tab.browser_messages() == ["Leave site?"]
+}

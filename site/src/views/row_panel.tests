@@ -1,5 +1,5 @@
 import test_tabs { css, open_tab, role }
-import ./helpers { row_of }
+import ./helpers { open_recipe, row_of }
 
 with test_tabs
 
@@ -15,6 +15,15 @@ test "a step's slider changes the output, and the words that describe it" {
   tab.type("Setting of results", "10")
   expect tab.texts(css(".tally"))
     == ["Gets 3 events, sends 1 and drops 1. At the end, 1 still waiting."]
+}
+
+test "requests that are set to take the same time have one setting from then on" {
+  tab = open_recipe("length 20\nkeys: a@1\nreply = switch(keys, 7, 3)")
+  tab.click("Row reply")
+  tab.type("Ticks for every other request", "7")
+  expect tab.texts(css(".row-panel h2")) == ["reply = switch(keys, 7)"]
+  tab.type("Setting of reply", "9")
+  expect tab.texts(css(".row-panel h2")) == ["reply = switch(keys, 9)"]
 }
 
 test "a step's operation, source and name can be changed" {
@@ -40,6 +49,13 @@ test "a new step reads the bottom row, and a new track if it needs one" {
   tab.click("Stop on a signal")
   expect tab.texts(css(".row-panel h2")) == ["until = until(results, input)"]
   expect row_of(tab, "until") == "cats@21"
+}
+
+test "a new step's second source is the nearest row, if every other is already read" {
+  tab = open_recipe("length 20\none: a@1\ntwo: b@2\nboth = merge(one, two)\nlate = delay(both, 2)")
+  tab.click("Add step")
+  tab.click("Pair in order")
+  expect tab.texts(css(".row-panel h2")) == ["zip = zip(late, both)"]
 }
 
 test "a step can be spliced in, branched off and removed" {

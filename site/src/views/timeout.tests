@@ -82,10 +82,12 @@ fn headline_of(tab: BrowserTab, event: Str) -> Text {
   tab.texts(css(".headline"))[0]
 }
 
-// What's drawn as lost in each of three rows.
-fn lost(tab: BrowserTab) -> List<Text> {
-  List.filled_by(3, row => tab.texts(css("#lane-{row} .vanished")).join(" "))
+// The events that match a selector, in each of three rows.
+fn marbles(tab: BrowserTab, selector: Str) -> List<Text> {
+  List.filled_by(3, row => tab.texts(css("#lane-{row} .marble{selector}")).join(" "))
 }
+
+fn lost(tab: BrowserTab) -> List<Text> { marbles(tab, ".vanished") }
 
 test "a keystroke is lost even though the “timeout” after it gets through" {
   tab = open_recipe(
@@ -97,6 +99,15 @@ test "a keystroke is lost even though the “timeout” after it gets through" {
   expect headline_of(tab, "timeout in guard at tick 10") == "Reaches steady at tick 10."
   tab.click("timeout in steady at tick 10")
   expect tab.texts(css(".origins li"))[0] == "b in keys at tick 4"
+}
+
+test "selecting a keystroke lights the “timeout” that follows it, all the way down" {
+  tab = open_recipe(
+    "length 30\nkeys: a@2 b@4\nguard = timeout(keys, 6)\nsteady = throttle(guard, 5)"
+  )
+  tab.click("b in keys at tick 4")
+  expect marbles(tab, ":not(.dimmed)") == ["b", "b timeout", "timeout"]
+  expect marbles(tab, ".dimmed") == ["a", "a", "a"]
 }
 
 test "a keystroke is lost when its own “timeout” takes its place" {

@@ -1,5 +1,5 @@
 import test_tabs { css, open_tab }
-import ./helpers { click_at_tick, drag_through, point_at_tick, row_of }
+import ./helpers { click_at_tick, drag_through, open_recipe, point_at_tick, row_of }
 
 with test_tabs
 
@@ -64,6 +64,25 @@ test "a click on a track adds an event that the arrow keys move, but not after t
   click_at_tick(tab, 38)
   expect tab.is_visible("keys finishes at tick 35, and a finished stream never emits again.")
   expect row_of(tab, "keys") == "{keys} a@17"
+}
+
+test "a new event is given a number once every letter is taken" {
+  letters = List.filled_by(26, at => "{Char(u8('a' + at))}@{at % 20}").join(" ")
+  tab = open_recipe("length 20\nkeys: {letters}")
+  tab.click("Row keys")
+  tab.click("Add an event at 0")
+  expect tab.texts(css(".fate h2")) == ["27 in keys at tick 0"]
+}
+
+test "Ctrl+Z undoes a move, and both Ctrl+Shift+Z and Ctrl+Y redo it" {
+  tab = open_recipe("length 20\nkeys: a@3")
+  tab.press_in("a in keys at tick 3", "right")
+  for redo in ["ctrl+shift+z", "ctrl+y"] {
+    tab.press("ctrl+z")
+    expect row_of(tab, "keys") == "a@3"
+    tab.press(redo)
+    expect row_of(tab, "keys") == "a@4"
+  }
 }
 
 test "undoing a deletion doesn't leave some other event selected" {
