@@ -1,4 +1,5 @@
 import test_tabs { BrowserTab, css, open_tab }
+import ./views/helpers { open_recipe }
 
 with test_tabs
 
@@ -103,7 +104,7 @@ test "the largest bench can be opened and asked about" {
   marks = List.filled_by(60, at => "k{at % 7}@{at * 2}").join(" ")
   steps = List.filled_by(9, at => "s{at + 1} = delay(s{at}, 3)").join("\n")
   recipe = "length 120\na: {marks}\nb: {marks}\ns0 = merge(a, b)\n{steps}"
-  tab = open_tab("/?bench={recipe.percent_encode()}")
+  tab = open_recipe(recipe)
   tab.click("k3 in a at tick 6")
   expect tab.texts(css(".headline")) == ["Reaches s9 at tick 33."]
   tab.click("Add track")
@@ -111,7 +112,7 @@ test "the largest bench can be opened and asked about" {
 }
 
 test "a long timeline scrolls to keep the playhead in view" {
-  tab = open_tab("/?bench={"length 120\na:".percent_encode()}")
+  tab = open_recipe("length 120\na:")
   tab.type("Playhead", "110")
   expect tab.bounding_box(css(".knob")).x < tab.bounding_box(css(".ruler .tail")).x
 }
@@ -128,11 +129,4 @@ test "no key that deletes reaches the bench from an open menu, wherever the focu
   tab.press("escape")
   tab.press(key)
   expect not tab.is_disabled("Undo")
-}
-
-test "the longest value shows in full at either end of the timeline" {
-  tab = open_tab("/?bench={"keys: ArrowUpRight@0 ArrowUpRight@40".percent_encode()}")
-  (head, tail) = (tab.bounding_box(css(".lane .head")), tab.bounding_box(css(".lane .tail")))
-  marbles = tab.bounding_boxes(css(".lane .marble"))
-  expect marbles[0].x >= head.x + head.width and marbles[1].x + marbles[1].width <= tail.x
 }

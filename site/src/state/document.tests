@@ -1,6 +1,6 @@
 // Nothing that a person has made is lost, whatever else they go on to do.
-import test_tabs { BrowserTab, css, open_tab, wait }
-import ../views/helpers { open_bench, open_own_bench, row_of }
+import test_tabs { BrowserTab, css, wait }
+import ../views/helpers { open_bench, open_own_bench, open_recipe, row_of }
 
 with test_tabs
 
@@ -30,7 +30,7 @@ fn run_errand(tab: BrowserTab, errand: Errand, edit title: Text) {
 
 test "a bench keeps its events and its title through any errands" (errands: [Errand; 4]) {
   set_time_limit(5m)
-  tab = open_tab("/?bench={"# x\nlength 10\nkeys: a@1 b@4 |@9".percent_encode()}")
+  tab = open_recipe("# x\nlength 10\nkeys: a@1 b@4 |@9")
   var title = "x"
   for errand in errands { run_errand(tab, errand, edit title) }
   tab.reload()

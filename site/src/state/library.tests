@@ -1,28 +1,23 @@
 // Deleting a saved bench, and putting it back.
 import test_tabs { BrowserTab, becomes_true, css, open_tab, wait }
-import ../views/helpers { delete_latest, open_bench, open_own_bench, row_of }
+import ../views/helpers {
+  delete_latest, link_to, open_bench, open_own_bench, other_benches, row_of,
+}
 
 with test_tabs
-
-fn open_link(tab: BrowserTab, recipe: Str) { tab.visit("/?bench={recipe.percent_encode()}") }
 
 // "Third" is open, and the others are the "Report" with "b" and then the one with "a".
 fn with_two_reports() -> BrowserTab {
   tab = open_tab("/")
   for recipe in ["# Report\nkeys: a@1", "# Report\nkeys: b@2", "# Third\nkeys: c@3"] {
-    open_link(tab, recipe)
+    tab.visit(link_to(recipe))
   }
 
   tab
 }
 
-// Each of "Your other benches", by its title and its events.
 fn others(tab: BrowserTab) -> List<Text> {
-  tab.click("Examples")
-  (titles, events) =
-    (tab.texts(css(".benches [role=group] span")), tab.texts(css(".benches small")))
-  tab.press("escape")
-  List.filled_by(titles.size, at => "{titles[at]} {events[at].trim()}")
+  other_benches(tab).map(bench => "{bench.title} {bench.events}")
 }
 
 // The list as it's stored, without its record of which links it has taken in.
@@ -106,7 +101,7 @@ test "a bench that another tab saves while the menu is open isn't deleted in pla
   other = with_two_reports()
   tab = open_tab("/")
   reach_by_keyboard(tab)
-  open_link(other, "# Report\nkeys: d@4")
+  other.visit(link_to("# Report\nkeys: d@4"))
   expect becomes_true(2s, () => tab.count(css(".benches .delete")) == 3)
   tab.press("enter")
   expect others(tab) == ["Report d@4", "Report a@1"]
@@ -135,7 +130,10 @@ test "a deleted bench stays open in another tab, and is saved again when it's ed
 test "a bench with a long title can be deleted and put back on a phone" {
   tab = open_tab("/")
   tab.resize(360, 740)
-  for recipe in ["# {"Long ".repeat(400)}\nkeys: a@1", "# Third\nkeys:"] { open_link(tab, recipe) }
+  for recipe in ["# {"Long ".repeat(400)}\nkeys: a@1", "# Third\nkeys:"] {
+    tab.visit(link_to(recipe))
+  }
+
   tab.click("Examples")
   expect not tab.overflows_horizontally(css(".benches"))
   tab.click(css(".benches .delete"))
@@ -156,7 +154,7 @@ test "the Delete key on a saved bench doesn't delete an event from the open one"
 test "a bench that was saved and then opened from a link is deleted from both places, and put back" {
   tab = with_two_reports()
   for _ in 0..2 { open_own_bench(tab) }
-  for recipe in ["# Report\nkeys: a@1", "# Fourth\nkeys: d@4"] { open_link(tab, recipe) }
+  for recipe in ["# Report\nkeys: a@1", "# Fourth\nkeys: d@4"] { tab.visit(link_to(recipe)) }
   expect others(tab) == ["Report a@1", "Third c@3", "Report b@2"]
   delete_latest(tab)
   expect others(open_tab("/")) == ["Third c@3", "Report b@2"]

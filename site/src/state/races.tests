@@ -1,19 +1,17 @@
 // Tabs that save in the same moment. None of them sees what the others write, so each is given a
 // browser of its own with a copy of the storage, and what they wrote is then put together.
 import test_tabs { BrowserTab, css, open_blank_tab, open_tab, wait }
-import ../views/helpers { delete_latest, row_of }
+import ../views/helpers { delete_latest, link_to, other_benches, row_of }
 
 with test_tabs
 
-fn link_to(event: Str) -> Text { "/?bench={"length 30\nkeys: {event}".percent_encode()}" }
+// Each bench here is known by its one event.
+fn link_with(event: Str) -> Text { link_to("length 30\nkeys: {event}") }
 
 // The event of the bench that a reload opens, and then that of each other one.
 fn kept(tab: BrowserTab) -> List<Text> {
   tab.visit("/")
-  tab.click("Examples")
-  others = tab.texts(css(".benches small")).map(events => Text(events.trim()))
-  tab.press("escape")
-  [row_of(tab, "keys")] + others
+  [row_of(tab, "keys")] + other_benches(tab).map(bench => bench.events)
 }
 
 fn contents(tab: BrowserTab) -> Map<Text, Text?> {
@@ -30,7 +28,7 @@ table linked(deed: Deed) -> Str? {
 }
 
 fn carry_out(tab: BrowserTab, deed: Deed) {
-  tab.visit(if linked(deed) is some(event) { link_to(event) } else { "/" })
+  tab.visit(if linked(deed) is some(event) { link_with(event) } else { "/" })
   if deed == :move_event { tab.press_in("d in keys at tick 4", "right") }
   if deed == :delete_bench { delete_latest(tab) }
 }
@@ -57,7 +55,7 @@ test "whatever else is saved in the same moment, a link keeps its bench and lose
   home = open_blank_tab()
   recipes = ["c@3", "b@2", "a@1"].map(event => "\"length 30\\nkeys: {event}\"")
   home.store(:local, "benches", "\{\"recipes\": [{recipes.join(",")}]\}")
-  home.visit(link_to("d@4"))
+  home.visit(link_with("d@4"))
 
   // That link is old enough for a save to think of tidying it away.
   wait(2m)
@@ -77,7 +75,7 @@ test "whatever else is saved in the same moment, a link keeps its bench and lose
 }
 
 test "a link is kept though one tab saves after seeing it, and another without having seen it" {
-  home = open_tab(link_to("d@4"))
+  home = open_tab(link_with("d@4"))
   slow = open_blank_tab(browser: "slow")
   for key, value in contents(home) { slow.store(:local, key, value) }
   carry_out(slow, :move_event)
@@ -89,8 +87,8 @@ test "a link is kept though one tab saves after seeing it, and another without h
 }
 
 test "a link's bench stays deleted, until the tab that has it open edits it or it's opened again" {
-  first = open_tab(link_to("x@7"))
-  second = open_tab(link_to("d@4"))
+  first = open_tab(link_with("x@7"))
+  second = open_tab(link_with("d@4"))
   delete_latest(second)
   wait(each(0s, 2m))
   second.press_in("d in keys at tick 4", "right")
@@ -99,14 +97,14 @@ test "a link's bench stays deleted, until the tab that has it open edits it or i
     first.press_in("x in keys at tick 7", "right")
     expect kept(second) == ["x@8", "d@5"]
   } else {
-    first.visit(link_to("x@7"))
+    first.visit(link_with("x@7"))
     expect kept(second) == ["x@7", "d@5"]
   }
 }
 
 test "a while after the list takes in the links, a save leaves nothing else stored" {
-  tab = open_tab(link_to("x@7"))
-  tab.visit(link_to("d@4"))
+  tab = open_tab(link_with("x@7"))
+  tab.visit(link_with("d@4"))
   tab.press_in("d in keys at tick 4", "right")
   wait(2m)
   tab.press_in("d in keys at tick 5", "right")
@@ -114,8 +112,8 @@ test "a while after the list takes in the links, a save leaves nothing else stor
 }
 
 test "saves that fail lose no link's bench" {
-  tab = open_tab(link_to("x@7"))
-  tab.visit(link_to("d@4"))
+  tab = open_tab(link_with("x@7"))
+  tab.visit(link_with("d@4"))
   tab.set_storage_full(true)
   tab.press_in("d in keys at tick 4", "right")
   wait(2m)
@@ -124,9 +122,9 @@ test "saves that fail lose no link's bench" {
 }
 
 test "a link that can't be stored still opens, with a notice" {
-  tab = open_tab(link_to("x@7"))
+  tab = open_tab(link_with("x@7"))
   expect tab.count(css("[role=alert]"), showing: "save") == 0
   tab.set_storage_full(true)
-  tab.visit(link_to("d@4"))
+  tab.visit(link_with("d@4"))
   expect row_of(tab, "keys") == "d@4" and tab.count(css("[role=alert]"), showing: "save") == 1
 }

@@ -75,9 +75,7 @@ test "typing on past the end of a take doesn't start another over it" {
 }
 
 test "a key that the bench has no room for is refused aloud" {
-  tab = open_tab(
-    "/?bench={"keys:\nwords = batch(keys, 2)\nlines = batch(words, 5)".percent_encode()}"
-  )
+  tab = open_recipe("keys:\nwords = batch(keys, 2)\nlines = batch(words, 5)")
   tab.click(record)
   for _ in 0..25 { tab.press("a") }
   expect tab.texts(css("#lane-0 .marble")).size == 24
@@ -106,7 +104,7 @@ test "a take has each character typed during it, or says why not, and none from 
   after: [Key; 3],
 ) {
   set_time_limit(5m)
-  tab = open_tab("/?bench={cramped.percent_encode()}")
+  tab = open_recipe(cramped)
   tab.click(record)
   for key in during { tab.press(key.key) }
   typed = during.filter(key => key != :enter).map(key => "{key.value}@0")

@@ -59,6 +59,16 @@ fn are_labels_whole(tab: BrowserTab) -> Bool {
     .all(box => box.x >= head.x + head.width and box.x + box.width <= tail.x)
 }
 
+test "the longest value shows whole at either end of the timeline" {
+  tab = open_recipe("keys: ArrowUpRight@0 ArrowUpRight@40")
+  expect tab.count(css(".lane .marble")) == 2 and are_labels_whole(tab)
+}
+
+test "“timeout” shows whole on the last tick, where a log leaves it" {
+  tab = open_recipe("length 10\nkeys: a@4\nguard = timeout(keys, 6)")
+  expect tab.is_visible("timeout in guard at tick 10") and are_labels_whole(tab)
+}
+
 test "a batch shows whole on the last tick, where a log leaves it" {
   tab = open_wide("tick 100ms\nlength 10\nkeys: z@1\nwords = batch(keys, 300ms)")
   tab.click("Paste a log")

@@ -1,6 +1,6 @@
-import test_tabs { BrowserTab, css, open_tab }
+import test_tabs { BrowserTab, css }
 import ../rules/helpers as benches { typing }
-import ./helpers { open_recipe, recipe_of, set_tick_length }
+import ./helpers { exported, open_recipe, recipe_of, send_to_a_friend, set_tick_length }
 
 with test_tabs
 
@@ -23,12 +23,9 @@ test "the warning is in both exports, after a reload, and in the bench's link" {
   tab = open_recipe(typing)
   tab.reload()
   expect warned(tab) == about_typing
-  tab.click("Export")
-  tab.click(each("Plain text", "Markdown"))
-  tab.click("Copy")
-  expect (tab.copied() else "").ends_with("At the exact times:\n\n- {about_typing.join("\n- ")}")
-  tab.click("Copy a link to this bench")
-  other = open_tab("/?{(tab.copied() else "").cut('?').1 else ""}", browser: "friend")
+  expect exported(tab, format: each("Plain text", "Markdown"))
+    .ends_with("At the exact times:\n\n- {about_typing.join("\n- ")}")
+  other = send_to_a_friend(tab)
   expect warned(other) == about_typing and recipe_of(other) == typing
 }
 

@@ -1,5 +1,5 @@
 import test_tabs { open_tab }
-import ./helpers { open_bench, open_recipe, row_of }
+import ./helpers { open_bench, open_recipe, row_of, send_to_a_friend }
 
 with test_tabs
 
@@ -44,9 +44,7 @@ test "the plain text is downloaded as diagram.txt, and the Markdown as diagram.m
 test "a link opens the same bench in another browser" {
   tab = open_tab("/")
   tab.type("Value", "é&#+%")
-  tab.click("Export")
-  tab.click("Copy a link to this bench")
-  link = tab.copied() else ""
-  other = open_tab("/?{link.cut('?').1 else ""}", browser: "friend")
-  expect link.starts_with("http") and row_of(other, "quiet").starts_with("é&#+%@8 cats@14")
+  other = send_to_a_friend(tab)
+  expect (tab.copied() else "").starts_with("http")
+  expect row_of(other, "quiet").starts_with("é&#+%@8 cats@14")
 }

@@ -40,22 +40,46 @@ pub fn open_bench(tab: BrowserTab, title: Str) {
   tab.click(css("[role=menuitem] > span", text: title))
 }
 
-pub fn open_recipe(recipe: Str) -> BrowserTab { open_tab("/?bench={recipe.percent_encode()}") }
+pub fn link_to(recipe: Str) -> Text { "/?bench={recipe.percent_encode()}" }
 
-// The open bench, as Edit as text would show it.
-pub fn recipe_of(tab: BrowserTab) -> Text {
+pub fn open_recipe(recipe: Str) -> BrowserTab { open_tab(link_to(recipe)) }
+
+// Copies the link to the open bench, and opens that in another browser.
+pub fn send_to_a_friend(tab: BrowserTab) -> BrowserTab {
   tab.click("Export")
-  tab.click("Recipe")
+  tab.click("Copy a link to this bench")
+  tab.click("Close")
+  open_tab("/?{(tab.copied() else "").cut('?').1 else ""}", browser: "friend")
+}
+
+// What Export copies from the tab with this label.
+pub fn exported(tab: BrowserTab, format: Str = "Plain text") -> Text {
+  tab.click("Export")
+  tab.click(format)
   tab.click("Copy")
   tab.click("Close")
   tab.copied() else ""
 }
+
+// The open bench, as Edit as text would show it.
+pub fn recipe_of(tab: BrowserTab) -> Text { exported(tab, format: "Recipe") }
 
 pub fn set_tick_length(tab: BrowserTab, text: Str) {
   tab.click("Details")
   tab.type("Tick length in ms", text)
   tab.press("enter")
   tab.click("Details")
+}
+
+// One of "Your other benches".
+pub data Listed { title: Text, events: Text }
+
+pub fn other_benches(tab: BrowserTab) -> List<Listed> {
+  tab.click("Examples")
+  (titles, events) =
+    (tab.texts(css(".benches [role=group] span")), tab.texts(css(".benches small")))
+  tab.press("escape")
+  List.filled_by(titles.size, at => Listed { title: titles[at], events: events[at].trim() })
 }
 
 // Opens the latest of "Your other benches".

@@ -1,5 +1,5 @@
 import test_tabs { BrowserTab, css, open_tab, role }
-import ./helpers { drag_through, recipe_of, row_of }
+import ./helpers { drag_through, open_recipe, recipe_of, row_of }
 
 with test_tabs
 
@@ -29,7 +29,7 @@ test "an event that gets through only changes the timing, even if its reply is p
 }
 
 fn select_in(recipe: Str, event: Str) -> BrowserTab {
-  tab = open_tab("/?bench={recipe.percent_encode()}")
+  tab = open_recipe(recipe)
   tab.click(event)
   tab
 }
@@ -138,8 +138,7 @@ test "with several outputs, each end of the slide names just those that change" 
     slow = throttle(keys, 4)
     asked = switch(keys, 2, 6)
     """
-  tab = open_tab("/?bench={recipe.percent_encode()}")
-  tab.click("b in keys at tick 15")
+  tab = select_in(recipe, "b in keys at tick 15")
   expect tab.texts(css(".ranges li")) == [
     "It can't move without changing the output.",
     "From 12 to 24, only the output's timing changes.",
@@ -155,8 +154,7 @@ test "the bands are the selected event's own, on any track and in a shared tick"
     slow = throttle(keys, 5)
     """
 
-  tab = open_tab("/?bench={recipe.percent_encode()}")
-  tab.click("c in keys at tick 10")
+  tab = select_in(recipe, "c in keys at tick 10")
   ranges: List<Text> = [
     "From tick 10 to 14, the output is the same.",
     "At 9, slow sends “c” in place of “a”.",
@@ -184,8 +182,7 @@ test "a stream that would no longer finish is more than a change of timing" {
     """
 
   // After the clock's only tick, nothing ever samples the signal.
-  tab = open_tab("/?bench={recipe.percent_encode()}")
-  tab.click("x in close at tick 5")
+  tab = select_in(recipe, "x in close at tick 5")
   expect tab.texts(css(".ranges li"))
     == ["From tick 0 to 10, the output is the same.", "At 11, shown no longer finishes."]
   tab.click("At 11")

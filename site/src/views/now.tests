@@ -1,4 +1,5 @@
 import test_tabs { css, open_tab, wait }
+import ./helpers { open_recipe }
 
 with test_tabs
 
@@ -63,7 +64,7 @@ test "the keys step the playhead, but not while a value is being typed" {
 }
 
 test "the playhead stays on a timeline that's made shorter" {
-  tab = open_tab("/?bench=a%3A")
+  tab = open_recipe("a:")
   tab.type("Playhead", "38")
   tab.click("Details")
   tab.type("Length", "20 ticks")

@@ -1,6 +1,6 @@
 // The step that gives up after a silence, from end to end.
 import test_tabs { BrowserTab, css, open_tab }
-import ./helpers { open_recipe, recipe_of, row_of, set_tick_length }
+import ./helpers { exported, open_recipe, recipe_of, row_of, send_to_a_friend, set_tick_length }
 
 with test_tabs
 
@@ -10,14 +10,6 @@ const paused = "length 30\nkeys: a@2 b@5 c@14\nguard = timeout(keys, 6)"
 fn shown_at(tab: BrowserTab, tick: Int) -> Text {
   tab.type("Playhead", "{tick}")
   tab.texts(css(".lane .holdings")).last() else ""
-}
-
-fn exported(tab: BrowserTab, format: Str = "Plain text") -> Text {
-  tab.click("Export")
-  tab.click(format)
-  tab.click("Copy")
-  tab.click("Close")
-  tab.copied() else ""
 }
 
 test "a pause ends the stream, and scrubbing shows when it will" {
@@ -248,10 +240,7 @@ test "the step is added from the menu, and outlasts a reload and a link" {
   expect tab.texts(css(".row-panel > p"))[0]
     == "Passes on each event from keys. Once 3 ticks pass with none, it sends “timeout” and finishes. If none has come at all, it only finishes."
   tab.reload()
-  tab.click("Export")
-  tab.click("Copy a link to this bench")
-  other = open_tab("/?{(tab.copied() else "").cut('?').1 else ""}", browser: "friend")
-  tab.click("Close")
+  other = send_to_a_friend(tab)
   expect [row_of(tab, "timeout"), row_of(other, "timeout")].all(it => it == "a@1 b@2 timeout@5")
   expect recipe_of(other) == "length 30\nkeys: a@1 b@2\ntimeout = timeout(keys, 3)"
 }
@@ -260,10 +249,4 @@ test "Help lists the step" {
   tab = open_tab("/")
   tab.click("Help")
   expect tab.texts(css(".help h3")).has("Give up after a silence")
-}
-
-test "“timeout” isn't cut off on the last tick, where a log leaves it" {
-  tab = open_recipe("length 10\nkeys: a@4\nguard = timeout(keys, 6)")
-  marble = tab.bounding_box("timeout in guard at tick 10")
-  expect marble.x + marble.width <= tab.bounding_box(css("#lane-1 .tail")).x
 }

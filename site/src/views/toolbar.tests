@@ -1,5 +1,5 @@
 import test_tabs { css, open_blank_tab, open_tab }
-import ./helpers { open_bench, open_own_bench, row_of }
+import ./helpers { link_to, open_bench, open_own_bench, row_of }
 
 with test_tabs
 
@@ -37,6 +37,7 @@ test "two tabs that edit one bench lose neither's work" {
 }
 
 test "a link opens its bench once, so a reload keeps the edits" {
+  // This address is spelled out, since the links that people already have must go on opening.
   tab = open_tab("/?bench=a%3A%20x%402%0Ab%20%3D%20delay(a%2C3)")
   expect row_of(tab, "b") == "x@5" and tab.texts(css("h1")) == ["Untitled bench"]
   tab.type("Setting of b", "9")
@@ -47,7 +48,7 @@ test "a link opens its bench once, so a reload keeps the edits" {
 test "a damaged link or save still leaves a bench to use" {
   tab = open_blank_tab()
   tab.store(:local, "benches", `{"recipes": ["nonsense"]}`)
-  tab.visit("/?bench=a%3A%20x")
+  tab.visit(link_to("a: x"))
   expect tab.has_text(css(".toast"), "That bench can't be opened. Write an event as")
   expect row_of(tab, "results") == "cats@21 dog@39"
 }
