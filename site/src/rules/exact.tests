@@ -1,14 +1,11 @@
-import ./helpers { TimedSketch, bench_of, typing }
+import ./helpers { TimedSketch, bench_of, on_one_line, typing }
 import ./recipe
 import ./stack
 
 // The recipe on one line, or else why the change was refused.
 fn changed(text: Str, wanted: TickLength?) -> Text {
-  bench = with_tick_length(bench_of(text.replace(" / ", "\n")), wanted) catch problem {
-    return problem.message
-  }
-
-  recipe.write(bench).replace("\n", " / ")
+  bench = with_tick_length(bench_of(text), wanted) catch problem { return problem.message }
+  on_one_line(bench)
 }
 
 test "a shorter tick moves each event to its time, and going back restores the bench" {
@@ -73,7 +70,7 @@ fn exact_times(bench: Bench) -> List<Size?> {
 }
 
 test "no run of changes and saves alters an exact time" (timed: TimedSketch, sizes: [u8; 4]) {
-  first = TimedSketch { ..timed, sketch: helpers.Sketch { ..timed.sketch, steps: [] } }.bench()
+  first = TimedSketch { ..timed, sketch: timed.sketch.with_steps_up_to(0) }.bench()
   var bench = first
   for size in sizes {
     wanted = TickLength.of(Int(size) * 4 + 1) else continue

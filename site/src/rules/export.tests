@@ -141,8 +141,7 @@ fn fill_in_star(edit strip: Strip, word: Str) {
 // The sketch beneath another track, which leaves it only four symbols.
 fn with_few_symbols(sketch: Sketch) -> Bench {
   marks = symbols[4..].bytes.map(byte => " {Char(byte)}@{byte % 24}").join("")
-  shorter = Sketch { ..sketch, steps: sketch.steps[..min(sketch.steps.size, 9)] }
-  bench_of("hog:{marks}\n{recipe.write(shorter.bench())}")
+  bench_of("hog:{marks}\n{recipe.write(sketch.with_steps_up_to(9).bench())}")
 }
 
 test "the text alone gives every event, ending and drop" (sketch: Sketch) {

@@ -5,8 +5,13 @@ import ./recipe
 import ./run { Run }
 import ./step { Operation, Step }
 
+// A test can write a recipe or a log on one line, with " / " for each line break.
+pub fn with_line_breaks(text: Str) -> Text { text.replace(" / ", "\n") }
+
+pub fn on_one_line(bench: Bench) -> Text { recipe.write(bench).replace("\n", " / ") }
+
 pub fn bench_of(text: Str) -> Bench {
-  recipe.read(text) catch mistake { panic("{mistake.message}") }
+  recipe.read(with_line_breaks(text)) catch mistake { panic("{mistake.message}") }
 }
 
 pub fn run_of(text: Str) -> Run { Run(bench_of(text)) }
@@ -20,6 +25,19 @@ pub data TrackSketch { marks: List<(Tick, Letter)>, end: Tick? }
 pub data StepSketch { operation: Operation, first: u8, second: u8, amounts: (Wait, Wait?) }
 pub data Sketch { tracks: (TrackSketch, TrackSketch), steps: List<StepSketch> }
 
+// The step reads the second track, and then the first if it reads two.
+pub fn Sketch.of_one_step(
+  tracks: (TrackSketch, TrackSketch),
+  operation: Operation,
+  amounts: (Wait, Wait?),
+) -> Sketch {
+  Sketch { tracks, steps: [StepSketch { operation, first: 0, second: 0, amounts }] }
+}
+
+pub fn Sketch.with_steps_up_to(self, most: Size) -> Sketch {
+  Sketch { tracks: @tracks, steps: @steps[..min(@steps.size, most)] }
+}
+
 // Keeps each step of the sketch that the bench has room for.
 pub fn Sketch.bench(self) -> Bench {
   tracks: List<Row> = [@tracks.0.row("one"), @tracks.1.row("two")]
@@ -32,7 +50,7 @@ pub fn Sketch.bench(self) -> Bench {
   bench
 }
 
-// The ticket's first case, in which rounding lets "c" through.
+// Rounding lets "c" through here. "ca" comes 290 ms after it, which by ticks is the whole wait.
 pub const typing = """
   tick 50ms
   length 20

@@ -1,5 +1,5 @@
 import ./bench { Row }
-import ./helpers { Letter, Sketch, StepSketch, Tick, TrackSketch, Wait, bench_of, run_of }
+import ./helpers { Letter, Sketch, Tick, TrackSketch, Wait, bench_of, run_of }
 import ./step { Operation }
 
 test "a canceled timer stops short, at the cross of the event that it was for" {
@@ -95,8 +95,11 @@ test "nor does it when any one operation drops a crowd" (
   marks: List<(Tick, Letter)> = ticks.map(tick => (Tick(tick % 3), Letter.a))
   tracks = (TrackSketch { marks: [], end: 2 }, TrackSketch { marks, end: none })
   for operation in Operation.all {
-    steps: List<StepSketch> = [StepSketch { operation, first: 0, second: 0, amounts: (wait, none) }]
-    expect_crosses_apart(Sketch { tracks, steps }.bench().rows, length, 0)
+    expect_crosses_apart(
+      Sketch.of_one_step(tracks, operation, (wait, none)).bench().rows,
+      length,
+      0,
+    )
   }
 }
 

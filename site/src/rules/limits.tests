@@ -2,7 +2,7 @@ import ./helpers { Sketch }
 import ./marks { MarkId }
 
 test "past each end of a slide, some output is named as changed" (sketch: Sketch) {
-  bench = Sketch { ..sketch, steps: sketch.steps[..min(sketch.steps.size, 2)] }.bench()
+  bench = sketch.with_steps_up_to(2).bench()
   mark = MarkId { row: each(0, 1), index: 0 }
   tick = marks.get(bench, mark)?.tick else return
   outcomes = slide.outcomes(bench, mark)

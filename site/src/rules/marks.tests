@@ -31,7 +31,7 @@ test "a mark and its event lead to each other, even in a shared tick" {
 }
 
 test "on any track, each event comes from a mark of its own" (sketch: Sketch) {
-  bench = Sketch { ..sketch, steps: [] }.bench()
+  bench = sketch.with_steps_up_to(0).bench()
   run = Run(bench)
   for event in run.events(0) + run.events(1) {
     id = mark_of(bench, event.id) else panic("an event has no mark")

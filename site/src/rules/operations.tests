@@ -1,6 +1,6 @@
 // Compares every operation with the plain model in model.tests, at every tick.
 import ./bench { Bench }
-import ./helpers { Sketch, StepSketch, TrackSketch, Wait }
+import ./helpers { Sketch, TrackSketch, Wait }
 import ./model { Loss, Sending, Stream }
 import ./moment
 import ./run { Run }
@@ -62,8 +62,7 @@ test "each operation on its own does as the model says" (
   amounts: (Wait, Wait?),
 ) {
   for operation in Operation.all {
-    bench =
-      Sketch { tracks, steps: [StepSketch { operation, first: 0, second: 0, amounts }] }.bench()
+    bench = Sketch.of_one_step(tracks, operation, amounts).bench()
     expect bench.step(2)?.operation == operation
     for length in [12, 24] { expect_as_modeled(Run(Bench("", "", length, bench.rows)), 2) }
   }

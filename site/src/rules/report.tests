@@ -1,24 +1,23 @@
 import ./examples
-import ./helpers { Letter, Sketch, bench_of, typing }
+import ./helpers { Letter, Sketch, bench_of, on_one_line, typing, with_line_breaks }
 import ./model
-
-fn lines(text: Str) -> Text { text.replace(" / ", "\n") }
 
 // The recipe on one line, after pasting the log.
 fn after(recipe_text: Str, log: Str) -> Text {
-  bench = bench_of(lines(recipe_text))
-  result = pasted(bench, lines(log), bench.tick_length else 100) catch it { panic("{it.message}") }
-  recipe.write(result).replace("\n", " / ")
+  (bench, lines) = (bench_of(recipe_text), with_line_breaks(log))
+  result = pasted(bench, lines, bench.tick_length else 100) catch it { panic("{it.message}") }
+  on_one_line(result)
 }
 
 fn refusal(log: Str, recipe_text: Str = typing) -> (Size?, Text) {
-  _ = pasted(bench_of(lines(recipe_text)), lines(log), 50) catch it { return (it.line, it.message) }
+  (bench, lines) = (bench_of(recipe_text), with_line_breaks(log))
+  _ = pasted(bench, lines, 50) catch it { return (it.line, it.message) }
   (none, "")
 }
 
 test "a log replaces a track's events and its end, and the timeline grows until no timer is left" {
   log = "1736412345000 keys c / 1736412345420.9 keys cat / 1736412345130 keys ca / 1736412349450 keys Backspace"
-  bench = pasted(examples.all[0].bench(), lines(log), 100)
+  bench = pasted(examples.all[0].bench(), with_line_breaks(log), 100)
   expect bench.track(0)?.marks.map(mark => mark.tick) == [0, 1, 4, 45]
   expect recipe.write(bench).lines()[2..] == [
     "tick 100ms",
@@ -101,7 +100,7 @@ test "any log puts each line at its time, and leaves just enough timeline" (
   sketch: Sketch,
   entries: List<(u8, Name, Letter)>,
 ) {
-  before = Sketch { ..sketch, steps: sketch.steps[..min(sketch.steps.size, 2)] }.bench()
+  before = sketch.with_steps_up_to(2).bench()
   log = entries[..min(entries.size, 8)]
   earliest = log.map(entry => entry.0).min() else return
   text =

@@ -1,11 +1,11 @@
 import ./bench { Mark, Track }
 import ./helpers {
-  StepSketch, Sketch, TimedSketch, TrackSketch, Wait, Grain, Letter, Offset, Tick, bench_of, typing,
+  Sketch, TimedSketch, TrackSketch, Wait, Grain, Letter, Offset, Tick, bench_of, typing,
 }
 import ./model
 import ./step { Operation }
 
-fn warning_in(text: Str) -> Warning? { warning_for(bench_of(text.replace(" / ", "\n"))) }
+fn warning_in(text: Str) -> Warning? { warning_for(bench_of(text)) }
 
 fn reaching(row: Size) -> Result { Result { reaches: [row], dropped_by: [] } }
 
@@ -67,8 +67,9 @@ test "a bench with nothing between its ticks has no warning" (sketch: Sketch, gr
   expect warning_for(TimedSketch { sketch, grain, offsets: [Offset.no_time; 7] }.bench()) is none
 }
 
-// The rest is a plain model, from the ticket's words. It follows each input down the rows, where
-// the code works up from the bottom, and it shares nothing with exact.stet or playout.stet.
+// The rest is a plain model of README.md's rule for the warning. It follows each input down the
+// rows, where the code works up from the bottom, and shares nothing with exact.stet or
+// playout.stet.
 fn modeled_in_millis(bench: Bench, size: Int) -> List<Row> {
   var rows = copy bench.rows
   for edit row in rows {
@@ -146,8 +147,8 @@ test "the warning for each operation on its own is what the model says" (
   amounts: (Wait, Wait?),
 ) {
   for operation in Operation.all {
-    steps: List<StepSketch> = [StepSketch { operation, first: 0, second: 0, amounts }]
-    expect_as_modeled(TimedSketch { ..timed, sketch: Sketch { ..timed.sketch, steps } })
+    sketch = Sketch.of_one_step(timed.sketch.tracks, operation, amounts)
+    expect_as_modeled(TimedSketch { ..timed, sketch })
   }
 }
 
@@ -159,7 +160,7 @@ test "the warning for a crowded track is what the model says" (
   marks: List<(Tick, Letter)> = [(1, letters[0]), (1, letters[1]), (2, letters[2])]
   tracks = (TrackSketch { marks, end: 2 }, TrackSketch { marks, end: 3 })
   for operation in Operation.all {
-    steps: List<StepSketch> = [StepSketch { operation, first: 0, second: 0, amounts: (1, 2) }]
-    expect_as_modeled(TimedSketch { sketch: Sketch { tracks, steps }, grain: :even, offsets })
+    sketch = Sketch.of_one_step(tracks, operation, (1, 2))
+    expect_as_modeled(TimedSketch { sketch, grain: :even, offsets })
   }
 }

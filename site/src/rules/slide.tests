@@ -56,7 +56,7 @@ test "any event can be tried at every tick of its track, and at no more" (
   sketch: Sketch,
   pick: u8,
 ) {
-  bench = Sketch { ..sketch, steps: sketch.steps[..min(sketch.steps.size, 3)] }.bench()
+  bench = sketch.with_steps_up_to(3).bench()
   row = Int(pick) % 2
   count = bench.track(row)?.marks.size else panic("a sketch begins with two tracks")
   if count == 0 { return }

@@ -1,7 +1,7 @@
 import ./helpers { bench_of }
 
 fn said_of(text: Str) -> List<Text> {
-  bench = bench_of(text.replace(" / ", "\n"))
+  bench = bench_of(text)
   sentences(bench, rounding.warning_for(bench) else return [])
 }
 
