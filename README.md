@@ -240,15 +240,15 @@ When you edit:
 - **An exact time sits on its nearest tick** (bench.stet), and an event that you move loses its
   exact time just if its tick changes (marks.stet). That saving, links and other edits keep exact
   times is only tested.
-- **Editing or opening a bench loses no other saved bench** (recents.stet). An edit replaces only
+- **Editing or opening a bench loses no other saved bench** (saved_list.stet). An edit replaces only
   the version that it started from, and opening a bench keeps the one that you leave. Unchanged
   examples aren't kept. Telling which those are, and keeping both of two benches that are exactly
   alike, are only tested.
 - **Opening a link keeps its bench, and loses no other (rule 13).** Once the list has taken a link
-  in, that link never brings back a bench that was deleted or edited (recents.stet). That each is
+  in, that link never brings back a bench that was deleted or edited (saved_list.stet). That each is
   listed once, and in order, is only tested.
 - **Deleting a bench takes out that one and no other (rule 7).** Putting it back takes nothing out,
-  and restores the list exactly if that hasn't changed since (recents.stet). Where it goes in a list
+  and restores the list exactly if that hasn't changed since (saved_list.stet). Where it goes in a list
   that has changed is only tested.
 
 The last three are about the list of benches. Writing it and the links to the browser, removing a
@@ -284,7 +284,7 @@ the same moment.
 site/src/rules has no vars or views. Start at beat.stet, which keeps account of one row in one tick,
 and go on to operations.stet, tick.stet and run.stet, which plays the timeline. playout.stet plays
 on past it, for the bands and for the warning. exact.stet puts a bench in milliseconds,
-rounding.stet compares the two, and report.stet reads a log. site/src/state has the page's state,
+rounding.stet compares the two, and log.stet reads a log. site/src/state has the page's state,
 and site/src/views draws it. There, links.stet stores each opened link under a key of its own, and
 document.stet takes those into the saved list at the next save.
 

@@ -7,7 +7,7 @@ import ./state/commands
 import ./views/toolbar { Toolbar }
 import ./views/inspector { Inspector }
 import ./views/board { Board }
-import ./views/caution { RoundingWarning }
+import ./views/rounding { RoundingWarning }
 import ./views/heading { Heading }
 
 // The built site works in any folder.

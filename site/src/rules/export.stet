@@ -4,10 +4,10 @@
 import ./event { Drop }
 import ./recipe
 import ./rounding
+import ./rounding_words
 import ./run { Run }
 import ./story
 import ./trace
-import ./warning
 
 const symbols = "abcdefghijklmnopqrstuvwxyzABCDEFGHIJKLMNOPQRSTUVWXYZ0123456789"
 const drop_label = "  dropped"
@@ -26,7 +26,8 @@ pub fn markdown(run: Run) -> Text {
 fn remarks(run: Run) -> Text {
   reasons = bulleted(sentences(run))
   found = rounding.warning_for(run.bench) else return reasons
-  paragraphs([reasons, warning.headline, bulleted(warning.sentences(run.bench, found))])
+  changes = bulleted(rounding_words.sentences(run.bench, found))
+  paragraphs([reasons, rounding_words.headline, changes])
 }
 
 fn bulleted(lines: [Text]) -> Text { lines.map(line => "- {line}").join("\n") }

@@ -67,9 +67,8 @@ test "a bench with nothing between its ticks has no warning" (sketch: Sketch, gr
   expect warning_for(TimedSketch { sketch, grain, offsets: [Offset.no_time; 7] }.bench()) is none
 }
 
-// The rest is a plain model of README.md's rule for the warning. It follows each input down the
-// rows, where the code works up from the bottom, and shares nothing with exact.stet or
-// playout.stet.
+// The rest is a plain model of the warning. It follows each input down the rows, where the code
+// works up from the bottom, and it shares nothing with exact.stet or playout.stet.
 fn modeled_in_millis(bench: Bench, size: Int) -> List<Row> {
   var rows = copy bench.rows
   for edit row in rows {

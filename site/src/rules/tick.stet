@@ -4,7 +4,7 @@ import ./event { Event, EventId }
 import ./operations
 import ./step { Step }
 
-part proofs/tick
+part proofs/timeout
 
 // All that a step is shown of a source, which is what that did in the current tick.
 pub data Feed { events: List<Event> = [], is_finished: Bool = false }

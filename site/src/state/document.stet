@@ -7,7 +7,7 @@ import ../rules/bench { Bench }
 import ../rules/examples
 import ../rules/event { EventId }
 import ../rules/layout { Marble }
-import ../rules/recents { Deletion, Entry }
+import ../rules/saved_list { Deletion, Entry }
 import ../rules/recipe
 import ../rules/rounding
 import ../rules/run { Run }
@@ -22,7 +22,7 @@ Saved is Json
 const settling_time = 1m
 
 live saved = storage.slot("benches", Saved {})
-live kept = recents.with_links(@saved.value.recipes, links.all, @saved.value.links_taken)
+live kept = saved_list.with_links(@saved.value.recipes, links.all, @saved.value.links_taken)
 
 pub var bench =
   @kept.filter_map(written => recipe.try_read(written)).first() else examples.all[0].bench()
@@ -30,7 +30,7 @@ pub var bench =
 pub live text = recipe.write(@bench)
 
 // The person's other benches, with the latest first.
-pub live others = recents.entries(recents.own(@kept)).filter(entry => entry.recipe != @text)
+pub live others = saved_list.entries(saved_list.own(@kept)).filter(entry => entry.recipe != @text)
 
 // The bench as it was before the edit that's going on, which becomes one step for Undo when it
 // ends.
@@ -80,7 +80,7 @@ pub fn open(take other: Bench) {
   (left, opened) = (recipe.write(@bench), recipe.write(other))
   (@bench, @before_step) = (other, none)
   @steps.clear()
-  save((edit recipes) => recipes = recents.opened(recipes, left, opened))
+  save((edit recipes) => recipes = saved_list.opened(recipes, left, opened))
 }
 
 // This is for when the page loads. It leaves the list alone if it can, since other tabs may be
@@ -89,7 +89,7 @@ pub fn open_link(take linked: Bench) {
   opened = recipe.write(linked)
   @bench = linked
   if not links.add(opened) {
-    save((edit recipes) => recipes = recents.edited(recipes, opened, opened))
+    save((edit recipes) => recipes = saved_list.edited(recipes, opened, opened))
   }
 }
 
@@ -99,22 +99,22 @@ pub fn delete_other(entry: Entry) -> Deletion? {
   links.read_again()
   @saved.read_again()
   var all = copy @kept
-  deletion = try recents.delete(edit all, entry)
+  deletion = try saved_list.delete(edit all, entry)
   links.remove(links.all.filter(link => link.recipe == entry.recipe))
-  _ = @saved.change(it => recents.delete(edit it.recipes, entry))
+  _ = @saved.change(it => saved_list.delete(edit it.recipes, entry))
   deletion
 }
 
 pub fn put_back(deletion: Deletion) {
   current = @text
-  save((edit recipes) => recents.put_back(edit recipes, deletion, current))
+  save((edit recipes) => saved_list.put_back(edit recipes, deletion, current))
 }
 
 fn show(take changed: Bench) {
   if changed == @bench { return }
   (before, after) = (recipe.write(@bench), recipe.write(changed))
   @bench = changed
-  save((edit recipes) => recipes = recents.edited(recipes, before, after))
+  save((edit recipes) => recipes = saved_list.edited(recipes, before, after))
 }
 
 // Changes the list, once it has taken in the links.
@@ -123,7 +123,7 @@ fn save(change_list: pure fn(edit List<Text>)) {
   (opened, now) = (links.all, Clock.now())
   @saved.change(it => {
     if opened.any(link => not it.links_taken.has(link.id)) { it.last_taken = now }
-    it.recipes = recents.with_links(it.recipes, opened, it.links_taken)
+    it.recipes = saved_list.with_links(it.recipes, opened, it.links_taken)
     it.links_taken = opened.map(link => link.id)
     change_list(edit it.recipes)
   })

@@ -5,7 +5,7 @@ import router
 import widgets/toasts
 import ../rules/bench { Bench }
 import ../rules/examples
-import ../rules/recents { Entry }
+import ../rules/saved_list { Entry }
 import ../rules/recipe
 import ./document
 import ./editor

@@ -4,7 +4,7 @@
 // other. Links are often opened together, so each is stored under a key that no other tab writes.
 import storage
 import uuid
-import ../rules/recents { Link }
+import ../rules/saved_list { Link }
 
 const prefix = "bench-link/"
 

@@ -7,7 +7,7 @@ import ../rules/story { Line }
 import ../rules/trace
 import ../state/document
 import ../state/playhead
-import ./caution { ExactFate }
+import ./rounding { ExactFate }
 import ./chips { EventChip }
 
 pub view Fate(id: EventId) {

@@ -1,9 +1,9 @@
 // How far the selected event can slide, and the fields that edit it.
 import icons { Icon }
 import ../rules/bench { max_value_size }
-import ../rules/limits
 import ../rules/marks { MarkId }
 import ../rules/slide { Slide, Span }
+import ../rules/slide_ends
 import ../state/document
 import ../state/editor
 import ../state/selection
@@ -40,14 +40,14 @@ pub view Leeway(mark: MarkId) {
           <i class="retimed"></i>"From {span.from} to {span.to}, only the output's timing changes."
         </li>
       }
-      for limit in limits.limits_of(document.bench, selection.outcomes, found) key limit.tick {
+      for past in slide_ends.past_ends(document.bench, selection.outcomes, found) key past.tick {
         <li>
           <i></i>
           <span>
-            <button class="link" on.click={editor.place(:mark(mark), limit.tick)}>
-              "At {limit.tick}"
+            <button class="link" on.click={editor.place(:mark(mark), past.tick)}>
+              "At {past.tick}"
             </button>
-            ", {limit.text}."
+            ", {past.text}."
           </span>
         </li>
       }

@@ -3,9 +3,9 @@ import router
 import extra/code_view
 import widgets/dialog
 import ../rules/bench { Bench }
+import ../rules/log
 import ../rules/millis
 import ../rules/recipe { Mistake }
-import ../rules/report
 import ../state/document
 import ../state/editor
 import ../state/selection
@@ -75,14 +75,14 @@ pub view LogDialog(on.close) {
   </dialog.AlertDialog>
 }
 
-fn with_log(bench: Bench, log: Str, typed_tick_length: Str) -> Bench fails Mistake {
+fn with_log(bench: Bench, text: Str, typed_tick_length: Str) -> Bench fails Mistake {
   tick_length = bench.tick_length
     else millis.read_tick_length(typed_tick_length)
     else fail Mistake { message: "Give a tick length. {millis.tick_length_rule}", line: none }
-  report.pasted(bench, log, tick_length)
+  log.pasted(bench, text, tick_length)
 }
 
-fn mistake_in(bench: Bench, log: Str, typed_tick_length: Str) -> Mistake? {
-  _ = with_log(bench, log, typed_tick_length) catch mistake { return mistake }
+fn mistake_in(bench: Bench, text: Str, typed_tick_length: Str) -> Mistake? {
+  _ = with_log(bench, text, typed_tick_length) catch mistake { return mistake }
   none
 }

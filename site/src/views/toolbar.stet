@@ -3,7 +3,7 @@ import icons { Icon }
 import widgets/menus
 import ../rules/bench { Bench }
 import ../rules/examples
-import ../rules/recents { Entry }
+import ../rules/saved_list { Entry }
 import ../rules/recipe
 import ../state/document
 import ../state/library

@@ -2,7 +2,7 @@
 import icons { Icon }
 import ../rules/event { EventId }
 import ../rules/marks
-import ../rules/warning
+import ../rules/rounding_words
 import ../state/document
 
 // It goes under the board, so that its coming and going never moves an event that's being dragged.
@@ -10,9 +10,11 @@ pub view RoundingWarning() {
   found = document.warning else return
 
   <section class="rounding" aria-label="Rounding warning" tabindex="0">
-    <h2><Icon name={icons.triangle_alert}/><span role="alert">{warning.headline}</span></h2>
+    <h2><Icon name={icons.triangle_alert}/><span role="alert">{rounding_words.headline}</span></h2>
     <ul>
-      for at, sentence in warning.sentences(document.bench, found) key at { <li>{sentence}</li> }
+      for at, sentence in rounding_words.sentences(document.bench, found) key at {
+        <li>{sentence}</li>
+      }
     </ul>
   </section>
 }
@@ -24,6 +26,6 @@ pub view ExactFate(id: EventId) {
 
   <p class="exact-fate">
     <Icon name={icons.triangle_alert}/>
-    <span>"At the exact times, it {warning.change_in_result(document.bench, input)}"</span>
+    <span>"At the exact times, it {rounding_words.change_in_result(document.bench, input)}"</span>
   </p>
 }

@@ -4,12 +4,12 @@ import ./slide { Outcome, Output, Slide }
 import ./story { listed, quoted }
 
 // The nearest tick on one side at which more than the output's timing is different.
-pub data Limit { tick: Size, text: Text }
+pub data PastEnd { tick: Size, text: Text }
 
-pub fn limits_of(bench: Bench, outcomes: [Outcome], found: Slide) -> List<Limit> {
+pub fn past_ends(bench: Bench, outcomes: [Outcome], found: Slide) -> List<PastEnd> {
   span = found.retimed
   [span.from - 1, span.to + 1].filter(tick => 0 <= tick < outcomes.size).map(tick => {
-    Limit { tick, text: difference(bench, outcomes[span.from], outcomes[tick]) }
+    PastEnd { tick, text: difference(bench, outcomes[span.from], outcomes[tick]) }
   })
 }
 

@@ -6,7 +6,7 @@ test "past each end of a slide, some output is named as changed" (sketch: Sketch
   mark = MarkId { row: each(0, 1), index: 0 }
   tick = marks.get(bench, mark)?.tick else return
   outcomes = slide.outcomes(bench, mark)
-  for limit in limits_of(bench, outcomes, slide.slide_from(outcomes, tick)) {
-    expect bench.outputs().any(row => limit.text.starts_with("{bench.name(row)} "))
+  for past in past_ends(bench, outcomes, slide.slide_from(outcomes, tick)) {
+    expect bench.outputs().any(row => past.text.starts_with("{bench.name(row)} "))
   }
 }
