@@ -1,4 +1,7 @@
 // The bench's rules, stated for whole runs. Nothing here is run. It's all proved, for every bench.
+//
+// Each `pub proof fn` is a rule, which is stated by its `require` and `claim` lines. The
+// definitions that it uses follow it, and the lemmas are in proofs/promises.stet.
 import ./beat { Beat, Cue }
 import ./bench { Bench, Body, Track }
 import ./event { Event, EventId }
@@ -7,27 +10,7 @@ import ./run { Run, values_at }
 import ./step { Step }
 import ./tick as ticks { Feed, has_given_up, is_passed_on, is_watching, play_tick }
 
-// Whether two benches have the same steps, and their tracks do the same up to and including `now`.
-spec fn agree_until(a: Bench, b: Bench, now: Size) -> Bool {
-  a.rows.size == b.rows.size
-    and now <= a.length
-    and now <= b.length
-    and every row in 0..a.rows.size { bodies_agree(a.rows[row].body, b.rows[row].body, now) }
-}
-
-spec fn bodies_agree(a: Body, b: Body, now: Size) -> Bool {
-  if a is :track(one) and b is :track(other) {
-    (one.end == other.end or ((one.end else now + 1) > now and (other.end else now + 1) > now))
-      and every tick in 0..=now { placed_at(one, tick) == placed_at(other, tick) }
-  } else {
-    a == b
-  }
-}
-
-// This is kept apart from the code's `values_at`, so that a slip there can't weaken the rule.
-spec fn placed_at(track: Track, tick: Int) -> [Text] {
-  track.marks.filter(mark => mark.tick == tick).map(mark => mark.value)
-}
+part proofs/promises
 
 // No output depends on an event that comes later. Whatever is added, moved or removed after `now`,
 // every row sends, drops and holds just the same until then.
@@ -48,6 +31,23 @@ pub proof fn later_events_change_nothing(a: Run, b: Run, now: Size, row: Size, t
   }
 }
 
+// Whether two benches have the same steps, and their tracks do the same up to and including `now`.
+spec fn agree_until(a: Bench, b: Bench, now: Size) -> Bool {
+  a.rows.size == b.rows.size
+    and now <= a.length
+    and now <= b.length
+    and every row in 0..a.rows.size { bodies_agree(a.rows[row].body, b.rows[row].body, now) }
+}
+
+spec fn bodies_agree(a: Body, b: Body, now: Size) -> Bool {
+  if a is :track(one) and b is :track(other) {
+    (one.end == other.end or ((one.end else now + 1) > now and (other.end else now + 1) > now))
+      and every tick in 0..=now { placed_at(one, tick) == placed_at(other, tick) }
+  } else {
+    a == b
+  }
+}
+
 // A track sends just what was placed on it, in the order that it was placed, and finishes at its
 // end.
 pub proof fn tracks_keep_the_order(run: Run, row: Size, track: Track, tick: Size) {
@@ -59,18 +59,9 @@ pub proof fn tracks_keep_the_order(run: Run, row: Size, track: Track, tick: Size
   claim now.is_finished() == (track.end is some(end) and end <= tick)
 }
 
-spec fn due_timers(run: Run, row: Size, tick: Size) -> [Cue] {
-  require row < run.lanes.size and tick <= run.bench.length
-
-  if tick == 0 { return [] }
-  run.lanes[row][tick - 1].timers.filter(timer => timer.due == tick).map(timer => Cue.timer(timer))
-}
-
-spec fn sent_by(run: Run, source: Size?, tick: Size) -> [Event] {
-  require (source else 0) < run.lanes.size and tick <= run.bench.length
-
-  row = source else return []
-  run.lanes[row][tick].sent
+// This is kept apart from the code's `values_at`, so that a slip there can't weaken the rule.
+spec fn placed_at(track: Track, tick: Int) -> [Text] {
+  track.marks.filter(mark => mark.tick == tick).map(mark => mark.value)
 }
 
 // A step takes up its due timers, then all that its first source sends in this same tick, and then
@@ -95,6 +86,46 @@ pub proof fn steps_keep_the_order(run: Run, row: Size, step: Step, tick: Size) {
     == due_timers(run, row, tick)
 }
 
+spec fn due_timers(run: Run, row: Size, tick: Size) -> [Cue] {
+  require row < run.lanes.size and tick <= run.bench.length
+
+  if tick == 0 { return [] }
+  run.lanes[row][tick - 1].timers.filter(timer => timer.due == tick).map(timer => Cue.timer(timer))
+}
+
+spec fn sent_by(run: Run, source: Size?, tick: Size) -> [Event] {
+  require (source else 0) < run.lanes.size and tick <= run.bench.length
+
+  row = source else return []
+  run.lanes[row][tick].sent
+}
+
+// From the tick that it reaches a step, an event has exactly one fate there, and before that it has
+// none.
+pub proof fn has_one_fate(run: Run, row: Size, id: EventId, tick: Size) {
+  require run.is_offered(id, row) and tick <= run.bench.length
+  decreases tick
+
+  spec past = run.lanes[row][..tick + 1]
+  claim fate_count(past, id) == Int(id.tick <= tick)
+  claim if run.lanes[row][tick].remembers(id) { past.any(beat => beat.has_used(id)) }
+
+  if tick > 0 { has_one_fate(run, row, id, tick - 1) }
+  arrives_once(run, row, id, tick)
+  if id.tick <= tick and (tick == id.tick or run.lanes[row][tick - 1].is_waiting(id)) {
+    is_accounted_for(run, row, id, tick)
+  }
+}
+
+// Each drop is a fate, and so is each place among those that are waiting. Being used is one fate,
+// however many outputs the event is a part of.
+spec fn fate_count(past: [Beat], id: EventId) -> Int {
+  now = past.last() else return 0
+  past.sum(beat => beat.times_dropped(id))
+    + now.times_waiting(id)
+    + Int(past.any(beat => beat.has_used(id)))
+}
+
 // A finished stream never emits again.
 pub proof fn finished_stays_silent(run: Run, row: Size, end: Size, tick: Size) {
   require row < run.lanes.size and end < tick <= run.bench.length
@@ -117,14 +148,6 @@ pub proof fn causes_are_real(run: Run, row: Size, tick: Size) {
   mentions_are_real(run, row, tick)
 }
 
-// Where the trail from an event ends, if it follows the first cause of each.
-spec fn origin_of(run: Run, id: EventId) -> EventId {
-  decreases id.row
-
-  cause = run.event(id)?.causes.first() else return id
-  if cause.row < id.row { origin_of(run, cause) } else { id }
-}
-
 // Every event leads back to one that was placed on a track.
 pub proof fn leads_back_to_an_input(run: Run, id: EventId) {
   require run.event(id) is not none
@@ -139,120 +162,12 @@ pub proof fn leads_back_to_an_input(run: Run, id: EventId) {
   }
 }
 
-proof fn mentions_are_real(run: Run, row: Size, tick: Size) {
-  require run.bench.step(row) is not none and tick <= run.bench.length
-  decreases tick
-  claim every id: EventId {
-    if run.lanes[row][tick].mentions(id) { run.is_offered(id, row) and id.tick <= tick }
-  }
+// Where the trail from an event ends, if it follows the first cause of each.
+spec fn origin_of(run: Run, id: EventId) -> EventId {
+  decreases id.row
 
-  if tick > 0 { mentions_are_real(run, row, tick - 1) }
-  if run.bench.step(row) is some(step) {
-    // This step makes the search short.
-    gets_only_what_is_sent(run, row, step, tick)
-  }
-}
-
-spec fn start_of(run: Run, row: Size, tick: Size) -> Beat {
-  require row < run.lanes.size and tick <= run.bench.length
-
-  if tick > 0 { return run.lanes[row][tick - 1].next() }
-  if run.bench.step(row) is some(step) { first_beat(step, row) } else { Beat(row) }
-}
-
-// What `play_tick` claims of its feeds, said of the rows that they come from.
-proof fn gets_only_what_is_sent(run: Run, row: Size, step: Step, tick: Size) {
-  require run.bench.step(row) == step and tick <= run.bench.length
-
-  spec start = start_of(run, row, tick)
-  spec now = run.lanes[row][tick]
-  spec sent = sent_by(run, step.first, tick) + sent_by(run, step.second, tick)
-  claim every id: EventId {
-    if now.mentions(id) { start.mentions(id) or sent.any(event => event.id == id) }
-  }
-
-  claim every id: EventId {
-    beat.gains_at_most(start, now, id, sent.count(event => event.id == id))
-  }
-}
-
-// In the tick that an event reaches a step, and in each that it has waited for, it's used, dropped
-// or kept waiting.
-pub proof fn is_accounted_for(run: Run, row: Size, id: EventId, tick: Size) {
-  require run.is_offered(id, row) and id.tick <= tick <= run.bench.length
-  require tick == id.tick or run.lanes[row][tick - 1].is_waiting(id)
-  claim run.lanes[row][tick].accounts_for(id)
-
-  prove run.lanes[id.row][id.tick].sent[id.turn].id == id
-}
-
-// Each drop is a fate, and so is each place among those that are waiting. Being used is one fate,
-// however many outputs the event is a part of.
-spec fn fate_count(past: [Beat], id: EventId) -> Int {
-  now = past.last() else return 0
-  past.sum(beat => beat.times_dropped(id))
-    + now.times_waiting(id)
-    + Int(past.any(beat => beat.has_used(id)))
-}
-
-// From the tick that it reaches a step, an event has exactly one fate there, and before that it has
-// none.
-pub proof fn has_one_fate(run: Run, row: Size, id: EventId, tick: Size) {
-  require run.is_offered(id, row) and tick <= run.bench.length
-  decreases tick
-
-  spec past = run.lanes[row][..tick + 1]
-  claim fate_count(past, id) == Int(id.tick <= tick)
-  claim if run.lanes[row][tick].remembers(id) { past.any(beat => beat.has_used(id)) }
-
-  if tick > 0 { has_one_fate(run, row, id, tick - 1) }
-  arrives_once(run, row, id, tick)
-  if id.tick <= tick and (tick == id.tick or run.lanes[row][tick - 1].is_waiting(id)) {
-    is_accounted_for(run, row, id, tick)
-  }
-}
-
-proof fn arrives_once(run: Run, row: Size, id: EventId, tick: Size) {
-  require run.is_offered(id, row) and tick <= run.bench.length
-
-  spec start = start_of(run, row, tick)
-  claim beat.gains_at_most(start, run.lanes[row][tick], id, Int(tick == id.tick))
-
-  if run.bench.step(row) is some(step) {
-    // This step makes the search short.
-    gets_only_what_is_sent(run, row, step, tick)
-    is_sent_once(run.lanes[step.first][tick], id)
-    if step.second is some(second) { is_sent_once(run.lanes[second][tick], id) }
-  }
-}
-
-proof fn is_sent_once(source: Beat, id: EventId) {
-  claim source.sent.count(event => event.id == id)
-    <= Int(id.row == source.row and id.tick == source.tick)
-
-  prove every turns in 0..=source.sent.size {
-    source.sent[..turns].count(event => event.id == id)
-      <= Int(id.row == source.row and id.tick == source.tick and id.turn < turns)
-  }
-}
-
-// Whether a row sends nothing in the ticks from `from` until just before `to`.
-spec fn is_silent(run: Run, row: Size, from: Int, to: Size) -> Bool {
-  require row < run.lanes.size and 0 <= from and to <= run.bench.length + 1
-
-  every tick in from..to { run.lanes[row][tick].sent.is_empty() }
-}
-
-// The last event that a row sent before this tick.
-spec fn last_before(run: Run, row: Size, tick: Size) -> EventId? {
-  require row < run.lanes.size and tick <= run.bench.length + 1
-  decreases tick
-  claim if result is some(id) { id.tick < tick }
-  claim is_silent(run, row, if result is some(id) { id.tick + 1 } else { 0 }, tick)
-
-  if tick == 0 { return none }
-  if run.lanes[row][tick - 1].sent.last() is some(event) { return event.id }
-  last_before(run, row, tick - 1)
+  cause = run.event(id)?.causes.first() else return id
+  if cause.row < id.row { origin_of(run, cause) } else { id }
 }
 
 // Until its wait runs out, a timeout passes on just what arrives, unchanged, in order and in the
@@ -296,19 +211,6 @@ pub proof fn timeouts_keep_watch(run: Run, row: Size, step: Step, tick: Size) {
   }
 }
 
-proof fn passes_in_a_run(run: Run, row: Size, step: Step, tick: Size, last: EventId?, since: Size) {
-  require run.bench.step(row) == step and step.operation == :timeout and tick <= run.bench.length
-  require is_watching(start_of(run, row, tick), step, last, since) and tick < since + step.amount
-
-  spec (start, feed) = (start_of(run, row, tick), feed_of(run, step.first, tick))
-  claim ticks.has_passed_all(step, feed, run.lanes[row][tick], last, since)
-
-  prove step.second is none
-  prove play_tick(step, start, feed, Feed {}) returns _
-  prove play_tick(step, start, feed, Feed {}) == run.lanes[row][tick]
-  ticks.passes_until_due(step, start, feed, last, since)
-}
-
 // No step gives up too soon. If it sends an event of its own, it's a timeout, and nothing has come
 // for as long as its setting. That's its only event in this tick, and its last.
 pub proof fn times_out_only_after_a_silence(run: Run, row: Size, step: Step, tick: Size) {
@@ -338,9 +240,21 @@ pub proof fn times_out_only_after_a_silence(run: Run, row: Size, step: Step, tic
   }
 }
 
-spec fn feed_of(run: Run, source: Size?, tick: Size) -> Feed {
-  require (source else 0) < run.lanes.size and tick <= run.bench.length
+// Whether a row sends nothing in the ticks from `from` until just before `to`.
+spec fn is_silent(run: Run, row: Size, from: Int, to: Size) -> Bool {
+  require row < run.lanes.size and 0 <= from and to <= run.bench.length + 1
 
-  row = source else return Feed {}
-  Feed { events: run.lanes[row][tick].sent, is_finished: run.lanes[row][tick].is_finished() }
+  every tick in from..to { run.lanes[row][tick].sent.is_empty() }
+}
+
+// The last event that a row sent before this tick.
+spec fn last_before(run: Run, row: Size, tick: Size) -> EventId? {
+  require row < run.lanes.size and tick <= run.bench.length + 1
+  decreases tick
+  claim if result is some(id) { id.tick < tick }
+  claim is_silent(run, row, if result is some(id) { id.tick + 1 } else { 0 }, tick)
+
+  if tick == 0 { return none }
+  if run.lanes[row][tick - 1].sent.last() is some(event) { return event.id }
+  last_before(run, row, tick - 1)
 }
