@@ -139,6 +139,20 @@ pub fn Bench.step(self, row: Size) -> Step? {
   if (try @rows.get(row)).body is :step(step) { step } else { none }
 }
 
+// These two are for a caller that knows which kind of row it has.
+pub fn Bench.track_at(self, row: Size) -> Track { @track(row) else panic("that row is a step") }
+
+pub fn Bench.step_at(self, row: Size) -> Step { @step(row) else panic("that row is a track") }
+
+pub fn Bench.tracks(self) -> List<Track> { @row_numbers().filter_map(row => @track(row)) }
+
+pub fn Bench.steps(self) -> List<Step> { @row_numbers().filter_map(row => @step(row)) }
+
+// The value of each event on every track.
+pub fn Bench.placed_values(self) -> List<Text> {
+  @tracks().flat_map(track => track.marks.map(mark => mark.value))
+}
+
 pub fn Bench.name(self, row: Size) -> Str { @rows[row].name }
 
 // The steps that read this row.

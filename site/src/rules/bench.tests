@@ -25,6 +25,19 @@ test "the outputs are the rows that nothing reads" {
   expect bench.title == "Two lines"
 }
 
+test "tracks, steps, values and sources are listed in the bench's own order" {
+  rows: List<Row> = [
+    track("a", [5, 1], value: "x"),
+    step_row("b", :delay, 0),
+    track("c", [0], value: "y"),
+    step_row("d", :zip, 2, second: 1),
+  ]
+  bench = Bench("", "", 20, rows)
+  expect bench.tracks() == [bench.track_at(0), bench.track_at(2)]
+  expect bench.placed_values() == ["x", "x", "y"]
+  expect bench.steps().map(step => step.sources()) == [[0], [2, 1]]
+}
+
 test "a track's events are within the timeline, and not after its end" {
   expect refusal([track("a", [0, 20], end: 20)]) == ""
   expect refusal([track("a", [21])]) == "a would run past the end of the timeline, at tick 20."

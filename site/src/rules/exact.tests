@@ -65,8 +65,7 @@ test "a setting that's no longer shown doesn't get a change refused" {
 }
 
 fn exact_times(bench: Bench) -> List<Size?> {
-  tracks = bench.row_numbers().filter_map(row => bench.track(row))
-  tracks.flat_map(track => track.marks.map(mark => mark.exact) + [track.exact_end])
+  bench.tracks().flat_map(track => track.marks.map(mark => mark.exact) + [track.exact_end])
 }
 
 test "no run of changes and saves alters an exact time" (timed: TimedSketch, sizes: [u8; 4]) {

@@ -51,10 +51,9 @@ fn escaped(text: Str) -> Text {
 // One for each event that a step got and didn't send on.
 fn sentences(run: Run) -> List<Text> {
   var found = trace.drops(run).map(drop => drop_sentence(run, drop))
-  for row, lane in run.lanes {
-    for held in lane[run.bench.length].held {
-      if held.is_used { continue }
-      found.push("{run.bench.name(row)} {story.still_holding(run, row, held.event.id)}")
+  for row in run.bench.row_numbers() {
+    for id in run.still_waiting(row) {
+      found.push("{run.bench.name(row)} {story.still_holding(run, row, id)}")
     }
   }
 

@@ -62,9 +62,9 @@ pub fn waits(step: Step, tick_length: TickLength?) -> Text? {
 pub fn tally(run: Run, row: Size) -> Text {
   sent = run.events(row).size
   step = run.bench.step(row) else return "Sends {sent.with_noun("event", "events")}."
-  received = [step.first, step.second].filter_map(it => it).sum(source => run.events(source).size)
+  received = step.sources().sum(source => run.events(source).size)
   dropped = run.lanes[row].sum(beat => beat.dropped.size)
-  waiting = run.lanes[row][run.bench.length].held.count(held => not held.is_used)
+  waiting = run.still_waiting(row).size
   rest = if waiting == 0 { "" } else { " At the end, {waiting} still waiting." }
   "Gets {received.with_noun("event", "events")}, sends {sent} and drops {dropped}.{rest}"
 }

@@ -64,9 +64,8 @@ fn least_x(tick: Size, length: Size) -> Int { tick * least_width(length) / lengt
 // The room at each end of the timeline, which fits the widest label that any row might send. It
 // takes no account of timing, so that the timeline never shifts under a drag.
 pub fn margin(bench: Bench) -> Int {
-  tracks = bench.row_numbers().filter_map(row => bench.track(row))
-  operations = bench.row_numbers().filter_map(row => bench.step(row)?.operation)
-  var values = tracks.flat_map(track => track.marks.map(mark => mark.value))
+  operations = bench.steps().map(step => step.operation)
+  var values = bench.placed_values()
   if operations.has(:timeout) { values.push(timeout_value) }
 
   var widths = values.map(value => half_width_of(value))

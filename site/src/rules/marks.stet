@@ -49,14 +49,12 @@ pub fn last_tick(bench: Bench, row: Size) -> Size { bench.track(row)?.end else b
 
 // The earliest tick that this track can finish at.
 pub fn earliest_end(bench: Bench, row: Size) -> Size {
-  track_at(bench, row).marks.map(mark => mark.tick).max() else 0
+  bench.track_at(row).marks.map(mark => mark.tick).max() else 0
 }
 
 // The first letter that no track has used, so that a new event is easy to tell apart.
 pub fn fresh_value(bench: Bench) -> Text {
-  used = bench.row_numbers()
-    .filter_map(row => bench.track(row))
-    .flat_map(track => track.marks.map(mark => mark.value))
+  used = bench.placed_values()
   letters = List.filled_by(26, at => "{Char(u8('a' + at))}")
   letters.first_where(letter => not used.has(letter)) else "{used.size + 1}"
 }
@@ -116,10 +114,8 @@ pub fn cleared(bench: Bench, row: Size) -> Bench fails Problem {
   changed(bench, row, (edit track) => track = Track {})
 }
 
-fn track_at(bench: Bench, row: Size) -> Track { bench.track(row) else panic("that row is a step") }
-
 fn changed(bench: Bench, row: Size, change: fn(edit Track)) -> Bench fails Problem {
-  var track = track_at(bench, row), rows = copy bench.rows
+  var track = bench.track_at(row), rows = copy bench.rows
   change(edit track)
   rows[row].body = :track(track)
   bench.with_rows(rows)

@@ -65,6 +65,11 @@ pub fn Run.is_offered(self, id: EventId, row: Size) -> Bool {
 // Everything that a row sent, in order.
 pub fn Run.events(self, row: Size) -> List<Event> { @lanes[row].flat_map(beat => beat.sent) }
 
+// The events that a row has neither used nor dropped when the timeline ends.
+pub fn Run.still_waiting(self, row: Size) -> List<EventId> {
+  @lanes[row][@bench.length].held.filter(held => not held.is_used).map(held => held.event.id)
+}
+
 fn play_row(body: Body, row: Size, above: [Lane], length: Size) -> Lane {
   claim result.size == length + 1 and is_played(body, row, above, result)
 

@@ -35,7 +35,7 @@ pub fn splice_step(bench: Bench, source: Size, operation: Operation) -> Edited f
 // An operation that reads two rows is given a second, which is a new track if there's no other. A
 // step that's still named after its old operation is named after the new one.
 pub fn with_operation(bench: Bench, row: Size, operation: Operation) -> Edited fails Problem {
-  step = step_at(bench, row)
+  step = bench.step_at(row)
   second = if operation.reads_two() { step.second else partner(bench, row) } else { none }
   if operation.reads_two() and second is none {
     return with_operation(add_track(bench).bench, row + 1, operation)
@@ -52,7 +52,7 @@ pub fn with_operation(bench: Bench, row: Size, operation: Operation) -> Edited f
 
 // Choosing the row that the other side reads swaps the two.
 pub fn with_source(bench: Bench, row: Size, side: Side, source: Size) -> Bench fails Problem {
-  step = step_at(bench, row)
+  step = bench.step_at(row)
   with_step(bench, row, match (side, step.second) {
     (:first, some(second)) if second == source => Step { ..step, first: source, second: step.first }
     (:second, some(second)) if step.first == source => Step {
@@ -81,7 +81,7 @@ pub fn with_name(bench: Bench, row: Size, name: Str) -> Bench fails Problem {
 pub fn without(bench: Bench, row: Size) -> Bench fails Problem {
   heir = bench.step(row)?.first
   for reader in bench.readers(row) {
-    if heir is some(source) and not step_at(bench, reader).reads(source) { continue }
+    if heir is some(source) and not bench.step_at(reader).reads(source) { continue }
     message =
       "{bench.name(reader)} needs {bench.name(row)}. Change what it reads, or remove it first."
     fail Problem { message }
@@ -100,8 +100,6 @@ pub fn without(bench: Bench, row: Size) -> Bench fails Problem {
   bench.with_rows(rows)
 }
 
-fn step_at(bench: Bench, row: Size) -> Step { bench.step(row) else panic("that row is a track") }
-
 fn blank_step(bench: Bench, source: Size) -> Row {
   Row { name: free_name(bench, "delay"), body: :step(Step { operation: :delay, first: source }) }
 }
@@ -114,7 +112,7 @@ fn next_step(bench: Bench, from: Size) -> Size {
 
 // The nearest row above that nothing reads yet, or else just the nearest other one.
 fn partner(bench: Bench, row: Size) -> Size? {
-  others = bench.row_numbers().filter(other => other < row and other != step_at(bench, row).first)
+  others = bench.row_numbers().filter(other => other < row and other != bench.step_at(row).first)
   others.last_where(other => bench.readers(other).is_empty()) else others.last()
 }
 

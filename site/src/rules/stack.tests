@@ -36,9 +36,7 @@ test "removing a step closes the gap, but a row that's needed stays" {
 }
 
 // What each step reads, by name.
-fn formulas(bench: Bench) -> List<Text> {
-  bench.row_numbers().filter_map(row => bench.step(row).map(step => recipe.formula(bench, step)))
-}
+fn formulas(bench: Bench) -> List<Text> { bench.steps().map(step => recipe.formula(bench, step)) }
 
 test "adding a track rewires nothing, and removing what was added undoes it" (
   sketch: Sketch,

@@ -55,3 +55,5 @@ pub data Step {
 }
 
 pub fn Step.reads(self, row: Size) -> Bool { @first == row or @second == row }
+
+pub fn Step.sources(self) -> List<Size> { [@first, @second].filter_map(source => source) }

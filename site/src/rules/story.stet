@@ -2,7 +2,6 @@
 import ./event { Drop, Event, EventId }
 import ./millis
 import ./run { Run }
-import ./step { Operation }
 import ./trace { Leg }
 
 pub type Tone = passed | dropped | waiting
@@ -61,7 +60,7 @@ fn giving_up(run: Run, id: EventId) -> Line? {
 // The silence that a step sent this event for, as one of the causes of something.
 pub fn silence_of(run: Run, event: Event) -> Text {
   ticks = event.silence else panic("that event isn't a timeout")
-  source = run.bench.step(event.id.row)?.first else panic("that row is a track")
+  source = run.bench.step_at(event.id.row).first
   "after nothing from {run.bench.name(source)} for {duration(run, ticks)}"
 }
 
@@ -97,8 +96,8 @@ pub fn still_holding(run: Run, row: Size, id: EventId) -> Text {
 fn use_of(run: Run, leg: Leg, effect: EventId) -> Text {
   (value, made) = (quote(run, leg.event.id), quote(run, effect))
   waited = (effect.tick - leg.event.id.tick).with_noun("tick", "ticks")
-  operation = operation_at(run, leg.row)
-  match operation {
+  step = run.bench.step_at(leg.row)
+  match step.operation {
     :batch => "collected {value} into {made}."
     :zip => "paired {value} into {made}."
     :combine => {
@@ -106,9 +105,7 @@ fn use_of(run: Run, leg: Leg, effect: EventId) -> Text {
       again = if uses > 1 { ", and into {uses - 1} more after that" } else { "" }
       "combined {value} into {made}{again}."
     }
-    :sample if run.bench.step(leg.row)?.second == leg.event.id.row => {
-      "took {value} as the signal to send {made}."
-    }
+    :sample if step.second == leg.event.id.row => { "took {value} as the signal to send {made}." }
     :sample => "sent {value} when the signal came."
     :debounce => "sent {value} after {waited} of quiet."
     :timeout
@@ -117,7 +114,7 @@ fn use_of(run: Run, leg: Leg, effect: EventId) -> Text {
           and last.causes.has(leg.event.id) => {
       "passed {value} straight on, and followed it with “{last.value}” at tick {last.id.tick}."
     }
-    _ if operation.family == :requests => "got the reply to {value} after {waited}."
+    _ if step.operation.family == :requests => "got the reply to {value} after {waited}."
     _ if effect.tick == leg.event.id.tick => "passed {value} straight on."
     else => "held {value} for {waited}, and then sent it."
   }
@@ -126,8 +123,9 @@ fn use_of(run: Run, leg: Leg, effect: EventId) -> Text {
 // Why an event was dropped, as a clause.
 pub fn why(run: Run, drop: Drop) -> Text {
   (other, at) = if drop.culprit is some(id) { (quote(run, id), id.tick) } else { ("", 0) }
+  operation = run.bench.step_at(drop.row).operation
   match drop.reason {
-    :superseded => match operation_at(run, drop.row) {
+    :superseded => match operation {
       :debounce => "{other} arrived before its timer fired"
       :throttle_last => "{other} took its place while the throttle was shut"
       :combine => "{other} took its place before the other row had sent anything"
@@ -140,7 +138,7 @@ pub fn why(run: Run, drop: Drop) -> Text {
     :unpaired => "there was nothing new to sample"
     :stop_signal => "it's the signal to finish, so it isn't passed on"
     :left_over => "it was still waiting when the stream finished"
-    :too_late if operation_at(run, drop.row) == :timeout => timed_out(run, drop)
+    :too_late if operation == :timeout => timed_out(run, drop)
     :too_late if drop.culprit is none => "the stream had already finished"
     :too_late if at == drop.tick => "{other} had already stopped the stream, earlier in this tick"
     :too_late => "{other} had already finished the stream, at tick {at}"
@@ -165,8 +163,4 @@ pub fn quoted(values: [Text]) -> Text { values.map(value => "“{value}”").joi
 pub fn listed(words: [Text]) -> Text {
   if words.size < 2 { return words.join("") }
   "{words[..words.size - 1].join(", ")} and {words[words.size - 1]}"
-}
-
-fn operation_at(run: Run, row: Size) -> Operation {
-  run.bench.step(row)?.operation else panic("that row is a track")
 }

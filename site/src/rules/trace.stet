@@ -136,11 +136,7 @@ fn ancestry(run: Run, id: EventId) -> List<Event> {
 // or of a signal that stopped a stream.
 pub fn survivors(run: Run) -> Set<EventId> {
   var ends = run.bench.outputs().flat_map(row => run.events(row).map(event => event.id))
-  for lane in run.lanes {
-    last = lane[run.bench.length]
-    ends.extend(last.held.filter(held => not held.is_used).map(held => held.event.id))
-  }
-
+  for row in run.bench.row_numbers() { ends.extend(run.still_waiting(row)) }
   ends.extend(drops(run).filter(drop => drop.reason == :stop_signal).map(drop => drop.event))
   with_parts(events_of(run), ends)
 }

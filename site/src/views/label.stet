@@ -20,7 +20,7 @@ pub view Label(row: Size) {
     >
       <span class="names">
         <b>{document.name(row)}</b>
-        if @step is some(step) { <span class="sources">" ← {sources(step)}"</span> }
+        if @step is some(step) { <span class="sources">" ← {source_names(step)}"</span> }
         if document.bench.outputs().has(row) { <span class="badge primary">" output"</span> }
       </span>
       <small>{@step?.operation.label else "Input track"}</small>
@@ -58,11 +58,8 @@ view RecordButton(row: Size) {
   </button>
 }
 
-fn sources(step: Step) -> Text {
-  [step.first, step.second]
-    .filter_map(source => source)
-    .map(source => document.name(source))
-    .join(", ")
+fn source_names(step: Step) -> Text {
+  step.sources().map(source => document.name(source)).join(", ")
 }
 
 pub view AmountSlider(amount: Int, on.slide: Amount, ...input) {

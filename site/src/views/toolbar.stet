@@ -71,7 +71,7 @@ view BenchItem(text: Str) {
 view OwnBench(entry: Entry) {
   bench = recipe.try_read(entry.recipe) else return
   title = bench.shown_title()
-  events = bench.row_numbers().filter_map(row => bench.track(row)).map(recipe.write_track).join("")
+  events = bench.tracks().map(recipe.write_track).join("")
 
   <menus.MenuItem on.click={library.open(entry.recipe)}>
     <span>{title}</span>
@@ -87,9 +87,7 @@ view OwnBench(entry: Entry) {
   </menus.MenuItem>
 }
 
-fn steps_of(bench: Bench) -> Text {
-  bench.row_numbers().filter_map(row => bench.step(row)?.operation.name).join(" ")
-}
+fn steps_of(bench: Bench) -> Text { bench.steps().map(step => step.operation.name).join(" ") }
 
 view Tool(label: Str, children: view(), ...button) {
   <button class="ghost icon" aria-label={label} data-tip={label} ...>children()</button>
