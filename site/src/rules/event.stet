@@ -11,9 +11,9 @@ pub data Event { id: EventId, value: Text, causes: List<EventId> = [], silence: 
 // Whether it was placed on a track, and not made by a step.
 pub fn Event.is_input(self) -> Bool { @causes.is_empty() }
 
-// A "timeout" leads back to the event before it, but that event is no part of it, and doesn't share
-// its fate. Any other event carries its causes with it.
-pub fn Event.carries_its_causes(self) -> Bool { @silence is none }
+// Whether it's the "timeout" that a step sent on giving up. One that's only passed on, or that
+// someone has typed, is an ordinary value.
+pub fn Event.is_own_timeout(self) -> Bool { @silence is not none }
 
 // A step reads one or two rows, which are its first and second sources.
 pub type Side = first | second

@@ -116,7 +116,7 @@ fn stacked(label: Str, columns: [List<Text>]) -> List<Line> {
 // A value that's one letter or digit stands for itself. Any other gets a letter of its own if one
 // is free, and `*` once the symbols have run out.
 fn choose_symbols(run: Run) -> Map<Text, Text> {
-  values = run.bench.row_numbers().flat_map(row => run.events(row).map(event => event.value))
+  values = run.all_events().map(event => event.value)
   var legend = Map<Text, Text>()
   for value in values {
     if value.size == 1 and symbols.contains(value) { legend[value] = value }

@@ -1,5 +1,6 @@
 // Benches for tests, written by hand or generated.
 import ./bench { Bench, Mark, Row, Track }
+import ./event { EventId }
 import ./millis { TickLength }
 import ./recipe
 import ./run { Run }
@@ -15,6 +16,17 @@ pub fn bench_of(text: Str) -> Bench {
 }
 
 pub fn run_of(text: Str) -> Run { Run(bench_of(text)) }
+
+pub fn id_at(row: Size, tick: Size) -> EventId { EventId { row, tick, turn: 0 } }
+
+// Here "a" is dropped, "b" and "c" each reach the output with "x", and "d" is left waiting.
+pub const forked = """
+  length 20
+  keys: a@1 b@2 c@9 d@19
+  mode: x@4
+  quiet = debounce(keys, 3)
+  both = combine(quiet, mode)
+  """
 
 // With so few ticks, values and amounts, ties and repeats are common.
 pub type Tick = Int where 0 <= it <= 12

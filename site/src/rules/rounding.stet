@@ -3,10 +3,10 @@
 import ./bench { Bench, Row }
 import ./event { EventId }
 import ./exact
+import ./lineage { is_part_of, with_parts }
 import ./marks { MarkId }
 import ./playout { Stream }
 import ./slide { is_read }
-import ./trace { is_part_of, with_parts }
 
 // The outputs that an input reaches and the steps that drop it, counting whatever is made from it,
 // but not a "timeout" that follows it.

@@ -65,6 +65,9 @@ pub fn Run.is_offered(self, id: EventId, row: Size) -> Bool {
 // Everything that a row sent, in order.
 pub fn Run.events(self, row: Size) -> List<Event> { @lanes[row].flat_map(beat => beat.sent) }
 
+// The same for every row, from the top down.
+pub fn Run.all_events(self) -> List<Event> { @bench.row_numbers().flat_map(row => @events(row)) }
+
 // The events that a row has neither used nor dropped when the timeline ends.
 pub fn Run.still_waiting(self, row: Size) -> List<EventId> {
   @lanes[row][@bench.length].held.filter(held => not held.is_used).map(held => held.event.id)

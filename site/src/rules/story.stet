@@ -1,5 +1,6 @@
 // Puts an event's fate into words.
 import ./event { Drop, Event, EventId }
+import ./lineage
 import ./millis
 import ./run { Run }
 import ./trace { Leg }
@@ -23,7 +24,7 @@ pub fn story_of(run: Run, id: EventId) -> Story {
   }
 
   outputs = run.bench.outputs()
-  arrivals = trace.carriers(run, id).map(event => event.id).filter(it => outputs.has(it.row))
+  arrivals = lineage.with_wholes(run, id).map(event => event.id).filter(it => outputs.has(it.row))
   drops = legs.filter_map(leg => if leg.fate is :dropped(drop) { drop } else { none })
   stops = drops.filter(drop => drop.reason == :stop_signal)
   losses = drops.filter(drop => drop.reason != :stop_signal)
@@ -108,10 +109,7 @@ fn use_of(run: Run, leg: Leg, effect: EventId) -> Text {
     :sample if step.second == leg.event.id.row => { "took {value} as the signal to send {made}." }
     :sample => "sent {value} when the signal came."
     :debounce => "sent {value} after {waited} of quiet."
-    :timeout
-        if run.events(leg.row).last() is some(last)
-          and last.silence is not none
-          and last.causes.has(leg.event.id) => {
+    :timeout if lineage.timeout_after(run, leg.event.id, leg.row) is some(last) => {
       "passed {value} straight on, and followed it with “{last.value}” at tick {last.id.tick}."
     }
     _ if step.operation.family == :requests => "got the reply to {value} after {waited}."

@@ -1,14 +1,4 @@
-import ./helpers { Sketch, run_of }
-
-const forked = """
-  length 20
-  keys: a@1 b@2 c@9 d@19
-  mode: x@4
-  quiet = debounce(keys, 3)
-  both = combine(quiet, mode)
-  """
-
-fn id_at(row: Size, tick: Size) -> EventId { EventId { row, tick, turn: 0 } }
+import ./helpers { Sketch, forked, id_at, run_of }
 
 test "a journey has each step that an event reached, and what that did" {
   run = run_of(forked)
@@ -18,12 +8,6 @@ test "a journey has each step that an event reached, and what that did" {
   expect journey(run, id_at(0, 1)).map(leg => leg.fate) == [Fate.dropped(drop)]
   expect journey(run, id_at(0, 19)).map(leg => leg.fate) == [Fate.waiting]
   expect journey(run, id_at(0, 3)).is_empty()
-}
-
-test "an output leads back to all of its inputs, and an input on to all of its outputs" {
-  run = run_of(forked)
-  expect inputs_behind(run, id_at(3, 12)).map(event => event.value) == ["x", "c"]
-  expect descendants(run, id_at(1, 4)).map(event => event.value) == ["x", "b+x", "c+x"]
 }
 
 test "an event that's still waiting hasn't vanished, and nor has a stop signal" {
@@ -45,63 +29,5 @@ test "a step gives each event exactly one fate, so what it drops is never in its
       is_waiting = lane[run.bench.length].is_waiting(event.id)
       expect times_dropped + Int(is_used) + Int(is_waiting) == 1
     }
-  }
-}
-
-test "every event leads back to an input, and each of those leads on to it" (sketch: Sketch) {
-  run = Run(sketch.bench())
-  for event in all_events(run) {
-    inputs = inputs_behind(run, event.id)
-    expect not inputs.is_empty()
-    expect inputs.all(input => input.id.row < 2 and descendants(run, input.id).has(event))
-  }
-}
-
-// For each event, itself and all that it was made from. The code works up from the bottom, for one
-// event at a time, and this works down from the top.
-fn lineages(run: Run, through_timeouts: Bool) -> Map<EventId, Set<EventId>> {
-  var found = Map<EventId, Set<EventId>>()
-  for event in all_events(run) {
-    var lineage = Set.of([event.id])
-    for cause in event.causes {
-      if event.silence is not none and not through_timeouts { continue }
-      for id in found[cause] { lineage.add(id) }
-    }
-
-    found[event.id] = lineage
-  }
-
-  found
-}
-
-fn all_events(run: Run) -> List<Event> {
-  run.lanes.flat_map(lane => lane.flat_map(beat => beat.sent))
-}
-
-test "an event's trail has all that led to it and all that came of it, and nothing else" (
-  sketch: Sketch,
-  pick: u16,
-) {
-  run = Run(sketch.bench())
-  events = all_events(run)
-  (lineage, parts) = (lineages(run, through_timeouts: true), lineages(run, through_timeouts: false))
-  if events.is_empty() { return }
-
-  // One of these is near the top, and the other near the bottom.
-  at = Int(pick) % events.size
-  for id in [events[at].id, events[events.size - 1 - at].id] {
-    inputs = events.filter(event => event.id.row < 2 and lineage[id].has(event.id))
-    expect with_ancestors(run, [id]) == lineage[id]
-    expect inputs_behind(run, id) == inputs.sorted_by(input => input.id.tick)
-    timeouts = events.filter(event => event.silence is not none and lineage[id].has(event.id))
-    expect timeouts_behind(run, id) == timeouts.sorted_by(timeout => timeout.id.tick)
-
-    expect descendants(run, id) == events.filter(event => lineage[event.id].has(id))
-
-    family = events.filter(event => parts[event.id].has(id))
-    visits = family.flat_map(event => run.bench.readers(event.id.row).map(row => (row, event.id)))
-    expect carriers(run, id) == family
-    expect journey(run, id).map(leg => (leg.row, leg.event.id))
-      == visits.sorted_by(visit => visit.0)
   }
 }

@@ -1,9 +1,9 @@
 // What's selected, and which events light up because of it.
 import ../rules/event { EventId }
+import ../rules/lineage
 import ../rules/marks { MarkId }
 import ../rules/bench { Bench, Problem }
 import ../rules/slide { Outcome, Slide }
-import ../rules/trace
 import ./document
 
 // A placed event is selected as a mark, so that it stays selected as it moves.
@@ -18,10 +18,10 @@ pub live event_id: EventId? = match @current {
 }
 
 // The selected event is in both of these.
-pub live upstream = trace.with_ancestors(document.played, [@event_id].filter_map(id => id))
+pub live upstream = lineage.with_ancestors(document.played, [@event_id].filter_map(id => id))
 
 pub live downstream = if @event_id is some(id) {
-  Set.of(trace.descendants(document.played, id).map(event => event.id))
+  Set.of(lineage.with_descendants(document.played, id).map(event => event.id))
 } else {
   Set<EventId>()
 }

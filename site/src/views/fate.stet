@@ -1,10 +1,10 @@
 // Explains the selected event: where it came from, and what each step did with it.
 import icons { Icon }
 import ../rules/event { EventId }
+import ../rules/lineage
 import ../rules/marks
 import ../rules/millis
 import ../rules/story { Line }
-import ../rules/trace
 import ../state/document
 import ../state/playhead
 import ./rounding { ExactFate }
@@ -41,7 +41,7 @@ fn time_of(id: EventId) -> Text {
 }
 
 pub view Origins(id: EventId) {
-  inputs = trace.inputs_behind(document.played, id)
+  inputs = lineage.inputs_behind(document.played, id)
 
   <section class="panel" aria-label="Causes">
     <h2>"The inputs that caused it"</h2>
@@ -51,7 +51,7 @@ pub view Origins(id: EventId) {
           <EventChip id={input.id}/>" in {document.name(input.id.row)} at tick {input.id.tick}"
         </li>
       }
-      for timeout in trace.timeouts_behind(document.played, id) key timeout.id {
+      for timeout in lineage.timeouts_behind(document.played, id) key timeout.id {
         <li>
           <EventChip id={timeout.id}/>
           " in {document.name(timeout.id.row)} at tick {timeout.id.tick}, "
