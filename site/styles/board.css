@@ -310,6 +310,7 @@ button.finish:hover { background-size: 5px 100% }
 
 .cross svg { flex: none; margin: 0; width: 11px; height: 11px; stroke-width: 4 }
 
+/* marble_labels.stet works out a marble's width from its least width, padding, border and font. */
 .marble {
   z-index: 3;
   box-sizing: border-box;

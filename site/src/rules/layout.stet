@@ -3,11 +3,9 @@
 //
 // An event falls from its row into the step that reads it, runs along above that step's line for as
 // long as it waits, and then either lands on the line or ends in a cross.
-import unicode { display_width }
-import ./bench { Bench }
 import ./event { Drop, Event, EventId }
+import ./marble_labels { half_width_of, label_of }
 import ./marks
-import ./operations { timeout_value }
 import ./run { Run }
 import ./stays { Stay, TimerRun, stays_in, timers_in }
 import ./trace
@@ -22,15 +20,12 @@ const track_axis = 34
 const step_axis = 48
 const wait_top = 18
 const bottom_margin = 36
-const least_margin = 30
 const marble_pitch = 29
 const wait_pitch = 18
 const cross_pitch = 18
 const cross_nudge = 10
 
 const max_wait_levels = 6
-const longest_label = 14
-const label_start = 6
 
 pub data Marble { event: Event, label: Text, y: Int, color: Int, has_vanished: Bool }
 
@@ -60,32 +55,6 @@ pub data RowLayout {
 pub fn least_width(length: Size) -> Int { max(720, length * 12) }
 
 fn least_x(tick: Size, length: Size) -> Int { tick * least_width(length) / length }
-
-// The room at each end of the timeline, which fits the widest label that any row might send. It
-// takes no account of timing, so that the timeline never shifts under a drag.
-pub fn margin(bench: Bench) -> Int {
-  operations = bench.steps().map(step => step.operation)
-  var values = bench.placed_values()
-  if operations.has(:timeout) { values.push(timeout_value) }
-
-  var widths = values.map(value => half_width_of(value))
-  if operations.any(operation => operation is :batch | :combine | :zip) {
-    widths.push(half_width_of(widest_char(values).repeat(longest_label)))
-  }
-
-  max(least_margin, widths.max() else 0)
-}
-
-fn widest_char(values: [Text]) -> Text {
-  var widest = "+"
-  for char in values.join("").chars {
-    if display_width("{char}") > display_width(widest) { widest = "{char}" }
-  }
-
-  widest
-}
-
-fn half_width_of(label: Str) -> Int { max(13, 4 * display_width(label) + 7) }
 
 pub fn lay_out(run: Run) -> List<RowLayout> {
   survivors = trace.survivors(run)
@@ -117,21 +86,6 @@ pub fn lay_out(run: Run) -> List<RowLayout> {
   }
 
   rows
-}
-
-// A long value loses its middle on the board, since those in one row often differ only at the end.
-// The whole value is shown when its event is selected.
-pub fn label_of(value: Str) -> Text {
-  count = value.char_count()
-  if count <= longest_label { return value }
-  var label = "", at = 0
-  for char in value.chars {
-    if at < label_start or at > count - longest_label + label_start { label.push_char(char) }
-    if at == label_start { label.add("…") }
-    at += 1
-  }
-
-  label
 }
 
 // Marbles that would touch hang one below another, so those at one tick read downward in order.

@@ -1,5 +1,5 @@
-import ./bench { Row }
-import ./helpers { Letter, Sketch, Tick, TrackSketch, Wait, bench_of, run_of }
+import ./bench { Bench, Row }
+import ./helpers { Letter, Sketch, Tick, TrackSketch, Wait, run_of }
 import ./step { Operation }
 
 test "a canceled timer stops short, at the cross of the event that it was for" {
@@ -137,7 +137,7 @@ test "whatever a row sends has room at either end of the timeline, and beside it
   bench = Bench("", "", 24, rows)
   for row in lay_out(Run(bench)) {
     for at, marble in row.marbles {
-      expect drawn_width(marble.label) / 2.0 <= F64(margin(bench))
+      expect drawn_width(marble.label) / 2.0 <= F64(marble_labels.margin(bench))
       for other in row.marbles[..at].filter(it => it.y == marble.y) {
         gap = F64((marble.event.id.tick - other.event.id.tick) * least_width(24)) / 24.0
         expect gap >= (drawn_width(marble.label) + drawn_width(other.label)) / 2.0
@@ -145,13 +145,6 @@ test "whatever a row sends has room at either end of the timeline, and beside it
     }
   }
 }
-
-test "moving an event never changes the margin, which would shift the timeline under a drag" {
-  widths = [1, 9].map(tick => margin(bench_of("keys: first@0 second@{tick}\nall = batch(keys, 3)")))
-  expect widths[0] == widths[1]
-}
-
-expect label_of("[ééé,bbb,ccc,ddd]") == "[ééé,b…cc,ddd]"
 
 test "a wire that crosses another row leaves that part to its bypass" {
   wire = lay_out(run_of("keys: a@1\nidle:\nlate = delay(keys, 4)"))[2].wires[0]

@@ -1,5 +1,6 @@
 // The board: a ruler, a lane for each row, and the wires that run between the lanes.
 import ../rules/layout
+import ../rules/marble_labels
 import ../state/document
 import ../state/playhead
 import ../state/selection
@@ -12,7 +13,7 @@ pub view Board() {
   <section class="board" class.timed={document.bench.tick_length is not none} aria-label="Timeline">
     <div
       class="sheet"
-      style.--margin="{layout.margin(document.bench)}px"
+      style.--margin="{marble_labels.margin(document.bench)}px"
       style.--least-width="{layout.least_width(document.bench.length)}px"
     >
       <Ruler/>
