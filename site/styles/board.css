@@ -290,6 +290,7 @@ button.finish:hover { background-size: 5px 100% }
 
 .bar.unfired { height: 15px; border-style: dashed; border-radius: 8px; background: none }
 
+/* `cross_size` in layout.stet has to match this size, to keep the crosses from covering each other. */
 .cross {
   z-index: 2;
   display: flex;

@@ -15,15 +15,24 @@ pub const color_count = 8
 // No input has this color, which is for a timeout's first wait.
 const silence_color = color_count
 
-// These are in pixels, and the first three are from the top of a row.
+// Each track starts this many colors on from the one above. It has no factor in common with
+// `color_count`, so eight tracks in a row all start with different colors.
+const track_color_shift = 5
+
+// These are in pixels. The first two are from the top of a row, and a step's line is `wait_gap`
+// below its lowest wait.
 const track_axis = 34
-const step_axis = 48
 const wait_top = 18
+const wait_gap = 30
 const bottom_margin = 36
 const marble_pitch = 29
-const wait_pitch = 18
-const cross_pitch = 18
 const cross_nudge = 10
+
+// This is the size of `.cross` in board.css. Both pitches have to exceed it, or one cross could
+// cover another: `wait_pitch` on the next level down, and `cross_pitch` on the same level.
+const cross_size = 17
+const wait_pitch = cross_size + 1
+const cross_pitch = cross_size + 1
 
 const max_wait_levels = 6
 
@@ -46,46 +55,57 @@ pub data RowLayout {
   // This is the row's line.
   axis: Int,
   marbles: List<Marble>,
-  wires: List<Wire> = [],
-  crosses: List<Cross> = [],
-  bars: List<Bar> = [],
+  wires: List<Wire>,
+  crosses: List<Cross>,
+  bars: List<Bar>,
 }
+
+fn RowLayout.bottom(self) -> Int { @top + @height }
+
+// Where an event runs along during its stay in a step.
+data Wait { stay: Stay, y: Int, color: Int }
+
+// The marbles of the rows that have been laid out so far.
+type Placed = Map<EventId, Marble>
 
 // The timeline is never drawn narrower than this, so things that don't touch here never do.
 pub fn least_width(length: Size) -> Int { max(720, length * 12) }
 
 fn least_x(tick: Size, length: Size) -> Int { tick * least_width(length) / length }
 
+// The rows go from the top down, since each one's wires and colors come from those above it.
 pub fn lay_out(run: Run) -> List<RowLayout> {
   survivors = trace.survivors(run)
-  var rows = List<RowLayout>(), placed = Map<EventId, Marble>(), top = 0
+  var rows = List<RowLayout>(), placed = Placed()
   for row in run.bench.row_numbers() {
-    stays = stays_in(run, row)
-    levels = wait_levels(stays, run.bench.length)
-    waits_height = (levels.max() else 0) * wait_pitch
-    axis = top + if run.bench.step(row) is none { track_axis } else { step_axis + waits_height }
+    top = rows.last()?.bottom() else 0
+    waits = place_waits(run, row, top, placed)
+    axis = if run.bench.step(row) is none { top + track_axis } else { axis_below(waits, top) }
     marbles = place_marbles(run, row, axis, placed, survivors)
     for marble in marbles { placed[marble.event.id] = marble }
 
-    bottom = (marbles.map(marble => marble.y).max() else axis) + bottom_margin
-    var layout = RowLayout { top, height: bottom - top, axis, marbles }
-    timers = timers_in(run, row)
-    layout.add_first_wait(timers)
-    for at, stay in stays {
-      (y, source) = (top + wait_top + levels[at] * wait_pitch, rows[stay.event.row])
-      layout.add_wires(stay, y, source.top + source.height, placed)
-      color = placed[stay.event].color
-      layout.add_bar(stay, y, color, timers)
-      if stay.drop is some(drop) {
-        layout.crosses.push(Cross { drop, nudge: nudge_of(drop, run.bench.length), y, color })
-      }
-    }
-
-    rows.push(layout)
-    top = bottom
+    rows.push(RowLayout {
+      top,
+      height: bottom_below(marbles, axis) - top,
+      axis,
+      marbles,
+      wires: waits.flat_map(
+        wait => wires_of(wait, rows[wait.stay.event.row].bottom(), top, placed)
+      ),
+      crosses: waits.filter_map(wait => cross_of(wait, run.bench.length)),
+      bars: bars_of(timers_in(run, row), waits, top),
+    })
   }
 
   rows
+}
+
+fn axis_below(waits: [Wait], top: Int) -> Int {
+  (waits.map(wait => wait.y).max() else (top + wait_top)) + wait_gap
+}
+
+fn bottom_below(marbles: [Marble], axis: Int) -> Int {
+  (marbles.map(marble => marble.y).max() else axis) + bottom_margin
 }
 
 // Marbles that would touch hang one below another, so those at one tick read downward in order.
@@ -93,7 +113,7 @@ fn place_marbles(
   run: Run,
   row: Size,
   axis: Int,
-  placed: Map<EventId, Marble>,
+  placed: Placed,
   survivors: Set<EventId>,
 ) -> List<Marble> {
   var marbles = List<Marble>(), right_edges = List<Int>(), level = 0
@@ -114,9 +134,9 @@ fn place_marbles(
 }
 
 // An event has the color of the cause whose value it carries, or else of its latest cause.
-fn color_of(run: Run, event: Event, placed: Map<EventId, Marble>) -> Int {
+fn color_of(run: Run, event: Event, placed: Placed) -> Int {
   if marks.mark_of(run.bench, event.id) is some(mark) {
-    return (mark.row * 5 + mark.index) % color_count
+    return (mark.row * track_color_shift + mark.index) % color_count
   }
 
   causes = event.causes.map(cause => placed[cause])
@@ -126,11 +146,21 @@ fn color_of(run: Run, event: Event, placed: Map<EventId, Marble>) -> Int {
   main.color
 }
 
-// Stays that overlap go on different levels, until the levels run out. Crosses that would touch
-// always do, however many levels that takes.
-fn wait_levels(stays: [Stay], length: Size) -> List<Int> {
-  crosses =
-    stays.map(stay => stay.drop.map(drop => least_x(drop.tick, length) - nudge_of(drop, length)))
+// These are in the order that the events arrived, and a track has none.
+fn place_waits(run: Run, row: Size, top: Int, placed: Placed) -> List<Wait> {
+  stays = stays_in(run, row)
+  crosses = stays.map(stay => stay.drop.map(drop => cross_x(drop, run.bench.length)))
+  levels = wrapped_levels(separate_levels(stays, crosses), crosses)
+  List.filled_by(stays.size, at => Wait {
+    stay: stays[at],
+    y: top + wait_top + levels[at] * wait_pitch,
+    color: placed[stays[at].event].color,
+  })
+}
+
+// Puts stays on different levels if they overlap, or their crosses would touch. `crosses` has how
+// far across each stay's cross is, if it has one.
+fn separate_levels(stays: [Stay], crosses: [Int?]) -> List<Int> {
   var levels = List<Int>()
   for at, stay in stays {
     levels.push(free_level(levels, 0, other => {
@@ -138,14 +168,20 @@ fn wait_levels(stays: [Stay], length: Size) -> List<Int> {
     }))
   }
 
-  var folded = List<Int>()
-  for at, level in levels {
-    folded.push(
-      free_level(folded, level % max_wait_levels, other => touch(crosses[other], crosses[at]))
+  levels
+}
+
+// A long queue would make its row very tall, so the levels start again from the top once they run
+// out. Waits can then overlap, but a cross has to be clickable, and goes down as far as that takes.
+fn wrapped_levels(separate: [Int], crosses: [Int?]) -> List<Int> {
+  var levels = List<Int>()
+  for at, level in separate {
+    levels.push(
+      free_level(levels, level % max_wait_levels, other => touch(crosses[other], crosses[at]))
     )
   }
 
-  folded
+  levels
 }
 
 // The first level, going down `from` one, on which none of the earlier stays is in the way.
@@ -166,38 +202,43 @@ fn touch(one: Int?, other: Int?) -> Bool {
   one is some(x) and other is some(y) and (x - y).abs() < cross_pitch
 }
 
+fn cross_of(wait: Wait, length: Size) -> Cross? {
+  drop = try wait.stay.drop
+  Cross { drop, nudge: nudge_of(drop, length), y: wait.y, color: wait.color }
+}
+
+fn cross_x(drop: Drop, length: Size) -> Int { least_x(drop.tick, length) - nudge_of(drop, length) }
+
 // A cross at the end of a wait is nudged back along it, off the wire of the event that ended it,
 // but not so far that it seems to be in the tick before.
 fn nudge_of(drop: Drop, length: Size) -> Int {
   if drop.tick == drop.event.tick { 0 } else { min(cross_nudge, (least_x(1, length) - 1) / 2) }
 }
 
-// `exit` is the bottom of the row that the event came from.
-fn RowLayout.add_wires(edit self, stay: Stay, y: Int, exit: Int, placed: Map<EventId, Marble>) {
-  (cause, color) = (stay.event, placed[stay.event].color)
-  bypass: Text? = if exit < @top { "M{cause.tick} {exit}V{@top}" } else { none }
-  gap = if bypass is none { "" } else { "V{exit}M{cause.tick} {@top}" }
-  fall = "M{cause.tick} {placed[cause].y}{gap}V{y}"
-  for effect in stay.effects {
-    path = "{fall}H{effect.tick}V{placed[effect].y}"
-    @wires.push(Wire { cause, effect, path, bypass, color })
-  }
-
+// `exit` is the bottom of the row that the event came from, and `top` is that of the step's row.
+fn wires_of(wait: Wait, exit: Int, top: Int, placed: Placed) -> List<Wire> {
+  (stay, cause, color) = (wait.stay, wait.stay.event, wait.color)
+  bypass: Text? = if exit < top { "M{cause.tick} {exit}V{top}" } else { none }
+  gap = if bypass is none { "" } else { "V{exit}M{cause.tick} {top}" }
+  fall = "M{cause.tick} {placed[cause].y}{gap}V{wait.y}"
   if stay.effects.is_empty() {
-    @wires.push(Wire { cause, effect: none, path: "{fall}H{stay.until}", bypass, color })
+    return [Wire { cause, effect: none, path: "{fall}H{stay.until}", bypass, color }]
   }
+
+  stay.effects.map(effect => {
+    Wire { cause, effect, path: "{fall}H{effect.tick}V{placed[effect].y}", bypass, color }
+  })
 }
 
-fn RowLayout.add_bar(edit self, stay: Stay, y: Int, color: Int, timers: [TimerRun]) {
-  ran = timers.first_where(it => it.timer.owner == stay.event) else return
-  (from, due) = (ran.timer.start, ran.timer.due)
-  @bars.push(Bar { owner: stay.event, from, to: ran.until, due, y, color })
+// A timer runs along its owner's wait. A timeout's first one has no owner, and is over by the time
+// that any event comes, so it has the top level to itself.
+fn bars_of(timers: [TimerRun], waits: [Wait], top: Int) -> List<Bar> {
+  first = bar_of(timers, none, top + wait_top, silence_color)
+  owned = waits.map(wait => bar_of(timers, wait.stay.event, wait.y, wait.color))
+  ([first] + owned).filter_map(bar => bar)
 }
 
-// A timeout's first wait is over by the time that any event comes, so it has the top level to
-// itself.
-fn RowLayout.add_first_wait(edit self, timers: [TimerRun]) {
-  ran = timers.first_where(it => it.timer.owner is none) else return
-  (from, due, y) = (ran.timer.start, ran.timer.due, @top + wait_top)
-  @bars.push(Bar { owner: none, from, to: ran.until, due, y, color: silence_color })
+fn bar_of(timers: [TimerRun], owner: EventId?, y: Int, color: Int) -> Bar? {
+  ran = try timers.first_where(it => it.timer.owner == owner)
+  Bar { owner, from: ran.timer.start, to: ran.until, due: ran.timer.due, y, color }
 }

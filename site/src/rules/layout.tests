@@ -16,6 +16,11 @@ test "marbles that would touch are stacked, and those at one tick go down in ord
   expect rows[0].marbles.map(marble => (marble.y - rows[0].axis) / marble_pitch) == [0, 1, 2, 0]
 }
 
+test "eight tracks all start with different colors" {
+  rows = lay_out(run_of(List.filled_by(8, row => "t{row}: a@1").join("\n")))
+  expect Set.of(rows.map(row => row.marbles[0].color)).size == color_count
+}
+
 test "waits that overlap get a level each" {
   rows = lay_out(run_of("keys: a@1 b@2 c@5\nlate = delay(keys, 4)"))
   expect rows[1].bars.map(bar => (bar.y - rows[1].bars[0].y) / wait_pitch) == [0, 1, 0]
