@@ -1,4 +1,4 @@
-// The benches that a browser keeps, as recipes, with the latest first.
+// The list of every bench that a browser keeps, as recipes, with the latest first.
 //
 // An edit replaces only the recipe that it started from. So if two tabs edit one bench, the second
 // finds that recipe gone, and both versions are kept.
@@ -16,14 +16,17 @@ pub fn edited(kept: [Text], before: Str, after: Str) -> List<Text> {
   latest_first
 }
 
+// Moves a bench to the top, or adds it there.
+pub fn with_on_top(kept: [Text], recipe: Str) -> List<Text> { edited(kept, recipe, recipe) }
+
 // `left` is the bench that was open until now, which another tab's edit may have replaced.
 pub fn opened(kept: [Text], left: Str, recipe: Str) -> List<Text> {
   claim result.first() == recipe
   claim every other in kept { is_example(other) or result.has(other) }
   claim is_example(left) or result.has(left)
 
-  with_left = if kept.has(left) { copy kept } else { edited(kept, left, left) }
-  edited(with_left, recipe, recipe)
+  with_left = if kept.has(left) { copy kept } else { with_on_top(kept, left) }
+  with_on_top(with_left, recipe)
 }
 
 // One opening of a link.
@@ -45,7 +48,7 @@ pub fn with_links(kept: [Text], links: [Link], taken: [Uuid]) -> List<Text> {
 
   var all: List<Text> = kept
   for link in links {
-    if not taken.has(link.id) { all = edited(all, link.recipe, link.recipe) }
+    if not taken.has(link.id) { all = with_on_top(all, link.recipe) }
   }
 
   all
@@ -84,11 +87,19 @@ pub fn delete(edit kept: List<Text>, entry: Entry) -> Deletion? {
   claim every recipe in old kept { recipe == entry.recipe or kept.has(recipe) }
   claim kept.size >= (old kept).size - 1
 
+  deletion = try deletion_of(kept, entry)
+  _ = kept.remove(deletion.at)
+  deletion
+}
+
+// What `delete` would return, with the list left as it is.
+pub fn deletion_of(kept: [Text], entry: Entry) -> Deletion? {
+  claim (result is none) == not (any at in 0..kept.size { is_at(kept, at, entry) })
+  claim if result is some(deletion) { deletion.before == kept and is_at(kept, deletion.at, entry) }
+
   for at in 0..kept.size {
     if kept[at] == entry.recipe and copies_of(entry.recipe, kept[at + 1..]) == entry.older_copies {
-      deletion = Deletion { before: kept, at }
-      _ = kept.remove(at)
-      return deletion
+      return Deletion { before: kept, at }
     }
   }
 

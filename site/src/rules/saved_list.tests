@@ -1,4 +1,6 @@
 expect edited(["a", "b"], "b", "b2") == ["b2", "a"]
+expect with_on_top(["a", "b"], "b") == ["b", "a"]
+expect with_on_top(["a", "b"], "c") == ["c", "a", "b"]
 expect opened(["a", "b"], "a", "b") == ["b", "a"]
 expect opened([examples.blank, "a"], examples.blank, "b") == ["b", "a"]
 

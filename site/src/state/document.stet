@@ -89,7 +89,7 @@ pub fn open_link(take linked: Bench) {
   opened = recipe.write(linked)
   @bench = linked
   if not links.add(opened) {
-    save((edit recipes) => recipes = saved_list.edited(recipes, opened, opened))
+    save((edit recipes) => recipes = saved_list.with_on_top(recipes, opened))
   }
 }
 
@@ -98,8 +98,7 @@ pub fn open_link(take linked: Bench) {
 pub fn delete_other(entry: Entry) -> Deletion? {
   links.read_again()
   @saved.read_again()
-  var all = copy @kept
-  deletion = try saved_list.delete(edit all, entry)
+  deletion = try saved_list.deletion_of(@kept, entry)
   links.remove(links.all.filter(link => link.recipe == entry.recipe))
   _ = @saved.change(it => saved_list.delete(edit it.recipes, entry))
   deletion
