@@ -5,12 +5,17 @@ import router
 import widgets/toasts
 import ../rules/bench { Bench }
 import ../rules/examples
-import ../rules/saved_list { Entry }
 import ../rules/recipe
+import ../rules/saved_list { Entry }
 import ./document
 import ./editor
 import ./playhead
+import ./saving
 import ./selection
+
+// The person's other benches, with the latest first.
+pub live other_entries =
+  saved_list.entries(saved_list.own(saving.recipes)).filter(entry => entry.recipe != document.text)
 
 pub fn open(text: Str) {
   bench = read_or_complain(text) else return
@@ -40,10 +45,10 @@ const max_title_bytes = 120
 pub action delete(entry: Entry, title: Text) {
   overlap if running
 
-  deletion = document.delete_other(entry) else return
+  deletion = saving.delete(entry) else return
   name = if title.size > max_title_bytes { "{title.first_bytes(max_title_bytes)}…" } else { title }
   if await toasts.show_with_button("Deleted “{name}”.", "Put it back", duration: 30s) {
-    document.put_back(deletion)
+    saving.put_back(deletion, document.text)
   }
 }
 

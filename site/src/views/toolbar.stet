@@ -3,8 +3,8 @@ import icons { Icon }
 import widgets/menus
 import ../rules/bench { Bench }
 import ../rules/examples
-import ../rules/saved_list { Entry }
 import ../rules/recipe
+import ../rules/saved_list { Entry }
 import ../state/document
 import ../state/library
 import ../state/editor
@@ -48,11 +48,11 @@ view Benches() {
     for example in examples.all key example.recipe { <BenchItem text={example.recipe}/> }
     <hr/>
     <BenchItem text={examples.blank}/>
-    if not document.others.is_empty() {
+    if not library.other_entries.is_empty() {
       <div role="group" aria-label="Your other benches">
         <h2 aria-hidden="true">"Your other benches"</h2>
         // With this key, the focus stays on its bench when another tab's save moves the list.
-        for entry in document.others key entry { <OwnBench entry={entry}/> }
+        for entry in library.other_entries key entry { <OwnBench entry={entry}/> }
       </div>
     }
   </menus.Menu>
