@@ -1,299 +1,265 @@
 # Event Stream Timing Bench
 
-A page for answering "why did my keystroke vanish?". Put events on input tracks, stack operations
-beneath them, and see what becomes of each event and why. It runs in the browser, with no server.
+This page answers the question "why did my keystroke vanish?". You put events on input *tracks*,
+and stack *steps* beneath them that delay, throttle or combine those events. Together, these rows
+make a *bench*, and its time is counted in *ticks*. The page shows what becomes of each event and
+why, and exports the example for your documentation.
 
-It's written in Stet, whose pages are experimental. It has only been tried in Chromium.
+It runs in the browser, with no server. It's written in Stet, whose pages are experimental, and it
+has only been tried in Chromium.
 
     stet run --watch    # serves it at http://127.0.0.1:8080, and needs Node 22.15 or later
     stet test --scripts # runs the tests, some of them in Chromium
     stet prove          # proves the claims
     stet release        # writes the site to site/dist
 
-## Using it
+## Finding a lost keystroke
 
-- **Place events.** Click a track to add one, and drag it or use the arrow keys. **Record** takes
-  the characters that you type while the playhead runs, until Escape. The first one replaces what
-  was on the track.
-- **Stack steps** with **Add step**. Click a row's name to read what it does, change it, insert a
-  step after it or branch off it.
-- **Scrub** along the ruler, to see each row's pending timers and held values, and what happened in
-  that tick.
-- **Select an event,** or the cross where one was dropped, to read its fate. For an input, a green
-  band shows how far it can slide with no change to the output, and an amber one how far with a
-  change only to the timing. The bands look past the end of the timeline, so a value that's only
-  late isn't lost. For any other event, you get the inputs that caused it. Every drop has a cross of
-  its own, and a row grows as tall as that takes.
-- **Export** a marble diagram as plain text or Markdown, or a link. The text says why each event was
-  dropped, and which are still waiting.
-- **Edit as text** shows the whole bench as a recipe. Once you've changed that, Escape doesn't close
+Press **Edit as text**, which is the `<>` button. Replace what's there with this *recipe*, and press
+**Apply**. It has three keystrokes, at ticks 1, 3 and 8, and a step that waits for 3 ticks of quiet.
+
+    length 20
+    keys: c@1 ca@3 cat@8
+    quiet = debounce(keys, 3)
+
+The row called quiet sends "ca" and "cat". It has a cross where it dropped "c", and on keys, "c" has
+a dashed outline. Click that event or its cross, and the page tells you its *fate*:
+
+    Dropped by quiet at tick 3.
+    quiet dropped “c”: “ca” arrived before its timer fired.
+
+A green band on the track shows how far the event can slide, and the page says what lies past each
+end of it:
+
+    From tick 1 to 3, the output is the same.
+    At 0, quiet also sends “c”.
+    At 4, quiet sends “c” in place of “ca”.
+
+Press **Export** to get this diagram, as plain text or Markdown, or to copy a link to the bench. The
+text explains every drop, and lists any event that's still waiting.
+
+    tick       0    5    10   15   20
+    keys       -c-a----t------------
+    quiet      ------a----t---------   debounce(keys, 3)
+      dropped     c
+
+    a = ca   t = cat
+
+    - At tick 3, quiet dropped “c”: “ca” arrived before its timer fired.
+
+## Building your own
+
+- Click a track to add an event, and drag it or use the arrow keys to move it. **Record** takes what
+  you type while the playhead runs, until Escape. The first key replaces what was on the track.
+- Press **Add step** to stack a step. Click a row's name to change it, insert a step after it or
+  branch off it.
+- Drag along the ruler to see each row's timers and held values, and what happened in that tick.
+- Select an event that a step sent to see the inputs that caused it.
+- In a recipe, `|@35` ends a track at tick 35. Once you've changed the text, Escape doesn't close
   it, and lets Tab move on to the buttons.
 
-      length 40
-      keys: c@1 ca@3 cat@5 |@35
-      quiet = debounce(keys, 3)
-      results = switch(quiet, 7)
+Here `a` and `b` are rows above the step, and `n` is a setting from 1 to 30.
 
-| Family | Operations |
+| Operation | What it does |
 |-|-|
-| Timing | `debounce`, `throttle`, `throttle_last`, `delay`, `batch`, `timeout` |
-| Requests | `switch`, `exhaust`, `queue`, `overlap` |
-| Filtering | `distinct`, `limit` |
-| Combining | `merge`, `combine`, `zip`, `sample`, `until` |
+| `debounce(a, n)` | It sends the latest event once n ticks pass with no other. |
+| `throttle(a, n)` | It passes one event on, and drops the rest for n ticks. |
+| `throttle_last(a, n)` | It throttles, but then sends the last event that came meanwhile. |
+| `delay(a, n)` | It sends each event n ticks later. |
+| `batch(a, n)` | It collects events, and sends them as one after n ticks of quiet. |
+| `timeout(a, n)` | It passes events on, and gives up after n ticks of silence (rule 6). |
+| `switch(a, n)` | It makes a request for each event, and abandons the one under way. |
+| `exhaust(a, n)` | It drops any event that comes while a request is under way. |
+| `queue(a, n)` | It starts each request when the one before is over. |
+| `overlap(a, n)` | It starts each request at once. |
+| `distinct(a)` | It drops an event that has the same value as the one before. |
+| `limit(a, n)` | It passes n events on, and finishes. |
+| `merge(a, b)` | It passes on every event from both rows. |
+| `combine(a, b)` | It pairs the latest of each row whenever either sends, once both have. |
+| `zip(a, b)` | It pairs the rows' first events, then their second ones, and so on. |
+| `sample(a, b)` | It sends a's latest event, if that's new, whenever b signals. |
+| `until(a, b)` | It passes on a's events until b signals, and finishes. |
 
-The browser keeps every bench that you've edited or opened from a link, and lists them under
-**Examples**, each with its events. A notice says so if its storage is full. A reload opens the
-latest of them, whichever tab saved it.
+A request is a wait of n ticks, and its reply has the same value. In `overlap(a, 11, 3)`, requests
+take two lengths of time by turns, so one reply can overtake another.
 
-The button beside one of those deletes it at once, and the arrow keys reach that too. For 30
-seconds, or until a reload, a notice offers to put it back in its place, and F8 goes to that offer.
-The open bench and its Undo don't change, and the examples can't be deleted. If another tab has the
-bench open, it stays open there, and is saved again when it's edited or left. In a menu, the Delete
-and Backspace keys do nothing.
+### Real times
 
-Links can be opened in any number of tabs at once, and never cost another tab its change. But a
-browser has no lock on its storage. So if two tabs each edit, delete, put back or open a bench from
-the menu in the same moment, one of those changes can be undone. An edit that's lost like this is
-still on screen, and is saved again when that bench is next edited or left.
+A bench can have a *tick length* of 1 to 1,000 whole milliseconds, which you set in **Details** or
+by a line such as `tick 50ms`. The page then shows milliseconds too, and the exports give the tick
+length. An event or an end can have an *exact time*, as in `ca@290ms`, and a wait can be written as
+`300ms` if that's 1 to 30 whole ticks. **Record** runs in real time and keeps each key's exact time,
+while Play keeps its speed.
 
-## Giving up after a silence
+**Paste a log** takes a line for each event, such as `1736412345420.9 keys cat`. That's a time in
+milliseconds, a track's name and a value, with spaces or tabs between them. The value `|` ends the
+track. It asks for a tick length if the bench has none, and is one step for Undo.
 
-`timeout(keys, 6)` passes each event straight on. Its wait starts at tick 0, and again with each
-event that it passes on. When the wait runs out, it sends "timeout" and finishes in that tick. If
-nothing has come by then, it finishes and sends nothing, and scrubbing there says that it gave up.
-It drops whatever arrives from then on, even in that very tick. If its source finishes first, it
-finishes too, and sends nothing more. The wait is a timer, so a source that finishes in the tick
-that it runs out is too late to stop it.
-
-Selecting "timeout" says how long nothing had come, and leads back to the last event that was passed
-on. Later steps take it as an ordinary value, and it has a fate of its own. What becomes of it has
-no bearing on that event's fate, on whether it's drawn as lost, or on its result in the warning. The
-same goes for whatever that event was made from.
-
-## Milliseconds
-
-A bench can have a **tick length**, from 1 to 1,000 whole milliseconds. Set it in **Details**, or by
-a line in the recipe. The ruler, the settings and the selected event then show milliseconds too, and
-the exports give the tick length.
-
-    tick 50ms
-    length 20
-    keys: c@0ms ca@290ms cat@700ms
-    quiet = debounce(keys, 300ms)
-
-- An event or an end can have an **exact time**, as in `ca@290ms`. It sits on the nearest tick, with
-  halves going up, and keeps that time until it's moved to another tick. Whatever has no exact time
-  counts as on its tick, except that a track never ends before its last event.
-- A setting that's a time can be written as `300ms`, if that's a whole number of ticks from 1 to 30.
-- **Changing the tick length** in Details keeps every time and setting in milliseconds. The timeline
-  becomes the shortest that covers the same time and everything placed. A change that breaks a limit
-  is refused, with the reason. Giving a bench its first tick length, or emptying the field, changes
-  no tick, and emptying it forgets the exact times.
-- **Record** runs in real time, and keeps each key's exact time. Play keeps its speed.
-
-**Paste a log** takes a line for each event, with a time in milliseconds, a track's name and a
-value, separated by spaces or tabs. The value `|` ends the track. It asks for a tick length if the
-bench has none, and is one step for Undo.
-
-    1736412345000    keys  c
-    1736412345420.9  keys  cat
-    1736412345130    keys  ca
-
-- Any fraction of a millisecond is dropped, and then the earliest time becomes 0. Events are placed
-  in order of time, and then of line.
+- Fractions of a millisecond are dropped, and then the earliest time becomes 0. Events are placed in
+  order of time, and then of line.
 - The log replaces the events and the end of each track that it names, and a new name adds a track.
-  The timeline grows, if need be, until no timer is left, but not past 120 ticks.
-- A log is refused if it's empty, has a bad line, names a step, has an event later than its track's
-  end, or doesn't fit the limits. You get the reason and any line at fault, and keep your text.
+  The timeline grows until no timer is left, up to 120 ticks.
+- A log is refused if it's empty, has a bad line or a negative time, names a step, ends a track
+  twice, or breaks rule 9 or a limit. You get the reason and any line at fault, and keep your text.
 
-**When rounding matters,** a warning under the board says so. The board, the fates and the bands go
-by ticks, but the page also plays the bench at its exact times, by the same rules with ticks of
-1 ms. For this, time runs on in both until no timer is left. An input's *result* is which outputs it
-reaches and which steps drop it, counting whatever is made from it. The warning names each input
-whose result differs, and each output whose values or their order differ, and says what happens at
-the exact times. Selecting such an input says so too, and the text and Markdown exports carry it.
+### Saved benches
 
-## Its rules
+The browser keeps every bench that you've edited or opened from a link, and lists them with their
+events under **Examples**. It doesn't keep an example that you haven't changed. A reload opens the
+latest bench, whichever tab saved it, and a notice says so if the storage is full.
 
-1. No output depends on an event that comes later.
-2. A tick is handled in one order. Rows go from top to bottom, and a track sends its events in the
-   order that they were placed. In a step, due timers fire first, oldest first. Then its first
-   source's events arrive, then its second's, and then it finishes if its work is over.
-3. Every dropped event names the step that dropped it.
-4. A finished stream never emits again.
-5. Every output can be traced to the inputs that caused it, and there's always at least one.
-6. The length of the timeline never changes whether moving an event to a given tick counts as no
-   change, a change of timing, or more.
-7. Deleting a bench takes out that one and no other, even one with the same title, or one that
-   another tab has just saved.
-8. The page warns just when an input's result, or an output's values or their order, would differ at
-   the exact times.
-9. Saving, opening a link and changing the tick length never alter an exact time.
-10. Until it gives up, a `timeout` passes on every event unchanged, in order, and in the tick that
-    it arrives.
-11. It sends "timeout" of its own at most once, and only after an event and then a silence as long
-    as its setting.
-12. An event is never said to arrive, or to be dropped, because its "timeout" was.
-13. Opening a link keeps its bench, and loses no other.
+The button beside a saved bench deletes it at once, and the arrow keys reach that button too. For 30
+seconds, or until a reload, a notice offers to put the bench back, and F8 goes to that offer. The
+open bench and its Undo don't change. A tab that has the deleted bench open keeps it, and saves it
+again when it's edited or left. The examples can't be deleted, and in a menu the Delete and
+Backspace keys do nothing.
 
-The brief left these open, and a real library may differ:
+## The rules
 
-- The *output* is every row that no step reads: its values, their ticks and the tick that it
-  finishes at.
-- The board, the playhead, an event's fate and the export stop at the end of the timeline. An event
-  whose timer is due later is "still waiting".
-- For the bands, and the sentences about what happens past their ends, time runs on. No track sends
-  anything more, one with no end stays open, and the steps go on until no timer is left. They
-  compare the output as it is then. An event still slides only along its own track.
-- A step with a timer for something that it holds waits for that before it finishes. So `debounce`
-  waits out its timer when its source ends, where RxJS would send early.
-- A dragged event keeps its old place in the order of its track, and doesn't go last in the tick
-  that it's dropped on. Only **Edit as text** can change that order.
-- Values are plain text. So a batch of `a` and `b` is the same as a batch of the one value `a,b`,
-  both to `distinct` and to the bands.
+The *output* is every row that no step reads, with its values, their ticks and the tick that it
+finishes at. The board, the playhead, the fates and the export go by ticks, and stop at the end of
+the timeline. The bands and the warning let time run on until no timer is left. Out there, no track
+sends anything, and one with no end stays open.
+
+1. **No output depends on an event that comes later.**
+2. **A tick is handled in one order.** Rows go from top to bottom. A track sends its events in the
+   order that they were placed, which dragging doesn't change and only **Edit as text** can. In a
+   step, due timers fire first, oldest first. Then its first source's events arrive, then its
+   second's, and then it finishes if its work is over.
+3. **No event vanishes without a record.** Each step that it reaches uses it, drops it once under
+   that step's name, or is still holding it when the timeline ends. Every drop has its own cross,
+   and a row grows as tall as that takes.
+4. **A finished stream never emits again.**
+5. **Every output leads back to the inputs that caused it,** and there's always at least one.
+6. **A `timeout` passes every event on until it gives up,** unchanged, in order and in the same
+   tick. Its wait starts at tick 0, and again with each event. In the tick that the wait runs out,
+   it sends "timeout" once and finishes, or only finishes if nothing has come. It drops whatever
+   arrives from then on, even in that tick. If its source finishes in an earlier tick, it finishes
+   then, and sends nothing more. Selecting "timeout" says how long nothing had come, and scrubbing
+   says when the step gave up.
+7. **An event shares the fate of whatever is made from it.** A sample is made from its signal too,
+   but a "timeout" isn't made from the event before it. It does lead back to that event, so
+   selecting either lights the other. Later steps take it as an ordinary value, with a fate of its
+   own. That has no bearing on an earlier event's fate, its dashed outline or the warning about it.
+8. **The bands show just how far an input can slide along its track,** by ticks. In the green one
+   the output is the same, and in the amber one only its timing changes. The timeline's length
+   limits how far the event can go, but never changes what a move does to the output.
+9. **An exact time sits on its nearest tick,** with halves going up. It's kept until you move it to
+   another tick or remove the tick length, so saving, links and a new tick length never alter it.
+   Whatever has none counts as on its tick, except that a track lasts until its last event. An
+   event's exact time can't be later than its track's exact end.
+10. **A new tick length in Details keeps every time and setting in milliseconds.** Whatever falls
+    between the new ticks gets an exact time. The timeline becomes the shortest, of at least 10
+    ticks, that covers the same time and all that's placed. A change that breaks a rule or a limit
+    is refused, with the reason. Giving the first tick length, or removing it, changes no tick. A
+    recipe has its settings in milliseconds, so editing its `tick` line keeps those and the exact
+    times, and leaves whatever is written in ticks on its tick.
+11. **The page warns just when rounding to ticks changes the answer.** It also plays the bench at
+    its exact times, with ticks of 1 ms. It names each input that then differs in which outputs it
+    reaches or which steps drop it, and each output whose values or their order differ, and says
+    what happens instead. Here a signal that stops a stream counts as dropped, and it doesn't matter
+    when an output sends or whether it finishes. The warning is under the board, in the fate of such
+    an input, and in the text and Markdown exports.
+12. **A saved bench goes only when it's edited or deleted.** An edit replaces just the version that
+    it started from. Opening a bench or a link keeps that bench and the one that you leave. Links
+    can be opened in any number of tabs at once, and never cost another tab its change. Deleting
+    takes out that bench alone, and not one with the same title or one that another tab has just
+    saved. Putting it back restores its place.
+
+A real library may differ from these choices:
+
+- A step waits for the timer of anything that it holds before it finishes. So `debounce` waits out
+  its timer when its source ends, where RxJS would send early.
 - `limit` and `until` stop as soon as they get their last event or their signal. They drop whatever
   else arrives in that tick, and then finish.
-- A sample counts as made from its signal too, so the signal shares its fate.
-- Selecting an event lights all that leads back to it, which includes a "timeout" that follows it.
-- A request is a wait, whose reply has the request's value. Requests can take two lengths of time by
-  turns, so that one reply can overtake another.
-- A new tick length that would leave the timeline under 10 ticks gives it 10. Whatever falls between
-  the new ticks gets an exact time.
-- A recipe is refused, as a log is, if an event's exact time is later than its track's exact end. An
-  event that's only placed on the end's tick is allowed, and the track then lasts until it. But a
-  shorter tick that would part the two is refused, since the end's exact time can't be altered.
-- With a tick length, a recipe is written with its settings in milliseconds. So editing its `tick`
-  line keeps them and the exact times, and leaves whatever is written in ticks on its tick.
-- A log's times can't be negative, and it can end each track only once.
-- To the warning, a signal that stops a stream counts as dropped by that step. When an output sends,
-  and whether it finishes, don't count.
+- Values are plain text. So a batch of `a` and `b` is the same as a batch of the one value `a,b`,
+  both to `distinct` and to the bands.
 
-It has these limits:
+## Limits
 
+- A bench has up to 12 rows and 120 ticks. It's refused if a row might send more than 120 events, or
+  an event carry more than 600 values. Those estimates ignore timing and drops, so a batch of a
+  batch has room for only 24 events, and a `timeout` for 119.
 - A value has up to 12 characters, and no spaces. On the board, a batch or a pair of more than 14
-  loses its middle. Each label is given the room that it would take in a terminal, so the few
-  characters that a font draws much wider than that may not fit.
-- A bench has up to 12 rows and 120 ticks. One is refused if a row might send more than 120 events,
-  or an event carry more than 600 values. Those are estimates, which take no account of timing or of
-  drops and err toward refusing. So a batch of a batch has room for only 24 events, and a
-  `timeout`, which may add one, for 119.
-- A link keeps its bench in the query, which the host sees and may find too long. `stet run` took a
-  link with 720 events and refused one with 1,440.
+  loses its middle. A character that a font draws much wider than a terminal does may not fit.
+- A link keeps its bench in the query, which the host sees and may find too long. `stet run` took
+  720 events and refused 1,440. A link that's cut short after a line or an event opens as a smaller
+  bench, with no notice.
+- If two tabs each edit, delete, put back or open a bench from the menu in the same moment, one of
+  those changes can be undone, despite rule 12. A lost edit is still on screen, and is saved again
+  when that bench is next edited or left.
+- The warning doesn't cover a log's dropped fractions, so events at 0.9 and 300.1 count as 300 ms
+  apart.
+- A setting that's put aside when you change a step's operation keeps its ticks, and not its
+  milliseconds, if the tick length changes meanwhile.
+- An event with no exact time may sit on the tick of an exact end that's a little earlier. A new
+  tick length can then be refused, whether it's shorter or longer.
+- The Delete key removes the selected event, even if another event or a track's end has the focus.
+- The board doesn't scroll to follow an event that's moved by the keys.
+- On a touch screen, scrolling from a slider can change its setting, and a tap just under an event
+  adds another. Undo takes these back.
+- On a phone that's under 400 pixels wide, the Export button runs off the screen.
 
-## What's proved
+## What's proved, and what's only tested
 
-These hold for every bench. The claims are in the files named, in site/src/rules. Three things are
-only tested, and they limit all of the proofs:
+The proofs hold for every bench, and their claims are in the files named, in site/src/rules. Three
+things are only tested, and they limit all of the proofs:
 
-- **That each operation does its own job.** Apart from `timeout`, nothing proves which events a step
-  sends or drops, which events it names as their causes, or when it finishes. So no claim says that
-  `debounce` debounces.
-- **That the page shows what was worked out,** for the event or the bench that you chose, and in the
-  right words. The same goes for the exports.
-- **That playing a bench never panics,** and that its timers always run out.
+- **No claim says that `debounce` debounces.** For each operation but `timeout`, what it sends and
+  drops, which causes it names and when it finishes are compared with a separate model, at every
+  tick of generated benches.
+- **No claim covers what the page shows or exports,** or the words that it uses.
+- **No claim says that playing a bench never panics,** or that its timers always run out.
 
-On the board, up to the end of the timeline (promises.stet, beat.stet and trace.stet):
+Within those limits, this is how far each rule is proved.
 
-- **Nothing depends on a later event (rule 1).** Change the tracks after some tick, and every row
-  still sends, drops and holds the same up to that tick.
-- **A tick has one order (rule 2).** A track sends just what was placed on it, in the order that it
-  was placed. A step handles its due timers, oldest first, then its first source's events, and then
-  its second's. If it finishes, that comes last. The order of timers that were set in the same tick
-  is only tested.
-- **No event vanishes without a record (rule 3).** An event that reaches a step has exactly one fate
-  there: it's used, it's dropped once under that step's name, or it's still waiting in a step that
-  hasn't finished. The reason that's given for a drop, and the event that's blamed, are only tested.
-- **A finished track or step never sends again (rule 4).**
-- **Every output leads back to at least one input (rule 5).** Whatever a step sends has a cause, and
-  each cause is an event that one of its sources had really sent by then. That the page's list of
-  those inputs is complete is only tested.
-- **A `timeout` passes everything on until it gives up (rule 10).** Each event goes on unchanged, in
-  order, and in the tick that it arrives. Until then the step drops nothing, and finishes just when
-  its source does.
-- **It gives up once, and on time (rule 11).** Its wait is as long as its setting, from the last
-  event, or from tick 0 if there was none. In the tick that the wait runs out, it finishes, and
-  sends only "timeout", or nothing if nothing had come.
+- **Rules 1 to 6** are proved up to the end of the timeline (promises.stet, beat.stet and
+  trace.stet). Past that, and at the exact times, they're only tested. So are the order of timers
+  that were set in one tick, the reason and the culprit that a drop is given, the crosses, that
+  edits keep a track's order, and that the list of an output's inputs is complete.
+- **Rule 7** is proved for the warning (lineage.stet and rounding.stet). For the fates, the outlines
+  and what's lit, it's only tested.
+- **Rule 8** is proved, and so is that the output changes one tick past each end of a band, if the
+  track goes that far (slide.stet). The bands and the warning are proved to see just what the board
+  would send and drop if it played on (playout.stet).
+- **Rule 9** is proved in part. An exact time is on its nearest tick (bench.stet), a moved event
+  loses it just if its tick changes (marks.stet), and a new tick length never alters it
+  (exact.stet). The rest is only tested, including saving, links and the other edits.
+- **Rule 10** is proved for a change in Details that's accepted (exact.stet). Which changes are
+  refused, that the timeline is no longer than it needs to be, and editing the `tick` line are only
+  tested.
+- **Rule 11** is proved for which inputs and outputs are named, and for what happens to them at the
+  exact times (rounding.stet and exact.stet). Finding each input among its track's events is only
+  tested.
+- **Rule 12** is proved for the list of benches (saved_list.stet). So is that a link which the list
+  has taken in never brings back a bench that was deleted or edited. Storing the list and the links,
+  removing a deleted bench's link, and tabs that save in the same moment are only tested. So are
+  telling which benches are unchanged examples, keeping both of two that are exactly alike, listing
+  each link once and in order, and putting a bench back in its place if the list has changed.
 
-The bands and the warning look past the end of the timeline. They see just what would be sent and
-dropped if the board played on until no timer was left (playout.stet). That the rules above still
-hold out there, and at the exact times, is only tested.
-
-- **The bands are exact, by ticks** (slide.stet). Move the event anywhere in the green band, and the
-  output is the same. Anywhere in the amber one, each output sends the same values in the same
-  order, and finishes just if it did before. One tick past either end of a band, if the track goes
-  that far, that's no longer so. The bands take no account of exact times.
-- **The timeline's length doesn't change what a move does to the output (rule 6).** It only limits
-  how far the event can go (slide.stet).
-- **The warning names just what differs at the exact times (rule 8).** That's each output whose
-  values or their order differ, and each input that differs in which outputs it reaches or which
-  steps drop it. What it gives for the exact times is what happens with every event, end and wait at
-  its time in milliseconds (rounding.stet and exact.stet). An input counts together with whatever is
-  made from it, but not with a "timeout" that follows it (part of rule 12). Finding each input among
-  its track's events is only tested.
-
-When you edit:
-
-- **A new tick length keeps every time (part of rule 9).** If the change is accepted, every event,
-  end and setting in the recipe keeps its milliseconds, and the timeline covers at least as long.
-  Giving the first tick length, or removing it, changes no tick (exact.stet). Which changes are
-  refused, and that the timeline is the shortest, are only tested.
-- **An exact time sits on its nearest tick** (bench.stet), and an event that you move loses its
-  exact time just if its tick changes (marks.stet). That saving, links and other edits keep exact
-  times is only tested.
-- **Editing or opening a bench loses no other saved bench** (saved_list.stet). An edit replaces only
-  the version that it started from, and opening a bench keeps the one that you leave. Unchanged
-  examples aren't kept. Telling which those are, and keeping both of two benches that are exactly
-  alike, are only tested.
-- **Opening a link keeps its bench, and loses no other (rule 13).** Once the list has taken a link
-  in, that link never brings back a bench that was deleted or edited (saved_list.stet). That each is
-  listed once, and in order, is only tested.
-- **Deleting a bench takes out that one and no other (rule 7).** Putting it back takes nothing out,
-  and restores the list exactly if that hasn't changed since (saved_list.stet). Where it goes in a list
-  that has changed is only tested.
-
-The last three are about the list of benches. Writing it and the links to the browser, removing a
-deleted bench's link, and reading them back are only tested. So is what happens when tabs save in
-the same moment.
-
-## What's only tested
-
-- What each operation does, against a separate model on generated benches (model.tests and
-  operations.tests). At every tick, that compares what's sent and its causes, each drop with its
-  reason and culprit, the pending timers, the held values and the ending.
-- The output that the bands compare, against that same model, which has no last tick.
-- The export, whose text is read back for every event, ending and drop, and for what's still
-  waiting, on generated benches.
-- The trail from an event to its inputs and its outputs, against a model on generated benches.
-- Rule 12 for an event's fate, and for whether it's drawn as lost. Those and the warning are
-  compared with where each input's value turns up, on generated benches that have a `timeout`
-  (fates.tests).
-- The whole warning, against that model with ticks of 1 ms, on generated benches.
-- Pasting a log: where its lines go, how far the timeline grows, and each refusal.
-- That no cross covers another, and that every label fits at either end of the timeline, on
-  generated benches (layout.tests).
-- The explanations, the rest of the layout, recipes, and every edit but moving an event and changing
-  the tick length.
-- The page: what it shows and where, dragging and its interruptions, Undo, recording, links, saving
-  and deleting from two tabs, and a phone's screen. Generated sessions check that a bench outlasts
-  recording, reloading and browsing.
-- Three tabs that open links, edit and delete in the same moment, in every combination
-  (races.tests). test/links_at_once.mjs races real tabs in Chromium, and deletes from full storage.
+Everything else is only tested. That includes logs, recipes, the layout, the other edits, Undo,
+dragging and recording. The bands, the warning and each event's trail are also compared with models,
+and the export is read back, on generated benches. test/links_at_once.mjs races real tabs in
+Chromium, and deletes from storage that's really full.
 
 ## The code
 
-site/src/rules has no vars or views. Start at beat.stet, which keeps account of one row in one tick,
-and go on to operations.stet, tick.stet and run.stet, which plays the timeline. playout.stet plays
-on past it, for the bands and for the warning. exact.stet puts a bench in milliseconds,
-rounding.stet compares the two, and log.stet reads a log. site/src/state has the page's state,
-and site/src/views draws it. There, links.stet stores each opened link under a key of its own, and
-document.stet takes those into the saved list at the next save.
+- site/src/rules has no vars or views. Start at beat.stet, which keeps account of one row in one
+  tick, and go on to operations.stet, tick.stet and run.stet, which plays the timeline. playout.stet
+  plays on past it, for the bands in slide.stet and the warning in rounding.stet. promises.stet
+  states rules 1 to 6, and the lemmas are in proofs/.
+- site/src/state has the page's state. There, document.stet has the open bench, and saving.stet has
+  all that's stored.
+- site/src/views draws the page.
 
-It uses Stet's look, panes, code view, undo, icons, dialogs, menus, tabs, toasts, tooltips and
-shortcuts. It leaves these:
+A spec function or a test's model may look like a copy of the code that it checks. Keep them apart,
+or one slip would change both.
 
-- extra/sortable, since a row's place follows from what it reads, and isn't free to drag. Its
-  `dragging` helper makes a finger rest before it lifts anything, and a marble should move at once.
-- extra/zoomable, which would scale the marbles along with time. A long timeline scrolls instead.
-- extra/data_table, since nothing here is a table.
-- `storage.records` for the saved benches, since it loads after the page does, which would then open
-  on the wrong bench.
+The page uses Stet's look, panes, code view, undo, icons, dialogs, menus, tabs, toasts, tooltips and
+shortcuts. It leaves out these parts:
+
+- extra/sortable doesn't fit, since a row's place follows from what it reads. Its `dragging` helper
+  makes a finger rest before it lifts anything, and an event should move at once.
+- extra/zoomable would scale the events along with time, so a long timeline scrolls instead.
+- extra/data_table has no use, since nothing here is a table.
+- `storage.records` loads after the page does, which would then open on the wrong bench.

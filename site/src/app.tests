@@ -1,5 +1,5 @@
 import test_tabs { BrowserTab, css, open_tab }
-import ./views/helpers { open_recipe }
+import ./views/helpers { exported, open_recipe, row_of }
 
 with test_tabs
 
@@ -37,6 +37,33 @@ test "an output names the input that caused it" {
   tab.click("cats in results at tick 21")
   expect tab.texts(css(".origins li")) == ["cats in keys at tick 11"]
   expect tab.count(css(".wire.lit")) == 3
+}
+
+test "the example in README.md runs as it's shown" {
+  tab = open_tab("/")
+  tab.click("Edit as text")
+  tab.type("Recipe", "length 20\nkeys: c@1 ca@3 cat@8\nquiet = debounce(keys, 3)")
+  tab.click("Apply")
+  expect row_of(tab, "quiet") == "ca@6 cat@11" and tab.texts(css(".lanes .vanished")) == ["c"]
+  tab.click(each("c in keys at tick 1", "c dropped by quiet at tick 3"))
+  expect tab.texts(css(".headline, .journey p > span, .ranges li")) == [
+    "Dropped by quiet at tick 3.",
+    "quiet dropped “c”: “ca” arrived before its timer fired.",
+    "From tick 1 to 3, the output is the same.",
+    "At 0, quiet also sends “c”.",
+    "At 4, quiet sends “c” in place of “ca”.",
+  ]
+
+  expect exported(tab) == """
+    tick       0    5    10   15   20
+    keys       -c-a----t------------
+    quiet      ------a----t---------   debounce(keys, 3)
+      dropped     c
+
+    a = ca   t = cat
+
+    - At tick 3, quiet dropped “c”: “ca” arrived before its timer fired.
+    """
 }
 
 test "the help states the order within a tick" {
