@@ -106,7 +106,7 @@ fn use_of(run: Run, leg: Leg, effect: EventId) -> Text {
       again = if uses > 1 { ", and into {uses - 1} more after that" } else { "" }
       "combined {value} into {made}{again}."
     }
-    :sample if step.second == leg.event.id.row => { "took {value} as the signal to send {made}." }
+    :sample if step.second == leg.event.id.row => "took {value} as the signal to send {made}."
     :sample => "sent {value} when the signal came."
     :debounce => "sent {value} after {waited} of quiet."
     :timeout if lineage.timeout_after(run, leg.event.id, leg.row) is some(last) => {
